@@ -1,0 +1,70 @@
+// One antenna's contacts. Only this module can change them, and it's proved to keep them apart.
+import json { Json }
+import ./span { Seconds, Span }
+
+pub type Id = Text where not it.is_empty(), "can't be empty"
+
+// `turnaround_seconds` is the least time that it needs between one contact and the next.
+pub data Antenna is Json { id: Id, turnaround_seconds: Seconds }
+
+// Time on an antenna that's reserved for a customer.
+pub data Contact is Json { id: Id, customer: Id, antenna: Id, time: Span }
+
+pub type Timeline { pub readonly antenna: Antenna, pub readonly contacts: List<Contact> = [] }
+  claim every contact in @contacts { contact.antenna == @antenna.id }
+
+  // Each contact ends, and the antenna turns around, before any later one starts.
+  // allow(slow-guard): a Timeline is written as JSON, but never read.
+  claim every later in 0..@contacts.size {
+    every earlier in 0..later {
+      Int(@contacts[earlier].time.end) + @antenna.turnaround_seconds
+        <= Int(@contacts[later].time.start)
+    }
+  }
+  claim every method { @antenna == old @antenna }
+
+pub Timeline is Json
+
+pub fn Timeline.new(antenna: Antenna) -> Timeline { Timeline { antenna } }
+
+// Returns the contacts that would have to go to make room for one at `time`.
+pub fn Timeline.in_the_way(self, time: Span) -> [Contact] {
+  first = @count_before(time)
+  rest = @contacts[first..]
+  rest[..rest.partition_point(other => not time.precedes(other.time, @antenna.turnaround_seconds))]
+}
+
+// Books the contact on this antenna, whichever one it names now, or returns false if there's no
+// room.
+pub fn Timeline.book(edit self, contact: Contact) -> Bool {
+  // It's refused only if something really is in the way, and it pushes nothing out.
+  claim result == every other in old @contacts {
+    Int(other.time.end) + @antenna.turnaround_seconds <= Int(contact.time.start)
+      or Int(contact.time.end) + @antenna.turnaround_seconds <= Int(other.time.start)
+  }
+
+  claim every other in old @contacts { @contacts.has(other) }
+  claim if result { @contacts.has(Contact { ..contact, antenna: @antenna.id }) }
+
+  position = @count_before(contact.time)
+  if @contacts.get(position) is some(next)
+      and not contact.time.precedes(next.time, @antenna.turnaround_seconds) {
+    return false
+  }
+
+  @contacts.insert(position, Contact { ..contact, antenna: @antenna.id })
+  true
+}
+
+// Removes the contacts that are in the way of one at `time`, and returns them.
+pub fn Timeline.clear(edit self, time: Span) -> List<Contact> {
+  first = @count_before(time)
+  removed = copy @in_the_way(time)
+  @contacts.remove_range(first, first + removed.size)
+  removed
+}
+
+// Counts the contacts that end early enough for one at `time` to follow them.
+fn Timeline.count_before(self, time: Span) -> Size {
+  @contacts.partition_point(other => other.time.precedes(time, @antenna.turnaround_seconds))
+}

@@ -1,0 +1,28 @@
+import ./samples { between }
+
+fn contact(id: Id, start: Int, end: Int) -> Contact {
+  Contact { id, customer: "polar", antenna: "north", time: between(start, end) }
+}
+
+fn two_contacts() -> Timeline {
+  var timeline = Timeline(Antenna { id: "north", turnaround_seconds: 60 })
+  expect timeline.book(contact("late", 1000, 1500))
+  expect timeline.book(contact("early", 0, 500))
+  timeline
+}
+
+test "a contact needs exactly the turnaround on each side" {
+  var timeline = two_contacts()
+  expect not timeline.book(contact("new", 559, 940))
+  expect not timeline.book(contact("new", 560, 941))
+  expect timeline.book(contact("new", 560, 940))
+  expect timeline.contacts.map(booked => booked.id) == ["early", "new", "late"]
+}
+
+test "clearing removes just what's in the way" {
+  var timeline = two_contacts()
+  expect timeline.in_the_way(between(559, 941)).size == 2
+  expect timeline.clear(between(560, 940)).is_empty()
+  expect timeline.clear(between(560, 941)) == [contact("late", 1000, 1500)]
+  expect timeline.contacts == [contact("early", 0, 500)]
+}
