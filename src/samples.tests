@@ -1,7 +1,26 @@
 // Short ways to write the values that tests need.
+import ./contract { CancellationTier, Contract }
 import ./span { Instant, Span }
+import ./timeline { Id }
 
 // Tests count seconds from 2027-01-08T00:00:00Z.
 pub fn at(second: Int) -> Instant { Instant(1_799_366_400 + second) }
 
 pub fn between(start: Int, end: Int) -> Span { Span { start: at(start), end: at(end) } }
+
+// A second costs 0.10, so a pass of ten minutes costs 60.00.
+pub fn terms(customer: Id, priority: Int = 1) -> Contract {
+  Contract {
+    customer,
+    priority,
+    rate_per_minute: 6,
+    tolerance_seconds: 60,
+    change_fee: 15,
+    cancellation: [
+      CancellationTier { notice_under_seconds: 86_400, percent: 50 },
+      CancellationTier { notice_under_seconds: 3600, percent: 100 },
+    ],
+    displacement_credit_percent: 25,
+    monthly_minimum_seconds: 3000,
+  }
+}
