@@ -1,0 +1,99 @@
+import ./samples { between }
+
+// Pairs ten-minute passes that start at these seconds. In the result, -1 stands for no partner.
+fn partners(
+  booked: [Int],
+  revised: [Int],
+  tolerance: Seconds = 60,
+  window: Seconds = 2700,
+) -> List<Int> {
+  pair(passes(booked), passes(revised), tolerance, window).map(partner => partner else -1)
+}
+
+fn passes(starts: [Int]) -> List<Span> { starts.map(start => between(start, start + 600)) }
+
+test "a pass that's dropped or added doesn't upset the others" {
+  expect partners([0, 5700, 11_400], [5730, 11_440, 17_150]) == [-1, 0, 1]
+  expect partners([5700], [0, 5900, 11_400]) == [1]
+  expect partners([0], []) == [-1]
+  expect partners([], [0]).is_empty()
+}
+
+test "the window includes its limit" {
+  expect partners([0], [each(-2700, 2700)]) == [0]
+  expect partners([0], [each(-2701, 2701)]) == [-1]
+}
+
+test "a shift within tolerance is paired however narrow the window is" {
+  expect partners([0], [60], window: 0) == [0]
+}
+
+test "free shifts come before more pairs" {
+  expect partners([0, 5700, 11_400], [5730, 11_440, 17_150], window: 6000) == [-1, 0, 1]
+}
+
+test "the nearest pass is given up if that makes two shifts free" {
+  expect partners([0, 1000], [700, 1700], tolerance: 700) == [0, 1]
+}
+
+test "a tie goes to the earlier pass or booking" {
+  expect partners([1000], [0, 2000]) == [0]
+  expect partners([0, 2000], [1000]) == [0, -1]
+}
+
+type Small = Int where 0 <= it <= 6
+type Steps = List<(Small, Small)> where it.size <= 6
+type Score = (Int, Int, Int)
+
+// Each step is a gap and a length.
+fn spans(steps: Steps) -> List<Span> {
+  var built = List<Span>(), now = 0
+  for (gap, length) in steps {
+    built.push(between(now + gap, now + gap + length + 1))
+    now += gap + length + 1
+  }
+
+  built
+}
+
+// Returns none if the two can't be paired.
+fn add_pair(score: Score, was: Span, now: Span, tolerance: Int, window: Int) -> Score? {
+  shift = max((Int(was.start) - Int(now.start)).abs(), (Int(was.end) - Int(now.end)).abs())
+  if shift <= tolerance { return (score.0 + 1, score.1 + 1, score.2 - shift) }
+  if shift <= window { (score.0, score.1 + 1, score.2 - shift) } else { none }
+}
+
+fn best_score(booked: [Span], revised: [Span], tolerance: Int, window: Int) -> Score {
+  if booked.is_empty() { return (0, 0, 0) }
+
+  var best = best_score(booked[1..], revised, tolerance, window)
+  for index, pass in revised {
+    rest = best_score(booked[1..], revised[index + 1..], tolerance, window)
+    score = add_pair(rest, booked[0], pass, tolerance, window) else continue
+    if score > best { best = score }
+  }
+
+  best
+}
+
+test "the pairs are in order, and no other pairing is better" (
+  booked_steps: Steps,
+  revised_steps: Steps,
+  tolerance: Small,
+  half_window: Small,
+) {
+  booked = spans(booked_steps)
+  revised = spans(revised_steps)
+  window = 2 * half_window
+
+  var score: Score = (0, 0, 0), previous = -1
+  for booking, partner in pair(booked, revised, tolerance, window) {
+    pass = partner else continue
+    expect pass > previous
+    previous = pass
+    score = add_pair(score, booked[booking], revised[pass], tolerance, window)
+      else panic("this pair is too far apart")
+  }
+
+  expect score == best_score(booked, revised, tolerance, window)
+}
