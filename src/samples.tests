@@ -1,7 +1,7 @@
 // Short ways to write the values that tests need.
 import ./contract { CancellationTier, Contract }
 import ./span { Instant, Span }
-import ./timeline { Id }
+import ./timeline { Antenna, Contact, Id }
 
 // Tests count seconds from 2027-01-08T00:00:00Z.
 pub fn at(second: Int) -> Instant { Instant(1_799_366_400 + second) }
@@ -23,4 +23,12 @@ pub fn terms(customer: Id, priority: Int = 1) -> Contract {
     displacement_credit_percent: 25,
     monthly_minimum_seconds: 3000,
   }
+}
+
+pub fn antennas() -> List<Antenna> {
+  ["north", "south", "west"].map(id => Antenna { id, turnaround_seconds: 60 })
+}
+
+pub fn reservation(id: Id, customer: Id, antenna: Id, start: Int, end: Int) -> Contact {
+  Contact { id, customer, antenna, time: between(start, end) }
 }

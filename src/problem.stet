@@ -1,0 +1,30 @@
+// The ways in which a request can contradict itself.
+import ./timeline { Id }
+
+pub type Problem =
+  | repeated_antenna(Id)
+  | repeated_customer(Id)
+  | repeated_contact(Id)
+  | repeated_pass(Id)
+  | unknown_antenna(Id)
+  | unknown_customer(Id)
+  | contacts_too_close(Id, Id)
+  | bookings_overlap(Id, Id)
+  | passes_overlap(Id, Id)
+
+pub Problem is Shown {
+  fn text(self) -> Text {
+    match self {
+      :repeated_antenna(id) => "antenna {id} is listed twice"
+      :repeated_customer(id) => "customer {id} has two contracts"
+      :repeated_contact(id) => "two bookings or reservations have the id {id}"
+      :repeated_pass(id) => "two passes have the id {id}"
+      :unknown_antenna(id) => "there's no antenna {id}"
+      :unknown_customer(id) => "customer {id} has no contract"
+      :contacts_too_close(a, b) =>
+        "{a} and {b} already overlap, counting their antenna's turnaround"
+      :bookings_overlap(a, b) => "bookings {a} and {b} overlap, so they aren't separate passes"
+      :passes_overlap(a, b) => "passes {a} and {b} overlap"
+    }
+  }
+}

@@ -1,0 +1,62 @@
+// The schedule of all the antennas.
+import ./problem { Problem }
+import ./timeline { Antenna, Contact, Id, Timeline }
+
+// Each antenna has one timeline, so contacts that are apart there are apart on the antenna.
+pub type Station { pub readonly timelines: List<Timeline> }
+  claim every later in 0..@timelines.size {
+    every earlier in 0..later {
+      @timelines[earlier].antenna.id != @timelines[later].antenna.id
+    }
+  }
+  claim every method { @has_antennas((old @timelines).map(line => line.antenna)) }
+
+pub spec fn Station.has_antennas(self, antennas: [Antenna]) -> Bool {
+  @timelines.size == antennas.size
+    and every index in 0..antennas.size { @timelines[index].antenna == antennas[index] }
+}
+
+// Fails if the contacts already break the rule, since no revision could be blamed for that.
+pub fn Station.new(antennas: [Antenna], contacts: [Contact]) -> Station {
+  claim if succeeds { result.has_antennas(antennas) }
+
+  var timelines = List<Timeline>()
+  for antenna in antennas {
+    if timelines.any(line => line.antenna.id == antenna.id) {
+      fail Problem.repeated_antenna(antenna.id)
+    }
+
+    timelines.push(Timeline(antenna))
+  }
+
+  var station = Station { timelines }
+  for contact in contacts.sorted_by(contact => contact.time.start) { station.load(contact) }
+  station
+}
+
+fn Station.load(edit self, contact: Contact) {
+  index = @index_of(contact.antenna)
+  if not @timelines[index].book(contact) {
+    other = @timelines[index].in_the_way(contact.time)[0]
+    fail Problem.contacts_too_close(other.id, contact.id)
+  }
+}
+
+// Frees the time of a contact that's on the schedule.
+pub fn Station.release(edit self, contact: Contact) {
+  _ = @timelines[@index_of(contact.antenna)].clear(contact.time)
+}
+
+// Books the contact on the first of these antennas that has room, and returns that antenna.
+pub fn Station.place(edit self, contact: Contact, antennas: [Id]) -> Id? {
+  for antenna in antennas {
+    if @timelines[@index_of(antenna)].book(contact) { return antenna }
+  }
+
+  none
+}
+
+fn Station.index_of(self, antenna: Id) -> Size {
+  @timelines.find_where(line => line.antenna.id == antenna)
+    else fail Problem.unknown_antenna(antenna)
+}
