@@ -1,5 +1,6 @@
 // Short ways to write the values that tests need.
 import ./contract { CancellationTier, Contract }
+import ./request { Booking, Pass, Request, Revision }
 import ./span { Instant, Span }
 import ./timeline { Antenna, Contact, Id }
 
@@ -31,4 +32,24 @@ pub fn antennas() -> List<Antenna> {
 
 pub fn reservation(id: Id, customer: Id, antenna: Id, start: Int, end: Int) -> Contact {
   Contact { id, customer, antenna, time: between(start, end) }
+}
+
+// The customer polar has booked ten minutes on north at each start in `booked`, and sends passes of
+// ten minutes at each start in `revised`. Its news comes two hours before second 0.
+pub fn revising(booked: [Int], revised: [Int], reservations: [Contact] = []) -> Request {
+  Request {
+    antennas: antennas(),
+    contracts: [terms("polar"), terms("low", 0), terms("peer", 1), terms("high", 2)],
+    revision: Revision {
+      customer: "polar",
+      received_at: at(-7200),
+      bookings: booked.map(start => Booking {
+        id: "b{start}",
+        antenna: "north",
+        time: between(start, start + 600),
+      }),
+      passes: revised.map(start => Pass { id: "p{start}", time: between(start, start + 600) }),
+    },
+    reservations: copy reservations,
+  }
 }

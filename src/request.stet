@@ -1,0 +1,91 @@
+// What the scheduler supplies.
+import json { Json }
+import ./contract { Contract }
+import ./problem { Problem }
+import ./span { Instant, Seconds, Span }
+import ./timeline { Antenna, Contact, Id }
+
+pub data Booking is Json { id: Id, antenna: Id, time: Span }
+pub data Pass is Json { id: Id, time: Span }
+
+// New pass times for one satellite, and the bookings that they replace. Neither has to be in order.
+pub data Revision is Json {
+  customer: Id,
+  received_at: Instant,
+  bookings: List<Booking>,
+  passes: List<Pass>,
+  // The furthest that a pass can move and still be the same pass. This is half of a low orbit.
+  pairing_window_seconds: Seconds = 2700,
+}
+
+pub data Request is Json {
+  antennas: List<Antenna>,
+  contracts: List<Contract>,
+  revision: Revision,
+  // Every other contact on the antennas. It's required, since leaving it out would double-book
+  // them.
+  reservations: List<Contact>,
+}
+
+pub fn Revision.contacts_in_order(self) -> List<Contact> {
+  @bookings
+    .map(Booking { id, antenna, time } => Contact { id, customer: @customer, antenna, time })
+    .sorted_by(contact => contact.time.start)
+}
+
+pub fn Revision.passes_in_order(self) -> List<Pass> { @passes.sorted_by(pass => pass.time.start) }
+
+// Checks the customers, the ids and the revision. `Station.new` checks the schedule.
+pub fn Request.validate(self) {
+  if first_repeat(@contracts.map(terms => terms.customer)) is some(id) {
+    fail Problem.repeated_customer(id)
+  }
+
+  customers = Set.of(@contracts.map(terms => terms.customer))
+  for id in @reservations.map(contact => contact.customer) + [@revision.customer] {
+    if not customers.has(id) { fail Problem.unknown_customer(id) }
+  }
+
+  // A mistake here would otherwise only show on the day that someone has to be moved.
+  for id in @contracts.flat_map(terms => terms.antennas) {
+    if not @antennas.any(antenna => antenna.id == id) { fail Problem.unknown_antenna(id) }
+  }
+
+  ids = @reservations.map(contact => contact.id) + @revision.bookings.map(booking => booking.id)
+  if first_repeat(ids) is some(id) { fail Problem.repeated_contact(id) }
+  @revision.validate()
+}
+
+// Pairing is one to one, so a second booking of the same pass would be billed as a cancellation.
+fn Revision.validate(self) {
+  if first_repeat(@passes.map(pass => pass.id)) is some(id) { fail Problem.repeated_pass(id) }
+
+  if first_overlap(@bookings.map(booking => (booking.id, booking.time))) is some((a, b)) {
+    fail Problem.bookings_overlap(a, b)
+  }
+
+  if first_overlap(@passes.map(pass => (pass.id, pass.time))) is some((a, b)) {
+    fail Problem.passes_overlap(a, b)
+  }
+}
+
+fn first_repeat(ids: [Id]) -> Id? {
+  var seen = Set<Id>()
+  for id in ids {
+    if seen.has(id) { return id }
+    seen.add(id)
+  }
+
+  none
+}
+
+fn first_overlap(spans: [(Id, Span)]) -> (Id, Id)? {
+  in_order = spans.sorted_by(((_, time)) => time.start)
+  for index in 1..in_order.size {
+    (earlier, earlier_time) = in_order[index - 1]
+    (later, later_time) = in_order[index]
+    if later_time.start < earlier_time.end { return (earlier, later) }
+  }
+
+  none
+}

@@ -1,0 +1,33 @@
+import ./samples { reservation, revising, terms }
+
+test "the lists may be in any order, and passes may touch" {
+  request = revising([6000, 0], [600, 0])
+  request.validate()
+  expect request.revision.contacts_in_order().map(contact => contact.id) == ["b0", "b6000"]
+  expect request.revision.passes_in_order().map(pass => pass.id) == ["p0", "p600"]
+}
+
+test "one satellite's passes can't overlap" {
+  expect revising([599, 0], []).validate() fails :bookings_overlap("b0", "b599")
+  expect revising([], [599, 6000, 0]).validate() fails :passes_overlap("p0", "p599")
+}
+
+test "an id can't be used twice" {
+  expect revising([], [0, 0]).validate() fails :repeated_pass("p0")
+  expect revising([0], [], [reservation("b0", "low", "west", 0, 9)])
+    .validate() fails :repeated_contact("b0")
+
+  var request = revising([], [])
+  request.contracts.push(terms("low"))
+  expect request.validate() fails :repeated_customer("low")
+}
+
+test "every customer needs a contract, and its antennas have to exist" {
+  expect revising([], [], [reservation("r", "nobody", "west", 0, 9)])
+    .validate() fails :unknown_customer("nobody")
+  expect Request { ..revising([], []), contracts: [] }.validate() fails :unknown_customer("polar")
+
+  var request = revising([], [])
+  request.contracts[1].antennas = ["east"]
+  expect request.validate() fails :unknown_antenna("east")
+}
