@@ -35,16 +35,19 @@ pub fn Revision.contacts_in_order(self) -> List<Contact> {
 
 pub fn Revision.passes_in_order(self) -> List<Pass> { @passes.sorted_by(pass => pass.time.start) }
 
+pub fn Request.contract_of(self, customer: Id) -> read Contract {
+  @contracts.first_where(terms => terms.customer == customer)
+    else fail Problem.unknown_customer(customer)
+}
+
 // Checks the customers, the ids and the revision. `Station.new` checks the schedule.
 pub fn Request.validate(self) {
   if first_repeat(@contracts.map(terms => terms.customer)) is some(id) {
     fail Problem.repeated_customer(id)
   }
 
-  customers = Set.of(@contracts.map(terms => terms.customer))
-  for id in @reservations.map(contact => contact.customer) + [@revision.customer] {
-    if not customers.has(id) { fail Problem.unknown_customer(id) }
-  }
+  _ = @contract_of(@revision.customer)
+  for contact in @reservations { _ = @contract_of(contact.customer) }
 
   // A mistake here would otherwise only show on the day that someone has to be moved.
   for id in @contracts.flat_map(terms => terms.antennas) {

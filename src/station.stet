@@ -1,15 +1,19 @@
 // The schedule of all the antennas.
+import json { Json }
 import ./problem { Problem }
 import ./timeline { Antenna, Contact, Id, Timeline }
 
 // Each antenna has one timeline, so contacts that are apart there are apart on the antenna.
 pub type Station { pub readonly timelines: List<Timeline> }
+  // allow(slow-guard): a Station is written as JSON, but never read.
   claim every later in 0..@timelines.size {
     every earlier in 0..later {
       @timelines[earlier].antenna.id != @timelines[later].antenna.id
     }
   }
   claim every method { @has_antennas((old @timelines).map(line => line.antenna)) }
+
+pub Station is Json
 
 pub spec fn Station.has_antennas(self, antennas: [Antenna]) -> Bool {
   @timelines.size == antennas.size

@@ -1,0 +1,51 @@
+// What a revision does to a contact.
+import json { Json }
+import ./request { Pass }
+import ./span { Instant, Seconds, Span }
+import ./timeline { Contact, Id }
+
+// Where and when a contact is now.
+pub data Slot { antenna: Id, time: Span }
+
+pub type Reason = no_pass | pass_has_begun | no_room
+pub data Cancellation { reason: Reason }
+
+pub type Outcome =
+  | unchanged
+  | too_late                // the booking stands, because it or its pass had begun
+  | free_shift(Slot)        // moved within tolerance
+  | paid_move(Slot)         // moved beyond tolerance
+  | canceled(Cancellation)  // the customer's doing, so it's billable
+  | refused                 // the station has no room for a shift within tolerance
+
+pub Outcome is Json { tag = :member("kind") }
+
+// `booked` is the contact as it was, and `pass` is the revised pass that it was paired with.
+pub data Change { booked: Contact, pass: Pass?, outcome: Outcome }
+
+// Decides what becomes of a booking unless room is found for it at its new time.
+pub fn Change.new(booked: Contact, pass: Pass?, tolerance: Seconds, now: Instant) -> Change {
+  Change { booked, pass, outcome: outcome_without_room(booked.time, pass?.time, tolerance, now) }
+}
+
+fn outcome_without_room(booked: Span, revised: Span?, tolerance: Seconds, now: Instant) -> Outcome {
+  if revised == booked { return :unchanged }
+  if booked.start <= now { return :too_late }
+
+  time = revised else return :canceled(Cancellation { reason: :no_pass })
+  is_free = booked.shift_to(time) <= tolerance
+  if time.start <= now {
+    if is_free { :too_late } else { :canceled(Cancellation { reason: :pass_has_begun }) }
+  } else {
+    if is_free { :refused } else { :canceled(Cancellation { reason: :no_room }) }
+  }
+}
+
+// Returns where the contact is after the change, or none if it's off the schedule.
+pub fn Change.slot(self) -> Slot? {
+  match @outcome {
+    :unchanged | :too_late => Slot { antenna: @booked.antenna, time: @booked.time }
+    :free_shift(slot) | :paid_move(slot) => slot
+    :canceled(_) | :refused => none
+  }
+}
