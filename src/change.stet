@@ -10,13 +10,19 @@ pub data Slot { antenna: Id, time: Span }
 pub type Reason = no_pass | pass_has_begun | no_room
 pub data Cancellation { reason: Reason }
 
+// `by` is the booking that needed the time.
+pub data Displacement { by: Id }
+pub data Reassignment { by: Id, antenna: Id }
+
 pub type Outcome =
   | unchanged
-  | too_late                // the booking stands, because it or its pass had begun
-  | free_shift(Slot)        // moved within tolerance
-  | paid_move(Slot)         // moved beyond tolerance
-  | canceled(Cancellation)  // the customer's doing, so it's billable
-  | refused                 // the station has no room for a shift within tolerance
+  | too_late                  // the booking stands, because it or its pass had begun
+  | free_shift(Slot)          // moved within tolerance
+  | paid_move(Slot)           // moved beyond tolerance
+  | canceled(Cancellation)    // the customer's doing, so it's billable
+  | refused                   // the station has no room for a shift within tolerance
+  | reassigned(Reassignment)  // a reservation keeps its time, on another antenna
+  | displaced(Displacement)   // a reservation loses its time
 
 pub Outcome is Json { tag = :member("kind") }
 
@@ -46,6 +52,7 @@ pub fn Change.slot(self) -> Slot? {
   match @outcome {
     :unchanged | :too_late => Slot { antenna: @booked.antenna, time: @booked.time }
     :free_shift(slot) | :paid_move(slot) => slot
-    :canceled(_) | :refused => none
+    :reassigned(Reassignment { antenna, .. }) => Slot { antenna, time: @booked.time }
+    :canceled(_) | :refused | :displaced(_) => none
   }
 }

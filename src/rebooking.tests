@@ -1,5 +1,6 @@
-import ./change { Outcome, Reason }
+import ./change { Cancellation, Displacement, Outcome, Reason, Reassignment, Slot }
 import ./samples { at, between, reservation, revising }
+import ./timeline { Id }
 
 fn outcomes(request: Request) -> List<Outcome> {
   reconcile(request).changes.map(change => change.outcome)
@@ -56,4 +57,72 @@ test "nothing is moved into the past" {
   expect outcomes(revising([-7190], [-7199])) == [:free_shift(slot("north", -7199))]
   expect outcomes(revising([-7190], [-7200])) == [:too_late]
   expect outcomes(revising([-7190], [-7300])) == [canceled(:pass_has_begun)]
+}
+
+fn displaced(by: Id) -> Outcome { :displaced(Displacement { by }) }
+
+fn reassigned(by: Id, antenna: Id) -> Outcome { :reassigned(Reassignment { by, antenna }) }
+
+test "a lower priority gives way, even if only the turnaround is in the way" {
+  request = revising([0], [1], [reservation("r", "low", "north", 660, 1200)])
+  expect outcomes(request) == [:free_shift(slot("north", 1)), displaced("b0")]
+}
+
+test "a free antenna is used before anyone is displaced" {
+  var request = revising([0], [1], [reservation("r", "low", "north", 660, 1200)])
+  request.contracts[0].antennas = ["south"]
+  expect outcomes(request) == [:free_shift(slot("south", 1))]
+}
+
+test "nobody is displaced unless everyone in the way can be" {
+  request = revising(
+    [0],
+    [1000],
+    [reservation("r1", "low", "north", 900, 1200), reservation("r2", "peer", "north", 1500, 1800)],
+  )
+  expect outcomes(request) == [canceled(:no_room)]
+  expect reconcile(request).schedule.timelines[0].contacts == request.reservations
+}
+
+test "a reservation is protected just before it starts" {
+  var request = revising([0], [1], [reservation("r", "low", "north", 660, 1200)])
+  request.contracts[1].protection_seconds = 7860
+  expect outcomes(request) == [:refused]
+  request.contracts[1].protection_seconds = 7859
+  expect outcomes(request) == [:free_shift(slot("north", 1)), displaced("b0")]
+}
+
+test "a reservation that's under way is never displaced" {
+  request = revising([-6000], [-7000], [reservation("r", "low", "north", -7200, -6600)])
+  expect outcomes(request) == [canceled(:no_room)]
+}
+
+test "the antenna that's cleared has the lowest priority in the way, then the fewest seconds" {
+  var request = revising(
+    [0],
+    [1000],
+    [
+      reservation("short", "peer", "north", 1000, 1100),
+      reservation("long", "low", "south", 1000, 1900),
+      reservation("medium", "low", "west", 1000, 1500),
+    ],
+  )
+  request.contracts[0].priority = 9
+  request.contracts[0].antennas = ["south", "west"]
+  expect outcomes(request) == [:paid_move(slot("west", 1000)), displaced("b0")]
+}
+
+test "the higher of two displaced customers gets the one free antenna" {
+  var request = revising(
+    [0],
+    [1000],
+    [reservation("r1", "low", "north", 900, 1200), reservation("r2", "peer", "north", 1260, 1800)],
+  )
+  request.antennas[1].turnaround_seconds = 61
+  request.contracts[0].priority = 9
+  request.contracts[1].priority = Int.min_value()
+  request.contracts[1].antennas = ["south"]
+  request.contracts[2].antennas = ["south"]
+  expect reconcile(request).changes[1..].map(change => (change.booked.id, change.outcome))
+    == [("r2", reassigned("b0", "south")), ("r1", displaced("b0"))]
 }

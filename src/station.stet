@@ -1,6 +1,7 @@
 // The schedule of all the antennas.
 import json { Json }
 import ./problem { Problem }
+import ./span { Span }
 import ./timeline { Antenna, Contact, Id, Timeline }
 
 // Each antenna has one timeline, so contacts that are apart there are apart on the antenna.
@@ -44,6 +45,10 @@ fn Station.load(edit self, contact: Contact) {
     other = @timelines[index].in_the_way(contact.time)[0]
     fail Problem.contacts_too_close(other.id, contact.id)
   }
+}
+
+pub fn Station.in_the_way(self, antenna: Id, time: Span) -> [Contact] {
+  @timelines[@index_of(antenna)].in_the_way(time)
 }
 
 // Frees the time of a contact that's on the schedule.

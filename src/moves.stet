@@ -1,0 +1,82 @@
+// Moves contacts on the schedule.
+import ./change { Cancellation, Change, Displacement, Reassignment, Slot }
+import ./priority
+import ./request { Request }
+import ./station { Station }
+import ./timeline { Contact, Id }
+
+// Moves each booking that room can be found for, and returns the reservations that this displaces.
+pub fn move_bookings(
+  request: Request,
+  edit schedule: Station,
+  edit changes: List<Change>,
+) -> List<Change> {
+  // The old times are all freed first, so that no pass is blocked by a booking that's leaving.
+  for change in changes {
+    if change.slot() is none { schedule.release(change.booked) }
+  }
+
+  // The contract promises the free shifts, so they choose before the paid moves.
+  var displaced = List<Change>()
+  for edit change in changes {
+    if change.outcome is not :refused { continue }
+    slot = make_room(request, edit schedule, change, edit displaced) else continue
+    change.outcome = :free_shift(slot)
+  }
+
+  for edit change in changes {
+    if change.outcome is not :canceled(Cancellation { reason: :no_room }) { continue }
+    slot = make_room(request, edit schedule, change, edit displaced) else continue
+    change.outcome = :paid_move(slot)
+  }
+
+  displaced
+}
+
+// Books the contact at its revised time, if it can. It uses priority only if no antenna is free.
+fn make_room(
+  request: Request,
+  edit schedule: Station,
+  change: Change,
+  edit displaced: List<Change>,
+) -> Slot? {
+  time = change.pass?.time else panic("only a paired booking is moved")
+  wanted = Contact { ..change.booked, time }
+  antennas = antennas_for(request, wanted)
+  if schedule.place(wanted, antennas) is some(antenna) { return Slot { antenna, time } }
+
+  clearance = try priority.choose_clearance(request, schedule, time, antennas)
+  for contact in clearance.contacts {
+    schedule.release(contact)
+    displaced.push(Change {
+      booked: contact,
+      pass: none,
+      outcome: :displaced(Displacement { by: wanted.id }),
+    })
+  }
+
+  antenna = schedule.place(wanted, [clearance.antenna]) else panic("the antenna was just cleared")
+  Slot { antenna, time }
+}
+
+// Gives each displaced reservation its time back on a free antenna, if there is one. The highest
+// priority chooses first, and then the earliest. None of them displaces another.
+pub fn reassign(request: Request, edit schedule: Station, displaced: [Change]) -> List<Change> {
+  // ~ reverses the order as - would, but can't overflow.
+  var changes = displaced.sorted_by(
+    change => (~request.contract_of(change.booked.customer).priority, change.booked.time.start)
+  )
+  for edit change in changes {
+    :displaced(Displacement { by }) = change.outcome else panic("these were all displaced")
+    antenna = schedule.place(change.booked, antennas_for(request, change.booked)) else continue
+    change.outcome = :reassigned(Reassignment { by, antenna })
+  }
+
+  changes
+}
+
+// The antenna that was booked comes first, whether or not the contract lists it.
+fn antennas_for(request: Request, contact: Contact) -> List<Id> {
+  others = request.contract_of(contact.customer).antennas.filter(id => id != contact.antenna)
+  [contact.antenna] + others
+}

@@ -1,0 +1,41 @@
+// Who may be displaced to make room for a revised pass.
+import ./request { Request }
+import ./span { Span, seconds_between }
+import ./station { Station }
+import ./timeline { Contact, Id }
+
+// The contacts that have to leave an antenna.
+pub data Clearance { antenna: Id, contacts: List<Contact> }
+
+// A contact that has begun is protected under every contract.
+pub fn may_displace(request: Request, contact: Contact) -> Bool {
+  holder = request.contract_of(contact.customer)
+  holder.priority < request.contract_of(request.revision.customer).priority
+    and seconds_between(request.revision.received_at, contact.time.start)
+      > holder.protection_seconds
+}
+
+// Chooses which of these antennas to clear: the one whose most important contact has the lowest
+// priority, then the one with the fewest seconds in the way, and then the first.
+pub fn choose_clearance(
+  request: Request,
+  schedule: Station,
+  time: Span,
+  antennas: [Id],
+) -> Clearance? {
+  var best: Clearance? = none, least_harm = (0, 0)
+  for antenna in antennas {
+    contacts = schedule.in_the_way(antenna, time)
+    if not contacts.all(contact => may_displace(request, contact)) { continue }
+
+    top_priority = contacts.map(contact => request.contract_of(contact.customer).priority).max()
+      else panic("an antenna is only cleared if none is free")
+    harm = (top_priority, contacts.sum(contact => contact.time.seconds()))
+    if best is none or harm < least_harm {
+      best = Clearance { antenna, contacts: copy contacts }
+      least_harm = harm
+    }
+  }
+
+  best
+}
