@@ -1,6 +1,7 @@
 // The library's entry point: `reconcile` turns a Request into a Reconciliation. It uses no ports,
 // so the same request always gets the same answer.
 import json { Json }
+import ./billing { Line }
 import ./change { Change }
 import ./contract { Contract }
 import ./moves
@@ -9,12 +10,12 @@ import ./request { Pass, Request, Revision }
 import ./station { Station }
 
 pub data Reconciliation is Json {
-  changes: List<Change>,  // each booking in order of time, then each reservation that gave way
+  lines: List<Line>,  // each booking in order of time, then each reservation that gave way
   unpaired_passes: List<Pass>,  // these aren't booked
   schedule: Station,
 }
 
-// Fails with a Problem if the request contradicts itself.
+// Fails with a Problem if the request contradicts itself, or with AmountTooLarge.
 pub fn reconcile(request: Request) -> Reconciliation uses nothing {
   claim if succeeds { result.schedule.has_antennas(request.antennas) }
 
@@ -25,10 +26,17 @@ pub fn reconcile(request: Request) -> Reconciliation uses nothing {
   var changes = pair_bookings(revision, terms)
   displaced = moves.move_bookings(request, edit schedule, edit changes)
   changes += moves.reassign(request, edit schedule, displaced)
+  lines = changes.map(
+    change => billing.bill(
+      change,
+      request.contract_of(change.booked.customer),
+      revision.received_at,
+    )
+  )
 
   paired = Set.of(changes.filter_map(change => change.pass?.id))
   unpaired_passes = revision.passes_in_order().filter(pass => not paired.has(pass.id))
-  Reconciliation { changes, unpaired_passes, schedule }
+  Reconciliation { lines, unpaired_passes, schedule }
 }
 
 fn pair_bookings(revision: Revision, terms: Contract) -> List<Change> {

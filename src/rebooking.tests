@@ -3,7 +3,7 @@ import ./samples { at, between, reservation, revising }
 import ./timeline { Id }
 
 fn outcomes(request: Request) -> List<Outcome> {
-  reconcile(request).changes.map(change => change.outcome)
+  reconcile(request).lines.map(line => line.change.outcome)
 }
 
 fn slot(antenna: Id, start: Int) -> Slot { Slot { antenna, time: between(start, start + 600) } }
@@ -19,7 +19,7 @@ test "a shift is free up to the tolerance, in either direction" {
 
 test "a booking with no pass is canceled, and a pass with no booking isn't booked" {
   result = reconcile(revising([0], [6000]))
-  expect result.changes.map(change => change.outcome) == [canceled(:no_pass)]
+  expect result.lines.map(line => line.change.outcome) == [canceled(:no_pass)]
   expect result.unpaired_passes.map(pass => pass.id) == ["p6000"]
   expect result.schedule.timelines.all(line => line.contacts.is_empty())
 }
@@ -123,6 +123,6 @@ test "the higher of two displaced customers gets the one free antenna" {
   request.contracts[1].priority = Int.min_value()
   request.contracts[1].antennas = ["south"]
   request.contracts[2].antennas = ["south"]
-  expect reconcile(request).changes[1..].map(change => (change.booked.id, change.outcome))
+  expect reconcile(request).lines[1..].map(line => (line.change.booked.id, line.change.outcome))
     == [("r2", reassigned("b0", "south")), ("r1", displaced("b0"))]
 }

@@ -1,0 +1,37 @@
+// What each change costs or earns the customer whose contact it was.
+import json { Json }
+import ./change { Change }
+import ./contract { Contract, Money }
+import ./span { Instant, Seconds, seconds_between }
+
+pub data Charges {
+  airtime: Money = 0,  // the contact's whole price now, which replaces its old one
+  change_fee: Money = 0,
+  cancellation_fee: Money = 0,
+  credit: Money = 0,
+  paid_seconds: Seconds = 0,    // the share of a canceled booking that its fee pays for
+  waived_seconds: Seconds = 0,  // time that the station took, which comes off the minimum
+}
+
+pub data Line is Json { change: Change, charges: Charges }
+
+pub fn bill(take change: Change, terms: Contract, now: Instant) -> Line {
+  seconds = change.booked.time.seconds()
+  notice = seconds_between(now, change.booked.time.start)
+  charges = match change.outcome {
+    :unchanged | :too_late | :reassigned(_) => Charges { airtime: terms.price(seconds) }
+    :free_shift(slot) => Charges { airtime: terms.price(slot.time.seconds()) }
+    :paid_move(slot) => Charges {
+      airtime: terms.price(slot.time.seconds()),
+      change_fee: terms.change_fee,
+    }
+    :canceled(_) => Charges {
+      cancellation_fee: terms.cancellation_fee(seconds, notice),
+      paid_seconds: (seconds * terms.cancellation_percent(notice)).ceil_div(100),
+    }
+    :refused => Charges { waived_seconds: seconds }
+    :displaced(_) => Charges { credit: terms.displacement_credit(seconds), waived_seconds: seconds }
+  }
+
+  Line { change, charges }
+}
