@@ -1,4 +1,5 @@
 // The ways in which a request can contradict itself.
+import time { YearMonth }
 import ./timeline { Id }
 
 pub type Problem =
@@ -6,6 +7,7 @@ pub type Problem =
   | repeated_customer(Id)
   | repeated_contact(Id)
   | repeated_pass(Id)
+  | repeated_month(Id, YearMonth)
   | unknown_antenna(Id)
   | unknown_customer(Id)
   | contacts_too_close(Id, Id)
@@ -19,6 +21,7 @@ pub Problem is Shown {
       :repeated_customer(id) => "customer {id} has two contracts"
       :repeated_contact(id) => "two bookings or reservations have the id {id}"
       :repeated_pass(id) => "two passes have the id {id}"
+      :repeated_month(id, month) => "earlier time for {id} in {month} is listed twice"
       :unknown_antenna(id) => "there's no antenna {id}"
       :unknown_customer(id) => "customer {id} has no contract"
       :contacts_too_close(a, b) =>

@@ -7,11 +7,13 @@ import ./contract { Contract }
 import ./moves
 import ./pairing
 import ./request { Pass, Request, Revision }
+import ./statement { Statement }
 import ./station { Station }
 
 pub data Reconciliation is Json {
   lines: List<Line>,  // each booking in order of time, then each reservation that gave way
   unpaired_passes: List<Pass>,  // these aren't booked
+  statements: List<Statement>,
   schedule: Station,
 }
 
@@ -36,7 +38,8 @@ pub fn reconcile(request: Request) -> Reconciliation uses nothing {
 
   paired = Set.of(changes.filter_map(change => change.pass?.id))
   unpaired_passes = revision.passes_in_order().filter(pass => not paired.has(pass.id))
-  Reconciliation { lines, unpaired_passes, schedule }
+  statements = statement.statements(request, schedule, lines)
+  Reconciliation { lines, unpaired_passes, statements, schedule }
 }
 
 fn pair_bookings(revision: Revision, terms: Contract) -> List<Change> {

@@ -1,5 +1,6 @@
 // What the scheduler supplies.
 import json { Json }
+import time { YearMonth }
 import ./contract { Contract }
 import ./problem { Problem }
 import ./span { Instant, Seconds, Span }
@@ -18,6 +19,14 @@ pub data Revision is Json {
   pairing_window_seconds: Seconds = 2700,
 }
 
+// Time that counts toward a month's minimum, but isn't among the bookings or the reservations.
+pub data EarlierTime is Json {
+  customer: Id,
+  month: YearMonth,
+  paid_seconds: Seconds = 0,    // contacts that are over, and paid cancellations
+  waived_seconds: Seconds = 0,  // time that the station took away
+}
+
 pub data Request is Json {
   antennas: List<Antenna>,
   contracts: List<Contract>,
@@ -25,6 +34,7 @@ pub data Request is Json {
   // Every other contact on the antennas. It's required, since leaving it out would double-book
   // them.
   reservations: List<Contact>,
+  earlier: List<EarlierTime> = [],
 }
 
 pub fn Revision.contacts_in_order(self) -> List<Contact> {
@@ -48,6 +58,10 @@ pub fn Request.validate(self) {
 
   _ = @contract_of(@revision.customer)
   for contact in @reservations { _ = @contract_of(contact.customer) }
+  for row in @earlier { _ = @contract_of(row.customer) }
+  if first_repeat(@earlier.map(row => (row.customer, row.month))) is some((id, month)) {
+    fail Problem.repeated_month(id, month)
+  }
 
   // A mistake here would otherwise only show on the day that someone has to be moved.
   for id in @contracts.flat_map(terms => terms.antennas) {
@@ -72,8 +86,8 @@ fn Revision.validate(self) {
   }
 }
 
-fn first_repeat(ids: [Id]) -> Id? {
-  var seen = Set<Id>()
+fn first_repeat<T: Key + Copy + Owned>(ids: [T]) -> T? {
+  var seen = Set<T>()
   for id in ids {
     if seen.has(id) { return id }
     seen.add(id)
