@@ -1,0 +1,297 @@
+// Compares `reconcile` with a slow, plain model, on small and crowded stations. The model takes the
+// pairs from the real answer, since pairing.tests compares those with every alternative.
+import random
+import ./billing { Charges }
+import ./change { Cancellation, Change, Displacement, Outcome, Reassignment, Slot }
+import ./contract { CancellationTier, Contract, Money }
+import ./rebooking { Reconciliation, reconcile }
+import ./request { Booking, Pass, Request, Revision }
+import ./samples { at, between }
+import ./span { Span }
+import ./timeline { Antenna, Contact, Id }
+
+// Times run from 100 seconds before February, so that they fall in two months.
+const origin = 24 * 86_400 - 100
+
+fn random_request(seed: u64) -> Request {
+  var rng = random.new(seed)
+  var antennas = List<Antenna>(), contracts = List<Contract>()
+  for n in 0..3 {
+    antennas.push(Antenna { id: "a{n}", turnaround_seconds: rng.below(5) })
+  }
+
+  for n in 0..4 { contracts.push(random_contract(edit rng, "c{n}")) }
+
+  var revision = Revision {
+    customer: "c0",
+    received_at: at(origin + rng.below(40)),
+    bookings: [],
+    passes: [],
+    pairing_window_seconds: rng.below(30),
+  }
+
+  for n, time in random_spans(edit rng, 5, 30) {
+    if rng.below(4) == 0 { continue }
+    revision.bookings.push(Booking { id: "b{n}", antenna: "a{rng.below(3)}", time })
+  }
+
+  for n, time in random_spans(edit rng, 0, 30) { revision.passes.push(Pass { id: "p{n}", time }) }
+  var request = Request { antennas, contracts, revision, reservations: [] }
+  for antenna in antennas {
+    for n, time in random_spans(edit rng, 5, 8) {
+      if not in_the_way(request, booked(request), antenna.id, time).is_empty() { continue }
+      request.reservations.push(Contact {
+        id: "{antenna.id}r{n}",
+        customer: "c{rng.below(4)}",
+        antenna: antenna.id,
+        time,
+      })
+    }
+  }
+
+  rng.shuffle(edit request.revision.bookings)
+  rng.shuffle(edit request.revision.passes)
+  rng.shuffle(edit request.reservations)
+  request
+}
+
+fn random_contract(edit rng: random.Rng, customer: Id) -> Contract {
+  var antennas = List<Id>(), cancellation = List<CancellationTier>()
+  for _ in 0..rng.below(4) { antennas.push("a{rng.below(3)}") }
+  for _ in 0..rng.below(3) {
+    cancellation.push(CancellationTier {
+      notice_under_seconds: rng.below(200),
+      percent: rng.below(101),
+    })
+  }
+
+  Contract {
+    customer,
+    priority: if customer == "c0" { 2 } else { rng.below(4) },
+    rate_per_minute: Money.units(rng.below(999)),
+    tolerance_seconds: rng.below(12),
+    change_fee: Money.units(rng.below(99)),
+    cancellation,
+    displacement_credit_percent: rng.below(200),
+    protection_seconds: rng.below(40),
+    monthly_minimum_seconds: rng.below(100),
+    antennas,
+  }
+}
+
+fn random_spans(edit rng: random.Rng, least_gap: Int, extra_gap: Int) -> List<Span> {
+  var spans = List<Span>(), end = origin
+  while end < origin + 200 {
+    start = end + least_gap + rng.below(extra_gap)
+    end = start + 1 + rng.below(15)
+    spans.push(between(start, end))
+  }
+
+  spans
+}
+
+fn booked(request: Request) -> List<Contact> {
+  request.revision.bookings.map(b => Contact {
+    id: b.id,
+    customer: "c0",
+    antenna: b.antenna,
+    time: b.time,
+  })
+}
+
+fn terms_of(request: Request, contact: Contact) -> Contract {
+  request.contracts.filter(terms => terms.customer == contact.customer)[0]
+}
+
+fn length(time: Span) -> Int { Int(time.end) - Int(time.start) }
+
+fn notice(request: Request, time: Span) -> Int {
+  Int(time.start) - Int(request.revision.received_at)
+}
+
+fn in_the_way(request: Request, contacts: [Contact], antenna: Id, time: Span) -> List<Contact> {
+  gap = request.antennas.filter(found => found.id == antenna)[0].turnaround_seconds
+  contacts.filter(
+    other => other.antenna == antenna
+      and Int(other.time.start) < Int(time.end) + gap
+      and Int(time.start) < Int(other.time.end) + gap
+  )
+}
+
+fn is_free_shift(request: Request, was: Span, now: Span) -> Bool {
+  tolerance = request.contracts[0].tolerance_seconds
+  (Int(was.start) - Int(now.start)).abs() <= tolerance
+    and (Int(was.end) - Int(now.end)).abs() <= tolerance
+}
+
+type Model {
+  contacts: List<Contact>,
+  outcomes: Map<Id, Outcome> = Map(),
+  bumped: List<(Contact, Id)> = [],
+}
+
+// An empty antenna has no priority in the way, and so sorts first.
+fn Model.book(edit self, request: Request, contact: Contact, may_displace: Bool) -> Id? {
+  antennas = ([contact.antenna] + terms_of(request, contact).antennas).filter(
+    antenna => in_the_way(request, @contacts, antenna, contact.time).all(
+      other => may_displace
+        and terms_of(request, other).priority < 2
+        and notice(request, other.time) > terms_of(request, other).protection_seconds
+    )
+  )
+  antenna = try antennas.min_by(antenna => {
+    others = in_the_way(request, @contacts, antenna, contact.time)
+    (
+      others.map(other => terms_of(request, other).priority).max() else -1,
+      others.sum(other => length(other.time)),
+    )
+  })
+
+  for other in in_the_way(request, @contacts, antenna, contact.time)
+      .sorted_by(other => other.time.start) {
+    @contacts.retain(kept => kept.id != other.id)
+    @bumped.push((other, contact.id))
+  }
+
+  @contacts.push(Contact { ..contact, antenna })
+  antenna
+}
+
+fn run_model(request: Request, pairs: Map<Id, Span>) -> Model {
+  var model = Model { contacts: request.reservations }, movers = List<(Bool, Contact)>()
+  for booking in booked(request) {
+    pass = pairs.get(booking.id)
+    is_free = pass is some(time) and is_free_shift(request, booking.time, time)
+    has_begun = pass is some(time) and notice(request, time) <= 0
+    if pass == booking.time or notice(request, booking.time) <= 0 or (is_free and has_begun) {
+      model.contacts.push(booking)
+      model.outcomes[booking.id] = if pass == booking.time { :unchanged } else { :too_late }
+    } else if pass is some(time) and not has_begun {
+      movers.push((is_free, Contact { ..booking, time }))
+    } else {
+      model.outcomes[booking.id] =
+        :canceled(Cancellation { reason: if has_begun { :pass_has_begun } else { :no_pass } })
+    }
+  }
+
+  for (is_free, contact) in movers.sorted_by(
+    ((is_free, contact)) => (not is_free, contact.time.start)
+  ) {
+    slot = model.book(request, contact, true).map(antenna => Slot { antenna, time: contact.time })
+    model.outcomes[contact.id] = match slot {
+      some(found) => if is_free { :free_shift(found) } else { :paid_move(found) }
+      none => if is_free { :refused } else { :canceled(Cancellation { reason: :no_room }) }
+    }
+  }
+
+  for (contact, by) in model.bumped.sorted_by(
+    ((contact, _)) => (-terms_of(request, contact).priority, contact.time.start)
+  ) {
+    model.outcomes[contact.id] = match model.book(request, contact, false) {
+      some(antenna) => :reassigned(Reassignment { by, antenna })
+      none => :displaced(Displacement { by })
+    }
+  }
+
+  model
+}
+
+fn cost(terms: Contract, seconds: Int, percent: Int) -> Money {
+  Money.units((terms.rate_per_minute.units * seconds * percent + 3000) / 6000)
+}
+
+fn Model.charges(self, request: Request, was: Contact) -> Charges {
+  terms = terms_of(request, was)
+  seconds = length(was.time)
+  outcome = @outcomes[was.id]
+  var charges = Charges {}
+  for now in @contacts.filter(contact => contact.id == was.id) {
+    charges.airtime = cost(terms, length(now.time), 100)
+  }
+
+  if outcome is :paid_move(_) { charges.change_fee = terms.change_fee }
+  if outcome is :refused | :displaced(_) { charges.waived_seconds = seconds }
+  if outcome is :displaced(_) {
+    charges.credit = cost(terms, seconds, terms.displacement_credit_percent)
+  }
+
+  if outcome is :canceled(_) {
+    tiers = terms.cancellation.filter(tier => notice(request, was.time) < tier.notice_under_seconds)
+    percent = tiers.map(tier => tier.percent).max() else 0
+    charges.cancellation_fee = cost(terms, seconds, percent)
+    charges.paid_seconds = (seconds * percent + 99) / 100
+  }
+
+  charges
+}
+
+fn is_in(contact: Contact, customer: Id, month: Int) -> Bool {
+  contact.customer == customer
+    and month == if contact.time.start < at(origin + 100) { 1 } else { 2 }
+}
+
+fn check_against_model(request: Request) -> Reconciliation {
+  result = reconcile(request)
+  pairs = Map.of_pairs(
+    result.lines.filter_map(
+      line => line.change.pass.map(pass => (line.change.booked.id, pass.time))
+    )
+  )
+  model = run_model(request, pairs)
+  before = booked(request) + request.reservations
+  after = result.schedule.timelines.flat_map(timeline => timeline.contacts)
+
+  expect after.sorted_by(contact => contact.id) == model.contacts.sorted_by(contact => contact.id)
+  expect Map.of(result.lines, line => (line.change.booked.id, line.change.outcome))
+    == model.outcomes
+  expect result.lines.size == model.outcomes.size
+  expect result.unpaired_passes.size + pairs.size == request.revision.passes.size
+  for line in result.lines {
+    expect before.has(line.change.booked)
+    expect line.charges == model.charges(request, line.change.booked)
+  }
+
+  // No booking vanishes, whatever the model says.
+  for contact in before {
+    expect after.has(contact) or result.lines.any(line => line.change.booked == contact)
+  }
+
+  for row in result.statements {
+    changed =
+      before.filter(was => is_in(was, row.customer, row.month.month) and model.outcomes.has(was.id))
+    charges = changed.map(was => model.charges(request, was))
+    met = after
+        .filter(now => is_in(now, row.customer, row.month.month))
+        .sum(now => length(now.time))
+      + charges.sum(one => one.paid_seconds + one.waived_seconds)
+    expect row.shortfall_seconds == max(row.minimum_seconds - met, 0)
+    expect row.fees == charges.sum(one => one.change_fee + one.cancellation_fee)
+    expect row.credits == charges.sum(one => one.credit)
+  }
+
+  expect result.statements.sum(row => row.credits) == result.lines.sum(line => line.charges.credit)
+  result
+}
+
+test "reconcile agrees with the model" (seed: u64) { _ = check_against_model(random_request(seed)) }
+
+fn kind(outcome: Outcome) -> Text {
+  match outcome {
+    :unchanged | :too_late | :refused | :canceled(_) => "{outcome}"
+    :free_shift(_) => "free shift"
+    :paid_move(_) => "paid move"
+    :reassigned(_) => "reassigned"
+    :displaced(_) => "displaced"
+  }
+}
+
+test "the random stations reach every outcome and every reason" {
+  var seen = Set<Text>()
+  for seed in 0..500 {
+    for line in check_against_model(random_request(u64(seed))).lines {
+      seen.add(kind(line.change.outcome))
+    }
+  }
+
+  expect seen.size == 10
+}
