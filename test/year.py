@@ -1,0 +1,93 @@
+#!/usr/bin/env python3
+# Revises a year of passes at a full station, and checks the rules on the JSON that's printed.
+import json
+import os
+import subprocess
+from datetime import datetime, timedelta, timezone
+
+ANTENNAS = [f"a{n}" for n in range(10)]
+CUSTOMERS = 50
+TURNAROUND = 120
+TOLERANCE = 60
+SLOT = 720  # Ten minutes and a turnaround, so every antenna is full.
+SLOTS = 365 * 86400 // SLOT
+NEW_YEAR = datetime(2027, 1, 1, tzinfo=timezone.utc)
+
+
+def text(second):
+    return (NEW_YEAR + timedelta(seconds=second)).strftime("%Y-%m-%dT%H:%M:%SZ")
+
+
+def second(written):
+    return int((datetime.fromisoformat(written.replace("Z", "+00:00")) - NEW_YEAR).total_seconds())
+
+
+def span(start):
+    return {"start": text(start), "end": text(start + 600)}
+
+
+def make_request():
+    bookings, passes, reservations = [], [], []
+    for slot in range(SLOTS):
+        time = span(slot * SLOT)
+        for index, antenna in enumerate(ANTENNAS):
+            contact = {"id": f"{antenna}-{slot}", "antenna": antenna, "time": time}
+            if slot % 8 == 0 and index == 0:
+                bookings.append(contact)
+                passes.append({"id": f"p{slot}", "time": span(slot * SLOT + slot // 8 % 200)})
+            else:
+                reservations.append({**contact, "customer": f"c{(slot * 7 + index) % CUSTOMERS}"})
+
+    contracts = [
+        {
+            "customer": f"c{n}",
+            "priority": n % 5,
+            "rate_per_minute": 6,
+            "tolerance_seconds": TOLERANCE,
+            "change_fee": 15,
+            "cancellation": [{"notice_under_seconds": 10**8, "percent": 50}],
+            "displacement_credit_percent": 25,
+            "antennas": ANTENNAS[: n % 10],
+        }
+        for n in range(CUSTOMERS)
+    ]
+    return {
+        "antennas": [{"id": name, "turnaround_seconds": TURNAROUND} for name in ANTENNAS],
+        "contracts": contracts,
+        "revision": {"customer": "c2", "received_at": text(-1), "bookings": bookings, "passes": passes},
+        "reservations": reservations,
+    }
+
+
+def check(result):
+    scheduled = set()
+    for timeline in result["schedule"]["timelines"]:
+        contacts = timeline["contacts"]
+        scheduled.update(contact["id"] for contact in contacts)
+        for earlier, later in zip(contacts, contacts[1:]):
+            assert second(earlier["time"]["end"]) + TURNAROUND <= second(later["time"]["start"]), later
+
+    kinds, lost = set(), 0
+    for line in result["lines"]:
+        change, charges = line["change"], line["charges"]
+        kind, booked = change["outcome"]["kind"], change["booked"]
+        kinds.add(kind)
+        fees = charges["change_fee"] + charges["cancellation_fee"]
+        if "pass" in change:
+            shift = second(change["pass"]["time"]["start"]) - second(booked["time"]["start"])
+            assert (fees == 0) == (shift <= TOLERANCE), line
+        if kind in ("refused", "displaced"):
+            assert fees == charges["airtime"] == 0 and charges["waived_seconds"] == 600, line
+        is_lost = kind in ("refused", "displaced", "canceled")
+        assert is_lost == (booked["id"] not in scheduled), line
+        lost += is_lost
+
+    assert len(scheduled) + lost == SLOTS * len(ANTENNAS)
+    assert kinds >= {"unchanged", "free_shift", "paid_move", "canceled", "refused", "displaced"}, kinds
+
+
+with open("year.json", "w") as file:
+    json.dump(make_request(), file)
+
+printed = subprocess.run([os.environ["PROGRAM"], "--json", "year.json"], stdout=subprocess.PIPE, check=True)
+check(json.loads(printed.stdout))
