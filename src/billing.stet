@@ -2,6 +2,7 @@
 import json { Json }
 import ./change { Change }
 import ./contract { Contract, Money }
+import ./promises { is_billed_by }
 import ./span { Instant, Seconds, seconds_between }
 
 pub data Charges {
@@ -16,6 +17,8 @@ pub data Charges {
 pub data Line is Json { change: Change, charges: Charges }
 
 pub fn bill(take change: Change, terms: Contract, now: Instant) -> Line {
+  claim if succeeds { result.change == old change and is_billed_by(terms, result) }
+
   seconds = change.booked.time.seconds()
   notice = seconds_between(now, change.booked.time.start)
   charges = match change.outcome {

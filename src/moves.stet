@@ -1,6 +1,7 @@
 // Moves contacts on the schedule.
 import ./change { Cancellation, Change, Displacement, Reassignment, Slot }
 import ./priority
+import ./promises { is_fair }
 import ./request { Request }
 import ./station { Station }
 import ./timeline { Contact, Id }
@@ -11,6 +12,13 @@ pub fn move_bookings(
   edit schedule: Station,
   edit changes: List<Change>,
 ) -> List<Change> {
+  proved require every change in changes { is_fair(request, change) }
+
+  claim every change in changes { is_fair(request, change) }
+  claim if succeeds {
+    every change in result { is_fair(request, change) }
+  }
+
   // The old times are all freed first, so that no pass is blocked by a booking that's leaving.
   for change in changes {
     if change.slot() is none { schedule.release(change.booked) }
@@ -40,6 +48,10 @@ fn make_room(
   change: Change,
   edit displaced: List<Change>,
 ) -> Slot? {
+  proved require every bumped in displaced { is_fair(request, bumped) }
+
+  claim every bumped in displaced { is_fair(request, bumped) }
+
   time = change.pass?.time else panic("only a paired booking is moved")
   wanted = Contact { ..change.booked, time }
   antennas = antennas_for(request, wanted)
@@ -62,6 +74,12 @@ fn make_room(
 // Gives each displaced reservation its time back on a free antenna, if there is one. The highest
 // priority chooses first, and then the earliest. None of them displaces another.
 pub fn reassign(request: Request, edit schedule: Station, displaced: [Change]) -> List<Change> {
+  proved require every change in displaced { is_fair(request, change) }
+
+  claim if succeeds {
+    every change in result { is_fair(request, change) }
+  }
+
   // ~ reverses the order as - would, but can't overflow.
   var changes = displaced.sorted_by(
     change => (~request.contract_of(change.booked.customer).priority, change.booked.time.start)

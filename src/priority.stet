@@ -1,4 +1,5 @@
 // Who may be displaced to make room for a revised pass.
+import ./promises { must_give_way }
 import ./request { Request }
 import ./span { Span, seconds_between }
 import ./station { Station }
@@ -9,6 +10,8 @@ pub data Clearance { antenna: Id, contacts: List<Contact> }
 
 // A contact that has begun is protected under every contract.
 pub fn may_displace(request: Request, contact: Contact) -> Bool {
+  claim if succeeds { result == must_give_way(request, contact) }
+
   holder = request.contract_of(contact.customer)
   holder.priority < request.contract_of(request.revision.customer).priority
     and seconds_between(request.revision.received_at, contact.time.start)
@@ -23,6 +26,10 @@ pub fn choose_clearance(
   time: Span,
   antennas: [Id],
 ) -> Clearance? {
+  claim if succeeds and result is some(chosen) {
+    every contact in chosen.contacts { must_give_way(request, contact) }
+  }
+
   var best: Clearance? = none, least_harm = (0, 0)
   for antenna in antennas {
     contacts = schedule.in_the_way(antenna, time)

@@ -3,10 +3,13 @@
 import json { Json }
 import ./billing { Line }
 import ./change { Change }
-import ./contract { Contract }
 import ./moves
 import ./pairing
-import ./request { Pass, Request, Revision }
+import ./promises {
+  cents, contract_for, has_no_fee, is_fair, is_taken_away, is_within_tolerance, must_give_way,
+  seconds_taken,
+}
+import ./request { Pass, Request }
 import ./statement { Statement }
 import ./station { Station }
 
@@ -19,13 +22,66 @@ pub data Reconciliation is Json {
 
 // Fails with a Problem if the request contradicts itself, or with AmountTooLarge.
 pub fn reconcile(request: Request) -> Reconciliation uses nothing {
+  // A Station's own claims keep its contacts apart, and these are the turnarounds that they count.
   claim if succeeds { result.schedule.has_antennas(request.antennas) }
+
+  // A shift within tolerance has no fee, whether or not it finds room. Nor does a bystander pay
+  // one.
+  claim if succeeds {
+    every line in result.lines {
+      if is_within_tolerance(request, line.change)
+          or line.change.booked.customer != request.revision.customer {
+        has_no_fee(line)
+      }
+    }
+  }
+
+  // Time that the station takes away is never billed.
+  claim if succeeds {
+    every line in result.lines {
+      if is_taken_away(line.change) { has_no_fee(line) and line.charges.airtime == 0 }
+    }
+  }
+
+  // It also comes off that month's minimum, second for second.
+  claim if succeeds {
+    every row in result.statements {
+      row.shortfall_seconds <= max(
+        0,
+        row.minimum_seconds
+          - row.scheduled_seconds
+          - row.paid_seconds
+          - seconds_taken(result.lines, row.customer, row.month),
+      )
+    }
+  }
+
+  // Another customer only gives way to a higher priority.
+  claim if succeeds {
+    every line in result.lines {
+      if line.change.booked.customer != request.revision.customer {
+        must_give_way(request, line.change.booked)
+      }
+    }
+  }
+
+  // By a customer's own contract, a displacement earns its credit, and a cancellation never costs
+  // more than the booking.
+  claim if succeeds {
+    every line in result.lines {
+      contract_for(request, line.change.booked.customer) is some(terms)
+        and line.charges.cancellation_fee.units <= cents(terms, line.change.booked.time, 100)
+        and if line.change.outcome is :displaced(_) {
+          line.charges.credit.units
+            == cents(terms, line.change.booked.time, terms.displacement_credit_percent)
+        }
+    }
+  }
 
   request.validate()
   revision = request.revision
-  terms = request.contract_of(revision.customer)
   var schedule = Station(request.antennas, request.reservations + revision.contacts_in_order())
-  var changes = pair_bookings(revision, terms)
+  var changes = pair_bookings(request)
   displaced = moves.move_bookings(request, edit schedule, edit changes)
   changes += moves.reassign(request, edit schedule, displaced)
   lines = changes.map(
@@ -42,7 +98,13 @@ pub fn reconcile(request: Request) -> Reconciliation uses nothing {
   Reconciliation { lines, unpaired_passes, statements, schedule }
 }
 
-fn pair_bookings(revision: Revision, terms: Contract) -> List<Change> {
+fn pair_bookings(request: Request) -> List<Change> {
+  claim if succeeds {
+    every change in result { is_fair(request, change) }
+  }
+
+  revision = request.revision
+  terms = request.contract_of(revision.customer)
   bookings = revision.contacts_in_order()
   passes = revision.passes_in_order()
   partners = pairing.pair(

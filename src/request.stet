@@ -3,6 +3,7 @@ import json { Json }
 import time { YearMonth }
 import ./contract { Contract }
 import ./problem { Problem }
+import ./promises { contract_for }
 import ./span { Instant, Seconds, Span }
 import ./timeline { Antenna, Contact, Id }
 
@@ -38,6 +39,8 @@ pub data Request is Json {
 }
 
 pub fn Revision.contacts_in_order(self) -> List<Contact> {
+  claim every contact in result { contact.customer == @customer }
+
   @bookings
     .map(Booking { id, antenna, time } => Contact { id, customer: @customer, antenna, time })
     .sorted_by(contact => contact.time.start)
@@ -46,6 +49,8 @@ pub fn Revision.contacts_in_order(self) -> List<Contact> {
 pub fn Revision.passes_in_order(self) -> List<Pass> { @passes.sorted_by(pass => pass.time.start) }
 
 pub fn Request.contract_of(self, customer: Id) -> read Contract {
+  claim if succeeds { contract_for(self, customer) == result }
+
   @contracts.first_where(terms => terms.customer == customer)
     else fail Problem.unknown_customer(customer)
 }

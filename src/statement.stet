@@ -4,6 +4,7 @@ import json { Json }
 import time { YearMonth }
 import ./billing { Line }
 import ./contract { AmountTooLarge, Contract, Money }
+import ./promises { seconds_taken, taken_from, waives_what_was_taken }
 import ./request { EarlierTime, Request }
 import ./station { Station }
 import ./timeline { Contact, Id }
@@ -20,8 +21,21 @@ pub data Statement is Json {
   credits: Money,
 }
 
+pub spec fn Statement.allows_for(self, lines: [Line]) -> Bool {
+  @shortfall_seconds <= max(
+    0,
+    @minimum_seconds - @scheduled_seconds - @paid_seconds - seconds_taken(lines, @customer, @month),
+  )
+}
+
 // Returns a statement for every customer, for each month that the revision touches.
 pub fn statements(request: Request, schedule: Station, lines: [Line]) -> List<Statement> {
+  proved require every line in lines { waives_what_was_taken(line) }
+
+  claim if succeeds {
+    every row in result { row.allows_for(lines) }
+  }
+
   months = months_touched(request, lines)
   var all = List<Statement>()
   for terms in request.contracts {
@@ -43,6 +57,10 @@ fn Statement.new(
   lines: [Line],
   earlier: [EarlierTime],
 ) -> Statement {
+  proved require every line in lines { waives_what_was_taken(line) }
+
+  claim if succeeds { result.allows_for(lines) }
+
   customer = terms.customer
   own_lines = lines.filter(
     line => line.change.booked.customer == customer
@@ -60,6 +78,10 @@ fn Statement.new(
     own_earlier.sum(row => row.paid_seconds) + own_lines.sum(line => line.charges.paid_seconds)
   waived_seconds =
     own_earlier.sum(row => row.waived_seconds) + own_lines.sum(line => line.charges.waived_seconds)
+  prove own_earlier.sum(row => row.waived_seconds) >= 0
+  prove every line in own_lines { waives_what_was_taken(line) }
+  proof sum_same(own_lines, line => line.charges.waived_seconds, line => taken_from(line.change))
+  prove waived_seconds >= seconds_taken(lines, customer, month)
   met_seconds = scheduled_seconds + paid_seconds + waived_seconds
 
   Statement {
