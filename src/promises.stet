@@ -1,5 +1,5 @@
-// The words in which the rules of NOTES.md are claimed. None of this is built, and it calls none of
-// the code that it judges, so a slip there can't change a rule too.
+// The words in which the rules of NOTES.md are claimed. None of this is built. Apart from
+// `Instant.month`, it calls none of the code that it judges, so a slip there can't change a rule.
 import time { YearMonth }
 import ./billing { Line }
 import ./change { Change }
