@@ -33,3 +33,28 @@ test "an amount that's too large is refused" {
   generous = Contract { ..terms("polar"), displacement_credit_percent: Int.max_value() }
   expect generous.displacement_credit(2) fails AmountTooLarge {}
 }
+
+test "a term that's left out costs nothing and grants nothing" {
+  contract = json.decode_strict<Contract>(
+    `{"customer": "polar", "priority": 1, "rate_per_minute": 6, "tolerance_seconds": 60}`
+  )
+  expect contract == Contract {
+    customer: "polar",
+    priority: 1,
+    rate_per_minute: 6,
+    tolerance_seconds: 60,
+    change_fee: 0,
+    cancellation: [],
+    displacement_credit_percent: 0,
+    protection_seconds: 0,
+    monthly_minimum_seconds: 0,
+    antennas: [],
+  }
+}
+
+test "a contract has to give its priority, its rate and its tolerance" {
+  field = each("priority", "rate_per_minute", "tolerance_seconds")
+  written = json.encode(terms("polar"))
+  expect json.try_decode<Contract>(written) == terms("polar")
+  expect json.try_decode<Contract>(written.replace(field, "other")) is none
+}

@@ -246,6 +246,14 @@ fn check_against_model(request: Request) -> Reconciliation {
     == model.outcomes
   expect result.lines.size == model.outcomes.size
   expect result.unpaired_passes.size + pairs.size == request.revision.passes.size
+  expect result.unpaired_passes
+    == request.revision.passes
+      .filter(pass => not pairs.values().has(pass.time))
+      .sorted_by(pass => pass.time.start)
+
+  // The bookings' lines come first, in order of time.
+  bookings = booked(request).sorted_by(contact => contact.time.start)
+  expect result.lines[..bookings.size].map(line => line.change.booked) == bookings
   for line in result.lines {
     expect before.has(line.change.booked)
     expect line.charges == model.charges(request, line.change.booked)

@@ -24,6 +24,11 @@ test "a booking with no pass is canceled, and a pass with no booking isn't booke
   expect result.schedule.timelines.all(line => line.contacts.is_empty())
 }
 
+test "unpaired passes come in order of time" {
+  expect reconcile(revising([0], [12_000, 0, -6000, 6000])).unpaired_passes.map(pass => pass.id)
+    == ["p-6000", "p6000", "p12000"]
+}
+
 test "with no room, a small shift is refused and a large one is canceled" {
   neighbor = reservation("r", each("polar", "peer", "high"), "north", 660, 1200)
   expect outcomes(revising([0], [1], [neighbor])) == [:refused]
@@ -95,6 +100,11 @@ test "a reservation is protected just before it starts" {
 test "a reservation that's under way is never displaced" {
   request = revising([-6000], [-7000], [reservation("r", "low", "north", -7200, -6600)])
   expect outcomes(request) == [canceled(:no_room)]
+}
+
+test "with no protection in its contract, a reservation gives way until it begins" {
+  request = revising([-6000], [-7000], [reservation("r", "low", "north", -7199, -6600)])
+  expect outcomes(request) == [:paid_move(slot("north", -7000)), displaced("b-6000")]
 }
 
 test "the antenna that's cleared has the lowest priority in the way, then the fewest seconds" {

@@ -1,4 +1,4 @@
-import ./samples { reservation, revising, terms }
+import ./samples { at, reservation, revising, terms }
 
 test "the lists may be in any order, and passes may touch" {
   request = revising([6000, 0], [600, 0])
@@ -30,4 +30,29 @@ test "every customer needs a contract, and its antennas have to exist" {
   var request = revising([], [])
   request.contracts[1].antennas = ["east"]
   expect request.validate() fails :unknown_antenna("east")
+}
+
+test "a revision's window is 45 minutes, and earlier time is nothing, unless they're given" {
+  request = json.decode_strict<Request>("""
+    \{"antennas": [], "contracts": [], "reservations": [],
+     "revision": \{"customer": "c", "received_at": "2027-01-08T00:00:00Z",
+                   "bookings": [], "passes": []}}
+    """)
+  expect request.earlier.is_empty()
+  expect request.revision == Revision {
+    customer: "c",
+    received_at: at(0),
+    bookings: [],
+    passes: [],
+    pairing_window_seconds: 45 * 60,
+  }
+
+  row = json.decode_strict<EarlierTime>(`{"customer": "c", "month": "2027-01"}`)
+  expect row.paid_seconds == 0 and row.waived_seconds == 0
+}
+
+test "the reservations can't be left out" {
+  fields = json.encode(revising([], []))
+  expect json.try_decode<Request>(fields) is not none
+  expect json.try_decode<Request>(fields.replace(`"reservations"`, `"other"`)) is none
 }

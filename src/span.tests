@@ -25,3 +25,20 @@ test "months are in UTC" {
   february = 24 * 86_400
   expect "{at(february - 1).month()} {at(february).month()}" == "2027-01 2027-02"
 }
+
+test "a month runs from its first second to its last, in any year" {
+  (written, month) = each(
+    ("0000-01-01T00:00:00Z", "0000-01"),
+    ("1969-12-31T23:59:59Z", "1969-12"),
+    ("2027-12-31T23:59:59Z", "2027-12"),
+    ("2028-01-01T00:00:00Z", "2028-01"),
+    ("2028-02-29T23:59:59Z", "2028-02"),
+    ("2028-03-01T00:59:59+01:00", "2028-02"),
+    ("9999-12-31T23:59:59Z", "9999-12"),
+  )
+  expect "{json.decode<Instant>(json.encode(written)).month()}" == month
+}
+
+test "a time is in the month that it's written with" (instant: Instant) {
+  expect "{instant}".starts_with("{instant.month()}-")
+}
