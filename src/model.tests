@@ -1,17 +1,24 @@
 // Compares `reconcile` with a slow, plain model, on small and crowded stations. The model takes the
 // pairs from the real answer, since pairing.tests compares those with every alternative.
 import random
+import time { YearMonth }
 import ./billing { Charges }
 import ./change { Cancellation, Change, Displacement, Outcome, Reassignment, Slot }
 import ./contract { CancellationTier, Contract, Money }
 import ./rebooking { Reconciliation, reconcile }
-import ./request { Booking, Pass, Request, Revision }
+import ./request { Booking, EarlierTime, Pass, Request, Revision }
 import ./samples { at, between }
-import ./span { Span }
+import ./span { Instant, Span }
+import ./statement { Statement }
 import ./timeline { Antenna, Contact, Id }
 
 // Times run from 100 seconds before February, so that they fall in two months.
 const origin = 24 * 86_400 - 100
+const months = [1, 2, 3].map(month => YearMonth { year: 2027, month })
+
+fn month_of(instant: Instant) -> YearMonth {
+  months[if instant < at(origin + 100) { 0 } else { 1 }]
+}
 
 fn random_request(seed: u64) -> Request {
   var rng = random.new(seed)
@@ -49,6 +56,20 @@ fn random_request(seed: u64) -> Request {
     }
   }
 
+  for terms in contracts {
+    for month in months {
+      if rng.below(3) != 0 { continue }
+      request.earlier.push(EarlierTime {
+        customer: terms.customer,
+        month,
+        paid_seconds: rng.below(20),
+        waived_seconds: rng.below(20),
+      })
+    }
+  }
+
+  rng.shuffle(edit request.contracts)
+  rng.shuffle(edit request.earlier)
   rng.shuffle(edit request.revision.bookings)
   rng.shuffle(edit request.revision.passes)
   rng.shuffle(edit request.reservations)
@@ -74,7 +95,7 @@ fn random_contract(edit rng: random.Rng, customer: Id) -> Contract {
     cancellation,
     displacement_credit_percent: rng.below(200),
     protection_seconds: rng.below(40),
-    monthly_minimum_seconds: rng.below(100),
+    monthly_minimum_seconds: rng.below(150),
     antennas,
   }
 }
@@ -93,7 +114,7 @@ fn random_spans(edit rng: random.Rng, least_gap: Int, extra_gap: Int) -> List<Sp
 fn booked(request: Request) -> List<Contact> {
   request.revision.bookings.map(b => Contact {
     id: b.id,
-    customer: "c0",
+    customer: request.revision.customer,
     antenna: b.antenna,
     time: b.time,
   })
@@ -101,6 +122,10 @@ fn booked(request: Request) -> List<Contact> {
 
 fn terms_of(request: Request, contact: Contact) -> Contract {
   request.contracts.filter(terms => terms.customer == contact.customer)[0]
+}
+
+fn reviser(request: Request) -> Contract {
+  request.contracts.filter(terms => terms.customer == request.revision.customer)[0]
 }
 
 fn length(time: Span) -> Int { Int(time.end) - Int(time.start) }
@@ -119,7 +144,7 @@ fn in_the_way(request: Request, contacts: [Contact], antenna: Id, time: Span) ->
 }
 
 fn is_free_shift(request: Request, was: Span, now: Span) -> Bool {
-  tolerance = request.contracts[0].tolerance_seconds
+  tolerance = reviser(request).tolerance_seconds
   (Int(was.start) - Int(now.start)).abs() <= tolerance
     and (Int(was.end) - Int(now.end)).abs() <= tolerance
 }
@@ -135,7 +160,7 @@ fn Model.book(edit self, request: Request, contact: Contact, may_displace: Bool)
   antennas = ([contact.antenna] + terms_of(request, contact).antennas).filter(
     antenna => in_the_way(request, @contacts, antenna, contact.time).all(
       other => may_displace
-        and terms_of(request, other).priority < 2
+        and terms_of(request, other).priority < reviser(request).priority
         and notice(request, other.time) > terms_of(request, other).protection_seconds
     )
   )
@@ -225,9 +250,41 @@ fn Model.charges(self, request: Request, was: Contact) -> Charges {
   charges
 }
 
-fn is_in(contact: Contact, customer: Id, month: Int) -> Bool {
-  contact.customer == customer
-    and month == if contact.time.start < at(origin + 100) { 1 } else { 2 }
+fn is_in(contact: Contact, customer: Id, month: YearMonth) -> Bool {
+  contact.customer == customer and month_of(contact.time.start) == month
+}
+
+fn Model.statement(self, request: Request, terms: Contract, month: YearMonth) -> Statement {
+  customer = terms.customer
+  charges = (booked(request) + request.reservations)
+    .filter(was => is_in(was, customer, month) and @outcomes.has(was.id))
+    .map(was => @charges(request, was))
+  earlier = request.earlier.first_where(row => row.customer == customer and row.month == month)
+  scheduled = @contacts.filter(now => is_in(now, customer, month)).sum(now => length(now.time))
+  paid = (earlier?.paid_seconds else 0) + charges.sum(one => one.paid_seconds)
+  waived = (earlier?.waived_seconds else 0) + charges.sum(one => one.waived_seconds)
+  Statement {
+    customer,
+    month,
+    minimum_seconds: terms.monthly_minimum_seconds,
+    scheduled_seconds: scheduled,
+    paid_seconds: paid,
+    waived_seconds: waived,
+    shortfall_seconds: max(terms.monthly_minimum_seconds - scheduled - paid - waived, 0),
+    fees: charges.sum(one => one.change_fee + one.cancellation_fee),
+    credits: charges.sum(one => one.credit),
+  }
+}
+
+fn Model.statements(self, request: Request) -> List<Statement> {
+  changed = (booked(request) + request.reservations + @contacts).filter(
+    contact => @outcomes.has(contact.id)
+  )
+  reported = months.filter(
+    month => month == month_of(request.revision.received_at)
+      or changed.any(contact => month == month_of(contact.time.start))
+  )
+  request.contracts.flat_map(terms => reported.map(month => @statement(request, terms, month)))
 }
 
 fn check_against_model(request: Request) -> Reconciliation {
@@ -264,19 +321,7 @@ fn check_against_model(request: Request) -> Reconciliation {
     expect after.has(contact) or result.lines.any(line => line.change.booked == contact)
   }
 
-  for row in result.statements {
-    changed =
-      before.filter(was => is_in(was, row.customer, row.month.month) and model.outcomes.has(was.id))
-    charges = changed.map(was => model.charges(request, was))
-    met = after
-        .filter(now => is_in(now, row.customer, row.month.month))
-        .sum(now => length(now.time))
-      + charges.sum(one => one.paid_seconds + one.waived_seconds)
-    expect row.shortfall_seconds == max(row.minimum_seconds - met, 0)
-    expect row.fees == charges.sum(one => one.change_fee + one.cancellation_fee)
-    expect row.credits == charges.sum(one => one.credit)
-  }
-
+  expect result.statements == model.statements(request)
   expect result.statements.sum(row => row.credits) == result.lines.sum(line => line.charges.credit)
   result
 }
