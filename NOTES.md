@@ -48,5 +48,5 @@ SPEC.md is a brief, so each of these is a decision that the owner may want to re
   A canceled booking's paid share is rounded up to a second.
 - A contact belongs to the UTC month in which it starts. Fees, credits and waived time belong to the
   month of the original booking. A shortfall is reported in seconds, and isn't priced.
-- Every customer gets a statement for the month of the revision's receipt, and for each month that a
-  line's contact was in or is in now.
+- Every customer gets a statement for the month of the revision's receipt, for each month that a
+  line's contact was in or is in now, and for each month in `earlier`.

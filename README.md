@@ -65,7 +65,10 @@ The result has a line for each booking, and for each reservation that gave way:
 | `displaced` | A reservation gave way, and lost its time | Nothing, and it earns a credit | Waived |
 
 A statement's `paid_seconds` and `waived_seconds` are running totals, so pass them as `earlier` with
-the next revision. NOTES.md has the finer rules, and the questions that the brief leaves open.
+the next revision. Every month in `earlier` gets statements again, until you drop it. When you drop a
+contact that's over from `reservations`, add its time to `paid_seconds`.
+
+NOTES.md has the finer rules, and the questions that the brief leaves open.
 
 ## What's proved
 For every result that `reconcile` returns:

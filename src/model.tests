@@ -13,14 +13,14 @@ import ./statement { Statement }
 import ./timeline { Antenna, Contact, Id }
 
 // Times run from 100 seconds before February, so that they fall in two months.
-const origin = 24 * 86_400 - 100
-const months = [1, 2, 3].map(month => YearMonth { year: 2027, month })
+pub const origin = 24 * 86_400 - 100
+pub const months = [1, 2, 3].map(month => YearMonth { year: 2027, month })
 
-fn month_of(instant: Instant) -> YearMonth {
+pub fn month_of(instant: Instant) -> YearMonth {
   months[if instant < at(origin + 100) { 0 } else { 1 }]
 }
 
-fn random_request(seed: u64) -> Request {
+pub fn random_request(seed: u64) -> Request {
   var rng = random.new(seed)
   var antennas = List<Antenna>(), contracts = List<Contract>()
   for n in 0..3 {
@@ -111,7 +111,7 @@ fn random_spans(edit rng: random.Rng, least_gap: Int, extra_gap: Int) -> List<Sp
   spans
 }
 
-fn booked(request: Request) -> List<Contact> {
+pub fn booked(request: Request) -> List<Contact> {
   request.revision.bookings.map(b => Contact {
     id: b.id,
     customer: request.revision.customer,
@@ -128,7 +128,7 @@ fn reviser(request: Request) -> Contract {
   request.contracts.filter(terms => terms.customer == request.revision.customer)[0]
 }
 
-fn length(time: Span) -> Int { Int(time.end) - Int(time.start) }
+pub fn length(time: Span) -> Int { Int(time.end) - Int(time.start) }
 
 fn notice(request: Request, time: Span) -> Int {
   Int(time.start) - Int(request.revision.received_at)
@@ -250,7 +250,7 @@ fn Model.charges(self, request: Request, was: Contact) -> Charges {
   charges
 }
 
-fn is_in(contact: Contact, customer: Id, month: YearMonth) -> Bool {
+pub fn is_in(contact: Contact, customer: Id, month: YearMonth) -> Bool {
   contact.customer == customer and month_of(contact.time.start) == month
 }
 
@@ -282,12 +282,13 @@ fn Model.statements(self, request: Request) -> List<Statement> {
   )
   reported = months.filter(
     month => month == month_of(request.revision.received_at)
+      or request.earlier.any(row => row.month == month)
       or changed.any(contact => month == month_of(contact.time.start))
   )
   request.contracts.flat_map(terms => reported.map(month => @statement(request, terms, month)))
 }
 
-fn check_against_model(request: Request) -> Reconciliation {
+pub fn check_against_model(request: Request) -> Reconciliation {
   result = reconcile(request)
   pairs = Map.of_pairs(
     result.lines.filter_map(

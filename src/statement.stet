@@ -28,7 +28,8 @@ pub spec fn Statement.allows_for(self, lines: [Line]) -> Bool {
   )
 }
 
-// Returns a statement for every customer, for each month that the revision touches.
+// Returns a statement for every customer, for each month that the revision touches or that has
+// earlier time.
 pub fn statements(request: Request, schedule: Station, lines: [Line]) -> List<Statement> {
   proved require every line in lines { waives_what_was_taken(line) }
 
@@ -36,7 +37,7 @@ pub fn statements(request: Request, schedule: Station, lines: [Line]) -> List<St
     every row in result { row.allows_for(lines) }
   }
 
-  months = months_touched(request, lines)
+  months = months_to_report(request, lines)
   var all = List<Statement>()
   for terms in request.contracts {
     contacts = schedule.timelines.flat_map(
@@ -101,9 +102,12 @@ fn Statement.new(
   }
 }
 
-// The month in which the revision arrived, and each that a line's contact was in or is in now.
-fn months_touched(request: Request, lines: [Line]) -> List<YearMonth> {
+// The month in which the revision arrived, and each that a line's contact was in or is in now. The
+// statements become the next revision's `earlier`, so a month that's left out of them would lose
+// its waived time.
+fn months_to_report(request: Request, lines: [Line]) -> List<YearMonth> {
   var months = Set.of([request.revision.received_at.month()])
+  for row in request.earlier { months.add(row.month) }
   for line in lines {
     months.add(line.change.booked.time.start.month())
     if line.change.slot() is some(slot) { months.add(slot.time.start.month()) }

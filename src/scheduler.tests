@@ -1,0 +1,125 @@
+// Plays a scheduler that carries each result into the next revision, as README.md says to.
+import random
+import time { YearMonth }
+import ./model {
+  booked, check_against_model, is_in, length, month_of, months, origin, random_request,
+}
+import ./rebooking { Reconciliation, reconcile }
+import ./request { Booking, EarlierTime, Pass, Request, Revision }
+import ./samples { at, reservation, revising }
+import ./span { Instant, Span }
+import ./timeline { Contact, Id }
+
+fn running_totals(result: Reconciliation) -> List<EarlierTime> {
+  result.statements.map(row => EarlierTime {
+    customer: row.customer,
+    month: row.month,
+    paid_seconds: row.paid_seconds,
+    waived_seconds: row.waived_seconds,
+  })
+}
+
+fn contacts_of(result: Reconciliation) -> List<Contact> {
+  result.schedule.timelines.flat_map(timeline => timeline.contacts)
+}
+
+test "time that was taken stays waived through a revision of another month" {
+  february = 30 * 86_400
+  neighbor = reservation("r", "low", "north", february + 660, february + 1260)
+  first = reconcile(revising([february], [february + 1], [neighbor]))
+  second =
+    reconcile(Request { ..revising([0], [1], contacts_of(first)), earlier: running_totals(first) })
+  third = reconcile(Request {
+    ..revising([february + 6000], [february + 6001], contacts_of(second)),
+    earlier: running_totals(second),
+  })
+
+  for result in [first, third] {
+    expect result.statements
+        .filter(row => row.customer == "low" and row.month.month == 2)
+        .map(row => (row.waived_seconds, row.shortfall_seconds))
+      == [(600, 2400)]
+  }
+}
+
+// Adds a contact that's over to its month's paid time, so that it can leave the reservations.
+fn archive(edit earlier: List<EarlierTime>, contact: Contact) {
+  month = month_of(contact.time.start)
+  if not earlier.any(row => row.customer == contact.customer and row.month == month) {
+    earlier.push(EarlierTime { customer: contact.customer, month })
+  }
+
+  for edit row in earlier {
+    if is_in(contact, row.customer, row.month) { row.paid_seconds += length(contact.time) }
+  }
+}
+
+// Some customer shifts or drops a few of its contacts, a little after the last revision.
+fn next_request(edit rng: random.Rng, last: Request, result: Reconciliation) -> Request {
+  now = Instant(Int(last.revision.received_at) + rng.below(40))
+  revision = Revision { customer: "c{rng.below(4)}", received_at: now, bookings: [], passes: [] }
+  var request = Request { ..last, revision, reservations: [], earlier: running_totals(result) }
+  var free_from = at(origin - 100)
+  for contact in contacts_of(result).sorted_by(contact => contact.time.start) {
+    Contact { id, customer, antenna, time } = contact
+    shift = rng.below(21) - 10
+    moved = Span { start: Instant(Int(time.start) + shift), end: Instant(Int(time.end) + shift) }
+    if time.end <= now and rng.below(2) == 0 {
+      archive(edit request.earlier, contact)
+    } else if customer == revision.customer and min(time.start, moved.start) >= free_from {
+      request.revision.bookings.push(Booking { id, antenna, time })
+      if rng.below(5) != 0 { request.revision.passes.push(Pass { id, time: moved }) }
+      free_from = max(time.end, moved.end)
+    } else {
+      request.reservations.push(contact)
+    }
+  }
+
+  request
+}
+
+// The time that counts toward a minimum, by the scheduler's own records.
+fn progress(contacts: [Contact], earlier: [EarlierTime], customer: Id, month: YearMonth) -> Int {
+  contacts.filter(contact => is_in(contact, customer, month)).sum(contact => length(contact.time))
+    + earlier
+      .filter(row => row.customer == customer and row.month == month)
+      .sum(row => row.paid_seconds + row.waived_seconds)
+}
+
+// The time that a customer's own changes give up, or add if it's negative.
+fn given_up(result: Reconciliation, customer: Id, month: YearMonth) -> Int {
+  var seconds = 0
+  for line in result.lines {
+    was = line.change.booked
+    if line.change.outcome is not :free_shift(_) | :paid_move(_) | :canceled(_) { continue }
+    if is_in(was, customer, month) { seconds += length(was.time) - line.charges.paid_seconds }
+    if line.change.slot() is some(slot)
+        and is_in(Contact { ..was, time: slot.time }, customer, month) {
+      seconds -= length(slot.time)
+    }
+  }
+
+  seconds
+}
+
+test "over many revisions, only a customer's own changes alter its progress" (seed: u64) {
+  var rng = random.new(seed), request = random_request(seed)
+  var expected = Map<(Id, YearMonth), Int>()
+  for terms in request.contracts {
+    for month in months {
+      expected[(terms.customer, month)] =
+        progress(request.reservations + booked(request), request.earlier, terms.customer, month)
+    }
+  }
+
+  for _ in 0..6 {
+    result = check_against_model(request)
+    for (customer, month) in expected.keys() {
+      expected[(customer, month)] -= given_up(result, customer, month)
+      expect progress(contacts_of(result), running_totals(result), customer, month)
+        == expected[(customer, month)]
+    }
+
+    request = next_request(edit rng, request, result)
+  }
+}
