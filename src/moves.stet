@@ -1,7 +1,7 @@
 // Moves contacts on the schedule.
 import ./change { Cancellation, Change, Displacement, Reassignment, Slot }
 import ./priority
-import ./promises { is_fair }
+import ./promises { is_fair, times_changed, times_placed }
 import ./request { Request }
 import ./station { Station }
 import ./timeline { Contact, Id }
@@ -13,26 +13,72 @@ pub fn move_bookings(
   edit changes: List<Change>,
 ) -> List<Change> {
   proved require every change in changes { is_fair(request, change) }
+  proved require every change in changes {
+    change.outcome is :unchanged | :too_late | :refused | :canceled(_)
+  }
+
+  proved require every contact: Contact {
+    times_changed(changes, contact) <= schedule.count_of(contact)
+  }
 
   claim every change in changes { is_fair(request, change) }
+  claim changes.size == old changes.size
+  claim every index, change in changes {
+    change.booked == (old changes)[index].booked and change.pass == (old changes)[index].pass
+  }
+
   claim if succeeds {
-    every change in result { is_fair(request, change) }
+    every change in result { is_fair(request, change) and change.outcome is :displaced(_) }
+  }
+
+  claim if succeeds {
+    every contact: Contact {
+      schedule.count_of(contact)
+        == (old schedule).count_of(contact)
+          - times_changed(old changes, contact)
+          - times_changed(result, contact)
+          + times_placed(changes, contact)
+    }
   }
 
   // The old times are all freed first, so that no pass is blocked by a booking that's leaving.
-  for change in changes {
+  for at, change in changes {
+    invariant every contact: Contact {
+      schedule.count_of(contact)
+        == (old schedule).count_of(contact)
+          - times_changed(changes[..at], contact)
+          + times_placed(changes[..at], contact)
+    }
+
+    prove times_changed(changes[..at], change.booked) < times_changed(changes, change.booked)
     if change.slot() is none { schedule.release(change.booked) }
   }
 
   // The contract promises the free shifts, so they choose before the paid moves.
   var displaced = List<Change>()
   for edit change in changes {
+    invariant every contact: Contact {
+      schedule.count_of(contact)
+        == (old schedule).count_of(contact)
+          - times_changed(old changes, contact)
+          - times_changed(displaced, contact)
+          + times_placed(changes, contact)
+    }
+
     if change.outcome is not :refused { continue }
     slot = make_room(request, edit schedule, change, edit displaced) else continue
     change.outcome = :free_shift(slot)
   }
 
   for edit change in changes {
+    invariant every contact: Contact {
+      schedule.count_of(contact)
+        == (old schedule).count_of(contact)
+          - times_changed(old changes, contact)
+          - times_changed(displaced, contact)
+          + times_placed(changes, contact)
+    }
+
     if change.outcome is not :canceled(Cancellation { reason: :no_room }) { continue }
     slot = make_room(request, edit schedule, change, edit displaced) else continue
     change.outcome = :paid_move(slot)
@@ -48,9 +94,22 @@ fn make_room(
   change: Change,
   edit displaced: List<Change>,
 ) -> Slot? {
-  proved require every bumped in displaced { is_fair(request, bumped) }
+  proved require every bumped in displaced {
+    is_fair(request, bumped) and bumped.outcome is :displaced(_)
+  }
 
-  claim every bumped in displaced { is_fair(request, bumped) }
+  claim every bumped in displaced { is_fair(request, bumped) and bumped.outcome is :displaced(_) }
+  claim if succeeds {
+    every contact: Contact {
+      schedule.count_of(contact) + times_changed(displaced, contact)
+        == (old schedule).count_of(contact)
+          + times_changed(old displaced, contact)
+          + Int(
+            result is some(slot)
+              and contact == Contact { ..change.booked, antenna: slot.antenna, time: slot.time }
+          )
+    }
+  }
 
   time = change.pass?.time else panic("only a paired booking is moved")
   wanted = Contact { ..change.booked, time }
@@ -58,7 +117,18 @@ fn make_room(
   if schedule.place(wanted, antennas) is some(antenna) { return Slot { antenna, time } }
 
   clearance = try priority.choose_clearance(request, schedule, time, antennas)
-  for contact in clearance.contacts {
+  for at, contact in clearance.contacts {
+    invariant every other: Contact {
+      schedule.count_of(other)
+        == (old schedule).count_of(other) - clearance.contacts[..at].count_of(other)
+    }
+
+    invariant every other: Contact {
+      times_changed(displaced, other)
+        == times_changed(old displaced, other) + clearance.contacts[..at].count_of(other)
+    }
+
+    prove clearance.contacts[..at].count_of(contact) < clearance.contacts.count_of(contact)
     schedule.release(contact)
     displaced.push(Change {
       booked: contact,
@@ -74,10 +144,26 @@ fn make_room(
 // Gives each displaced reservation its time back on a free antenna, if there is one. The highest
 // priority chooses first, and then the earliest. None of them displaces another.
 pub fn reassign(request: Request, edit schedule: Station, displaced: [Change]) -> List<Change> {
-  proved require every change in displaced { is_fair(request, change) }
+  proved require every change in displaced {
+    is_fair(request, change) and change.outcome is :displaced(_)
+  }
 
   claim if succeeds {
-    every change in result { is_fair(request, change) }
+    every change in result {
+      is_fair(request, change) and change.outcome is :displaced(_) | :reassigned(_)
+    }
+  }
+
+  claim if succeeds {
+    every contact: Contact {
+      times_changed(result, contact) == times_changed(displaced, contact)
+    }
+  }
+
+  claim if succeeds {
+    every contact: Contact {
+      schedule.count_of(contact) == (old schedule).count_of(contact) + times_placed(result, contact)
+    }
   }
 
   // ~ reverses the order as - would, but can't overflow.
@@ -85,6 +171,15 @@ pub fn reassign(request: Request, edit schedule: Station, displaced: [Change]) -
     change => (~request.contract_of(change.booked.customer).priority, change.booked.time.start)
   )
   for edit change in changes {
+    invariant every contact: Contact {
+      times_changed(changes, contact) == times_changed(displaced, contact)
+    }
+
+    invariant every contact: Contact {
+      schedule.count_of(contact)
+        == (old schedule).count_of(contact) + times_placed(changes, contact)
+    }
+
     :displaced(Displacement { by }) = change.outcome else panic("these were all displaced")
     antenna = schedule.place(change.booked, antennas_for(request, change.booked)) else continue
     change.outcome = :reassigned(Reassignment { by, antenna })

@@ -30,6 +30,12 @@ pub fn choose_clearance(
     every contact in chosen.contacts { must_give_way(request, contact) }
   }
 
+  claim if succeeds and result is some(chosen) {
+    every contact: Contact {
+      chosen.contacts.count_of(contact) <= schedule.count_of(contact)
+    }
+  }
+
   var best: Clearance? = none, least_harm = (0, 0)
   for antenna in antennas {
     contacts = schedule.in_the_way(antenna, time)

@@ -4,8 +4,9 @@ import time { YearMonth }
 import ./billing { Line }
 import ./change { Change }
 import ./contract { Contract }
-import ./request { Request }
+import ./request { Request, Revision }
 import ./span { Span }
+import ./station { Station }
 import ./timeline { Contact, Id }
 
 pub spec fn length(time: Span) -> Int { Int(time.end) - Int(time.start) }
@@ -13,6 +14,75 @@ pub spec fn length(time: Span) -> Int { Int(time.end) - Int(time.start) }
 // A valid request has just one contract for each customer.
 pub spec fn contract_for(request: Request, customer: Id) -> Contract? {
   request.contracts.first_where(terms => terms.customer == customer)
+}
+
+pub spec fn booked_contacts(revision: Revision) -> [Contact] {
+  revision.bookings.map(booking => Contact {
+    id: booking.id,
+    customer: revision.customer,
+    antenna: booking.antenna,
+    time: booking.time,
+  })
+}
+
+// The schedule as it was before the revision.
+pub spec fn old_contacts(request: Request) -> [Contact] {
+  request.reservations + booked_contacts(request.revision)
+}
+
+// What a change says is on the schedule in place of its booked contact.
+pub spec fn new_contact(change: Change) -> Contact? {
+  match change.outcome {
+    :unchanged | :too_late => change.booked
+    :free_shift(slot) | :paid_move(slot) => Contact {
+      ..change.booked,
+      antenna: slot.antenna,
+      time: slot.time,
+    }
+    :reassigned(move) => Contact { ..change.booked, antenna: move.antenna }
+    :canceled(_) | :refused | :displaced(_) => none
+  }
+}
+
+pub spec fn changes_of(lines: [Line]) -> [Change] { lines.map(line => line.change) }
+
+// How many of these changes are to the contact, and how many leave it on the schedule.
+pub spec fn times_changed(changes: [Change], contact: Contact) -> Int {
+  changes.count(change => change.booked == contact)
+}
+
+pub spec fn times_placed(changes: [Change], contact: Contact) -> Int {
+  changes.count(change => new_contact(change) == contact)
+}
+
+// The schedule is the old one, less each contact that was changed, plus what it was changed to.
+pub spec fn explains_schedule(request: Request, changes: [Change], schedule: Station) -> Bool {
+  every contact: Contact {
+    schedule.count_of(contact)
+      == old_contacts(request).count_of(contact)
+        - times_changed(changes, contact)
+        + times_placed(changes, contact)
+  }
+}
+
+// Each booking has one change. Any other change is the only one to another customer's reservation.
+pub spec fn changes_each_once(request: Request, changes: [Change]) -> Bool {
+  every contact: Contact {
+    if contact.customer == request.revision.customer {
+      times_changed(changes, contact) == booked_contacts(request.revision).count_of(contact)
+    } else {
+      times_changed(changes, contact) <= request.reservations.count_of(contact)
+    }
+  }
+}
+
+// The schedule has what the change says it has, and nothing else with that id.
+pub spec fn is_true_of(schedule: Station, change: Change) -> Bool {
+  every contact: Contact {
+    if contact.id == change.booked.id {
+      (schedule.count_of(contact) > 0) == (new_contact(change) == contact)
+    }
+  }
 }
 
 pub spec fn is_within_tolerance(request: Request, change: Change) -> Bool {

@@ -1,5 +1,7 @@
 // The library's entry point: `reconcile` turns a Request into a Reconciliation. It uses no ports,
 // so the same request always gets the same answer.
+part proofs/ledger
+
 import json { Json }
 import ./billing { Line }
 import ./change { Change }
@@ -7,11 +9,13 @@ import ./moves
 import ./pairing
 import ./promises {
   cents, contract_for, has_no_fee, is_fair, is_taken_away, is_within_tolerance, must_give_way,
-  seconds_taken,
+  seconds_taken, booked_contacts, changes_each_once, changes_of, explains_schedule, new_contact,
+  is_true_of, old_contacts, times_changed, times_placed,
 }
 import ./request { Pass, Request }
 import ./statement { Statement }
 import ./station { Station }
+import ./timeline { Contact }
 
 pub data Reconciliation is Json {
   lines: List<Line>,  // each booking in order of time, then each reservation that gave way
@@ -24,6 +28,26 @@ pub data Reconciliation is Json {
 pub fn reconcile(request: Request) -> Reconciliation uses nothing {
   // A Station's own claims keep its contacts apart, and these are the turnarounds that they count.
   claim if succeeds { result.schedule.has_antennas(request.antennas) }
+
+  // The new schedule differs from the old one by just what the lines say.
+  claim if succeeds {
+    explains_schedule(request, changes_of(result.lines), result.schedule)
+  }
+
+  claim if succeeds { changes_each_once(request, changes_of(result.lines)) }
+
+  // So no booking vanishes without a line, and each line tells just where its contact is, if
+  // anywhere.
+  claim if succeeds {
+    every contact in old_contacts(request) {
+      result.schedule.count_of(contact) > 0
+        or any line in result.lines { line.change.booked == contact }
+    }
+  }
+
+  claim if succeeds {
+    every line in result.lines { is_true_of(result.schedule, line.change) }
+  }
 
   // A shift within tolerance has no fee, whether or not it finds room. Nor does a bystander pay
   // one.
@@ -80,10 +104,7 @@ pub fn reconcile(request: Request) -> Reconciliation uses nothing {
 
   request.validate()
   revision = request.revision
-  var schedule = Station(request.antennas, request.reservations + revision.contacts_in_order())
-  var changes = pair_bookings(request)
-  displaced = moves.move_bookings(request, edit schedule, edit changes)
-  changes += moves.reassign(request, edit schedule, displaced)
+  (changes, schedule) = rebook(request)
   lines = changes.map(
     change => billing.bill(
       change,
@@ -92,15 +113,71 @@ pub fn reconcile(request: Request) -> Reconciliation uses nothing {
     )
   )
 
+  prove changes_of(lines) == changes
+  prove every index in 0..changes.size { is_true_of(schedule, changes[index]) } by {
+    each_change_is_true(request, changes, schedule, index)
+  }
+
+  prove every contact: Contact {
+    times_changed(changes, contact) <= old_contacts(request).count_of(contact)
+  }
+
   paired = Set.of(changes.filter_map(change => change.pass?.id))
   unpaired_passes = revision.passes_in_order().filter(pass => not paired.has(pass.id))
   statements = statement.statements(request, schedule, lines)
   Reconciliation { lines, unpaired_passes, statements, schedule }
 }
 
+// Returns what becomes of each contact that the revision affects, and the new schedule.
+fn rebook(request: Request) -> (List<Change>, Station) {
+  claim if succeeds { result.1.has_antennas(request.antennas) }
+  claim if succeeds {
+    every change in result.0 { is_fair(request, change) }
+  }
+
+  claim if succeeds { explains_schedule(request, result.0, result.1) }
+  claim if succeeds { changes_each_once(request, result.0) }
+
+  var schedule =
+    Station(request.antennas, request.reservations + request.revision.contacts_in_order())
+  var changes = pair_bookings(request)
+  spec paired = changes
+  displaced = moves.move_bookings(request, edit schedule, edit changes)
+  prove changes.map(change => change.booked) == paired.map(change => change.booked)
+  prove every contact: Contact {
+    times_changed(changes, contact) == times_changed(paired, contact)
+  }
+
+  prove every contact: Contact {
+    if contact.customer == request.revision.customer {
+      times_changed(displaced, contact) == 0
+    } else {
+      times_placed(changes, contact) == 0 and times_changed(changes, contact) == 0
+    }
+  }
+
+  prove every contact: Contact {
+    if contact.customer != request.revision.customer {
+      times_changed(displaced, contact) <= request.reservations.count_of(contact)
+    }
+  }
+
+  changes += moves.reassign(request, edit schedule, displaced)
+  (changes, schedule)
+}
+
 fn pair_bookings(request: Request) -> List<Change> {
   claim if succeeds {
-    every change in result { is_fair(request, change) }
+    every change in result {
+      is_fair(request, change)
+        and change.outcome is :unchanged | :too_late | :refused | :canceled(_)
+    }
+  }
+
+  claim if succeeds {
+    every contact: Contact {
+      times_changed(result, contact) == booked_contacts(request.revision).count_of(contact)
+    }
   }
 
   revision = request.revision
@@ -116,6 +193,10 @@ fn pair_bookings(request: Request) -> List<Change> {
 
   var changes = List<Change>()
   for index, booking in bookings {
+    invariant every contact: Contact {
+      times_changed(changes, contact) == bookings[..index].count_of(contact)
+    }
+
     pass = partners[index].map(partner => passes[partner])
     changes.push(Change(booking, pass, terms.tolerance_seconds, revision.received_at))
   }

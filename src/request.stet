@@ -3,7 +3,7 @@ import json { Json }
 import time { YearMonth }
 import ./contract { Contract }
 import ./problem { Problem }
-import ./promises { contract_for }
+import ./promises { booked_contacts, contract_for, old_contacts }
 import ./span { Instant, Seconds, Span }
 import ./timeline { Antenna, Contact, Id }
 
@@ -40,6 +40,7 @@ pub data Request is Json {
 
 pub fn Revision.contacts_in_order(self) -> List<Contact> {
   claim every contact in result { contact.customer == @customer }
+  claim is_permutation(result, booked_contacts(self))
 
   @bookings
     .map(Booking { id, antenna, time } => Contact { id, customer: @customer, antenna, time })
@@ -57,6 +58,8 @@ pub fn Request.contract_of(self, customer: Id) -> read Contract {
 
 // Checks the customers, the ids and the revision. `Station.new` checks the schedule.
 pub fn Request.validate(self) {
+  claim if succeeds { old_contacts(self).all_distinct(contact => contact.id) }
+
   if first_repeat(@contracts.map(terms => terms.customer)) is some(id) {
     fail Problem.repeated_customer(id)
   }
@@ -75,6 +78,7 @@ pub fn Request.validate(self) {
 
   ids = @reservations.map(contact => contact.id) + @revision.bookings.map(booking => booking.id)
   if first_repeat(ids) is some(id) { fail Problem.repeated_contact(id) }
+  prove ids == old_contacts(self).map(contact => contact.id)
   @revision.validate()
 }
 
@@ -92,6 +96,8 @@ fn Revision.validate(self) {
 }
 
 fn first_repeat<T: Key + Copy + Owned>(ids: [T]) -> T? {
+  claim if result is none { ids.all_distinct(id => id) }
+
   var seen = Set<T>()
   for id in ids {
     if seen.has(id) { return id }

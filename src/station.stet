@@ -21,9 +21,17 @@ pub spec fn Station.has_antennas(self, antennas: [Antenna]) -> Bool {
     and every index in 0..antennas.size { @timelines[index].antenna == antennas[index] }
 }
 
+// How many times the contact is on the schedule, with just that id, customer, antenna and time.
+pub spec fn Station.count_of(self, contact: Contact) -> Int {
+  @timelines.sum(line => line.contacts.count_of(contact))
+}
+
 // Fails if the contacts already break the rule, since no revision could be blamed for that.
 pub fn Station.new(antennas: [Antenna], contacts: [Contact]) -> Station {
   claim if succeeds { result.has_antennas(antennas) }
+  claim if succeeds {
+    every contact: Contact { result.count_of(contact) == contacts.count_of(contact) }
+  }
 
   var timelines = List<Timeline>()
   for antenna in antennas {
@@ -35,11 +43,23 @@ pub fn Station.new(antennas: [Antenna], contacts: [Contact]) -> Station {
   }
 
   var station = Station { timelines }
-  for contact in contacts.sorted_by(contact => contact.time.start) { station.load(contact) }
+  in_order = contacts.sorted_by(contact => contact.time.start)
+  for at, contact in in_order {
+    invariant every other: Contact { station.count_of(other) == in_order[..at].count_of(other) }
+
+    station.load(contact)
+  }
+
   station
 }
 
 fn Station.load(edit self, contact: Contact) {
+  claim if succeeds {
+    every other: Contact {
+      @count_of(other) == (old self).count_of(other) + Int(other == contact)
+    }
+  }
+
   index = @index_of(contact.antenna)
   if not @timelines[index].book(contact) {
     other = @timelines[index].in_the_way(contact.time)[0]
@@ -48,16 +68,36 @@ fn Station.load(edit self, contact: Contact) {
 }
 
 pub fn Station.in_the_way(self, antenna: Id, time: Span) -> [Contact] {
+  claim if succeeds {
+    every contact: Contact { result.count_of(contact) <= @count_of(contact) }
+  }
+
   @timelines[@index_of(antenna)].in_the_way(time)
 }
 
 // Frees the time of a contact that's on the schedule.
 pub fn Station.release(edit self, contact: Contact) {
+  proved require @count_of(contact) > 0
+
+  claim if succeeds {
+    every other: Contact {
+      @count_of(other) == (old self).count_of(other) - Int(other == contact)
+    }
+  }
+
   _ = @timelines[@index_of(contact.antenna)].clear(contact.time)
 }
 
 // Books the contact on the first of these antennas that has room, and returns that antenna.
 pub fn Station.place(edit self, contact: Contact, antennas: [Id]) -> Id? {
+  claim if succeeds {
+    every other: Contact {
+      @count_of(other)
+        == (old self).count_of(other)
+          + Int(result is some(antenna) and other == Contact { ..contact, antenna })
+    }
+  }
+
   for antenna in antennas {
     if @timelines[@index_of(antenna)].book(contact) { return antenna }
   }

@@ -29,6 +29,14 @@ pub fn Timeline.new(antenna: Antenna) -> Timeline { Timeline { antenna } }
 
 // Returns the contacts that would have to go to make room for one at `time`.
 pub fn Timeline.in_the_way(self, time: Span) -> [Contact] {
+  claim every contact in result { @contacts.has(contact) }
+  claim result.all_distinct(contact => contact)
+
+  // A contact is alone in its own time.
+  claim every contact in @contacts {
+    if contact.time == time { result == [contact] }
+  }
+
   first = @count_before(time)
   rest = @contacts[first..]
   rest[..rest.partition_point(other => not time.precedes(other.time, @antenna.turnaround_seconds))]
@@ -45,6 +53,11 @@ pub fn Timeline.book(edit self, contact: Contact) -> Bool {
 
   claim every other in old @contacts { @contacts.has(other) }
   claim if result { @contacts.has(Contact { ..contact, antenna: @antenna.id }) }
+  claim every other: Contact {
+    @contacts.count_of(other)
+      == (old @contacts).count_of(other)
+        + Int(result and other == Contact { ..contact, antenna: @antenna.id })
+  }
 
   position = @count_before(contact.time)
   if @contacts.get(position) is some(next)
@@ -58,6 +71,11 @@ pub fn Timeline.book(edit self, contact: Contact) -> Bool {
 
 // Removes the contacts that are in the way of one at `time`, and returns them.
 pub fn Timeline.clear(edit self, time: Span) -> List<Contact> {
+  claim result == (old self).in_the_way(time)
+  claim every other: Contact {
+    @contacts.count_of(other) == (old @contacts).count_of(other) - result.count_of(other)
+  }
+
   first = @count_before(time)
   removed = copy @in_the_way(time)
   @contacts.remove_range(first, first + removed.size)
