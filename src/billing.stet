@@ -2,7 +2,7 @@
 import json { Json }
 import ./change { Change }
 import ./contract { Contract, Money }
-import ./promises { is_billed_by }
+import ./promises { cents, is_billed_by }
 import ./span { Instant, Seconds, seconds_between }
 
 pub data Charges {
@@ -17,7 +17,13 @@ pub data Charges {
 pub data Line is Json { change: Change, charges: Charges }
 
 pub fn bill(take change: Change, terms: Contract, now: Instant) -> Line {
-  claim if succeeds { result.change == old change and is_billed_by(terms, result) }
+  claim if succeeds {
+    result.change == old change and is_billed_by(terms, now, result)
+  }
+
+  claim if succeeds {
+    result.charges.cancellation_fee.units <= cents(terms, result.change.booked.time, 100)
+  }
 
   seconds = change.booked.time.seconds()
   notice = seconds_between(now, change.booked.time.start)

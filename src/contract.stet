@@ -1,5 +1,6 @@
 // A customer's terms, and what they make a stretch of time cost.
 import json { Json }
+import ./promises { tier_percent }
 import ./span { Seconds }
 import ./timeline { Id }
 
@@ -41,6 +42,8 @@ pub fn Contract.cancellation_percent(self, notice_seconds: Int) -> Percent {
   claim result == 0 or any tier in @cancellation {
     notice_seconds < tier.notice_under_seconds and result == tier.percent
   }
+
+  claim result == tier_percent(@cancellation, notice_seconds)
 
   var percent: Percent = 0
   for tier in @cancellation {

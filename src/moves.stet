@@ -99,6 +99,7 @@ fn make_room(
   }
 
   claim every bumped in displaced { is_fair(request, bumped) and bumped.outcome is :displaced(_) }
+  claim if succeeds and result is some(slot) { change.pass?.time == slot.time }
   claim if succeeds {
     every contact: Contact {
       schedule.count_of(contact) + times_changed(displaced, contact)

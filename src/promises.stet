@@ -3,9 +3,9 @@
 import time { YearMonth }
 import ./billing { Line }
 import ./change { Change }
-import ./contract { Contract }
+import ./contract { CancellationTier, Contract }
 import ./request { Request, Revision }
-import ./span { Span }
+import ./span { Instant, Span }
 import ./station { Station }
 import ./timeline { Contact, Id }
 
@@ -78,6 +78,14 @@ pub spec fn changes_each_once(request: Request, changes: [Change]) -> Bool {
 
 // The schedule has what the change says it has, and nothing else with that id.
 pub spec fn is_true_of(schedule: Station, change: Change) -> Bool {
+  claim if result {
+    has_id(schedule, change.booked.id) == (new_contact(change) is not none)
+  } by {
+    if new_contact(change) is some(contact) {
+      prove if result { schedule.count_of(contact) > 0 }
+    }
+  }
+
   every contact: Contact {
     if contact.id == change.booked.id {
       (schedule.count_of(contact) > 0) == (new_contact(change) == contact)
@@ -94,6 +102,15 @@ pub spec fn is_within_tolerance(request: Request, change: Change) -> Bool {
 
 pub spec fn is_taken_away(change: Change) -> Bool { change.outcome is :refused | :displaced(_) }
 
+pub spec fn has_id(schedule: Station, id: Id) -> Bool {
+  any contact: Contact { contact.id == id and schedule.count_of(contact) > 0 }
+}
+
+// The customer still has this time, on one antenna or another.
+pub spec fn is_kept(schedule: Station, contact: Contact) -> Bool {
+  any antenna: Id { schedule.count_of(Contact { ..contact, antenna }) > 0 }
+}
+
 // The reviser outranks the contact's customer, and the contact isn't about to start.
 pub spec fn must_give_way(request: Request, contact: Contact) -> Bool {
   contract_for(request, contact.customer) is some(holder)
@@ -102,13 +119,27 @@ pub spec fn must_give_way(request: Request, contact: Contact) -> Bool {
     and Int(contact.time.start) > Int(request.revision.received_at) + holder.protection_seconds
 }
 
-// Only the reviser's bookings are charged for or refused, and never charged within tolerance.
+pub spec fn has_begun(request: Request, time: Span) -> Bool {
+  Int(time.start) <= Int(request.revision.received_at)
+}
+
+// The outcome fits the facts. Only the reviser's bookings are charged for or refused, and they're
+// never charged within tolerance.
 pub spec fn is_fair(request: Request, change: Change) -> Bool {
+  is_own = change.booked.customer == request.revision.customer
+  is_free = is_within_tolerance(request, change)
+  may_change = is_own and not has_begun(request, change.booked.time)
+  may_move = may_change and change.pass is some(pass) and not has_begun(request, pass.time)
   match change.outcome {
-    :paid_move(_) | :canceled(_) => change.booked.customer == request.revision.customer
-      and not is_within_tolerance(request, change)
-    :unchanged | :too_late | :free_shift(_) | :refused =>
-      change.booked.customer == request.revision.customer
+    :unchanged => is_own and change.pass?.time == change.booked.time
+    :too_late => is_own and (not may_change or (is_free and not may_move))
+    :free_shift(slot) => may_move and is_free and change.pass?.time == slot.time
+    :paid_move(slot) => may_move and not is_free and change.pass?.time == slot.time
+    :refused => may_move and is_free
+    :canceled(why) => may_change
+      and not is_free
+      and (why.reason is :no_room) == may_move
+      and (why.reason is :no_pass) == (change.pass is none)
     :reassigned(_) | :displaced(_) => must_give_way(request, change.booked)
   }
 }
@@ -139,14 +170,45 @@ pub spec fn waives_what_was_taken(line: Line) -> Bool {
   line.charges.waived_seconds == taken_from(line.change)
 }
 
-// What a line may cost under these terms, given its outcome.
-pub spec fn is_billed_by(terms: Contract, line: Line) -> Bool {
-  time = line.change.booked.time
-  (has_no_fee(line) or line.change.outcome is :paid_move(_) | :canceled(_))
-    and line.charges.cancellation_fee.units <= cents(terms, time, 100)
+// The highest percent of the tiers that this much notice falls under.
+pub spec fn tier_percent(tiers: [CancellationTier], notice: Int) -> Int {
+  claim 0 <= result <= 100
+
+  tier = tiers.last() else return 0
+  others = tier_percent(tiers[..tiers.size - 1], notice)
+  if notice < tier.notice_under_seconds { max(others, tier.percent) } else { others }
+}
+
+// Every amount on a line, under these terms, for a revision that's received at `now`.
+pub spec fn is_billed_by(terms: Contract, now: Instant, line: Line) -> Bool {
+  change = line.change
+  charges = line.charges
+  time = change.booked.time
+  canceled_percent = if change.outcome is :canceled(_) {
+    tier_percent(terms.cancellation, Int(time.start) - Int(now))
+  } else {
+    0
+  }
+
+  credit_percent = if change.outcome is :displaced(_) {
+    terms.displacement_credit_percent
+  } else {
+    0
+  }
+
+  charges.airtime.units
+      == (if new_contact(change) is some(contact) { cents(terms, contact.time, 100) } else { 0 })
+    and charges.change_fee.units
+      == (if change.outcome is :paid_move(_) { terms.change_fee.units } else { 0 })
+    and charges.cancellation_fee.units == cents(terms, time, canceled_percent)
+    and charges.paid_seconds == (length(time) * canceled_percent + 99) / 100
+    and charges.credit.units == cents(terms, time, credit_percent)
     and waives_what_was_taken(line)
-    and (if is_taken_away(line.change) { line.charges.airtime == 0 })
-    and (if line.change.outcome is :displaced(_) {
-      line.charges.credit.units == cents(terms, time, terms.displacement_credit_percent)
-    })
+}
+
+// The line bills nothing for a contact, and takes all of its time off the minimum.
+pub spec fn is_written_off(line: Line) -> Bool {
+  has_no_fee(line)
+    and line.charges.airtime == 0
+    and line.charges.waived_seconds == length(line.change.booked.time)
 }

@@ -1,6 +1,6 @@
 // The library's entry point: `reconcile` turns a Request into a Reconciliation. It uses no ports,
 // so the same request always gets the same answer.
-part proofs/ledger
+part guarantees, proofs/ledger
 
 import json { Json }
 import ./billing { Line }
@@ -8,9 +8,10 @@ import ./change { Change }
 import ./moves
 import ./pairing
 import ./promises {
-  cents, contract_for, has_no_fee, is_fair, is_taken_away, is_within_tolerance, must_give_way,
-  seconds_taken, booked_contacts, changes_each_once, changes_of, explains_schedule, new_contact,
-  is_true_of, old_contacts, times_changed, times_placed,
+  cents, contract_for, has_no_fee, is_fair, is_billed_by, is_kept, has_id, is_written_off,
+  is_taken_away, is_within_tolerance, must_give_way, seconds_taken, booked_contacts,
+  changes_each_once, changes_of, explains_schedule, new_contact, is_true_of, old_contacts,
+  times_changed, times_placed,
 }
 import ./request { Pass, Request }
 import ./statement { Statement }
@@ -30,23 +31,20 @@ pub fn reconcile(request: Request) -> Reconciliation uses nothing {
   claim if succeeds { result.schedule.has_antennas(request.antennas) }
 
   // The new schedule differs from the old one by just what the lines say.
+  claim if succeeds { old_contacts(request).all_distinct(contact => contact.id) }
   claim if succeeds {
     explains_schedule(request, changes_of(result.lines), result.schedule)
   }
 
   claim if succeeds { changes_each_once(request, changes_of(result.lines)) }
 
-  // So no booking vanishes without a line, and each line tells just where its contact is, if
-  // anywhere.
+  // Each outcome fits the facts, and each amount is what the customer's own contract says.
   claim if succeeds {
-    every contact in old_contacts(request) {
-      result.schedule.count_of(contact) > 0
-        or any line in result.lines { line.change.booked == contact }
+    every line in result.lines {
+      is_fair(request, line.change)
+        and contract_for(request, line.change.booked.customer) is some(terms)
+        and is_billed_by(terms, request.revision.received_at, line)
     }
-  }
-
-  claim if succeeds {
-    every line in result.lines { is_true_of(result.schedule, line.change) }
   }
 
   // A shift within tolerance has no fee, whether or not it finds room. Nor does a bystander pay
@@ -114,14 +112,6 @@ pub fn reconcile(request: Request) -> Reconciliation uses nothing {
   )
 
   prove changes_of(lines) == changes
-  prove every index in 0..changes.size { is_true_of(schedule, changes[index]) } by {
-    each_change_is_true(request, changes, schedule, index)
-  }
-
-  prove every contact: Contact {
-    times_changed(changes, contact) <= old_contacts(request).count_of(contact)
-  }
-
   paired = Set.of(changes.filter_map(change => change.pass?.id))
   unpaired_passes = revision.passes_in_order().filter(pass => not paired.has(pass.id))
   statements = statement.statements(request, schedule, lines)

@@ -49,3 +49,31 @@ proof fn each_change_is_true(request: Request, changes: [Change], schedule: Stat
     }
   }
 }
+
+proof fn kept_or_displaced(
+  request: Request,
+  changes: [Change],
+  schedule: Station,
+  contact: Contact,
+) {
+  require old_contacts(request).all_distinct(each => each.id)
+  require explains_schedule(request, changes, schedule), changes_each_once(request, changes)
+  require every change in changes { is_fair(request, change) }
+  require request.reservations.has(contact)
+
+  claim is_kept(schedule, contact)
+    or any change in changes { change.booked == contact and change.outcome is :displaced(_) }
+
+  listed_once(old_contacts(request), contact)
+  prove booked_contacts(request.revision).count_of(contact) == 0
+  if changes.find_where(change => change.booked == contact) is some(index) {
+    prove times_changed(changes, contact) > 0
+    prove contact.customer != request.revision.customer
+    each_change_is_true(request, changes, schedule, index)
+    if changes[index].outcome is :reassigned(move) {
+      prove schedule.count_of(Contact { ..contact, antenna: move.antenna }) > 0
+    }
+  } else {
+    prove schedule.count_of(Contact { ..contact, antenna: contact.antenna }) > 0
+  }
+}

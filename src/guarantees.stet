@@ -1,0 +1,65 @@
+// What a customer can count on. These follow from the claims of `reconcile`, but start from the
+// request and the new schedule, so that a line that's missing or mislabeled can't satisfy them.
+part of rebooking
+
+// Each contact is still on the schedule as it was, or has a line.
+pub proof fn no_booking_vanishes(request: Request, contact: Contact) {
+  require old_contacts(request).has(contact)
+
+  claim if reconcile(request) returns result {
+    result.schedule.count_of(contact) > 0
+      or any line in result.lines { line.change.booked == contact }
+  }
+
+  if reconcile(request) returns result {
+    prove result.schedule.count_of(contact) > 0
+      or times_changed(changes_of(result.lines), contact) > 0
+  }
+}
+
+// Each line tells just where its contact is now, if anywhere.
+pub proof fn each_line_is_true(request: Request) {
+  claim if reconcile(request) returns result {
+    every line in result.lines { is_true_of(result.schedule, line.change) }
+  }
+
+  if reconcile(request) returns result {
+    prove every index, line in result.lines { is_true_of(result.schedule, line.change) } by {
+      each_change_is_true(request, changes_of(result.lines), result.schedule, index)
+    }
+  }
+}
+
+// If a booking shifts within tolerance and leaves the schedule, the station took that time.
+pub proof fn a_lost_shift_is_written_off(request: Request) {
+  claim if reconcile(request) returns result {
+    every line in result.lines {
+      if is_within_tolerance(request, line.change)
+          and not has_id(result.schedule, line.change.booked.id) {
+        is_written_off(line)
+      }
+    }
+  }
+
+  each_line_is_true(request)
+}
+
+// A reservation only loses its time to a higher priority, and then it's written off and credited.
+pub proof fn a_lost_reservation_is_made_good(request: Request, contact: Contact) {
+  require request.reservations.has(contact)
+
+  claim if reconcile(request) returns result and not is_kept(result.schedule, contact) {
+    must_give_way(request, contact)
+      and contract_for(request, contact.customer) is some(terms)
+      and any line in result.lines {
+        line.change.booked == contact
+          and is_written_off(line)
+          and line.charges.credit.units
+            == cents(terms, contact.time, terms.displacement_credit_percent)
+      }
+  }
+
+  if reconcile(request) returns result {
+    kept_or_displaced(request, changes_of(result.lines), result.schedule, contact)
+  }
+}
