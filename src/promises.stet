@@ -4,10 +4,11 @@ import time { YearMonth }
 import ./billing { Line }
 import ./change { Change }
 import ./contract { CancellationTier, Contract }
-import ./request { Request, Revision }
+import ./request { EarlierTime, Request, Revision }
 import ./span { Instant, Span }
+import ./statement { Statement }
 import ./station { Station }
-import ./timeline { Contact, Id }
+import ./timeline { Contact, Id, Timeline }
 
 pub spec fn length(time: Span) -> Int { Int(time.end) - Int(time.start) }
 
@@ -157,13 +158,16 @@ pub spec fn taken_from(change: Change) -> Int {
   if is_taken_away(change) { length(change.booked.time) } else { 0 }
 }
 
+pub spec fn belongs_to(contact: Contact, customer: Id, month: YearMonth) -> Bool {
+  contact.customer == customer and contact.time.start.month() == month
+}
+
+pub spec fn lines_of(lines: [Line], customer: Id, month: YearMonth) -> [Line] {
+  lines.filter(line => belongs_to(line.change.booked, customer, month))
+}
+
 pub spec fn seconds_taken(lines: [Line], customer: Id, month: YearMonth) -> Int {
-  lines
-    .filter(
-      line => line.change.booked.customer == customer
-        and line.change.booked.time.start.month() == month
-    )
-    .sum(line => taken_from(line.change))
+  lines_of(lines, customer, month).sum(line => taken_from(line.change))
 }
 
 pub spec fn waives_what_was_taken(line: Line) -> Bool {
@@ -211,4 +215,71 @@ pub spec fn is_written_off(line: Line) -> Bool {
   has_no_fee(line)
     and line.charges.airtime == 0
     and line.charges.waived_seconds == length(line.change.booked.time)
+}
+
+// What a contact adds to a customer's month.
+pub spec fn seconds_for(contact: Contact, customer: Id, month: YearMonth) -> Int {
+  if belongs_to(contact, customer, month) { length(contact.time) } else { 0 }
+}
+
+pub spec fn seconds_in(contacts: [Contact], customer: Id, month: YearMonth) -> Int {
+  contacts.sum(contact => seconds_for(contact, customer, month))
+}
+
+pub spec fn contacts_on(timelines: [Timeline]) -> [Contact] {
+  timelines.flat_map(line => line.contacts)
+}
+
+pub spec fn earlier_of(earlier: [EarlierTime], customer: Id, month: YearMonth) -> [EarlierTime] {
+  earlier.filter(row => row.customer == customer and row.month == month)
+}
+
+// Every figure on a statement, from the contract, the contacts, the lines and the earlier time.
+pub spec fn totals(
+  terms: Contract,
+  contacts: [Contact],
+  lines: [Line],
+  earlier: [EarlierTime],
+  row: Statement,
+) -> Bool {
+  own = lines_of(lines, row.customer, row.month)
+  before = earlier_of(earlier, row.customer, row.month)
+  row.minimum_seconds == terms.monthly_minimum_seconds
+    and row.scheduled_seconds == seconds_in(contacts, row.customer, row.month)
+    and row.paid_seconds
+      == before.sum(time => time.paid_seconds) + own.sum(line => line.charges.paid_seconds)
+    and row.waived_seconds
+      == before.sum(time => time.waived_seconds) + seconds_taken(lines, row.customer, row.month)
+    and row.shortfall_seconds
+      == max(0, row.minimum_seconds - row.scheduled_seconds - row.paid_seconds - row.waived_seconds)
+    and row.fees.units
+      == own.sum(line => line.charges.change_fee.units + line.charges.cancellation_fee.units)
+    and row.credits.units == own.sum(line => line.charges.credit.units)
+}
+
+pub spec fn adds_up(request: Request, schedule: Station, lines: [Line], row: Statement) -> Bool {
+  contract_for(request, row.customer) is some(terms)
+    and totals(terms, contacts_on(schedule.timelines), lines, request.earlier, row)
+}
+
+// The revision arrived in this month, it has earlier time, or a line's contact was or is in it.
+pub spec fn is_due(request: Request, lines: [Line], month: YearMonth) -> Bool {
+  request.revision.received_at.month() == month
+    or (any row in request.earlier { row.month == month })
+    or any line in lines {
+      line.change.booked.time.start.month() == month
+        or (new_contact(line.change) is some(contact) and contact.time.start.month() == month)
+    }
+}
+
+pub spec fn has_statement(rows: [Statement], customer: Id, month: YearMonth) -> Bool {
+  any row in rows { row.customer == customer and row.month == month }
+}
+
+pub spec fn leaves_none_out(request: Request, lines: [Line], rows: [Statement]) -> Bool {
+  every terms in request.contracts {
+    every month: YearMonth {
+      if is_due(request, lines, month) { has_statement(rows, terms.customer, month) }
+    }
+  }
 }

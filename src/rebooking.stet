@@ -8,8 +8,8 @@ import ./change { Change }
 import ./moves
 import ./pairing
 import ./promises {
-  cents, contract_for, has_no_fee, is_fair, is_billed_by, is_kept, has_id, is_written_off,
-  is_taken_away, is_within_tolerance, must_give_way, seconds_taken, booked_contacts,
+  adds_up, leaves_none_out, cents, contract_for, has_no_fee, is_fair, is_billed_by, is_kept, has_id,
+  is_written_off, is_taken_away, is_within_tolerance, must_give_way, seconds_taken, booked_contacts,
   changes_each_once, changes_of, explains_schedule, new_contact, is_true_of, old_contacts,
   times_changed, times_placed,
 }
@@ -45,6 +45,12 @@ pub fn reconcile(request: Request) -> Reconciliation uses nothing {
         and contract_for(request, line.change.booked.customer) is some(terms)
         and is_billed_by(terms, request.revision.received_at, line)
     }
+  }
+
+  // Every customer has a statement for each month that's due, and all of its figures are right.
+  claim if succeeds { leaves_none_out(request, result.lines, result.statements) }
+  claim if succeeds {
+    every row in result.statements { adds_up(request, result.schedule, result.lines, row) }
   }
 
   // A shift within tolerance has no fee, whether or not it finds room. Nor does a bystander pay

@@ -59,6 +59,7 @@ pub fn Request.contract_of(self, customer: Id) -> read Contract {
 // Checks the customers, the ids and the revision. `Station.new` checks the schedule.
 pub fn Request.validate(self) {
   claim if succeeds { old_contacts(self).all_distinct(contact => contact.id) }
+  claim if succeeds { @contracts.all_distinct(terms => terms.customer) }
 
   if first_repeat(@contracts.map(terms => terms.customer)) is some(id) {
     fail Problem.repeated_customer(id)

@@ -4,10 +4,13 @@ import json { Json }
 import time { YearMonth }
 import ./billing { Line }
 import ./contract { AmountTooLarge, Contract, Money }
-import ./promises { seconds_taken, taken_from, waives_what_was_taken }
+import ./promises {
+  adds_up, totals, lines_of, contacts_on, contract_for, has_statement, is_due, leaves_none_out,
+  seconds_for, seconds_in, taken_from, waives_what_was_taken,
+}
 import ./request { EarlierTime, Request }
 import ./station { Station }
-import ./timeline { Contact, Id }
+import ./timeline { Contact, Id, Timeline }
 
 pub data Statement is Json {
   customer: Id,
@@ -21,34 +24,77 @@ pub data Statement is Json {
   credits: Money,
 }
 
-pub spec fn Statement.allows_for(self, lines: [Line]) -> Bool {
-  @shortfall_seconds <= max(
-    0,
-    @minimum_seconds - @scheduled_seconds - @paid_seconds - seconds_taken(lines, @customer, @month),
-  )
-}
-
 // Returns a statement for every customer, for each month that the revision touches or that has
 // earlier time.
 pub fn statements(request: Request, schedule: Station, lines: [Line]) -> List<Statement> {
   proved require every line in lines { waives_what_was_taken(line) }
+  proved require request.contracts.all_distinct(terms => terms.customer)
 
   claim if succeeds {
-    every row in result { row.allows_for(lines) }
+    every row in result { adds_up(request, schedule, lines, row) }
   }
+
+  claim if succeeds { leaves_none_out(request, lines, result) }
 
   months = months_to_report(request, lines)
   var all = List<Statement>()
   for terms in request.contracts {
-    contacts = schedule.timelines.flat_map(
-      timeline => timeline.contacts.filter(contact => contact.customer == terms.customer)
-    )
-    for month in months {
-      all.push(Statement(terms, month, contacts, lines, request.earlier))
-    }
+    all += statements_for(request, schedule, lines, terms, months)
   }
 
   all
+}
+
+fn statements_for(
+  request: Request,
+  schedule: Station,
+  lines: [Line],
+  terms: Contract,
+  months: [YearMonth],
+) -> List<Statement> {
+  proved require every line in lines { waives_what_was_taken(line) }
+  proved require contract_for(request, terms.customer) == terms
+
+  claim if succeeds {
+    every row in result { adds_up(request, schedule, lines, row) }
+  }
+
+  claim if succeeds {
+    every month in months { has_statement(result, terms.customer, month) }
+  }
+
+  contacts = schedule.timelines.flat_map(
+    timeline => timeline.contacts.filter(contact => contact.customer == terms.customer)
+  )
+  var rows = List<Statement>()
+  for month in months {
+    proof own_contacts_suffice(schedule.timelines, terms.customer, month)
+    rows.push(Statement(terms, month, contacts, lines, request.earlier))
+  }
+
+  rows
+}
+
+spec fn own_contacts_on(timelines: [Timeline], customer: Id) -> [Contact] {
+  timelines.flat_map(timeline => timeline.contacts.filter(contact => contact.customer == customer))
+}
+
+proof fn own_contacts_suffice(timelines: [Timeline], customer: Id, month: YearMonth) {
+  claim seconds_in(own_contacts_on(timelines, customer), customer, month)
+    == seconds_in(contacts_on(timelines), customer, month)
+
+  if timelines.last() is some(last) {
+    own_contacts_suffice(timelines[..timelines.size - 1], customer, month)
+    prove seconds_in(last.contacts.filter(contact => contact.customer == customer), customer, month)
+      == seconds_in(last.contacts, customer, month)
+  }
+}
+
+proof fn fees_add_up(lines: [Line]) {
+  claim lines
+      .flat_map(line => [line.charges.change_fee, line.charges.cancellation_fee])
+      .sum(amount => amount.units)
+    == lines.sum(line => line.charges.change_fee.units + line.charges.cancellation_fee.units)
 }
 
 fn Statement.new(
@@ -59,8 +105,13 @@ fn Statement.new(
   earlier: [EarlierTime],
 ) -> Statement {
   proved require every line in lines { waives_what_was_taken(line) }
+  proved require every contact in own_contacts { contact.customer == terms.customer }
 
-  claim if succeeds { result.allows_for(lines) }
+  claim if succeeds {
+    result.customer == terms.customer
+      and result.month == month
+      and totals(terms, own_contacts, lines, earlier, result)
+  }
 
   customer = terms.customer
   own_lines = lines.filter(
@@ -80,9 +131,12 @@ fn Statement.new(
   waived_seconds =
     own_earlier.sum(row => row.waived_seconds) + own_lines.sum(line => line.charges.waived_seconds)
 
-  // Earlier time can only add to what these lines waive, which is just what was taken from them.
-  prove own_earlier.sum(row => row.waived_seconds) >= 0
+  // What these lines waive is just what was taken from them.
   proof sum_same(own_lines, line => line.charges.waived_seconds, line => taken_from(line.change))
+
+  prove own_lines == lines_of(lines, customer, month)
+  prove scheduled_seconds == seconds_in(own_contacts, customer, month)
+  proof fees_add_up(own_lines)
 
   met_seconds = scheduled_seconds + paid_seconds + waived_seconds
 
@@ -106,9 +160,17 @@ fn Statement.new(
 // statements become the next revision's `earlier`, so a month that's left out of them would lose
 // its waived time.
 fn months_to_report(request: Request, lines: [Line]) -> List<YearMonth> {
+  claim every month: YearMonth {
+    if is_due(request, lines, month) { result.has(month) }
+  }
+
   var months = Set.of([request.revision.received_at.month()])
   for row in request.earlier { months.add(row.month) }
-  for line in lines {
+  for at, line in lines {
+    invariant every month: YearMonth {
+      if is_due(request, lines[..at], month) { months.has(month) }
+    }
+
     months.add(line.change.booked.time.start.month())
     if line.change.slot() is some(slot) { months.add(slot.time.start.month()) }
   }
@@ -117,6 +179,8 @@ fn months_to_report(request: Request, lines: [Line]) -> List<YearMonth> {
 }
 
 fn total(amounts: [Money]) -> Money {
+  claim if succeeds { result.units == amounts.sum(amount => amount.units) }
+
   var sum: Money = 0
   for amount in amounts { sum = sum.checked_add(amount) else fail AmountTooLarge {} }
   sum
