@@ -63,3 +63,42 @@ pub proof fn a_lost_reservation_is_made_good(request: Request, contact: Contact)
     kept_or_displaced(request, changes_of(result.lines), result.schedule, contact)
   }
 }
+
+// A shortfall only changes by what the customer's own moves and cancellations give up.
+pub proof fn taken_time_never_counts(request: Request, row: Statement) {
+  claim if reconcile(request) returns result and result.statements.has(row) {
+    contract_for(request, row.customer) is some(terms)
+      and row.shortfall_seconds == max(
+        0,
+        old_shortfall(request, terms, row.month)
+          + result.lines.sum(line => seconds_given_up(line, row.customer, row.month)),
+      )
+  }
+
+  if reconcile(request) returns result and result.statements.has(row) {
+    seconds_are_conserved(
+      request,
+      changes_of(result.lines),
+      result.schedule,
+      row.customer,
+      row.month,
+    )
+    lost_seconds_are_explained(result.lines, row.customer, row.month)
+  }
+}
+
+// So another customer's revision leaves it just as it was.
+pub proof fn a_bystander_keeps_its_progress(request: Request, row: Statement) {
+  require row.customer != request.revision.customer
+
+  claim if reconcile(request) returns result and result.statements.has(row) {
+    contract_for(request, row.customer) is some(terms)
+      and row.shortfall_seconds == max(0, old_shortfall(request, terms, row.month))
+  }
+
+  taken_time_never_counts(request, row)
+  if reconcile(request) returns result {
+    prove every line in result.lines { seconds_given_up(line, row.customer, row.month) == 0 }
+    prove result.lines.sum(line => seconds_given_up(line, row.customer, row.month)) == 0
+  }
+}

@@ -283,3 +283,25 @@ pub spec fn leaves_none_out(request: Request, lines: [Line], rows: [Statement]) 
     }
   }
 }
+
+// How far short of its minimum a customer was before the revision. It's negative if it was past it.
+pub spec fn old_shortfall(request: Request, terms: Contract, month: YearMonth) -> Int {
+  earlier = earlier_of(request.earlier, terms.customer, month)
+  terms.monthly_minimum_seconds
+    - seconds_in(old_contacts(request), terms.customer, month)
+    - earlier.sum(row => row.paid_seconds)
+    - earlier.sum(row => row.waived_seconds)
+}
+
+// What a line takes off the schedule for a customer's month, less what it puts there.
+pub spec fn seconds_lost(change: Change, customer: Id, month: YearMonth) -> Int {
+  seconds_for(change.booked, customer, month)
+    - if new_contact(change) is some(contact) { seconds_for(contact, customer, month) } else { 0 }
+}
+
+// The time that a customer gives up by its own move or cancellation, and doesn't pay for.
+pub spec fn seconds_given_up(line: Line, customer: Id, month: YearMonth) -> Int {
+  if line.change.outcome is not :free_shift(_) | :paid_move(_) | :canceled(_) { return 0 }
+  seconds_lost(line.change, customer, month)
+    - if belongs_to(line.change.booked, customer, month) { line.charges.paid_seconds } else { 0 }
+}

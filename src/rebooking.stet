@@ -3,20 +3,22 @@
 part guarantees, proofs/ledger
 
 import json { Json }
+import time { YearMonth }
 import ./billing { Line }
 import ./change { Change }
 import ./moves
 import ./pairing
 import ./promises {
-  adds_up, leaves_none_out, cents, contract_for, has_no_fee, is_fair, is_billed_by, is_kept, has_id,
-  is_written_off, is_taken_away, is_within_tolerance, must_give_way, seconds_taken, booked_contacts,
-  changes_each_once, changes_of, explains_schedule, new_contact, is_true_of, old_contacts,
-  times_changed, times_placed,
+  adds_up, leaves_none_out, cents, contacts_on, lines_of, old_shortfall, seconds_for,
+  seconds_given_up, seconds_in, seconds_lost, contract_for, has_no_fee, is_fair, is_billed_by,
+  is_kept, has_id, is_written_off, is_taken_away, is_within_tolerance, must_give_way, seconds_taken,
+  booked_contacts, changes_each_once, changes_of, explains_schedule, new_contact, is_true_of,
+  old_contacts, times_changed, times_placed,
 }
 import ./request { Pass, Request }
 import ./statement { Statement }
 import ./station { Station }
-import ./timeline { Contact }
+import ./timeline { Contact, Id, Timeline }
 
 pub data Reconciliation is Json {
   lines: List<Line>,  // each booking in order of time, then each reservation that gave way

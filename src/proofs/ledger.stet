@@ -77,3 +77,64 @@ proof fn kept_or_displaced(
     prove schedule.count_of(Contact { ..contact, antenna: contact.antenna }) > 0
   }
 }
+
+proof fn counts_by_timeline(timelines: [Timeline], contact: Contact) {
+  claim contacts_on(timelines).count_of(contact)
+    == timelines.sum(line => line.contacts.count_of(contact))
+}
+
+spec fn booked_in(changes: [Change]) -> [Contact] { changes.map(change => change.booked) }
+
+spec fn placed_by(changes: [Change]) -> [Contact] {
+  last = changes.last() else return []
+  others = placed_by(changes[..changes.size - 1])
+  if new_contact(last) is some(contact) { others + [contact] } else { others }
+}
+
+proof fn counts_by_change(changes: [Change], contact: Contact) {
+  claim booked_in(changes).count_of(contact) == times_changed(changes, contact)
+  claim placed_by(changes).count_of(contact) == times_placed(changes, contact)
+}
+
+proof fn seconds_by_change(changes: [Change], customer: Id, month: YearMonth) {
+  claim seconds_in(booked_in(changes), customer, month)
+      - seconds_in(placed_by(changes), customer, month)
+    == changes.sum(change => seconds_lost(change, customer, month))
+}
+
+proof fn seconds_are_conserved(
+  request: Request,
+  changes: [Change],
+  schedule: Station,
+  customer: Id,
+  month: YearMonth,
+) {
+  require explains_schedule(request, changes, schedule)
+
+  claim seconds_in(contacts_on(schedule.timelines), customer, month)
+    == seconds_in(old_contacts(request), customer, month)
+      - changes.sum(change => seconds_lost(change, customer, month))
+
+  after = contacts_on(schedule.timelines) + booked_in(changes)
+  before = old_contacts(request) + placed_by(changes)
+  prove every contact: Contact { after.count_of(contact) == before.count_of(contact) } by {
+    counts_by_timeline(schedule.timelines, contact)
+    counts_by_change(changes, contact)
+  }
+
+  prove is_permutation(after, before)
+  permutation_sum(after, before, contact => seconds_for(contact, customer, month))
+  seconds_by_change(changes, customer, month)
+}
+
+// Each second that leaves the schedule is waived, paid for or given up.
+proof fn lost_seconds_are_explained(lines: [Line], customer: Id, month: YearMonth) {
+  require every line in lines {
+    line.change.outcome is :canceled(_) or line.charges.paid_seconds == 0
+  }
+
+  claim changes_of(lines).sum(change => seconds_lost(change, customer, month))
+    == seconds_taken(lines, customer, month)
+      + lines_of(lines, customer, month).sum(line => line.charges.paid_seconds)
+      + lines.sum(line => seconds_given_up(line, customer, month))
+}
