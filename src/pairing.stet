@@ -2,11 +2,14 @@
 //
 // Passes of one satellite never overtake each other, so this is an alignment of two sequences.
 // Pairing the nearest first would be simpler, but could charge a fee that another reading avoids.
+part proofs/pairing
+
+import ./promises { is_near }
 import ./span { Seconds, Span, seconds_between }
 
 // Some pairs, in order. `last` is an index into the list of links.
 type Chain { free_pairs: Int = 0, pairs: Int = 0, total_shift: Int = 0, last: Size? = none }
-type Link { booking: Size, pass: Size, previous: Size? }
+type Link { booking: Size, pass: Size, previous: Size?, free_pairs: ProofOnly<Int> }
 
 fn Chain.beats(self, other: Chain) -> Bool {
   (@free_pairs, @pairs, -@total_shift) > (other.free_pairs, other.pairs, -other.total_shift)
@@ -17,9 +20,26 @@ fn Chain.beats(self, other: Chain) -> Bool {
 // earlier booking or pass. The work grows with the number of pairs that are near enough to
 // consider.
 pub fn pair(booked: [Span], revised: [Span], tolerance: Seconds, window: Seconds) -> List<Size?> {
-  require booked.map(span => span.start).is_sorted(), revised.map(span => span.start).is_sorted()
+  require are_in_order(booked), are_in_order(revised)
 
   claim result.size == booked.size
+  claim pairs_in_order(result, revised.size)
+
+  // If a booking and a pass are within tolerance, one of them has a partner that is too.
+  claim every booking, time in booked {
+    every pass, revised_time in revised {
+      if is_near(time, revised_time, tolerance) {
+        (result[booking] is some(partner) and is_near(time, revised[partner], tolerance))
+          or any other, other_time in booked {
+            result[other] == pass and is_near(other_time, revised_time, tolerance)
+          }
+      }
+    }
+  }
+
+  spec sky = Sky { booked, revised, tolerance }
+  proof all_in_order(booked)
+  proof all_in_order(revised)
 
   // A narrow window mustn't turn a free shift into a cancellation.
   reach = max(window, tolerance)
@@ -28,12 +48,41 @@ pub fn pair(booked: [Span], revised: [Span], tolerance: Seconds, window: Seconds
   // bookings come within reach of more passes.
   var best: List<Chain> = [Chain {}], links = List<Link>()
   for booking, time in booked {
+    invariant 1 <= best.size <= revised.size + 1 and are_linked(sky, links) and is_rising(best)
+    invariant every n, chain in best { is_within(chain, links, booking, n) }
+    invariant every n in 0..=revised.size { free_with(best, n) >= most_free(sky, booking, n) }
+    invariant best.size == 1
+      or (booking > 0
+        and Int(revised[best.size - 2].start) <= Int(booked[booking - 1].start) + reach)
+
+    spec last_row = best
     first = revised.partition_point(pass => seconds_between(pass.start, time.start) > reach)
     end = revised.partition_point(pass => seconds_between(time.start, pass.start) <= reach)
+    prove first <= end and best.size <= end + 1
+    prove every pass, revised_time in revised {
+      if is_near(time, revised_time, tolerance) { first <= pass < end }
+    }
+
     best.grow_to(end + 1, best[best.size - 1])
+    spec grown = best
+    prove every n in 0..=revised.size { free_with(grown, n) == free_with(last_row, n) }
+    prove is_rising(grown)
 
     // Going backward, each pair extends a chain that doesn't have this booking yet.
     for pass in reverse first..end {
+      invariant best.size == end + 1 and are_linked(sky, links)
+      invariant every n in 0..=pass {
+        best[n] == grown[n] and is_within(grown[n], links, booking, n)
+      }
+
+      invariant every n, chain in best {
+        is_within(chain, links, booking + 1, n) and chain.free_pairs >= grown[n].free_pairs
+      }
+
+      invariant every n in pass..end {
+        if is_near(time, revised[n], tolerance) { best[n + 1].free_pairs > grown[n].free_pairs }
+      }
+
       shift = time.shift_to(revised[pass])
       if shift > reach { continue }
 
@@ -46,22 +95,79 @@ pub fn pair(booked: [Span], revised: [Span], tolerance: Seconds, window: Seconds
       }
 
       if extended.beats(best[pass + 1]) {
-        links.push(Link { booking, pass, previous: before.last })
+        links.push(Link {
+          booking,
+          pass,
+          previous: before.last,
+          free_pairs: proof_only(extended.free_pairs),
+        })
+
         best[pass + 1] = extended
       }
     }
 
+    spec extended_row = best
     for pass in first..end {
+      invariant best.size == end + 1
+      invariant every n, chain in best {
+        is_within(chain, links, booking + 1, n) and chain.free_pairs >= extended_row[n].free_pairs
+      }
+
+      invariant every n in 0..pass { best[n].free_pairs <= best[n + 1].free_pairs }
+
       if not best[pass + 1].beats(best[pass]) { best[pass + 1] = best[pass] }
+    }
+
+    prove every n in 0..=revised.size { free_with(best, n) >= most_free(sky, booking + 1, n) } by {
+      next_row_is_best(sky, booking, grown, best, n)
     }
   }
 
   var partners = List<Size?>.filled(booked.size, none), next = best[best.size - 1].last
+  spec var free = range_list(0, booked.size).map(_ => -1)
   while next is some(index) {
+    invariant partners.size == booked.size and pairs_in_order(partners, revised.size)
+    invariant lists_free_pairs(sky, partners, free)
+    invariant if next is some(at) {
+      at < links.size and every booking, partner in partners {
+        if partner is some(pass) { booking > links[at].booking and pass > links[at].pass }
+      }
+    }
+
+    invariant free.count(pass => pass >= 0) + free_pairs_to(links, next)
+      >= most_free(sky, booked.size, revised.size)
+
     link = links[index]
     partners[link.booking] = link.pass
+    spec free = free.with_item_at(
+      link.booking,
+      if is_near(booked[link.booking], revised[link.pass], tolerance) { link.pass } else { -1 },
+    )
     next = link.previous
   }
 
+  prove every booking in 0..booked.size {
+    every pass in 0..revised.size {
+      if is_near(booked[booking], revised[pass], tolerance) { free[booking] >= 0 or free.has(pass) }
+    }
+  } by {
+    none_is_missed(sky, free)
+  }
+
   partners
+}
+
+fn are_in_order(spans: [Span]) -> Bool {
+  every index in 1..spans.size { spans[index - 1].end <= spans[index].start }
+}
+
+// Each partner is one of the passes, and a later booking has a later one.
+pub spec fn pairs_in_order(partners: [Size?], passes: Int) -> Bool {
+  every later, partner in partners {
+    if partner is some(pass) {
+      pass < passes and every earlier in 0..later {
+        if partners[earlier] is some(other) { other < pass }
+      }
+    }
+  }
 }

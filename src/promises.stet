@@ -94,11 +94,16 @@ pub spec fn is_true_of(schedule: Station, change: Change) -> Bool {
   }
 }
 
+// Neither end of the time moved by more than the tolerance.
+pub spec fn is_near(was: Span, now: Span, tolerance: Int) -> Bool {
+  (Int(now.start) - Int(was.start)).abs() <= tolerance
+    and (Int(now.end) - Int(was.end)).abs() <= tolerance
+}
+
 pub spec fn is_within_tolerance(request: Request, change: Change) -> Bool {
   contract_for(request, request.revision.customer) is some(terms)
     and change.pass is some(pass)
-    and (Int(pass.time.start) - Int(change.booked.time.start)).abs() <= terms.tolerance_seconds
-    and (Int(pass.time.end) - Int(change.booked.time.end)).abs() <= terms.tolerance_seconds
+    and is_near(change.booked.time, pass.time, terms.tolerance_seconds)
 }
 
 pub spec fn is_taken_away(change: Change) -> Bool { change.outcome is :refused | :displaced(_) }
