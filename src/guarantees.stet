@@ -30,6 +30,24 @@ pub proof fn each_line_is_true(request: Request) {
   }
 }
 
+// A booking has no fee while a pass within its tolerance goes unpaired, or is charged for.
+pub proof fn no_fee_while_a_free_pass_is_left(request: Request, line: Line, pass: Pass) {
+  require request.revision.passes.has(pass)
+
+  claim if reconcile(request) returns result
+      and result.lines.has(line)
+      and not has_no_fee(line)
+      and contract_for(request, request.revision.customer) is some(terms)
+      and is_near(line.change.booked.time, pass.time, terms.tolerance_seconds) {
+    not result.unpaired_passes.has(pass)
+      and any other in result.lines { other.change.pass == pass and has_no_fee(other) }
+  }
+
+  if reconcile(request) returns result and result.lines.has(line) {
+    prove changes_of(result.lines).has(line.change)
+  }
+}
+
 // If a booking shifts within tolerance and leaves the schedule, the station took that time.
 pub proof fn a_lost_shift_is_written_off(request: Request) {
   claim if reconcile(request) returns result {

@@ -4,7 +4,7 @@ import time { YearMonth }
 import ./billing { Line }
 import ./change { Change }
 import ./contract { CancellationTier, Contract }
-import ./request { EarlierTime, Request, Revision }
+import ./request { EarlierTime, Pass, Request, Revision }
 import ./span { Instant, Span }
 import ./statement { Statement }
 import ./station { Station }
@@ -106,6 +106,36 @@ pub spec fn is_within_tolerance(request: Request, change: Change) -> Bool {
     and is_near(change.booked.time, pass.time, terms.tolerance_seconds)
 }
 
+pub spec fn has_free_booking(request: Request, changes: [Change], pass: Pass) -> Bool {
+  any change in changes { change.pass == pass and is_within_tolerance(request, change) }
+}
+
+// A booking only goes without a pass within its tolerance if each such pass is another's free
+// shift.
+pub spec fn misses_no_free_shift(request: Request, changes: [Change]) -> Bool {
+  contract_for(request, request.revision.customer) is some(terms) and every change in changes {
+    if change.booked.customer == request.revision.customer
+        and not is_within_tolerance(request, change) {
+      every pass in request.revision.passes {
+        if is_near(change.booked.time, pass.time, terms.tolerance_seconds) {
+          has_free_booking(request, changes, pass)
+        }
+      }
+    }
+  }
+}
+
+// Each pass that a change names is the revision's, and comes after those of the changes before it.
+pub spec fn names_passes_in_order(request: Request, changes: [Change]) -> Bool {
+  every later, change in changes {
+    if change.pass is some(pass) {
+      request.revision.passes.has(pass) and every earlier in 0..later {
+        if changes[earlier].pass is some(other) { other.time.end <= pass.time.start }
+      }
+    }
+  }
+}
+
 pub spec fn is_taken_away(change: Change) -> Bool { change.outcome is :refused | :displaced(_) }
 
 pub spec fn has_id(schedule: Station, id: Id) -> Bool {
@@ -146,7 +176,7 @@ pub spec fn is_fair(request: Request, change: Change) -> Bool {
       and not is_free
       and (why.reason is :no_room) == may_move
       and (why.reason is :no_pass) == (change.pass is none)
-    :reassigned(_) | :displaced(_) => must_give_way(request, change.booked)
+    :reassigned(_) | :displaced(_) => must_give_way(request, change.booked) and change.pass is none
   }
 }
 

@@ -9,13 +9,14 @@ import ./change { Change }
 import ./moves
 import ./pairing
 import ./promises {
-  adds_up, leaves_none_out, cents, contacts_on, lines_of, old_shortfall, seconds_for,
-  seconds_given_up, seconds_in, seconds_lost, contract_for, has_no_fee, is_fair, is_billed_by,
-  is_kept, has_id, is_written_off, is_taken_away, is_within_tolerance, must_give_way, seconds_taken,
-  booked_contacts, changes_each_once, changes_of, explains_schedule, new_contact, is_true_of,
-  old_contacts, times_changed, times_placed,
+  adds_up, leaves_none_out, cents, has_free_booking, is_near, misses_no_free_shift,
+  names_passes_in_order, contacts_on, lines_of, old_shortfall, seconds_for, seconds_given_up,
+  seconds_in, seconds_lost, contract_for, has_no_fee, is_fair, is_billed_by, is_kept, has_id,
+  is_written_off, is_taken_away, is_within_tolerance, must_give_way, seconds_taken, booked_contacts,
+  changes_each_once, changes_of, explains_schedule, new_contact, is_true_of, old_contacts,
+  times_changed, times_placed,
 }
-import ./request { Pass, Request }
+import ./request { Pass, Request, Revision }
 import ./statement { Statement }
 import ./station { Station }
 import ./timeline { Contact, Id, Timeline }
@@ -39,6 +40,23 @@ pub fn reconcile(request: Request) -> Reconciliation uses nothing {
   }
 
   claim if succeeds { changes_each_once(request, changes_of(result.lines)) }
+
+  // No pass goes to two bookings, and none that would have been free is passed over.
+  claim if succeeds { names_passes_in_order(request, changes_of(result.lines)) }
+  claim if succeeds { misses_no_free_shift(request, changes_of(result.lines)) }
+
+  // The unpaired passes are just those that no line names, in order of time.
+  claim if succeeds {
+    every pass: Pass {
+      result.unpaired_passes.has(pass)
+        == (request.revision.passes.has(pass)
+          and every line in result.lines { line.change.pass != pass })
+    }
+  }
+
+  claim if succeeds {
+    result.unpaired_passes.map(pass => pass.time.start).is_sorted()
+  }
 
   // Each outcome fits the facts, and each amount is what the customer's own contract says.
   claim if succeeds {
@@ -120,8 +138,7 @@ pub fn reconcile(request: Request) -> Reconciliation uses nothing {
   )
 
   prove changes_of(lines) == changes
-  paired = Set.of(changes.filter_map(change => change.pass?.id))
-  unpaired_passes = revision.passes_in_order().filter(pass => not paired.has(pass.id))
+  unpaired_passes = find_unpaired(revision, changes)
   statements = statement.statements(request, schedule, lines)
   Reconciliation { lines, unpaired_passes, statements, schedule }
 }
@@ -135,6 +152,9 @@ fn rebook(request: Request) -> (List<Change>, Station) {
 
   claim if succeeds { explains_schedule(request, result.0, result.1) }
   claim if succeeds { changes_each_once(request, result.0) }
+  claim if succeeds {
+    names_passes_in_order(request, result.0) and misses_no_free_shift(request, result.0)
+  }
 
   var schedule =
     Station(request.antennas, request.reservations + request.revision.contacts_in_order())
@@ -178,15 +198,18 @@ fn pair_bookings(request: Request) -> List<Change> {
     }
   }
 
+  claim if succeeds {
+    names_passes_in_order(request, result) and misses_no_free_shift(request, result)
+  }
+
   revision = request.revision
   terms = request.contract_of(revision.customer)
   bookings = revision.contacts_in_order()
   passes = revision.passes_in_order()
+  booked_times = bookings.map(booking => booking.time)
+  revised_times = passes.map(pass => pass.time)
   partners = pairing.pair(
-    bookings.map(booking => booking.time),
-    passes.map(pass => pass.time),
-    terms.tolerance_seconds,
-    revision.pairing_window_seconds,
+    booked_times, revised_times, terms.tolerance_seconds, revision.pairing_window_seconds,
   )
 
   var changes = List<Change>()
@@ -195,9 +218,49 @@ fn pair_bookings(request: Request) -> List<Change> {
       times_changed(changes, contact) == bookings[..index].count_of(contact)
     }
 
+    invariant changes.size == index and every at, change in changes {
+      change.booked == bookings[at] and change.pass == partners[at].map(partner => passes[partner])
+    }
+
     pass = partners[index].map(partner => passes[partner])
     changes.push(Change(booking, pass, terms.tolerance_seconds, revision.received_at))
   }
 
+  prove every at, change in changes {
+    every index, pass in passes {
+      if is_near(change.booked.time, pass.time, terms.tolerance_seconds) {
+        is_within_tolerance(request, change) or has_free_booking(request, changes, pass)
+      }
+    }
+  } by {
+    prove is_near(booked_times[at], revised_times[index], terms.tolerance_seconds)
+    prove every other, time in booked_times {
+      if partners[other] == index and is_near(time, pass.time, terms.tolerance_seconds) {
+        changes[other].pass == pass and is_within_tolerance(request, changes[other])
+      }
+    }
+  }
+
   changes
+}
+
+fn find_unpaired(revision: Revision, changes: [Change]) -> List<Pass> {
+  proved require revision.passes.all_distinct(pass => pass.id)
+  proved require every change in changes {
+    if change.pass is some(pass) { revision.passes.has(pass) }
+  }
+
+  claim every pass: Pass {
+    result.has(pass)
+      == (revision.passes.has(pass) and every change in changes { change.pass != pass })
+  }
+
+  claim result.map(pass => pass.time.start).is_sorted()
+
+  paired = Set.of(changes.filter_map(change => change.pass?.id))
+  prove every pass in revision.passes {
+    paired.has(pass.id) == any change in changes { change.pass == pass }
+  }
+
+  revision.passes_in_order().filter(pass => not paired.has(pass.id))
 }

@@ -60,6 +60,7 @@ pub fn Request.contract_of(self, customer: Id) -> read Contract {
 pub fn Request.validate(self) {
   claim if succeeds { old_contacts(self).all_distinct(contact => contact.id) }
   claim if succeeds { @contracts.all_distinct(terms => terms.customer) }
+  claim if succeeds { @revision.passes.all_distinct(pass => pass.id) }
 
   if first_repeat(@contracts.map(terms => terms.customer)) is some(id) {
     fail Problem.repeated_customer(id)
