@@ -117,6 +117,5 @@ pub proof fn a_bystander_keeps_its_progress(request: Request, row: Statement) {
   taken_time_never_counts(request, row)
   if reconcile(request) returns result {
     prove every line in result.lines { seconds_given_up(line, row.customer, row.month) == 0 }
-    prove result.lines.sum(line => seconds_given_up(line, row.customer, row.month)) == 0
   }
 }

@@ -57,28 +57,12 @@ pub fn move_bookings(
   // The contract promises the free shifts, so they choose before the paid moves.
   var displaced = List<Change>()
   for edit change in changes {
-    invariant every contact: Contact {
-      schedule.count_of(contact)
-        == (old schedule).count_of(contact)
-          - times_changed(old changes, contact)
-          - times_changed(displaced, contact)
-          + times_placed(changes, contact)
-    }
-
     if change.outcome is not :refused { continue }
     slot = make_room(request, edit schedule, change, edit displaced) else continue
     change.outcome = :free_shift(slot)
   }
 
   for edit change in changes {
-    invariant every contact: Contact {
-      schedule.count_of(contact)
-        == (old schedule).count_of(contact)
-          - times_changed(old changes, contact)
-          - times_changed(displaced, contact)
-          + times_placed(changes, contact)
-    }
-
     if change.outcome is not :canceled(Cancellation { reason: :no_room }) { continue }
     slot = make_room(request, edit schedule, change, edit displaced) else continue
     change.outcome = :paid_move(slot)
@@ -124,12 +108,6 @@ fn make_room(
         == (old schedule).count_of(other) - clearance.contacts[..at].count_of(other)
     }
 
-    invariant every other: Contact {
-      times_changed(displaced, other)
-        == times_changed(old displaced, other) + clearance.contacts[..at].count_of(other)
-    }
-
-    prove clearance.contacts[..at].count_of(contact) < clearance.contacts.count_of(contact)
     schedule.release(contact)
     displaced.push(Change {
       booked: contact,
@@ -174,11 +152,6 @@ pub fn reassign(request: Request, edit schedule: Station, displaced: [Change]) -
   for edit change in changes {
     invariant every contact: Contact {
       times_changed(changes, contact) == times_changed(displaced, contact)
-    }
-
-    invariant every contact: Contact {
-      schedule.count_of(contact)
-        == (old schedule).count_of(contact) + times_placed(changes, contact)
     }
 
     :displaced(Displacement { by }) = change.outcome else panic("these were all displaced")

@@ -7,7 +7,8 @@ part proofs/pairing
 import ./promises { is_near }
 import ./span { Seconds, Span, seconds_between }
 
-// Some pairs, in order. `last` is an index into the list of links.
+// Some pairs, in order. `last` is an index into the list of links, and each link records the free
+// pairs of the chain that it ends.
 type Chain { free_pairs: Int = 0, pairs: Int = 0, total_shift: Int = 0, last: Size? = none }
 type Link { booking: Size, pass: Size, previous: Size?, free_pairs: ProofOnly<Int> }
 
@@ -50,7 +51,11 @@ pub fn pair(booked: [Span], revised: [Span], tolerance: Seconds, window: Seconds
   for booking, time in booked {
     invariant 1 <= best.size <= revised.size + 1 and are_linked(sky, links) and is_rising(best)
     invariant every n, chain in best { is_within(chain, links, booking, n) }
+
+    // No chain in the table could have had more free shifts.
     invariant every n in 0..=revised.size { free_with(best, n) >= most_free(sky, booking, n) }
+
+    // The table hasn't grown past this booking's reach.
     invariant best.size == 1
       or (booking > 0
         and Int(revised[best.size - 2].start) <= Int(booked[booking - 1].start) + reach)
@@ -108,7 +113,6 @@ pub fn pair(booked: [Span], revised: [Span], tolerance: Seconds, window: Seconds
 
     spec extended_row = best
     for pass in first..end {
-      invariant best.size == end + 1
       invariant every n, chain in best {
         is_within(chain, links, booking + 1, n) and chain.free_pairs >= extended_row[n].free_pairs
       }
@@ -117,16 +121,11 @@ pub fn pair(booked: [Span], revised: [Span], tolerance: Seconds, window: Seconds
 
       if not best[pass + 1].beats(best[pass]) { best[pass + 1] = best[pass] }
     }
-
-    prove every n in 0..=revised.size { free_with(best, n) >= most_free(sky, booking + 1, n) } by {
-      next_row_is_best(sky, booking, grown, best, n)
-    }
   }
 
   var partners = List<Size?>.filled(booked.size, none), next = best[best.size - 1].last
   spec var free = range_list(0, booked.size).map(_ => -1)
   while next is some(index) {
-    invariant partners.size == booked.size and pairs_in_order(partners, revised.size)
     invariant lists_free_pairs(sky, partners, free)
     invariant if next is some(at) {
       at < links.size and every booking, partner in partners {
@@ -134,6 +133,7 @@ pub fn pair(booked: [Span], revised: [Span], tolerance: Seconds, window: Seconds
       }
     }
 
+    // Each free shift of the best chain has been written out, or is still to come.
     invariant free.count(pass => pass >= 0) + free_pairs_to(links, next)
       >= most_free(sky, booked.size, revised.size)
 

@@ -137,7 +137,6 @@ pub fn reconcile(request: Request) -> Reconciliation uses nothing {
     )
   )
 
-  prove changes_of(lines) == changes
   unpaired_passes = find_unpaired(revision, changes)
   statements = statement.statements(request, schedule, lines)
   Reconciliation { lines, unpaired_passes, statements, schedule }
@@ -166,6 +165,8 @@ fn rebook(request: Request) -> (List<Change>, Station) {
     times_changed(changes, contact) == times_changed(paired, contact)
   }
 
+  // Only the reviser's contacts were placed, and only others' were displaced. So each of those was
+  // a reservation, and not a booking that had just moved.
   prove every contact: Contact {
     if contact.customer == request.revision.customer {
       times_changed(displaced, contact) == 0
@@ -226,6 +227,7 @@ fn pair_bookings(request: Request) -> List<Change> {
     changes.push(Change(booking, pass, terms.tolerance_seconds, revision.received_at))
   }
 
+  // This restates the claim of `pair` for the changes.
   prove every at, change in changes {
     every index, pass in passes {
       if is_near(change.booked.time, pass.time, terms.tolerance_seconds) {

@@ -80,7 +80,6 @@ pub fn Request.validate(self) {
 
   ids = @reservations.map(contact => contact.id) + @revision.bookings.map(booking => booking.id)
   if first_repeat(ids) is some(id) { fail Problem.repeated_contact(id) }
-  prove ids == old_contacts(self).map(contact => contact.id)
   @revision.validate()
 }
 

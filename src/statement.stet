@@ -85,8 +85,6 @@ proof fn own_contacts_suffice(timelines: [Timeline], customer: Id, month: YearMo
 
   if timelines.last() is some(last) {
     own_contacts_suffice(timelines[..timelines.size - 1], customer, month)
-    prove seconds_in(last.contacts.filter(contact => contact.customer == customer), customer, month)
-      == seconds_in(last.contacts, customer, month)
   }
 }
 

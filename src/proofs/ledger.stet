@@ -11,10 +11,6 @@ proof fn changed_twice(changes: [Change], a: Int, b: Int) {
   require 0 <= a < b < changes.size, changes[a].booked == changes[b].booked
 
   claim times_changed(changes, changes[a].booked) >= 2
-
-  prove changes == changes[..b] + changes[b..]
-  prove times_changed(changes[..b], changes[a].booked) >= 1
-  prove times_changed(changes[b..], changes[a].booked) >= 1
 }
 
 proof fn each_change_is_true(request: Request, changes: [Change], schedule: Station, index: Int) {
@@ -27,26 +23,18 @@ proof fn each_change_is_true(request: Request, changes: [Change], schedule: Stat
   was = old_contacts(request)
   booked = changes[index].booked
   prove every contact: Contact { times_changed(changes, contact) <= was.count_of(contact) }
-  prove every change in changes { was.has(change.booked) } by {
-    prove times_changed(changes, change.booked) > 0
-  }
+  prove every change in changes { was.has(change.booked) }
 
+  // Ids are unique, so no other change has this one's.
   listed_once(was, booked)
   prove every at, other in changes {
     if other.booked.id == booked.id { at == index }
   } by {
-    prove other.booked == booked
     if at != index { changed_twice(changes, min(at, index), max(at, index)) }
   }
 
   prove every contact: Contact {
     if contact.id == booked.id { was.count_of(contact) == times_changed(changes, contact) }
-  }
-
-  prove every contact: Contact {
-    if contact.id == booked.id {
-      (times_placed(changes, contact) > 0) == (new_contact(changes[index]) == contact)
-    }
   }
 }
 
@@ -65,16 +53,8 @@ proof fn kept_or_displaced(
     or any change in changes { change.booked == contact and change.outcome is :displaced(_) }
 
   listed_once(old_contacts(request), contact)
-  prove booked_contacts(request.revision).count_of(contact) == 0
   if changes.find_where(change => change.booked == contact) is some(index) {
-    prove times_changed(changes, contact) > 0
-    prove contact.customer != request.revision.customer
     each_change_is_true(request, changes, schedule, index)
-    if changes[index].outcome is :reassigned(move) {
-      prove schedule.count_of(Contact { ..contact, antenna: move.antenna }) > 0
-    }
-  } else {
-    prove schedule.count_of(Contact { ..contact, antenna: contact.antenna }) > 0
   }
 }
 
@@ -122,6 +102,7 @@ proof fn seconds_are_conserved(
     counts_by_change(changes, contact)
   }
 
+  // The two lists have the same contacts, and so the same seconds.
   prove is_permutation(after, before)
   permutation_sum(after, before, contact => seconds_for(contact, customer, month))
   seconds_by_change(changes, customer, month)

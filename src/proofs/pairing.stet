@@ -69,30 +69,6 @@ spec fn free_with(best: [Chain], passes: Int) -> Int {
   best.get(min(passes, best.size - 1))?.free_pairs else 0
 }
 
-proof fn next_row_is_best(sky: Sky, booking: Int, before: [Chain], after: [Chain], passes: Int) {
-  require 0 <= booking,
-    0 <= passes <= sky.revised.size,
-    before.size == after.size,
-    after.size > 0,
-    is_rising(after)
-  require every n in 0..=sky.revised.size { free_with(before, n) >= most_free(sky, booking, n) }
-  require every n, chain in after { chain.free_pairs >= before[n].free_pairs }
-  require every n in 0..sky.revised.size {
-    if sky.is_free(booking, n) {
-      n + 1 < after.size and after[n + 1].free_pairs > before[n].free_pairs
-    }
-  }
-
-  claim free_with(after, passes) >= most_free(sky, booking + 1, passes)
-
-  prove free_with(before, passes) >= most_free(sky, booking, passes)
-
-  if passes > 0 {
-    next_row_is_best(sky, booking, before, after, passes - 1)
-    prove free_with(before, passes - 1) >= most_free(sky, booking, passes - 1)
-  }
-}
-
 // free[booking] is its pass if that's a free shift, and otherwise -1.
 spec fn lists_free_pairs(sky: Sky, partners: [Size?], free: [Int]) -> Bool {
   free.size == partners.size and every booking, partner in partners {
