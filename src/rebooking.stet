@@ -9,11 +9,11 @@ import ./change { Change }
 import ./moves
 import ./pairing
 import ./promises {
-  adds_up, leaves_none_out, cents, has_free_booking, is_near, misses_no_free_shift,
-  names_passes_in_order, contacts_on, lines_of, old_shortfall, seconds_for, seconds_given_up,
-  seconds_in, seconds_lost, contract_for, has_no_fee, is_fair, is_billed_by, is_kept, has_id,
-  is_written_off, is_taken_away, is_within_tolerance, must_give_way, seconds_taken, booked_contacts,
-  changes_each_once, changes_of, explains_schedule, new_contact, is_true_of, old_contacts,
+  adds_up, booked_contacts, cents, changes_each_once, changes_of, contacts_on, contract_for,
+  explains_schedule, has_free_booking, has_id, has_no_fee, is_billed_by, is_fair, is_kept, is_near,
+  is_taken_away, is_true_of, is_within_tolerance, is_written_off, leaves_none_out, lines_of,
+  misses_no_free_shift, must_give_way, names_passes_in_order, new_contact, old_contacts,
+  old_shortfall, seconds_for, seconds_given_up, seconds_in, seconds_lost, seconds_taken,
   times_changed, times_placed,
 }
 import ./request { Pass, Request, Revision }

@@ -1,12 +1,14 @@
 // Each customer's progress toward its monthly minimum. A contact belongs to the UTC month in which
 // it starts, and a fee, a credit or waived time to the month of the original booking.
+part proofs/statement
+
 import json { Json }
 import time { YearMonth }
 import ./billing { Line }
 import ./contract { AmountTooLarge, Contract, Money }
 import ./promises {
-  adds_up, totals, lines_of, contacts_on, contract_for, has_statement, is_due, leaves_none_out,
-  seconds_for, seconds_in, taken_from, waives_what_was_taken,
+  adds_up, contacts_on, contract_for, has_statement, is_due, leaves_none_out, lines_of, seconds_in,
+  taken_from, totals, waives_what_was_taken,
 }
 import ./request { EarlierTime, Request }
 import ./station { Station }
@@ -73,26 +75,6 @@ fn statements_for(
   }
 
   rows
-}
-
-spec fn own_contacts_on(timelines: [Timeline], customer: Id) -> [Contact] {
-  timelines.flat_map(timeline => timeline.contacts.filter(contact => contact.customer == customer))
-}
-
-proof fn own_contacts_suffice(timelines: [Timeline], customer: Id, month: YearMonth) {
-  claim seconds_in(own_contacts_on(timelines, customer), customer, month)
-    == seconds_in(contacts_on(timelines), customer, month)
-
-  if timelines.last() is some(last) {
-    own_contacts_suffice(timelines[..timelines.size - 1], customer, month)
-  }
-}
-
-proof fn fees_add_up(lines: [Line]) {
-  claim lines
-      .flat_map(line => [line.charges.change_fee, line.charges.cancellation_fee])
-      .sum(amount => amount.units)
-    == lines.sum(line => line.charges.change_fee.units + line.charges.cancellation_fee.units)
 }
 
 fn Statement.new(
