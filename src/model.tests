@@ -5,6 +5,7 @@ import time { YearMonth }
 import ./billing { Charges }
 import ./change { Cancellation, Change, Displacement, Outcome, Reassignment, Slot }
 import ./contract { CancellationTier, Contract, Money }
+import ./pairing
 import ./rebooking { Reconciliation, reconcile }
 import ./request { Booking, EarlierTime, Pass, Request, Revision }
 import ./samples { at, between }
@@ -312,6 +313,19 @@ pub fn check_against_model(request: Request) -> Reconciliation {
   // The bookings' lines come first, in order of time.
   bookings = booked(request).sorted_by(contact => contact.time.start)
   expect result.lines[..bookings.size].map(line => line.change.booked) == bookings
+
+  // They're paired by the reviser's own tolerance and the revision's window.
+  times = request.revision.passes.map(pass => pass.time).sorted_by(time => time.start)
+  partners = pairing.pair(
+    bookings.map(contact => contact.time),
+    times,
+    reviser(request).tolerance_seconds,
+    request.revision.pairing_window_seconds,
+  )
+  for index, booking in bookings {
+    expect pairs.get(booking.id) == partners[index].map(partner => times[partner])
+  }
+
   for line in result.lines {
     expect before.has(line.change.booked)
     expect line.charges == model.charges(request, line.change.booked)

@@ -166,8 +166,10 @@ pub spec fn is_fair(request: Request, change: Change) -> Bool {
   is_free = is_within_tolerance(request, change)
   may_change = is_own and not has_begun(request, change.booked.time)
   may_move = may_change and change.pass is some(pass) and not has_begun(request, pass.time)
+  if change.pass?.time == change.booked.time { return is_own and change.outcome is :unchanged }
+
   match change.outcome {
-    :unchanged => is_own and change.pass?.time == change.booked.time
+    :unchanged => false
     :too_late => is_own and (not may_change or (is_free and not may_move))
     :free_shift(slot) => may_move and is_free and change.pass?.time == slot.time
     :paid_move(slot) => may_move and not is_free and change.pass?.time == slot.time

@@ -24,6 +24,14 @@ test "a booking with no pass is canceled, and a pass with no booking isn't booke
   expect result.schedule.timelines.all(line => line.contacts.is_empty())
 }
 
+test "the revision's window decides whether a pass moved or was dropped" {
+  var request = revising([0], [300])
+  request.revision.pairing_window_seconds = 300
+  expect outcomes(request) == [:paid_move(slot("north", 300))]
+  request.revision.pairing_window_seconds = 299
+  expect outcomes(request) == [canceled(:no_pass)]
+}
+
 test "unpaired passes come in order of time" {
   expect reconcile(revising([0], [12_000, 0, -6000, 6000])).unpaired_passes.map(pass => pass.id)
     == ["p-6000", "p6000", "p12000"]
@@ -135,4 +143,19 @@ test "the higher of two displaced customers gets the one free antenna" {
   request.contracts[2].antennas = ["south"]
   expect reconcile(request).lines[1..].map(line => (line.change.booked.id, line.change.outcome))
     == [("r2", reassigned("b0", "south")), ("r1", displaced("b0"))]
+}
+
+test "of two displaced equals, the one that starts first gets the free antenna" {
+  var request = revising(
+    [0, 2000],
+    [1000, 1700],
+    [
+      reservation("long", "low", "north", 1000, 1900),
+      reservation("short", "low", "south", 1690, 1800),
+    ],
+  )
+  request.revision.bookings[1].antenna = "south"
+  request.contracts[1].antennas = ["west"]
+  expect reconcile(request).lines[2..].map(line => (line.change.booked.id, line.change.outcome))
+    == [("long", reassigned("b0", "west")), ("short", displaced("b2000"))]
 }
