@@ -27,3 +27,9 @@ expect_text err antennas
 
 expect_exit 2 "$PROGRAM" missing
 expect_text err 'no such file or folder'
+
+# A scheduler mustn't take a schedule that was cut short for the whole one.
+if [ -w /dev/full ]; then
+  expect_exit 3 sh -c '"$0" --json "$1" > /dev/full' "$PROGRAM" "$(dirname "$0")/../examples/orbit-raise.json"
+  expect_text err 'the output is incomplete'
+fi
