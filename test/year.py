@@ -3,12 +3,14 @@
 import json
 import os
 import subprocess
+from collections import Counter
 from datetime import datetime, timedelta, timezone
 
 ANTENNAS = [f"a{n}" for n in range(10)]
 CUSTOMERS = 50
 TURNAROUND = 120
 TOLERANCE = 60
+MINIMUM = 10**6  # More than anyone books in a month, so every second shows in a shortfall.
 SLOT = 720  # Ten minutes and a turnaround, so every antenna is full.
 SLOTS = 365 * 86400 // SLOT
 NEW_YEAR = datetime(2027, 1, 1, tzinfo=timezone.utc)
@@ -47,6 +49,7 @@ def make_request():
             "change_fee": 15,
             "cancellation": [{"notice_under_seconds": 10**8, "percent": 50}],
             "displacement_credit_percent": 25,
+            "monthly_minimum_seconds": MINIMUM,
             "antennas": ANTENNAS[: n % 10],
         }
         for n in range(CUSTOMERS)
@@ -56,6 +59,12 @@ def make_request():
         "contracts": contracts,
         "revision": {"customer": "c2", "received_at": text(-1), "bookings": bookings, "passes": passes},
         "reservations": reservations,
+        "earlier": [
+            {"customer": f"c{n}", "month": f"{year}-{month:02}", "paid_seconds": n, "waived_seconds": month}
+            for n in range(CUSTOMERS)
+            for year in (2026, 2027)
+            for month in range(1, 13)
+        ],
     }
 
 
@@ -86,8 +95,24 @@ def check(result):
     assert kinds >= {"unchanged", "free_shift", "paid_move", "canceled", "refused", "displaced"}, kinds
 
 
+def check_minimums(request, result):
+    progress = Counter()
+    for row in request["earlier"]:
+        progress[row["customer"], row["month"]] += row["paid_seconds"] + row["waived_seconds"]
+    for contact in request["reservations"]:
+        progress[contact["customer"], contact["time"]["start"][:7]] += 600
+
+    assert sorted((row["customer"], row["month"]) for row in result["statements"]) == sorted(progress)
+    for row in result["statements"]:
+        if row["customer"] != request["revision"]["customer"]:
+            assert row["shortfall_seconds"] == MINIMUM - progress[row["customer"], row["month"]], row
+
+
+request = make_request()
 with open("year.json", "w") as file:
-    json.dump(make_request(), file)
+    json.dump(request, file)
 
 printed = subprocess.run([os.environ["PROGRAM"], "--json", "year.json"], stdout=subprocess.PIPE, check=True)
-check(json.loads(printed.stdout))
+result = json.loads(printed.stdout)
+check(result)
+check_minimums(request, result)
