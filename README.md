@@ -71,25 +71,54 @@ contact that's over from `reservations`, add its time to `paid_seconds`.
 NOTES.md has the finer rules, and the questions that the brief leaves open.
 
 ## What's proved
-For every result that `reconcile` returns:
-- No antenna on the new schedule has overlapping contacts, counting its turnaround.
+These hold for every result that `reconcile` returns. The claims are in src/rebooking.stet and
+src/guarantees.stet.
+
+**The schedule**
+- No antenna has overlapping contacts, counting its turnaround.
+- No booking vanishes. The new schedule is the old one with just the changes that the lines tell of.
+  Each of the revision's bookings has one line, and no contact has two.
+- A line tells where its contact is now. If it says that the contact is gone, it's gone.
+- A booking only moves to the time of one of the revised passes, and no pass goes to two bookings.
+  One whose pass didn't move, or that has begun, stays as it is.
+- The unpaired passes are just those that no line names, in order of time.
+
+**Fees and credits**
 - A booking whose paired pass is within tolerance has no change fee or cancellation fee, even if it
   finds no room. No other customer's line has either fee.
-- A refused or displaced contact's line bills nothing.
-- A statement's shortfall is never more than its minimum, less its scheduled and paid time, less
-  every second that the lines take from that customer in that month.
-- Another customer only has a line if the reviser outranks it, and its contact is outside its
-  protected time. A displaced contact's line has exactly its contract's credit.
+- If a booking has a fee, each pass within its tolerance went to another booking, with no fee.
+- If a booking leaves the schedule though its paired pass is within tolerance, nothing is billed
+  and all of its time is waived.
+- A reservation keeps its time unless the reviser outranks its customer, and it's outside its
+  protected time. If it loses the time, nothing is billed, all of it is waived, and it earns exactly
+  its contract's credit. It only changes antenna on the same conditions.
+- Every amount on a line is what the customer's contract gives for that outcome, to the cent.
 - A cancellation fee is never more than the booking's price, and more notice never raises its percent.
 
+**Minimums**
+- Every customer has a statement for each month that the revision touches or that's in `earlier`.
+- Every figure on it is exact, from the contract, `earlier`, the new schedule and the lines.
+- Time that the station takes never adds to a shortfall. A shortfall differs from what it was before
+  the revision only by the customer's own moves and cancellations, so another customer's revision
+  leaves it just as it was.
+
 ## What's only tested
-- That the pairing is the best one, against a search of all pairings.
-- That a valid request gets an answer, each pass that fits is moved, the lines agree with the
-  schedule and no booking vanishes. The exact airtime and fees on each line and the statements'
-  other figures are tested with these, against a plain model on crowded random stations.
-- Which month a time is in, and which statements are returned.
-- Refusing bad requests, and the command's text and JSON.
+The proofs stop at these:
+- **That a valid request gets an answer, and that each pass that fits is moved.** The claims would
+  allow a move to be turned down for no room when there was some. So that's tested against a plain
+  model on crowded random stations, along with which antenna is chosen, that the contract allows
+  it, that nobody gives way needlessly, and who is reassigned.
+- **Which passes beyond tolerance are paired,** and that the pairing is the best one, against a
+  search of all pairings.
+- **Which month a time is in.** The claims and the code share `Instant.month`.
+- **A series of revisions.** A proof is about one call. Tests play a scheduler that carries each
+  result into the next revision, and check that no waived or paid time is lost.
+- The order of the lines and the statements, and that no statement is extra or repeated.
+- Refusing bad requests, the defaults of fields that are left out, and the command's text and JSON.
 - A year of ten full antennas (438,000 contacts, of which 5,475 are revised), which takes about
   2 seconds and 300 MB.
 
-Overflow and indexes are checked at run time. An amount of money that's too large is refused.
+## What's checked at run time
+Overflow and indexes are checked on every call. So are the assumptions that pairing is given its
+times in order and apart, and that an antenna has room once it's cleared. If one failed, the call
+would panic, and return no answer. An amount of money that's too large is refused.
