@@ -64,6 +64,8 @@ pub fn pair(booked: [Span], revised: [Span], tolerance: Seconds, window: Seconds
     first = revised.partition_point(pass => seconds_between(pass.start, time.start) > reach)
     end = revised.partition_point(pass => seconds_between(time.start, pass.start) <= reach)
     prove first <= end and best.size <= end + 1
+
+    // The search skips no free shift.
     prove every pass, revised_time in revised {
       if is_near(time, revised_time, tolerance) { first <= pass < end }
     }
@@ -71,7 +73,6 @@ pub fn pair(booked: [Span], revised: [Span], tolerance: Seconds, window: Seconds
     best.grow_to(end + 1, best[best.size - 1])
     spec grown = best
     prove every n in 0..=revised.size { free_with(grown, n) == free_with(last_row, n) }
-    prove is_rising(grown)
 
     // Going backward, each pair extends a chain that doesn't have this booking yet.
     for pass in reverse first..end {

@@ -227,6 +227,13 @@ fn pair_bookings(request: Request) -> List<Change> {
     changes.push(Change(booking, pass, terms.tolerance_seconds, revision.received_at))
   }
 
+  // The passes are in order and apart, so those that are paired are too.
+  prove every later in 0..passes.size {
+    every earlier in 0..later { passes[earlier].time.end <= passes[later].time.start }
+  }
+
+  prove every pass in passes { revision.passes.has(pass) }
+
   // This restates the claim of `pair` for the changes.
   prove every at, change in changes {
     every index, pass in passes {
