@@ -66,6 +66,26 @@ test "a booking that has begun stands" {
   expect reconcile(request).schedule.timelines[0].contacts == request.revision.contacts_in_order()
 }
 
+test "a pass that's still to come is reported if only a booking that's over is near it" {
+  var request = revising([0], [1200])
+  request.revision.received_at = at(700)
+  expect outcomes(request) == [:too_late]
+  expect reconcile(request).unpaired_passes == request.revision.passes
+}
+
+test "a booking that's over doesn't take the next one's pass" {
+  var request = revising([0, 1500], [1600, 4000])
+  request.revision.received_at = at(650)
+  expect outcomes(request) == [:too_late, :paid_move(slot("north", 1600))]
+}
+
+test "a booking that's over doesn't cost the next one its free shift" {
+  var request = revising([0, 1500], [700])
+  request.revision.received_at = at(650)
+  request.contracts[0].tolerance_seconds = 900
+  expect outcomes(request) == [:too_late, :free_shift(slot("north", 700))]
+}
+
 test "nothing is moved into the past" {
   expect outcomes(revising([-7190], [-7199])) == [:free_shift(slot("north", -7199))]
   expect outcomes(revising([-7190], [-7200])) == [:too_late]
