@@ -48,6 +48,15 @@ pub proof fn no_fee_while_a_free_pass_is_left(request: Request, line: Line, pass
   }
 }
 
+// A pass that's still to come is never used up by a booking that can't have any of it.
+pub proof fn no_coming_pass_is_lost(request: Request, pass: Pass) {
+  require request.revision.passes.has(pass), not has_begun(request, pass.time)
+
+  claim if reconcile(request) returns result {
+    result.unpaired_passes.has(pass) or any line in result.lines { answers_for(line.change, pass) }
+  }
+}
+
 // If a booking shifts within tolerance and leaves the schedule, the station took that time.
 pub proof fn a_lost_shift_is_written_off(request: Request) {
   claim if reconcile(request) returns result {

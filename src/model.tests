@@ -343,6 +343,20 @@ pub fn check_against_model(request: Request) -> Reconciliation {
 
 test "reconcile agrees with the model" (seed: u64) { _ = check_against_model(random_request(seed)) }
 
+test "bookings that are over make no difference to passes that are still to come" (seed: u64) {
+  var request = random_request(seed)
+  now = at(origin + 100)
+  request.revision.received_at = now
+  request.revision.passes.retain(pass => pass.time.start > now)
+  listed = check_against_model(request)
+
+  request.reservations += booked(request).filter(contact => contact.time.end <= now)
+  request.revision.bookings.retain(booking => booking.time.end > now)
+  unlisted = check_against_model(request)
+  expect listed.lines.filter(line => line.change.booked.time.end > now) == unlisted.lines
+  expect listed.unpaired_passes == unlisted.unpaired_passes
+}
+
 fn kind(outcome: Outcome) -> Text {
   match outcome {
     :unchanged | :too_late | :refused | :canceled(_) => "{outcome}"

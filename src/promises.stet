@@ -136,6 +136,18 @@ pub spec fn names_passes_in_order(request: Request, changes: [Change]) -> Bool {
   }
 }
 
+// The booking has an antenna for some of this pass, or was turned down for lack of room.
+pub spec fn answers_for(change: Change, pass: Pass) -> Bool {
+  change.pass == pass and match new_contact(change) {
+    some(contact) => contact.time.start < pass.time.end and pass.time.start < contact.time.end
+    none => found_no_room(change)
+  }
+}
+
+pub spec fn found_no_room(change: Change) -> Bool {
+  change.outcome is :refused or (change.outcome is :canceled(why) and why.reason is :no_room)
+}
+
 pub spec fn is_taken_away(change: Change) -> Bool { change.outcome is :refused | :displaced(_) }
 
 pub spec fn has_id(schedule: Station, id: Id) -> Bool {
