@@ -28,6 +28,7 @@ SPEC.md is a brief, so each of these is a decision that the owner may want to re
 - Pairing keeps passes in order. It finds the most free shifts, then the most pairs, then the least
   shift in all. A tie goes to the earlier pass or booking.
 - A pass goes to one booking. If it's the only one within tolerance of two, the other may be charged.
+- A booking that has begun isn't paired with a pass that's still to come, unless the two overlap.
 - A pass is the same pass if it moved no more than the pairing window (45 minutes by default), or
   the tolerance if that's wider. A shift of exactly the tolerance is free.
 - A revision's bookings can't overlap each other, even on different antennas, and nor can its

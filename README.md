@@ -82,6 +82,8 @@ src/guarantees.stet.
 - A booking only moves to the time of one of the revised passes, and no pass goes to two bookings.
   One whose pass didn't move, or that has begun, stays as it is.
 - The unpaired passes are just those that no line names, in order of time.
+- A pass that's still to come is listed as unpaired, or its booking has an antenna for some of it,
+  or its line says that there was no room.
 
 **Fees and credits**
 - A booking whose paired pass is within tolerance has no change fee or cancellation fee, even if it

@@ -45,6 +45,9 @@ pub proof fn no_fee_while_a_free_pass_is_left(request: Request, line: Line, pass
 
   if reconcile(request) returns result and result.lines.has(line) {
     prove changes_of(result.lines).has(line.change)
+
+    // Only a booking that hasn't begun is charged, and no pass is out of its reach.
+    prove has_no_fee(line) or not has_begun(request, line.change.booked.time)
   }
 }
 

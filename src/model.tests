@@ -321,6 +321,7 @@ pub fn check_against_model(request: Request) -> Reconciliation {
     times,
     reviser(request).tolerance_seconds,
     request.revision.pairing_window_seconds,
+    request.revision.received_at,
   )
   for index, booking in bookings {
     expect pairs.get(booking.id) == partners[index].map(partner => times[partner])

@@ -4,8 +4,8 @@
 // Pairing the nearest first would be simpler, but could charge a fee that another reading avoids.
 part proofs/pairing
 
-import ./promises { is_near }
-import ./span { Seconds, Span, seconds_between }
+import ./promises { is_free_pair, is_out_of_reach }
+import ./span { Instant, Seconds, Span, seconds_between }
 
 // Some pairs, in order. `last` is an index into the list of links, and each link records the free
 // pairs of the chain that it ends.
@@ -20,25 +20,34 @@ fn Chain.beats(self, other: Chain) -> Bool {
 // `tolerance`, then the most within `window`, and then the least shift in all. A tie goes to the
 // earlier booking or pass. The work grows with the number of pairs that are near enough to
 // consider.
-pub fn pair(booked: [Span], revised: [Span], tolerance: Seconds, window: Seconds) -> List<Size?> {
+pub fn pair(
+  booked: [Span],
+  revised: [Span],
+  tolerance: Seconds,
+  window: Seconds,
+  now: Instant,
+) -> List<Size?> {
   require are_in_order(booked), are_in_order(revised)
 
   claim result.size == booked.size
   claim pairs_in_order(result, revised.size)
+  claim every booking, partner in result {
+    if partner is some(pass) { not is_out_of_reach(booked[booking], revised[pass], now) }
+  }
 
-  // If a booking and a pass are within tolerance, one of them has a partner that is too.
+  // If a booking and a pass would make a free pair, one of them is in such a pair.
   claim every booking, time in booked {
     every pass, revised_time in revised {
-      if is_near(time, revised_time, tolerance) {
-        (result[booking] is some(partner) and is_near(time, revised[partner], tolerance))
+      if is_free_pair(time, revised_time, tolerance, now) {
+        (result[booking] is some(partner) and is_free_pair(time, revised[partner], tolerance, now))
           or any other, other_time in booked {
-            result[other] == pass and is_near(other_time, revised_time, tolerance)
+            result[other] == pass and is_free_pair(other_time, revised_time, tolerance, now)
           }
       }
     }
   }
 
-  spec sky = Sky { booked, revised, tolerance }
+  spec sky = Sky { booked, revised, tolerance, now }
   proof all_in_order(booked)
   proof all_in_order(revised)
 
@@ -67,7 +76,7 @@ pub fn pair(booked: [Span], revised: [Span], tolerance: Seconds, window: Seconds
 
     // The search skips no free shift.
     prove every pass, revised_time in revised {
-      if is_near(time, revised_time, tolerance) { first <= pass < end }
+      if is_free_pair(time, revised_time, tolerance, now) { first <= pass < end }
     }
 
     best.grow_to(end + 1, best[best.size - 1])
@@ -86,11 +95,13 @@ pub fn pair(booked: [Span], revised: [Span], tolerance: Seconds, window: Seconds
       }
 
       invariant every n in pass..end {
-        if is_near(time, revised[n], tolerance) { best[n + 1].free_pairs > grown[n].free_pairs }
+        if is_free_pair(time, revised[n], tolerance, now) {
+          best[n + 1].free_pairs > grown[n].free_pairs
+        }
       }
 
       shift = time.shift_to(revised[pass])
-      if shift > reach { continue }
+      if shift > reach or not may_pair(time, revised[pass], now) { continue }
 
       before = best[pass]
       extended = Chain {
@@ -142,20 +153,32 @@ pub fn pair(booked: [Span], revised: [Span], tolerance: Seconds, window: Seconds
     partners[link.booking] = link.pass
     spec free = free.with_item_at(
       link.booking,
-      if is_near(booked[link.booking], revised[link.pass], tolerance) { link.pass } else { -1 },
+      if is_free_pair(booked[link.booking], revised[link.pass], tolerance, now) {
+        link.pass
+      } else {
+        -1
+      },
     )
     next = link.previous
   }
 
   prove every booking in 0..booked.size {
     every pass in 0..revised.size {
-      if is_near(booked[booking], revised[pass], tolerance) { free[booking] >= 0 or free.has(pass) }
+      if is_free_pair(booked[booking], revised[pass], tolerance, now) {
+        free[booking] >= 0 or free.has(pass)
+      }
     }
   } by {
     none_is_missed(sky, free)
   }
 
   partners
+}
+
+// A booking that has begun can't move. If it took a pass that's still to come and starts after it
+// ends, that pass would be neither booked nor offered.
+fn may_pair(booked: Span, pass: Span, now: Instant) -> Bool {
+  booked.start > now or pass.start <= now or pass.start < booked.end
 }
 
 fn are_in_order(spans: [Span]) -> Bool {

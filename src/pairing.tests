@@ -1,4 +1,4 @@
-import ./samples { between }
+import ./samples { at, between }
 
 // Pairs ten-minute passes that start at these seconds. In the result, -1 stands for no partner.
 fn partners(
@@ -6,8 +6,9 @@ fn partners(
   revised: [Int],
   tolerance: Seconds = 60,
   window: Seconds = 2700,
+  now: Int = -7200,
 ) -> List<Int> {
-  pair(passes(booked), passes(revised), tolerance, window).map(partner => partner else -1)
+  pair(passes(booked), passes(revised), tolerance, window, at(now)).map(partner => partner else -1)
 }
 
 fn passes(starts: [Int]) -> List<Span> { starts.map(start => between(start, start + 600)) }
@@ -41,9 +42,17 @@ test "a tie goes to the earlier pass or booking" {
   expect partners([0, 2000], [1000]) == [0, -1]
 }
 
+test "a booking that has begun is only paired with a pass that has too, or that it overlaps" {
+  expect partners([0], [600], now: -1) == [0]
+  expect partners([0], [600], now: each(0, 599)) == [-1]
+  expect partners([0], [600], now: 600) == [0]
+  expect partners([0], [599], now: 0) == [0]
+}
+
 type Small = Int where 0 <= it <= 6
 type Steps = List<(Small, Small)> where it.size <= 6
 type Score = (Int, Int, Int)
+type Rules { tolerance: Int, window: Int, now: Instant }
 
 // Each step is a gap and a length.
 fn spans(steps: Steps) -> List<Span> {
@@ -57,19 +66,22 @@ fn spans(steps: Steps) -> List<Span> {
 }
 
 // Returns none if the two can't be paired.
-fn add_pair(score: Score, was: Span, now: Span, tolerance: Int, window: Int) -> Score? {
-  shift = max((Int(was.start) - Int(now.start)).abs(), (Int(was.end) - Int(now.end)).abs())
+fn add_pair(score: Score, was: Span, pass: Span, rules: Rules) -> Score? {
+  Rules { tolerance, window, now } = rules
+  if was.start <= now < pass.start and was.end <= pass.start { return none }
+
+  shift = max((Int(was.start) - Int(pass.start)).abs(), (Int(was.end) - Int(pass.end)).abs())
   if shift <= tolerance { return (score.0 + 1, score.1 + 1, score.2 - shift) }
   if shift <= window { (score.0, score.1 + 1, score.2 - shift) } else { none }
 }
 
-fn best_score(booked: [Span], revised: [Span], tolerance: Int, window: Int) -> Score {
+fn best_score(booked: [Span], revised: [Span], rules: Rules) -> Score {
   if booked.is_empty() { return (0, 0, 0) }
 
-  var best = best_score(booked[1..], revised, tolerance, window)
+  var best = best_score(booked[1..], revised, rules)
   for index, pass in revised {
-    rest = best_score(booked[1..], revised[index + 1..], tolerance, window)
-    score = add_pair(rest, booked[0], pass, tolerance, window) else continue
+    rest = best_score(booked[1..], revised[index + 1..], rules)
+    score = add_pair(rest, booked[0], pass, rules) else continue
     if score > best { best = score }
   }
 
@@ -85,15 +97,17 @@ test "the pairs are in order, and no other pairing is better" (
   booked = spans(booked_steps)
   revised = spans(revised_steps)
   window = 2 * half_window
+  now = at(each(-1, 3, 10, 20))
+  rules = Rules { tolerance, window, now }
 
   var score: Score = (0, 0, 0), previous = -1
-  for booking, partner in pair(booked, revised, tolerance, window) {
+  for booking, partner in pair(booked, revised, tolerance, window, now) {
     pass = partner else continue
     expect pass > previous
     previous = pass
-    score = add_pair(score, booked[booking], revised[pass], tolerance, window)
+    score = add_pair(score, booked[booking], revised[pass], rules)
       else panic("this pair is too far apart")
   }
 
-  expect score == best_score(booked, revised, tolerance, window)
+  expect score == best_score(booked, revised, rules)
 }

@@ -100,6 +100,15 @@ pub spec fn is_near(was: Span, now: Span, tolerance: Int) -> Bool {
     and (Int(now.end) - Int(was.end)).abs() <= tolerance
 }
 
+// The booking has begun, so it can't move, and it has no part of this pass that's still to come.
+pub spec fn is_out_of_reach(booked: Span, pass: Span, now: Instant) -> Bool {
+  booked.start <= now < pass.start and booked.end <= pass.start
+}
+
+pub spec fn is_free_pair(booked: Span, pass: Span, tolerance: Int, now: Instant) -> Bool {
+  is_near(booked, pass, tolerance) and not is_out_of_reach(booked, pass, now)
+}
+
 pub spec fn is_within_tolerance(request: Request, change: Change) -> Bool {
   contract_for(request, request.revision.customer) is some(terms)
     and change.pass is some(pass)
@@ -110,14 +119,15 @@ pub spec fn has_free_booking(request: Request, changes: [Change], pass: Pass) ->
   any change in changes { change.pass == pass and is_within_tolerance(request, change) }
 }
 
-// A booking only goes without a pass within its tolerance if each such pass is another's free
-// shift.
+// A booking only goes without a pass within its tolerance and its reach if each such pass is
+// another's free shift.
 pub spec fn misses_no_free_shift(request: Request, changes: [Change]) -> Bool {
+  now = request.revision.received_at
   contract_for(request, request.revision.customer) is some(terms) and every change in changes {
     if change.booked.customer == request.revision.customer
         and not is_within_tolerance(request, change) {
       every pass in request.revision.passes {
-        if is_near(change.booked.time, pass.time, terms.tolerance_seconds) {
+        if is_free_pair(change.booked.time, pass.time, terms.tolerance_seconds, now) {
           has_free_booking(request, changes, pass)
         }
       }
@@ -182,7 +192,11 @@ pub spec fn is_fair(request: Request, change: Change) -> Bool {
 
   match change.outcome {
     :unchanged => false
-    :too_late => is_own and (not may_change or (is_free and not may_move))
+    :too_late => is_own
+      and (not may_change or (is_free and not may_move))
+      and if change.pass is some(pass) {
+        not is_out_of_reach(change.booked.time, pass.time, request.revision.received_at)
+      }
     :free_shift(slot) => may_move and is_free and change.pass?.time == slot.time
     :paid_move(slot) => may_move and not is_free and change.pass?.time == slot.time
     :refused => may_move and is_free

@@ -11,10 +11,10 @@ import ./pairing
 import ./promises {
   adds_up, answers_for, booked_contacts, cents, changes_each_once, changes_of, contacts_on,
   contract_for, explains_schedule, has_begun, has_free_booking, has_id, has_no_fee, is_billed_by,
-  is_fair, is_kept, is_near, is_taken_away, is_true_of, is_within_tolerance, is_written_off,
-  leaves_none_out, lines_of, misses_no_free_shift, must_give_way, names_passes_in_order,
-  new_contact, old_contacts, old_shortfall, seconds_for, seconds_given_up, seconds_in, seconds_lost,
-  seconds_taken, times_changed, times_placed,
+  is_fair, is_free_pair, is_kept, is_near, is_taken_away, is_true_of, is_within_tolerance,
+  is_written_off, leaves_none_out, lines_of, misses_no_free_shift, must_give_way,
+  names_passes_in_order, new_contact, old_contacts, old_shortfall, seconds_for, seconds_given_up,
+  seconds_in, seconds_lost, seconds_taken, times_changed, times_placed,
 }
 import ./request { Pass, Request, Revision }
 import ./statement { Statement }
@@ -204,13 +204,14 @@ fn pair_bookings(request: Request) -> List<Change> {
   }
 
   revision = request.revision
+  now = revision.received_at
   terms = request.contract_of(revision.customer)
   bookings = revision.contacts_in_order()
   passes = revision.passes_in_order()
   booked_times = bookings.map(booking => booking.time)
   revised_times = passes.map(pass => pass.time)
   partners = pairing.pair(
-    booked_times, revised_times, terms.tolerance_seconds, revision.pairing_window_seconds,
+    booked_times, revised_times, terms.tolerance_seconds, revision.pairing_window_seconds, now,
   )
 
   var changes = List<Change>()
@@ -224,7 +225,7 @@ fn pair_bookings(request: Request) -> List<Change> {
     }
 
     pass = partners[index].map(partner => passes[partner])
-    changes.push(Change(booking, pass, terms.tolerance_seconds, revision.received_at))
+    changes.push(Change(booking, pass, terms.tolerance_seconds, now))
   }
 
   // The passes are in order and apart, so those that are paired are too.
@@ -237,14 +238,14 @@ fn pair_bookings(request: Request) -> List<Change> {
   // This restates the claim of `pair` for the changes.
   prove every at, change in changes {
     every index, pass in passes {
-      if is_near(change.booked.time, pass.time, terms.tolerance_seconds) {
+      if is_free_pair(change.booked.time, pass.time, terms.tolerance_seconds, now) {
         is_within_tolerance(request, change) or has_free_booking(request, changes, pass)
       }
     }
   } by {
-    prove is_near(booked_times[at], revised_times[index], terms.tolerance_seconds)
+    prove is_free_pair(booked_times[at], revised_times[index], terms.tolerance_seconds, now)
     prove every other, time in booked_times {
-      if partners[other] == index and is_near(time, pass.time, terms.tolerance_seconds) {
+      if partners[other] == index and is_free_pair(time, pass.time, terms.tolerance_seconds, now) {
         changes[other].pass == pass and is_within_tolerance(request, changes[other])
       }
     }

@@ -2,12 +2,12 @@
 // even one that's out of order. So there can't be one more to add.
 part of pairing
 
-spec data Sky { booked: [Span], revised: [Span], tolerance: Int }
+spec data Sky { booked: [Span], revised: [Span], tolerance: Int, now: Instant }
 
 spec fn Sky.is_free(self, booking: Int, pass: Int) -> Bool {
   0 <= booking < @booked.size
     and 0 <= pass < @revised.size
-    and is_near(@booked[booking], @revised[pass], @tolerance)
+    and is_free_pair(@booked[booking], @revised[pass], @tolerance, @now)
 }
 
 spec fn are_apart(spans: [Span]) -> Bool {
@@ -54,6 +54,7 @@ spec fn are_linked(sky: Sky, links: [Link]) -> Bool {
   every link in links {
     link.booking < sky.booked.size
       and link.pass < sky.revised.size
+      and not is_out_of_reach(sky.booked[link.booking], sky.revised[link.pass], sky.now)
       and ends_before(links, link.previous, link.booking, link.pass)
       and link.free_pairs
         == free_pairs_to(links, link.previous) + Int(sky.is_free(link.booking, link.pass))
