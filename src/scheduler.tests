@@ -42,6 +42,17 @@ test "time that was taken stays waived through a revision of another month" {
   }
 }
 
+fn may_drop(request: Request, contact: Contact) -> Bool {
+  contact.time.end <= request.revision.received_at
+}
+
+test "no pass is moved into the turnaround of a contact that has just ended" {
+  var request = revising([300], [59], [reservation("r", "peer", "north", -600, 0)])
+  request.revision.received_at = at(each(0, 58))
+  request.reservations = request.reservations.filter(contact => not may_drop(request, contact))
+  expect reconcile(request).lines[0].change.slot() is none
+}
+
 // Adds a contact that's over to its month's paid time, so that it can leave the reservations.
 fn archive(edit earlier: List<EarlierTime>, contact: Contact) {
   month = month_of(contact.time.start)
@@ -64,7 +75,7 @@ fn next_request(edit rng: random.Rng, last: Request, result: Reconciliation) -> 
     Contact { id, customer, antenna, time } = contact
     shift = rng.below(21) - 10
     moved = Span { start: Instant(Int(time.start) + shift), end: Instant(Int(time.end) + shift) }
-    if time.end <= now and rng.below(2) == 0 {
+    if may_drop(request, contact) and rng.below(2) == 0 {
       archive(edit request.earlier, contact)
     } else if customer == revision.customer and min(time.start, moved.start) >= free_from {
       request.revision.bookings.push(Booking { id, antenna, time })
