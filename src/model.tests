@@ -135,7 +135,7 @@ fn notice(request: Request, time: Span) -> Int {
   Int(time.start) - Int(request.revision.received_at)
 }
 
-fn in_the_way(request: Request, contacts: [Contact], antenna: Id, time: Span) -> List<Contact> {
+pub fn in_the_way(request: Request, contacts: [Contact], antenna: Id, time: Span) -> List<Contact> {
   gap = request.antennas.filter(found => found.id == antenna)[0].turnaround_seconds
   contacts.filter(
     other => other.antenna == antenna

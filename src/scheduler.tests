@@ -2,7 +2,7 @@
 import random
 import time { YearMonth }
 import ./model {
-  booked, check_against_model, is_in, length, month_of, months, origin, random_request,
+  booked, check_against_model, in_the_way, is_in, length, month_of, months, origin, random_request,
 }
 import ./rebooking { Reconciliation, reconcile }
 import ./request { Booking, EarlierTime, Pass, Request, Revision }
@@ -133,4 +133,26 @@ test "over many revisions, only a customer's own changes alter its progress" (se
 
     request = next_request(edit rng, request, result)
   }
+}
+
+// Compares each schedule with the contacts that have been dropped, as well as with itself.
+fn check_turnarounds(seed: u64) {
+  var rng = random.new(seed), request = random_request(seed), dropped = List<Contact>()
+  for _ in 0..6 {
+    result = reconcile(request)
+    contacts = contacts_of(result)
+    history = dropped + contacts
+    for contact in contacts {
+      expect in_the_way(request, history, contact.antenna, contact.time) == [contact]
+    }
+
+    request = next_request(edit rng, request, result)
+    kept = request.reservations + booked(request)
+    dropped += contacts.filter(contact => not kept.has(contact))
+  }
+}
+
+// Only one series in a few hundred moves a pass next to a dropped contact, so this tries many.
+test "over many revisions, no contact overlaps another, even one that was dropped" {
+  for seed in 0..1000 { check_turnarounds(u64(seed)) }
 }
