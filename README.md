@@ -65,8 +65,11 @@ The result has a line for each booking, and for each reservation that gave way:
 | `displaced` | A reservation gave way, and lost its time | Nothing, and it earns a credit | Waived |
 
 A statement's `paid_seconds` and `waived_seconds` are running totals, so pass them as `earlier` with
-the next revision. Every month in `earlier` gets statements again, until you drop it. When you drop a
-contact that's over from `reservations`, add its time to `paid_seconds`.
+the next revision. Every month in `earlier` gets statements again, until you drop it.
+
+**Keep a contact in `reservations` until its antenna has turned around,** as of the revision's
+`received_at`, or a pass could be moved too close to it. When you drop it, add its time to
+`paid_seconds`.
 
 NOTES.md has the finer rules, and the questions that the brief leaves open.
 
@@ -114,7 +117,8 @@ The proofs stop at these:
   search of all pairings.
 - **Which month a time is in.** The claims and the code share `Instant.month`.
 - **A series of revisions.** A proof is about one call. Tests play a scheduler that carries each
-  result into the next revision, and check that no waived or paid time is lost.
+  result into the next revision, and check that no waived or paid time is lost, and that nothing is
+  booked in the turnaround of a contact that was dropped.
 - The order of the lines and the statements, and that no statement is extra or repeated.
 - Refusing bad requests, the defaults of fields that are left out, and the command's text and JSON.
 - A year of ten full antennas (438,000 contacts, of which 5,475 are revised), which takes about

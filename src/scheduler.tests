@@ -43,7 +43,8 @@ test "time that was taken stays waived through a revision of another month" {
 }
 
 fn may_drop(request: Request, contact: Contact) -> Bool {
-  contact.time.end <= request.revision.received_at
+  antenna = request.antennas.filter(found => found.id == contact.antenna)[0]
+  Int(contact.time.end) + antenna.turnaround_seconds <= Int(request.revision.received_at)
 }
 
 test "no pass is moved into the turnaround of a contact that has just ended" {
