@@ -15,6 +15,12 @@ test "a span is refused if it's empty, backward or not in whole seconds" {
   expect json.try_decode<Span>(`{"start":"2027-01-08T00:00:00Z","end":"` + end + `"}`) is none
 }
 
+test "a fraction of a second is refused however small it is, unless it's zero" {
+  zeros = "0".repeat(each(0..12))
+  expect json.try_decode<Instant>("\"2027-01-08T00:01:00.{zeros}1Z\"") is none
+  expect json.try_decode<Instant>("\"2027-01-08T01:01:00.{zeros}0+01:00\"") == at(60)
+}
+
 test "a shift is measured at the end that moved further" {
   expect between(0, 600).shift_to(between(10, 630)) == 30
   expect between(0, 600).shift_to(between(-40, 600)) == 40
