@@ -20,9 +20,15 @@ pub Instant is FromText {
   // A fraction is refused, since rounding it could carry a shift across a tolerance.
   fn read(text: Str) -> Instant? {
     moment = try time.parse(text)
-    if moment != Moment.from_seconds(moment.seconds()) { return none }
+    if has_fraction(text) { return none }
     Instant.of(moment.seconds())
   }
+}
+
+// This looks at the text of a valid time, since parsing drops the finest digits.
+fn has_fraction(text: Str) -> Bool {
+  after_point = text.cut('.').1 else return false
+  after_point.get(after_point.skip(0, "0")) is some(byte) and byte.is_digit()
 }
 
 pub fn Instant.month(self) -> time.YearMonth { time.date(@moment()).year_month() }
