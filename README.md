@@ -84,6 +84,7 @@ src/guarantees.stet.
 - A line tells where its contact is now. If it says that the contact is gone, it's gone.
 - A booking only moves to the time of one of the revised passes, and no pass goes to two bookings.
   One whose pass didn't move, or that has begun, stays as it is.
+- A contact stays on its booked antenna, or goes to one that its own contract lists.
 - The unpaired passes are just those that no line names, in order of time.
 - A pass that's still to come is listed as unpaired, or its booking has an antenna for some of it,
   or its line says that there was no room.
@@ -111,8 +112,8 @@ src/guarantees.stet.
 The proofs stop at these:
 - **That a valid request gets an answer, and that each pass that fits is moved.** The claims would
   allow a move to be turned down for no room when there was some. So that's tested against a plain
-  model on crowded random stations, along with which antenna is chosen, that the contract allows
-  it, that nobody gives way needlessly, and who is reassigned.
+  model on crowded random stations, along with which antenna is chosen,
+  that nobody gives way needlessly, and who is reassigned.
 - **Which passes beyond tolerance are paired,** and that the pairing is the best one, against a
   search of all pairings.
 - **Which month a time is in.** The claims and the code share `Instant.month`.

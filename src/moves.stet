@@ -1,7 +1,7 @@
 // Moves contacts on the schedule.
 import ./change { Cancellation, Change, Displacement, Reassignment, Slot }
 import ./priority
-import ./promises { is_fair, times_changed, times_placed }
+import ./promises { is_fair, may_use, times_changed, times_placed }
 import ./request { Request }
 import ./station { Station }
 import ./timeline { Contact, Id }
@@ -83,7 +83,10 @@ fn make_room(
   }
 
   claim every bumped in displaced { is_fair(request, bumped) and bumped.outcome is :displaced(_) }
-  claim if succeeds and result is some(slot) { change.pass?.time == slot.time }
+  claim if succeeds and result is some(slot) {
+    change.pass?.time == slot.time and may_use(request, change.booked, slot.antenna)
+  }
+
   claim if succeeds {
     every contact: Contact {
       schedule.count_of(contact) + times_changed(displaced, contact)
@@ -164,6 +167,10 @@ pub fn reassign(request: Request, edit schedule: Station, displaced: [Change]) -
 
 // The antenna that was booked comes first, whether or not the contract lists it.
 fn antennas_for(request: Request, contact: Contact) -> List<Id> {
+  claim if succeeds {
+    every antenna: Id { result.has(antenna) == may_use(request, contact, antenna) }
+  }
+
   others = request.contract_of(contact.customer).antennas.filter(id => id != contact.antenna)
   [contact.antenna] + others
 }

@@ -26,6 +26,7 @@ pub fn choose_clearance(
   time: Span,
   antennas: [Id],
 ) -> Clearance? {
+  claim if succeeds and result is some(chosen) { antennas.has(chosen.antenna) }
   claim if succeeds and result is some(chosen) {
     every contact in chosen.contacts { must_give_way(request, contact) }
   }

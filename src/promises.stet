@@ -182,13 +182,16 @@ pub spec fn has_begun(request: Request, time: Span) -> Bool {
 }
 
 // The outcome fits the facts. Only the reviser's bookings are charged for or refused, and they're
-// never charged within tolerance.
+// never charged within tolerance. A contact only goes to an antenna that it may use.
 pub spec fn is_fair(request: Request, change: Change) -> Bool {
   is_own = change.booked.customer == request.revision.customer
   is_free = is_within_tolerance(request, change)
   may_change = is_own and not has_begun(request, change.booked.time)
   may_move = may_change and change.pass is some(pass) and not has_begun(request, pass.time)
   if change.pass?.time == change.booked.time { return is_own and change.outcome is :unchanged }
+  if new_contact(change) is some(contact) and not may_use(request, change.booked, contact.antenna) {
+    return false
+  }
 
   match change.outcome {
     :unchanged => false
@@ -206,6 +209,12 @@ pub spec fn is_fair(request: Request, change: Change) -> Bool {
       and (why.reason is :no_pass) == (change.pass is none)
     :reassigned(_) | :displaced(_) => must_give_way(request, change.booked) and change.pass is none
   }
+}
+
+// The contact was booked on this antenna, or its customer's contract lists it.
+pub spec fn may_use(request: Request, contact: Contact, antenna: Id) -> Bool {
+  antenna == contact.antenna
+    or (contract_for(request, contact.customer) is some(terms) and terms.antennas.has(antenna))
 }
 
 pub spec fn has_no_fee(line: Line) -> Bool {

@@ -90,6 +90,7 @@ pub fn Station.release(edit self, contact: Contact) {
 
 // Books the contact on the first of these antennas that has room, and returns that antenna.
 pub fn Station.place(edit self, contact: Contact, antennas: [Id]) -> Id? {
+  claim if succeeds and result is some(antenna) { antennas.has(antenna) }
   claim if succeeds {
     every other: Contact {
       @count_of(other)
