@@ -85,6 +85,9 @@ src/guarantees.stet.
 - A booking only moves to the time of one of the revised passes, and no pass goes to two bookings.
   One whose pass didn't move, or that has begun, stays as it is.
 - A contact stays on its booked antenna, or goes to one that its own contract lists.
+- A paired pass that fits is moved, unless it or its booking has begun. If a line says that there
+  was no room, then on the new schedule each allowed antenna has a contact in the way that needn't
+  give way. That may be one of the customer's own.
 - The unpaired passes are just those that no line names, in order of time.
 - A pass that's still to come is listed as unpaired, or its booking has an antenna for some of it,
   or its line says that there was no room.
@@ -110,10 +113,9 @@ src/guarantees.stet.
 
 ## What's only tested
 The proofs stop at these:
-- **That a valid request gets an answer, and that each pass that fits is moved.** The claims would
-  allow a move to be turned down for no room when there was some. So that's tested against a plain
-  model on crowded random stations, along with which antenna is chosen,
-  that nobody gives way needlessly, and who is reassigned.
+- **That a valid request gets an answer, and the choices in it:** which of two passes gets the one
+  free place, which antenna is used or cleared, who gives way and who is reassigned. Those are
+  tested against a plain model on crowded random stations.
 - **Which passes beyond tolerance are paired,** and that the pairing is the best one, against a
   search of all pairings.
 - **Which month a time is in.** The claims and the code share `Instant.month`.

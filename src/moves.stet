@@ -1,7 +1,9 @@
 // Moves contacts on the schedule.
 import ./change { Cancellation, Change, Displacement, Reassignment, Slot }
 import ./priority
-import ./promises { is_fair, may_use, times_changed, times_placed }
+import ./promises {
+  found_no_room, is_fair, is_shut_out, keeps_holders, may_use, times_changed, times_placed,
+}
 import ./request { Request }
 import ./station { Station }
 import ./timeline { Contact, Id }
@@ -12,6 +14,7 @@ pub fn move_bookings(
   edit schedule: Station,
   edit changes: List<Change>,
 ) -> List<Change> {
+  proved require schedule.has_antennas(request.antennas)
   proved require every change in changes { is_fair(request, change) }
   proved require every change in changes {
     change.outcome is :unchanged | :too_late | :refused | :canceled(_)
@@ -41,6 +44,12 @@ pub fn move_bookings(
     }
   }
 
+  claim if succeeds {
+    every change in changes {
+      if found_no_room(change) { is_shut_out(request, schedule, change) }
+    }
+  }
+
   // The old times are all freed first, so that no pass is blocked by a booking that's leaving.
   for at, change in changes {
     invariant every contact: Contact {
@@ -56,13 +65,23 @@ pub fn move_bookings(
 
   // The contract promises the free shifts, so they choose before the paid moves.
   var displaced = List<Change>()
-  for edit change in changes {
+  for at, edit change in changes {
+    invariant every index in 0..at {
+      if changes[index].outcome is :refused { is_shut_out(request, schedule, changes[index]) }
+    }
+
     if change.outcome is not :refused { continue }
     slot = make_room(request, edit schedule, change, edit displaced) else continue
     change.outcome = :free_shift(slot)
   }
 
-  for edit change in changes {
+  for at, edit change in changes {
+    invariant every index, other in changes {
+      if other.outcome is :refused or (index < at and found_no_room(other)) {
+        is_shut_out(request, schedule, other)
+      }
+    }
+
     if change.outcome is not :canceled(Cancellation { reason: :no_room }) { continue }
     slot = make_room(request, edit schedule, change, edit displaced) else continue
     change.outcome = :paid_move(slot)
@@ -78,6 +97,7 @@ fn make_room(
   change: Change,
   edit displaced: List<Change>,
 ) -> Slot? {
+  proved require schedule.has_antennas(request.antennas)
   proved require every bumped in displaced {
     is_fair(request, bumped) and bumped.outcome is :displaced(_)
   }
@@ -98,6 +118,9 @@ fn make_room(
           )
     }
   }
+
+  claim if succeeds { keeps_holders(request, old schedule, schedule) }
+  claim if succeeds and result is none { is_shut_out(request, schedule, change) }
 
   time = change.pass?.time else panic("only a paired booking is moved")
   wanted = Contact { ..change.booked, time }

@@ -1,5 +1,5 @@
 // Who may be displaced to make room for a revised pass.
-import ./promises { must_give_way }
+import ./promises { is_held, must_give_way }
 import ./request { Request }
 import ./span { Span, seconds_between }
 import ./station { Station }
@@ -26,6 +26,12 @@ pub fn choose_clearance(
   time: Span,
   antennas: [Id],
 ) -> Clearance? {
+  proved require schedule.has_antennas(request.antennas)
+
+  claim if succeeds and result is none {
+    every antenna in antennas { is_held(request, schedule, antenna, time) }
+  }
+
   claim if succeeds and result is some(chosen) { antennas.has(chosen.antenna) }
   claim if succeeds and result is some(chosen) {
     every contact in chosen.contacts { must_give_way(request, contact) }
@@ -38,7 +44,11 @@ pub fn choose_clearance(
   }
 
   var best: Clearance? = none, least_harm = (0, 0)
-  for antenna in antennas {
+  for at, antenna in antennas {
+    invariant if best is none {
+      every tried in antennas[..at] { is_held(request, schedule, tried, time) }
+    }
+
     contacts = schedule.in_the_way(antenna, time)
     if not contacts.all(contact => may_displace(request, contact)) { continue }
 

@@ -8,7 +8,7 @@ import ./request { EarlierTime, Pass, Request, Revision }
 import ./span { Instant, Span }
 import ./statement { Statement }
 import ./station { Station }
-import ./timeline { Contact, Id, Timeline }
+import ./timeline { Antenna, Contact, Id, Timeline }
 
 pub spec fn length(time: Span) -> Int { Int(time.end) - Int(time.start) }
 
@@ -215,6 +215,40 @@ pub spec fn is_fair(request: Request, change: Change) -> Bool {
 pub spec fn may_use(request: Request, contact: Contact, antenna: Id) -> Bool {
   antenna == contact.antenna
     or (contract_for(request, contact.customer) is some(terms) and terms.antennas.has(antenna))
+}
+
+pub spec fn are_too_close(a: Span, b: Span, gap: Int) -> Bool {
+  Int(a.start) < Int(b.end) + gap and Int(b.start) < Int(a.end) + gap
+}
+
+// The contact is in the way of this time on this antenna, counting the turnaround.
+pub spec fn obstructs(antennas: [Antenna], contact: Contact, id: Id, time: Span) -> Bool {
+  contact.antenna == id and any antenna in antennas {
+    antenna.id == id and are_too_close(contact.time, time, antenna.turnaround_seconds)
+  }
+}
+
+// Something that needn't give way to the reviser has this time on this antenna.
+pub spec fn is_held(request: Request, schedule: Station, antenna: Id, time: Span) -> Bool {
+  any contact: Contact {
+    schedule.count_of(contact) > 0
+      and obstructs(request.antennas, contact, antenna, time)
+      and not must_give_way(request, contact)
+  }
+}
+
+// The booking's pass is held on every antenna that the booking may use.
+pub spec fn is_shut_out(request: Request, schedule: Station, change: Change) -> Bool {
+  change.pass is some(pass) and every antenna: Id {
+    if may_use(request, change.booked, antenna) { is_held(request, schedule, antenna, pass.time) }
+  }
+}
+
+// Whatever needn't give way is still on the schedule.
+pub spec fn keeps_holders(request: Request, before: Station, after: Station) -> Bool {
+  every contact: Contact {
+    if not must_give_way(request, contact) { after.count_of(contact) >= before.count_of(contact) }
+  }
 }
 
 pub spec fn has_no_fee(line: Line) -> Bool {

@@ -10,11 +10,11 @@ import ./moves
 import ./pairing
 import ./promises {
   adds_up, answers_for, booked_contacts, cents, changes_each_once, changes_of, contacts_on,
-  contract_for, explains_schedule, has_begun, has_free_booking, has_id, has_no_fee, is_billed_by,
-  is_fair, is_free_pair, is_kept, is_near, is_taken_away, is_true_of, is_within_tolerance,
-  is_written_off, leaves_none_out, lines_of, misses_no_free_shift, must_give_way,
-  names_passes_in_order, new_contact, old_contacts, old_shortfall, seconds_for, seconds_given_up,
-  seconds_in, seconds_lost, seconds_taken, times_changed, times_placed,
+  contract_for, explains_schedule, found_no_room, has_begun, has_free_booking, has_id, has_no_fee,
+  is_billed_by, is_fair, is_free_pair, is_kept, is_near, is_shut_out, is_taken_away, is_true_of,
+  is_within_tolerance, is_written_off, leaves_none_out, lines_of, misses_no_free_shift,
+  must_give_way, names_passes_in_order, new_contact, old_contacts, old_shortfall, seconds_for,
+  seconds_given_up, seconds_in, seconds_lost, seconds_taken, times_changed, times_placed,
 }
 import ./request { Pass, Request, Revision }
 import ./statement { Statement }
@@ -64,6 +64,13 @@ pub fn reconcile(request: Request) -> Reconciliation uses nothing {
       is_fair(request, line.change)
         and contract_for(request, line.change.booked.customer) is some(terms)
         and is_billed_by(terms, request.revision.received_at, line)
+    }
+  }
+
+  // A pass that fits is moved. One that's turned down is held on every antenna that it may use.
+  claim if succeeds {
+    every line in result.lines {
+      if found_no_room(line.change) { is_shut_out(request, result.schedule, line.change) }
     }
   }
 
@@ -147,6 +154,12 @@ fn rebook(request: Request) -> (List<Change>, Station) {
   claim if succeeds { result.1.has_antennas(request.antennas) }
   claim if succeeds {
     every change in result.0 { is_fair(request, change) }
+  }
+
+  claim if succeeds {
+    every change in result.0 {
+      if found_no_room(change) { is_shut_out(request, result.1, change) }
+    }
   }
 
   claim if succeeds { explains_schedule(request, result.0, result.1) }

@@ -1,6 +1,7 @@
 // The schedule of all the antennas.
 import json { Json }
 import ./problem { Problem }
+import ./promises { obstructs }
 import ./span { Span }
 import ./timeline { Antenna, Contact, Id, Timeline }
 
@@ -15,6 +16,8 @@ pub type Station { pub readonly timelines: List<Timeline> }
   claim every method { @has_antennas((old @timelines).map(line => line.antenna)) }
 
 pub Station is Json
+
+spec fn Station.antennas(self) -> [Antenna] { @timelines.map(line => line.antenna) }
 
 pub spec fn Station.has_antennas(self, antennas: [Antenna]) -> Bool {
   @timelines.size == antennas.size
@@ -70,6 +73,10 @@ fn Station.load(edit self, contact: Contact) {
 pub fn Station.in_the_way(self, antenna: Id, time: Span) -> [Contact] {
   claim if succeeds {
     every contact: Contact { result.count_of(contact) <= @count_of(contact) }
+  }
+
+  claim if succeeds {
+    every contact in result { obstructs(@antennas(), contact, antenna, time) }
   }
 
   @timelines[@index_of(antenna)].in_the_way(time)

@@ -1,5 +1,6 @@
 // One antenna's contacts. Only this module can change them, and it's proved to keep them apart.
 import json { Json }
+import ./promises { are_too_close }
 import ./span { Seconds, Span }
 
 pub type Id = Text where not it.is_empty(), "can't be empty"
@@ -30,6 +31,10 @@ pub fn Timeline.new(antenna: Antenna) -> Timeline { Timeline { antenna } }
 // Returns the contacts that would have to go to make room for one at `time`.
 pub fn Timeline.in_the_way(self, time: Span) -> [Contact] {
   claim every contact in result { @contacts.has(contact) }
+  claim every contact in result {
+    are_too_close(contact.time, time, @antenna.turnaround_seconds)
+  }
+
   claim result.all_distinct(contact => contact)
 
   // A contact is alone in its own time.
