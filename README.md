@@ -101,6 +101,8 @@ src/guarantees.stet.
 - A reservation keeps its time unless the reviser outranks its customer, and it's outside its
   protected time. If it loses the time, nothing is billed, all of it is waived, and it earns exactly
   its contract's credit. It only changes antenna on the same conditions.
+- A reservation that gave way was in the way of the booking that its line names, where that booking
+  is now. If it lost its time, no antenna that it may use is free then.
 - Every amount on a line is what the customer's contract gives for that outcome, to the cent.
 - A cancellation fee is never more than the booking's price, and more notice never raises its percent.
 

@@ -2,7 +2,8 @@
 import ./change { Cancellation, Change, Displacement, Reassignment, Slot }
 import ./priority
 import ./promises {
-  found_no_room, is_fair, is_shut_out, keeps_holders, may_use, times_changed, times_placed,
+  found_no_room, gave_way_to, had_to_go, has_nowhere_to_go, is_fair, is_shut_out, keeps_holders,
+  may_use, times_changed, times_placed,
 }
 import ./request { Request }
 import ./station { Station }
@@ -48,6 +49,10 @@ pub fn move_bookings(
     every change in changes {
       if found_no_room(change) { is_shut_out(request, schedule, change) }
     }
+  }
+
+  claim if succeeds {
+    every change in result { had_to_go(request, schedule, change) }
   }
 
   // The old times are all freed first, so that no pass is blocked by a booking that's leaving.
@@ -97,7 +102,9 @@ fn make_room(
   change: Change,
   edit displaced: List<Change>,
 ) -> Slot? {
+  proved require change.booked.customer == request.revision.customer
   proved require schedule.has_antennas(request.antennas)
+  proved require every bumped in displaced { had_to_go(request, schedule, bumped) }
   proved require every bumped in displaced {
     is_fair(request, bumped) and bumped.outcome is :displaced(_)
   }
@@ -119,6 +126,10 @@ fn make_room(
     }
   }
 
+  claim if succeeds {
+    every bumped in displaced { had_to_go(request, schedule, bumped) }
+  }
+
   claim if succeeds { keeps_holders(request, old schedule, schedule) }
   claim if succeeds and result is none { is_shut_out(request, schedule, change) }
 
@@ -128,10 +139,19 @@ fn make_room(
   if schedule.place(wanted, antennas) is some(antenna) { return Slot { antenna, time } }
 
   clearance = try priority.choose_clearance(request, schedule, time, antennas)
+  spec placed = Contact { ..wanted, antenna: clearance.antenna }
   for at, contact in clearance.contacts {
     invariant every other: Contact {
       schedule.count_of(other)
         == (old schedule).count_of(other) - clearance.contacts[..at].count_of(other)
+    }
+
+    invariant displaced.size == (old displaced).size + at and every index, bumped in displaced {
+      if index < (old displaced).size {
+        bumped == (old displaced)[index]
+      } else {
+        gave_way_to(request, bumped, placed)
+      }
     }
 
     schedule.release(contact)
@@ -143,12 +163,15 @@ fn make_room(
   }
 
   antenna = schedule.place(wanted, [clearance.antenna]) else panic("the antenna was just cleared")
+  prove schedule.count_of(placed) > 0 and keeps_holders(request, old schedule, schedule)
   Slot { antenna, time }
 }
 
 // Gives each displaced reservation its time back on a free antenna, if there is one. The highest
 // priority chooses first, and then the earliest. None of them displaces another.
 pub fn reassign(request: Request, edit schedule: Station, displaced: [Change]) -> List<Change> {
+  proved require schedule.has_antennas(request.antennas)
+  proved require every change in displaced { had_to_go(request, schedule, change) }
   proved require every change in displaced {
     is_fair(request, change) and change.outcome is :displaced(_)
   }
@@ -171,17 +194,39 @@ pub fn reassign(request: Request, edit schedule: Station, displaced: [Change]) -
     }
   }
 
+  claim if succeeds {
+    every change in result { had_to_go(request, schedule, change) }
+  }
+
+  claim if succeeds {
+    every change in result {
+      if change.outcome is :displaced(_) { has_nowhere_to_go(request, schedule, change.booked) }
+    }
+  }
+
   // ~ reverses the order as - would, but can't overflow.
   var changes = displaced.sorted_by(
     change => (~request.contract_of(change.booked.customer).priority, change.booked.time.start)
   )
-  for edit change in changes {
+  for at, edit change in changes {
+    invariant every index in 0..at {
+      if changes[index].outcome is :displaced(_) {
+        has_nowhere_to_go(request, schedule, changes[index].booked)
+      }
+    }
+
     invariant every contact: Contact {
       times_changed(changes, contact) == times_changed(displaced, contact)
     }
 
     :displaced(Displacement { by }) = change.outcome else panic("these were all displaced")
-    antenna = schedule.place(change.booked, antennas_for(request, change.booked)) else continue
+    spec before = schedule
+    found = schedule.place(change.booked, antennas_for(request, change.booked))
+    proof no_room_appears(request, before, schedule)
+    prove schedule.antennas() == request.antennas
+    prove if found is none { has_nowhere_to_go(request, schedule, change.booked) }
+
+    antenna = found else continue
     change.outcome = :reassigned(Reassignment { by, antenna })
   }
 
@@ -196,4 +241,12 @@ fn antennas_for(request: Request, contact: Contact) -> List<Id> {
 
   others = request.contract_of(contact.customer).antennas.filter(id => id != contact.antenna)
   [contact.antenna] + others
+}
+
+proof fn no_room_appears(request: Request, before: Station, after: Station) {
+  require every contact: Contact { after.count_of(contact) >= before.count_of(contact) }
+
+  claim every contact: Contact {
+    if has_nowhere_to_go(request, before, contact) { has_nowhere_to_go(request, after, contact) }
+  }
 }

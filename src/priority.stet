@@ -1,5 +1,5 @@
 // Who may be displaced to make room for a revised pass.
-import ./promises { is_held, must_give_way }
+import ./promises { is_held, must_give_way, obstructs }
 import ./request { Request }
 import ./span { Span, seconds_between }
 import ./station { Station }
@@ -34,7 +34,9 @@ pub fn choose_clearance(
 
   claim if succeeds and result is some(chosen) { antennas.has(chosen.antenna) }
   claim if succeeds and result is some(chosen) {
-    every contact in chosen.contacts { must_give_way(request, contact) }
+    every contact in chosen.contacts {
+      must_give_way(request, contact) and obstructs(request.antennas, contact, chosen.antenna, time)
+    }
   }
 
   claim if succeeds and result is some(chosen) {

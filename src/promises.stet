@@ -251,6 +251,47 @@ pub spec fn keeps_holders(request: Request, before: Station, after: Station) -> 
   }
 }
 
+// The change names the booking that it gave way to, and was in the way of that one's new place.
+pub spec fn gave_way_to(request: Request, change: Change, mover: Contact) -> Bool {
+  obstructs(request.antennas, change.booked, mover.antenna, mover.time)
+    and mover.customer == request.revision.customer
+    and match change.outcome {
+      :displaced(why) => why.by == mover.id
+      :reassigned(move) => move.by == mover.id
+      else => false
+    }
+}
+
+pub spec fn had_to_go(request: Request, schedule: Station, change: Change) -> Bool {
+  any mover: Contact {
+    schedule.count_of(mover) > 0 and gave_way_to(request, change, mover)
+  }
+}
+
+pub spec fn is_busy(antennas: [Antenna], schedule: Station, id: Id, time: Span) -> Bool {
+  any contact: Contact {
+    schedule.count_of(contact) > 0 and obstructs(antennas, contact, id, time)
+  }
+}
+
+// The contact's time is taken on every antenna that it may use.
+pub spec fn has_nowhere_to_go(request: Request, schedule: Station, contact: Contact) -> Bool {
+  every antenna: Id {
+    if may_use(request, contact, antenna) {
+      is_busy(request.antennas, schedule, antenna, contact.time)
+    }
+  }
+}
+
+pub spec fn gives_way_for_cause(request: Request, schedule: Station, change: Change) -> Bool {
+  match change.outcome {
+    :reassigned(_) => had_to_go(request, schedule, change)
+    :displaced(_) =>
+      had_to_go(request, schedule, change) and has_nowhere_to_go(request, schedule, change.booked)
+    else => true
+  }
+}
+
 pub spec fn has_no_fee(line: Line) -> Bool {
   line.charges.change_fee == 0 and line.charges.cancellation_fee == 0
 }

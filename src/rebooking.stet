@@ -10,11 +10,12 @@ import ./moves
 import ./pairing
 import ./promises {
   adds_up, answers_for, booked_contacts, cents, changes_each_once, changes_of, contacts_on,
-  contract_for, explains_schedule, found_no_room, has_begun, has_free_booking, has_id, has_no_fee,
-  is_billed_by, is_fair, is_free_pair, is_kept, is_near, is_shut_out, is_taken_away, is_true_of,
-  is_within_tolerance, is_written_off, leaves_none_out, lines_of, misses_no_free_shift,
-  must_give_way, names_passes_in_order, new_contact, old_contacts, old_shortfall, seconds_for,
-  seconds_given_up, seconds_in, seconds_lost, seconds_taken, times_changed, times_placed,
+  contract_for, explains_schedule, found_no_room, gives_way_for_cause, has_begun, has_free_booking,
+  has_id, has_no_fee, is_billed_by, is_fair, is_free_pair, is_kept, is_near, is_shut_out,
+  is_taken_away, is_true_of, is_within_tolerance, is_written_off, leaves_none_out, lines_of,
+  misses_no_free_shift, must_give_way, names_passes_in_order, new_contact, old_contacts,
+  old_shortfall, seconds_for, seconds_given_up, seconds_in, seconds_lost, seconds_taken,
+  times_changed, times_placed,
 }
 import ./request { Pass, Request, Revision }
 import ./statement { Statement }
@@ -120,6 +121,12 @@ pub fn reconcile(request: Request) -> Reconciliation uses nothing {
     }
   }
 
+  // It was in the way of the booking that its line names, and only loses its time if no antenna
+  // that it may use is free.
+  claim if succeeds {
+    every line in result.lines { gives_way_for_cause(request, result.schedule, line.change) }
+  }
+
   // By a customer's own contract, a displacement earns its credit, and a cancellation never costs
   // more than the booking.
   claim if succeeds {
@@ -160,6 +167,10 @@ fn rebook(request: Request) -> (List<Change>, Station) {
     every change in result.0 {
       if found_no_room(change) { is_shut_out(request, result.1, change) }
     }
+  }
+
+  claim if succeeds {
+    every change in result.0 { gives_way_for_cause(request, result.1, change) }
   }
 
   claim if succeeds { explains_schedule(request, result.0, result.1) }

@@ -1,7 +1,7 @@
 // The schedule of all the antennas.
 import json { Json }
 import ./problem { Problem }
-import ./promises { obstructs }
+import ./promises { is_busy, obstructs }
 import ./span { Span }
 import ./timeline { Antenna, Contact, Id, Timeline }
 
@@ -17,7 +17,7 @@ pub type Station { pub readonly timelines: List<Timeline> }
 
 pub Station is Json
 
-spec fn Station.antennas(self) -> [Antenna] { @timelines.map(line => line.antenna) }
+pub spec fn Station.antennas(self) -> [Antenna] { @timelines.map(line => line.antenna) }
 
 pub spec fn Station.has_antennas(self, antennas: [Antenna]) -> Bool {
   @timelines.size == antennas.size
@@ -98,6 +98,10 @@ pub fn Station.release(edit self, contact: Contact) {
 // Books the contact on the first of these antennas that has room, and returns that antenna.
 pub fn Station.place(edit self, contact: Contact, antennas: [Id]) -> Id? {
   claim if succeeds and result is some(antenna) { antennas.has(antenna) }
+  claim if succeeds and result is none {
+    every antenna in antennas { is_busy(@antennas(), self, antenna, contact.time) }
+  }
+
   claim if succeeds {
     every other: Contact {
       @count_of(other)
@@ -106,8 +110,15 @@ pub fn Station.place(edit self, contact: Contact, antennas: [Id]) -> Id? {
     }
   }
 
-  for antenna in antennas {
-    if @timelines[@index_of(antenna)].book(contact) { return antenna }
+  for at, antenna in antennas {
+    invariant every tried in antennas[..at] { is_busy(@antennas(), self, tried, contact.time) }
+
+    index = @index_of(antenna)
+    spec before = self
+    if @timelines[index].book(contact) { return antenna }
+
+    prove every other in before.timelines[index].contacts { before.count_of(other) > 0 }
+    prove is_busy(before.antennas(), before, antenna, contact.time)
   }
 
   none
