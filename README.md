@@ -6,9 +6,9 @@ rights. It returns the new schedule, fees, credits and progress toward monthly m
 
 ## The command
 
-    stet build
-    tmp/main examples/orbit-raise.json           # tables for a person
-    tmp/main --json < examples/orbit-raise.json  # everything, with the new schedule
+    stet build src/rebook/main.stet -o tmp/rebook
+    tmp/rebook examples/orbit-raise.json           # tables for a person
+    tmp/rebook --json < examples/orbit-raise.json  # everything, with the new schedule
 
 The first table is:
 
@@ -23,14 +23,14 @@ The first table is:
 It exits with 1 for a bad request, 2 for a wrong option or an unreadable file, and 3 if output was lost.
 
 ## The library
-Call `reconcile` in src/rebooking.stet. It reads no clock or file, and keeps nothing between calls.
-This program goes in src/, and takes a request on standard input:
+Add it to your project with `stet add THIS_FOLDER station/rebooking`, and call `reconcile`. That reads
+no clock or file, and keeps nothing between calls. rebooking.stet lists the types that go with it.
+This program takes a request on standard input:
 
 ```stet
 import io
 import json
-import ./rebooking { reconcile }
-import ./request { Request }
+import station/rebooking { Request, reconcile }
 
 fn main() {
   result = reconcile(json.decode_strict<Request>(io.read_stdin()))
@@ -74,7 +74,7 @@ the next revision. Every month in `earlier` gets statements again, until you dro
 NOTES.md has the finer rules, and the questions that the brief leaves open.
 
 ## What's proved
-These hold for every result that `reconcile` returns. The claims are in src/rebooking.stet and
+These hold for every result that `reconcile` returns. The claims are in src/reconciliation.stet and
 src/guarantees.stet.
 
 **The schedule**

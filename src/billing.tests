@@ -1,4 +1,4 @@
-import ./rebooking { reconcile }
+import ./reconciliation { reconcile }
 import ./request { Request }
 import ./samples { at, between, reservation, revising }
 

@@ -30,7 +30,7 @@ pub Outcome is Json { tag = :member("kind") }
 pub data Change { booked: Contact, pass: Pass?, outcome: Outcome }
 
 // Decides what becomes of a booking unless room is found for it at its new time.
-pub fn Change.new(booked: Contact, pass: Pass?, tolerance: Seconds, now: Instant) -> Change {
+internal fn Change.new(booked: Contact, pass: Pass?, tolerance: Seconds, now: Instant) -> Change {
   Change { booked, pass, outcome: outcome_without_room(booked.time, pass?.time, tolerance, now) }
 }
 

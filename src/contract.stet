@@ -31,10 +31,10 @@ pub data Contract is Json {
 // An amount doesn't fit in 64 bits.
 pub data AmountTooLarge {}
 
-pub fn Contract.price(self, seconds: Seconds) -> Money { @share_of_price(seconds, 100) }
+internal fn Contract.price(self, seconds: Seconds) -> Money { @share_of_price(seconds, 100) }
 
 // Returns the highest percent of the tiers that apply, so their order doesn't matter.
-pub fn Contract.cancellation_percent(self, notice_seconds: Int) -> Percent {
+internal fn Contract.cancellation_percent(self, notice_seconds: Int) -> Percent {
   claim every tier in @cancellation {
     if notice_seconds < tier.notice_under_seconds { result >= tier.percent }
   }
@@ -53,7 +53,7 @@ pub fn Contract.cancellation_percent(self, notice_seconds: Int) -> Percent {
   percent
 }
 
-pub fn Contract.cancellation_fee(self, seconds: Seconds, notice_seconds: Int) -> Money {
+internal fn Contract.cancellation_fee(self, seconds: Seconds, notice_seconds: Int) -> Money {
   // It's never more than the booking's price, to the nearest cent.
   claim if succeeds {
     0 <= result.units <= (@rate_per_minute.units * seconds + 30) / 60
@@ -62,7 +62,7 @@ pub fn Contract.cancellation_fee(self, seconds: Seconds, notice_seconds: Int) ->
   @share_of_price(seconds, @cancellation_percent(notice_seconds))
 }
 
-pub fn Contract.displacement_credit(self, seconds: Seconds) -> Money {
+internal fn Contract.displacement_credit(self, seconds: Seconds) -> Money {
   @share_of_price(seconds, @displacement_credit_percent)
 }
 

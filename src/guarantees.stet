@@ -1,6 +1,6 @@
 // What a customer can count on. These follow from the claims of `reconcile`, but start from the
 // request and the new schedule, so that a line that's missing or mislabeled can't satisfy them.
-part of rebooking
+part of reconciliation
 
 // Each contact is still on the schedule as it was, or has a line.
 pub proof fn no_booking_vanishes(request: Request, contact: Contact) {

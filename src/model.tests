@@ -6,7 +6,7 @@ import ./billing { Charges }
 import ./change { Cancellation, Change, Displacement, Outcome, Reassignment, Slot }
 import ./contract { CancellationTier, Contract, Money }
 import ./pairing
-import ./rebooking { Reconciliation, reconcile }
+import ./reconciliation { Reconciliation, reconcile }
 import ./request { Booking, EarlierTime, Pass, Request, Revision }
 import ./samples { at, between }
 import ./span { Instant, Span }

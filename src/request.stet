@@ -38,7 +38,7 @@ pub data Request is Json {
   earlier: List<EarlierTime> = [],
 }
 
-pub fn Revision.contacts_in_order(self) -> List<Contact> {
+internal fn Revision.contacts_in_order(self) -> List<Contact> {
   claim every contact in result { contact.customer == @customer }
   claim is_permutation(result, booked_contacts(self))
 
@@ -47,9 +47,11 @@ pub fn Revision.contacts_in_order(self) -> List<Contact> {
     .sorted_by(contact => contact.time.start)
 }
 
-pub fn Revision.passes_in_order(self) -> List<Pass> { @passes.sorted_by(pass => pass.time.start) }
+internal fn Revision.passes_in_order(self) -> List<Pass> {
+  @passes.sorted_by(pass => pass.time.start)
+}
 
-pub fn Request.contract_of(self, customer: Id) -> read Contract {
+internal fn Request.contract_of(self, customer: Id) -> read Contract {
   claim if succeeds { contract_for(self, customer) == result }
 
   @contracts.first_where(terms => terms.customer == customer)
@@ -57,7 +59,7 @@ pub fn Request.contract_of(self, customer: Id) -> read Contract {
 }
 
 // Checks the customers, the ids and the revision. `Station.new` checks the schedule.
-pub fn Request.validate(self) {
+internal fn Request.validate(self) {
   claim if succeeds { old_contacts(self).all_distinct(contact => contact.id) }
   claim if succeeds { @contracts.all_distinct(terms => terms.customer) }
   claim if succeeds { @revision.passes.all_distinct(pass => pass.id) }

@@ -4,7 +4,7 @@ import time { YearMonth }
 import ./model {
   booked, check_against_model, in_the_way, is_in, length, month_of, months, origin, random_request,
 }
-import ./rebooking { Reconciliation, reconcile }
+import ./reconciliation { Reconciliation, reconcile }
 import ./request { Booking, EarlierTime, Pass, Request, Revision }
 import ./samples { at, reservation, revising }
 import ./span { Instant, Span }

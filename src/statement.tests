@@ -1,5 +1,5 @@
 import ./problem { Problem }
-import ./rebooking { reconcile }
+import ./reconciliation { reconcile }
 import ./samples { at, reservation, revising }
 
 const january = YearMonth { year: 2027, month: 1 }

@@ -30,7 +30,7 @@ pub spec fn Station.count_of(self, contact: Contact) -> Int {
 }
 
 // Fails if the contacts already break the rule, since no revision could be blamed for that.
-pub fn Station.new(antennas: [Antenna], contacts: [Contact]) -> Station {
+internal fn Station.new(antennas: [Antenna], contacts: [Contact]) -> Station {
   claim if succeeds { result.has_antennas(antennas) }
   claim if succeeds {
     every contact: Contact { result.count_of(contact) == contacts.count_of(contact) }
@@ -70,7 +70,7 @@ fn Station.load(edit self, contact: Contact) {
   }
 }
 
-pub fn Station.in_the_way(self, antenna: Id, time: Span) -> [Contact] {
+internal fn Station.in_the_way(self, antenna: Id, time: Span) -> [Contact] {
   claim if succeeds {
     every contact: Contact { result.count_of(contact) <= @count_of(contact) }
   }
@@ -83,7 +83,7 @@ pub fn Station.in_the_way(self, antenna: Id, time: Span) -> [Contact] {
 }
 
 // Frees the time of a contact that's on the schedule.
-pub fn Station.release(edit self, contact: Contact) {
+internal fn Station.release(edit self, contact: Contact) {
   proved require @count_of(contact) > 0
 
   claim if succeeds {
@@ -96,7 +96,7 @@ pub fn Station.release(edit self, contact: Contact) {
 }
 
 // Books the contact on the first of these antennas that has room, and returns that antenna.
-pub fn Station.place(edit self, contact: Contact, antennas: [Id]) -> Id? {
+internal fn Station.place(edit self, contact: Contact, antennas: [Id]) -> Id? {
   claim if succeeds and result is some(antenna) { antennas.has(antenna) }
   claim if succeeds and result is none {
     every antenna in antennas { is_busy(@antennas(), self, antenna, contact.time) }

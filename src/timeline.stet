@@ -26,10 +26,10 @@ pub type Timeline { pub readonly antenna: Antenna, pub readonly contacts: List<C
 
 pub Timeline is Json
 
-pub fn Timeline.new(antenna: Antenna) -> Timeline { Timeline { antenna } }
+internal fn Timeline.new(antenna: Antenna) -> Timeline { Timeline { antenna } }
 
 // Returns the contacts that would have to go to make room for one at `time`.
-pub fn Timeline.in_the_way(self, time: Span) -> [Contact] {
+internal fn Timeline.in_the_way(self, time: Span) -> [Contact] {
   claim every contact in result { @contacts.has(contact) }
   claim every contact in result {
     are_too_close(contact.time, time, @antenna.turnaround_seconds)
@@ -49,7 +49,7 @@ pub fn Timeline.in_the_way(self, time: Span) -> [Contact] {
 
 // Books the contact on this antenna, whichever one it names now, or returns false if there's no
 // room.
-pub fn Timeline.book(edit self, contact: Contact) -> Bool {
+internal fn Timeline.book(edit self, contact: Contact) -> Bool {
   // It's refused only if something really is in the way, and it pushes nothing out.
   claim result == every other in old @contacts {
     Int(other.time.end) + @antenna.turnaround_seconds <= Int(contact.time.start)
@@ -75,7 +75,7 @@ pub fn Timeline.book(edit self, contact: Contact) -> Bool {
 }
 
 // Removes the contacts that are in the way of one at `time`, and returns them.
-pub fn Timeline.clear(edit self, time: Span) -> List<Contact> {
+internal fn Timeline.clear(edit self, time: Span) -> List<Contact> {
   claim result == (old self).in_the_way(time)
   claim every other: Contact {
     @contacts.count_of(other) == (old @contacts).count_of(other) - result.count_of(other)

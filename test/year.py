@@ -1,11 +1,13 @@
 #!/usr/bin/env python3
 # Revises a year of passes at a full station, and checks the rules on the JSON that's printed.
 import json
-import os
 import subprocess
+import tempfile
 from collections import Counter
 from datetime import datetime, timedelta, timezone
+from pathlib import Path
 
+SOURCE = Path(__file__).resolve().parent.parent / "src/rebook/main.stet"
 ANTENNAS = [f"a{n}" for n in range(10)]
 CUSTOMERS = 50
 TURNAROUND = 120
@@ -109,10 +111,12 @@ def check_minimums(request, result):
 
 
 request = make_request()
-with open("year.json", "w") as file:
-    json.dump(request, file)
+with tempfile.TemporaryDirectory() as work:
+    program, year = Path(work, "rebook"), Path(work, "year.json")
+    subprocess.run(["stet", "build", SOURCE, "-o", program], check=True)
+    year.write_text(json.dumps(request))
+    printed = subprocess.run([program, "--json", year], stdout=subprocess.PIPE, check=True)
 
-printed = subprocess.run([os.environ["PROGRAM"], "--json", "year.json"], stdout=subprocess.PIPE, check=True)
 result = json.loads(printed.stdout)
 check(result)
 check_minimums(request, result)

@@ -1,5 +1,5 @@
 // What follows from counting each contact on the old schedule, in the changes and on the new one.
-part of rebooking
+part of reconciliation
 
 proof fn listed_once(contacts: [Contact], contact: Contact) {
   require contacts.all_distinct(each => each.id)

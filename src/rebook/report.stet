@@ -1,10 +1,8 @@
 // A Reconciliation as tables for a person to read.
+import rebooking {
+  Cancellation, Change, Displacement, Line, Pass, Reassignment, Reconciliation, Statement,
+}
 import unicode
-import ./billing { Line }
-import ./change { Cancellation, Change, Displacement, Reassignment }
-import ./rebooking { Reconciliation }
-import ./request { Pass }
-import ./statement { Statement }
 
 pub fn render(result: Reconciliation) -> Text {
   var tables: List<Text> = [lines_table(result.lines)]

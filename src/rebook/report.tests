@@ -1,5 +1,5 @@
-import ./rebooking { reconcile }
-import ./samples { reservation, revising }
+import rebooking { reconcile }
+import ../samples { reservation, revising }
 
 // The outcomes that the example in main.tests doesn't have.
 test "each outcome has its own words, and odd seconds are shown" {

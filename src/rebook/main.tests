@@ -1,7 +1,7 @@
 // These tests run the real main on a simulated machine.
 import server/scenarios { CommandResult, run_command }
 
-const example: Str = embed "../examples/orbit-raise.json"
+const example: Str = embed "../../examples/orbit-raise.json"
 
 fn with_tool(scene: fn()) {
   scenarios.run(main, autostart: false, files: [("request.json", example)], scene)

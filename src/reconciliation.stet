@@ -1,5 +1,4 @@
-// The library's entry point: `reconcile` turns a Request into a Reconciliation. It uses no ports,
-// so the same request always gets the same answer.
+// `reconcile` turns a Request into a Reconciliation, and claims the library's rules.
 part guarantees, proofs/ledger
 
 import json { Json }

@@ -2,12 +2,9 @@
 import cli
 import io
 import json
+import rebooking { AmountTooLarge, Problem, Request }
 import system
-import ./contract { AmountTooLarge }
-import ./problem { Problem }
-import ./rebooking
 import ./report
-import ./request { Request }
 
 // Reconciles booked antenna time with a satellite's revised passes.
 data Options {
