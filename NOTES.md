@@ -6,14 +6,25 @@ SPEC.md is a brief, so each of these is a decision that the owner may want to re
 1. **A revised pass finds no room. Did the station take that time away?** Yes if it shifted within
    tolerance, since the contract promised that shift: nothing is billed and the time is waived from
    the minimum, but there's no credit. No if it shifted further: that's a billable cancellation.
-   It makes no difference whose contact is in the way, even if it's the customer's own.
+   It makes no difference whose contact is in the way, even if it's the customer's own. So a
+   customer can cancel for free, and cut its minimum, by shifting a second toward a neighbor. The
+   alternative is to bill it when only the customer's own contacts are in the way.
 2. **How is a shift measured?** By whichever end of the pass moved further, against the booking as
    it stands now. So several small revisions can add up to more than the tolerance, all free.
+   And cutting a pass to one second is a move, which may cost far less than canceling it.
 3. **Should a pass that almost fits be shortened?** It isn't. A contact is placed or displaced whole.
+   So a pass that grows by a second can lose its booking, though the booked time is still good.
 4. **Does a revised pass with no booking get booked?** No. A customer may send every pass, and want
    only some. It's reported, so that the scheduler can offer it.
 5. **Does a paid cancellation count toward the minimum?** The share that was paid for does, so that
    nobody pays for the same minutes as a fee and again as a shortfall.
+6. **Two bookings have just one pass within tolerance. Is the other one charged?** Yes, as a move or
+   a cancellation, since a pass goes to one booking. Pairing keeps the most bookings, so the one that
+   pays may even match that pass exactly. The alternative is to give the pass to the nearer one, and
+   cancel more. This takes bookings that start within twice the tolerance of each other.
+7. **Should antennas be chosen for all the passes at once?** They're chosen a pass at a time. So a
+   reservation may give way to one pass, though a later pass then clears an antenna that had room
+   for both. A search over all the choices would displace fewer, but be harder to predict.
 
 ## Rules that must always hold
 1. No antenna has overlapping contacts, counting turnaround seconds.
@@ -27,7 +38,6 @@ SPEC.md is a brief, so each of these is a decision that the owner may want to re
 ## Other rules
 - Pairing keeps passes in order. It finds the most free shifts, then the most pairs, then the least
   shift in all. A tie goes to the earlier pass or booking.
-- A pass goes to one booking. If it's the only one within tolerance of two, the other may be charged.
 - A booking that has begun isn't paired with a pass that's still to come, unless the two overlap.
 - A pass is the same pass if it moved no more than the pairing window (45 minutes by default), or
   the tolerance if that's wider. A shift of exactly the tolerance is free.

@@ -83,11 +83,11 @@ src/guarantees.stet.
   Each of the revision's bookings has one line, and no contact has two.
 - A line tells where its contact is now. If it says that the contact is gone, it's gone.
 - A booking only moves to the time of one of the revised passes, and no pass goes to two bookings.
-  One whose pass didn't move, or that has begun, stays as it is.
+  One whose paired pass didn't move, or that has begun, stays as it is.
 - A contact stays on its booked antenna, or goes to one that its own contract lists.
 - A paired pass that fits is moved, unless it or its booking has begun. If a line says that there
-  was no room, then on the new schedule each allowed antenna has a contact in the way that needn't
-  give way. That may be one of the customer's own.
+  was no room, then on the new schedule each allowed antenna is held by a contact that can't be
+  displaced. That may be one of the customer's own.
 - The unpaired passes are just those that no line names, in order of time.
 - A pass that's still to come is listed as unpaired, or its booking has an antenna for some of it,
   or its line says that there was no room.
@@ -95,7 +95,8 @@ src/guarantees.stet.
 **Fees and credits**
 - A booking whose paired pass is within tolerance has no change fee or cancellation fee, even if it
   finds no room. No other customer's line has either fee.
-- If a booking has a fee, each pass within its tolerance went to another booking, with no fee.
+- If a booking has a fee, each pass within its tolerance was paired with another booking, which has
+  no fee.
 - If a booking leaves the schedule though its paired pass is within tolerance, nothing is billed
   and all of its time is waived.
 - A reservation keeps its time unless the reviser outranks its customer, and it's outside its
@@ -117,7 +118,7 @@ src/guarantees.stet.
 The proofs stop at these:
 - **That a valid request gets an answer, and the choices in it:** which of two passes gets the one
   free place, which antenna is used or cleared, who gives way and who is reassigned. Those are
-  tested against a plain model on crowded random stations.
+  tested against a plain model on crowded random stations. They don't always displace the fewest.
 - **Which passes beyond tolerance are paired,** and that the pairing is the best one, against a
   search of all pairings.
 - **Which month a time is in.** The claims and the code share `Instant.month`.

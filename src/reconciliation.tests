@@ -179,3 +179,29 @@ test "of two displaced equals, the one that starts first gets the free antenna" 
   expect reconcile(request).lines[2..].map(line => (line.change.booked.id, line.change.outcome))
     == [("long", reassigned("b0", "west")), ("short", displaced("b2000"))]
 }
+
+// These two are open questions in NOTES.md.
+test "if two bookings are near one pass, keeping both comes before an exact match" {
+  var request = revising([0, 660], [660, 2500])
+  request.contracts[0].tolerance_seconds = 700
+  expect outcomes(request) == [:free_shift(slot("north", 660)), :paid_move(slot("north", 2500))]
+}
+
+test "a pass doesn't choose again when a later one clears another antenna" {
+  var request = revising(
+    [0, 6000],
+    [1, 6001],
+    [
+      reservation("short", "low", "north", 660, 1200),
+      reservation("fixed", "peer", "north", 6660, 7200),
+      reservation("long", "low", "south", 0, 7200),
+    ],
+  )
+  request.contracts[0].antennas = ["south"]
+  expect outcomes(request) == [
+    :free_shift(slot("north", 1)),
+    :free_shift(slot("south", 6001)),
+    displaced("b6000"),
+    displaced("b0"),
+  ]
+}
