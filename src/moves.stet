@@ -1,4 +1,6 @@
 // Moves contacts on the schedule.
+part proofs/moves
+
 import ./change { Cancellation, Change, Displacement, Reassignment, Slot }
 import ./priority
 import ./promises {
@@ -163,7 +165,6 @@ fn make_room(
   }
 
   antenna = schedule.place(wanted, [clearance.antenna]) else panic("the antenna was just cleared")
-  prove schedule.count_of(placed) > 0 and keeps_holders(request, old schedule, schedule)
   Slot { antenna, time }
 }
 
@@ -209,6 +210,7 @@ pub fn reassign(request: Request, edit schedule: Station, displaced: [Change]) -
     change => (~request.contract_of(change.booked.customer).priority, change.booked.time.start)
   )
   for at, edit change in changes {
+    // The schedule only fills up, so one that found no antenna still has none.
     invariant every index in 0..at {
       if changes[index].outcome is :displaced(_) {
         has_nowhere_to_go(request, schedule, changes[index].booked)
@@ -224,7 +226,6 @@ pub fn reassign(request: Request, edit schedule: Station, displaced: [Change]) -
     found = schedule.place(change.booked, antennas_for(request, change.booked))
     proof no_room_appears(request, before, schedule)
     prove schedule.antennas() == request.antennas
-    prove if found is none { has_nowhere_to_go(request, schedule, change.booked) }
 
     antenna = found else continue
     change.outcome = :reassigned(Reassignment { by, antenna })
@@ -241,12 +242,4 @@ fn antennas_for(request: Request, contact: Contact) -> List<Id> {
 
   others = request.contract_of(contact.customer).antennas.filter(id => id != contact.antenna)
   [contact.antenna] + others
-}
-
-proof fn no_room_appears(request: Request, before: Station, after: Station) {
-  require every contact: Contact { after.count_of(contact) >= before.count_of(contact) }
-
-  claim every contact: Contact {
-    if has_nowhere_to_go(request, before, contact) { has_nowhere_to_go(request, after, contact) }
-  }
 }

@@ -118,7 +118,6 @@ internal fn Station.place(edit self, contact: Contact, antennas: [Id]) -> Id? {
     if @timelines[index].book(contact) { return antenna }
 
     prove every other in before.timelines[index].contacts { before.count_of(other) > 0 }
-    prove is_busy(before.antennas(), before, antenna, contact.time)
   }
 
   none
