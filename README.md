@@ -64,6 +64,9 @@ The result has a line for each booking, and for each reservation that gave way:
 | `reassigned` | A reservation gave way, and kept its time on another antenna | Airtime | Its time |
 | `displaced` | A reservation gave way, and lost its time | Nothing, and it earns a credit | Waived |
 
+A shift is measured against the booking as it stands, so small revisions can add up past the
+tolerance for free.
+
 A statement's `paid_seconds` and `waived_seconds` are running totals, so pass them as `earlier` with
 the next revision. Every month in `earlier` gets statements again, until you drop it.
 
@@ -71,7 +74,7 @@ the next revision. Every month in `earlier` gets statements again, until you dro
 `received_at`, or a pass could be moved too close to it. When you drop it, add its time to
 `paid_seconds`.
 
-NOTES.md has the finer rules, and the questions that the brief leaves open.
+NOTES.md has the finer rules.
 
 ## What's proved
 These hold for every result that `reconcile` returns. The claims are in src/reconciliation.stet and

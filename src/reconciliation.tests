@@ -180,7 +180,6 @@ test "of two displaced equals, the one that starts first gets the free antenna" 
     == [("long", reassigned("b0", "west")), ("short", displaced("b2000"))]
 }
 
-// These two are open questions in NOTES.md.
 test "if two bookings are near one pass, keeping both comes before an exact match" {
   var request = revising([0, 660], [660, 2500])
   request.contracts[0].tolerance_seconds = 700
