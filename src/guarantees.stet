@@ -60,6 +60,21 @@ pub proof fn no_coming_pass_is_lost(request: Request, pass: Pass) {
   }
 }
 
+// A booking that its pass still covers loses no time, unless another revised pass has taken its
+// place.
+pub proof fn a_covered_booking_keeps_its_time(request: Request) {
+  claim if reconcile(request) returns result {
+    every line in result.lines {
+      if is_covered(line.change) {
+        has_all_its_time(result.schedule, line.change.booked)
+          or is_crowded_out(request.antennas, changes_of(result.lines), line.change.booked)
+      }
+    }
+  }
+
+  each_line_is_true(request)
+}
+
 // If a booking shifts within tolerance and leaves the schedule, the station took that time.
 pub proof fn a_lost_shift_is_written_off(request: Request) {
   claim if reconcile(request) returns result {

@@ -358,6 +358,40 @@ test "bookings that are over make no difference to passes that are still to come
   expect listed.unpaired_passes == unlisted.unpaired_passes
 }
 
+// Each booking's pass is a little longer at one end or both, or has slipped toward a neighbor.
+fn widened_request(seed: u64) -> Request {
+  var rng = random.new(seed), request = random_request(seed)
+  var passes = List<Pass>(), free_from = at(origin - 100)
+  for booking in booked(request).sorted_by(contact => contact.time.start) {
+    start = max(Instant(Int(booking.time.start) + 2 - rng.below(15)), free_from)
+    end = Instant(max(Int(booking.time.end) + rng.below(15), Int(start) + 1))
+    passes.push(Pass { id: booking.id, time: Span { start, end } })
+    free_from = end
+  }
+
+  request.revision.passes = passes
+  request
+}
+
+fn covers(outer: Span, inner: Span) -> Bool {
+  outer.start <= inner.start and outer.end >= inner.end
+}
+
+test "a covered booking only loses time to another of the revised passes" (seed: u64) {
+  request = widened_request(seed)
+  result = check_against_model(request)
+  after = result.schedule.timelines.flat_map(timeline => timeline.contacts)
+  before = booked(request)
+  moved = after.filter(now => before.any(was => was.id == now.id and was.time != now.time))
+  for line in result.lines {
+    was = line.change.booked
+    if line.change.pass is some(pass) and covers(pass.time, was.time) {
+      expect after.any(now => now.id == was.id and covers(now.time, was.time))
+        or not in_the_way(request, moved, was.antenna, was.time).is_empty()
+    }
+  }
+}
+
 fn kind(outcome: Outcome) -> Text {
   match outcome {
     :unchanged | :too_late | :refused | :canceled(_) => "{outcome}"

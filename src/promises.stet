@@ -100,6 +100,10 @@ pub spec fn is_near(was: Span, now: Span, tolerance: Int) -> Bool {
     and (Int(now.end) - Int(was.end)).abs() <= tolerance
 }
 
+pub spec fn contains(outer: Span, inner: Span) -> Bool {
+  outer.start <= inner.start and inner.end <= outer.end
+}
+
 // The booking has begun, so it can't move, and it has no part of this pass that's still to come.
 pub spec fn is_out_of_reach(booked: Span, pass: Span, now: Instant) -> Bool {
   booked.start <= now < pass.start and booked.end <= pass.start
@@ -225,6 +229,28 @@ pub spec fn are_too_close(a: Span, b: Span, gap: Int) -> Bool {
 pub spec fn obstructs(antennas: [Antenna], contact: Contact, id: Id, time: Span) -> Bool {
   contact.antenna == id and any antenna in antennas {
     antenna.id == id and are_too_close(contact.time, time, antenna.turnaround_seconds)
+  }
+}
+
+// The booking's paired pass is overhead for all of its booked time.
+pub spec fn is_covered(change: Change) -> Bool {
+  change.pass is some(pass) and contains(pass.time, change.booked.time)
+}
+
+// The contact is on the schedule for at least its booked time, on one antenna or another.
+pub spec fn has_all_its_time(schedule: Station, booked: Contact) -> Bool {
+  any contact: Contact {
+    schedule.count_of(contact) > 0
+      and contact.id == booked.id
+      and contains(contact.time, booked.time)
+  }
+}
+
+// One of the revised passes has moved to within a turnaround of this contact, on its antenna.
+pub spec fn is_crowded_out(antennas: [Antenna], changes: [Change], booked: Contact) -> Bool {
+  any change in changes {
+    change.outcome is :free_shift(slot) | :paid_move(slot)
+      and obstructs(antennas, booked, slot.antenna, slot.time)
   }
 }
 
