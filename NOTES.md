@@ -1,7 +1,9 @@
 # Notes
 
 ## Open questions
-None.
+1. **Should a pass that isn't paired with a booking keep it?** It doesn't. A booking with no paired
+   pass is canceled, even if the satellite is overhead throughout. That happens if its pass widens
+   past the pairing window, or if one long pass spans two bookings and goes to the other.
 
 ## Rules that must always hold
 1. No antenna has overlapping contacts, counting turnaround seconds.
@@ -11,6 +13,8 @@ None.
 5. Only a customer of higher priority can take my time, and then I get my contract's credit.
 6. No booking vanishes: it's on the new schedule, or I'm told what became of it.
 7. Canceling never costs me more than the booking would have.
+8. If my pass still covers my booking, I don't lose that booking, unless another of my revised passes
+   has moved into its turnaround.
 
 ## Other rules
 - Pairing keeps passes in order. It finds the most free shifts, then the most pairs, then the least
@@ -38,8 +42,10 @@ None.
   of its start.
 - A shift within tolerance that finds no room is time that the station took, whoever is in the way,
   even the customer itself. It's waived, and earns no credit. A longer shift that finds no room is a
-  billable cancellation.
-- After all the moves, reservations that gave way take any free antenna that their contracts allow,
+  billable cancellation. Neither applies to a booking that's kept.
+- A covered booking's whole pass is tried first, with other antennas and priority. If it finds no
+  room, the booking is kept after all the moves, on its booked antenna only. It displaces nobody.
+- After that, reservations that gave way take any free antenna that their contracts allow,
   highest priority first and then earliest. They displace nobody, and earn no credit if they find one.
 - Notice runs from the revision's receipt to the booked start. Of the tiers that apply, the highest
   percent is charged. With no tier, canceling is free, and counts nothing toward the minimum.

@@ -56,13 +56,17 @@ The result has a line for each booking, and for each reservation that gave way:
 | Outcome | When | Billed | Toward the minimum |
 |-|-|-|-|
 | `unchanged` | The pass didn't move | Airtime | Its time |
-| `too_late` | The booking has begun, or its pass has and is within tolerance | Airtime, as booked | Its time |
+| `too_late` | The booking has begun, or its pass has, and covers it or is within tolerance | Airtime, as booked | Its time |
+| `kept` | No room for a longer pass that covers the booking | Airtime, as booked | Its time |
 | `free_shift` | Moved within tolerance | The new airtime | The new time |
 | `paid_move` | Moved beyond tolerance | The new airtime and the change fee | The new time |
 | `canceled` | No revised pass, or one beyond tolerance that has begun or has no room | A share of the price, by notice | That share |
 | `refused` | No room for a shift within tolerance | Nothing | Waived |
 | `reassigned` | A reservation gave way, and kept its time on another antenna | Airtime | Its time |
 | `displaced` | A reservation gave way, and lost its time | Nothing, and it earns a credit | Waived |
+
+A pass *covers* its booking if it starts no later and ends no earlier. Such a booking is only
+`canceled` or `refused` if another of the revised passes has moved to within a turnaround of it.
 
 A shift is measured against the booking as it stands, so small revisions can add up past the
 tolerance for free.
@@ -91,6 +95,8 @@ src/guarantees.stet.
 - A paired pass that fits is moved, unless it or its booking has begun. If a line says that there
   was no room, then on the new schedule each allowed antenna is held by a contact that can't be
   displaced. That may be one of the customer's own.
+- A booking that its paired pass covers stays on the schedule for all of its booked time, unless
+  another revised pass has moved to within a turnaround of that time, on its antenna.
 - The unpaired passes are just those that no line names, in order of time.
 - A pass that's still to come is listed as unpaired, or its booking has an antenna for some of it,
   or its line says that there was no room.

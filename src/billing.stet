@@ -28,7 +28,7 @@ pub fn bill(take change: Change, terms: Contract, now: Instant) -> Line {
   seconds = change.booked.time.seconds()
   notice = seconds_between(now, change.booked.time.start)
   charges = match change.outcome {
-    :unchanged | :too_late | :reassigned(_) => Charges { airtime: terms.price(seconds) }
+    :unchanged | :too_late | :kept | :reassigned(_) => Charges { airtime: terms.price(seconds) }
     :free_shift(slot) => Charges { airtime: terms.price(slot.time.seconds()) }
     :paid_move(slot) => Charges {
       airtime: terms.price(slot.time.seconds()),

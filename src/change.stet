@@ -17,6 +17,7 @@ pub data Reassignment { by: Id, antenna: Id }
 pub type Outcome =
   | unchanged
   | too_late                  // the booking stands, because it or its pass had begun
+  | kept                      // the booking stands, because its longer pass has no room
   | free_shift(Slot)          // moved within tolerance
   | paid_move(Slot)           // moved beyond tolerance
   | canceled(Cancellation)    // the customer's doing, so it's billable
@@ -41,16 +42,22 @@ fn outcome_without_room(booked: Span, revised: Span?, tolerance: Seconds, now: I
   time = revised else return :canceled(Cancellation { reason: :no_pass })
   is_free = booked.shift_to(time) <= tolerance
   if time.start <= now {
-    if is_free { :too_late } else { :canceled(Cancellation { reason: :pass_has_begun }) }
+    if is_free or time.covers(booked) { return :too_late }
+    :canceled(Cancellation { reason: :pass_has_begun })
   } else {
     if is_free { :refused } else { :canceled(Cancellation { reason: :no_room }) }
   }
 }
 
+// Whether the satellite is still overhead for all of the booked time.
+internal fn Change.is_covered(self) -> Bool {
+  @pass is some(pass) and pass.time.covers(@booked.time)
+}
+
 // Returns where the contact is after the change, or none if it's off the schedule.
 pub fn Change.slot(self) -> Slot? {
   match @outcome {
-    :unchanged | :too_late => Slot { antenna: @booked.antenna, time: @booked.time }
+    :unchanged | :too_late | :kept => Slot { antenna: @booked.antenna, time: @booked.time }
     :free_shift(slot) | :paid_move(slot) => slot
     :reassigned(Reassignment { antenna, .. }) => Slot { antenna, time: @booked.time }
     :canceled(_) | :refused | :displaced(_) => none

@@ -131,6 +131,10 @@ fn reviser(request: Request) -> Contract {
 
 pub fn length(time: Span) -> Int { Int(time.end) - Int(time.start) }
 
+fn covers(outer: Span, inner: Span) -> Bool {
+  outer.start <= inner.start and outer.end >= inner.end
+}
+
 fn notice(request: Request, time: Span) -> Int {
   Int(time.start) - Int(request.revision.received_at)
 }
@@ -189,7 +193,9 @@ fn run_model(request: Request, pairs: Map<Id, Span>) -> Model {
     pass = pairs.get(booking.id)
     is_free = pass is some(time) and is_free_shift(request, booking.time, time)
     has_begun = pass is some(time) and notice(request, time) <= 0
-    if pass == booking.time or notice(request, booking.time) <= 0 or (is_free and has_begun) {
+    is_covered = pass is some(time) and covers(time, booking.time)
+    is_too_late = notice(request, booking.time) <= 0 or (has_begun and (is_free or is_covered))
+    if pass == booking.time or is_too_late {
       model.contacts.push(booking)
       model.outcomes[booking.id] = if pass == booking.time { :unchanged } else { :too_late }
     } else if pass is some(time) and not has_begun {
@@ -207,6 +213,16 @@ fn run_model(request: Request, pairs: Map<Id, Span>) -> Model {
     model.outcomes[contact.id] = match slot {
       some(found) => if is_free { :free_shift(found) } else { :paid_move(found) }
       none => if is_free { :refused } else { :canceled(Cancellation { reason: :no_room }) }
+    }
+  }
+
+  for booking in booked(request) {
+    if pairs.get(booking.id) is some(time)
+        and covers(time, booking.time)
+        and not model.contacts.any(contact => contact.id == booking.id)
+        and in_the_way(request, model.contacts, booking.antenna, booking.time).is_empty() {
+      model.contacts.push(booking)
+      model.outcomes[booking.id] = :kept
     }
   }
 
@@ -373,10 +389,6 @@ fn widened_request(seed: u64) -> Request {
   request
 }
 
-fn covers(outer: Span, inner: Span) -> Bool {
-  outer.start <= inner.start and outer.end >= inner.end
-}
-
 test "a covered booking only loses time to another of the revised passes" (seed: u64) {
   request = widened_request(seed)
   result = check_against_model(request)
@@ -394,7 +406,7 @@ test "a covered booking only loses time to another of the revised passes" (seed:
 
 fn kind(outcome: Outcome) -> Text {
   match outcome {
-    :unchanged | :too_late | :refused | :canceled(_) => "{outcome}"
+    :unchanged | :too_late | :kept | :refused | :canceled(_) => "{outcome}"
     :free_shift(_) => "free shift"
     :paid_move(_) => "paid move"
     :reassigned(_) => "reassigned"
@@ -410,5 +422,5 @@ test "the random stations reach every outcome and every reason" {
     }
   }
 
-  expect seen.size == 10
+  expect seen.size == 11
 }

@@ -4,8 +4,8 @@ part proofs/moves
 import ./change { Cancellation, Change, Displacement, Reassignment, Slot }
 import ./priority
 import ./promises {
-  found_no_room, gave_way_to, had_to_go, has_nowhere_to_go, is_fair, is_shut_out, keeps_holders,
-  may_use, times_changed, times_placed,
+  found_no_room, gave_way_to, had_to_go, has_nowhere_to_go, is_busy, is_covered, is_fair,
+  is_shut_out, keeps_holders, may_use, new_contact, times_changed, times_placed,
 }
 import ./request { Request }
 import ./station { Station }
@@ -73,6 +73,7 @@ pub fn move_bookings(
   // The contract promises the free shifts, so they choose before the paid moves.
   var displaced = List<Change>()
   for at, edit change in changes {
+    invariant every other in changes { other.outcome is not :kept }
     invariant every index in 0..at {
       if changes[index].outcome is :refused { is_shut_out(request, schedule, changes[index]) }
     }
@@ -83,6 +84,7 @@ pub fn move_bookings(
   }
 
   for at, edit change in changes {
+    invariant every other in changes { other.outcome is not :kept }
     invariant every index, other in changes {
       if other.outcome is :refused or (index < at and found_no_room(other)) {
         is_shut_out(request, schedule, other)
@@ -166,6 +168,64 @@ fn make_room(
 
   antenna = schedule.place(wanted, [clearance.antenna]) else panic("the antenna was just cleared")
   Slot { antenna, time }
+}
+
+// Puts back each booking that its pass still covers, if that pass found no room and no move has
+// taken the booked time.
+pub fn keep_covered(request: Request, edit schedule: Station, edit changes: List<Change>) {
+  proved require schedule.has_antennas(request.antennas)
+  proved require every change in changes { is_fair(request, change) }
+
+  claim if succeeds {
+    every change in changes { is_fair(request, change) }
+  }
+
+  claim changes.size == old changes.size
+  claim every index, change in changes {
+    change == (old changes)[index]
+      or (found_no_room((old changes)[index])
+        and change == Change { ..(old changes)[index], outcome: :kept })
+  }
+
+  claim if succeeds {
+    every contact: Contact {
+      schedule.count_of(contact) >= (old schedule).count_of(contact)
+    }
+  }
+
+  claim if succeeds {
+    every contact: Contact {
+      schedule.count_of(contact) - times_placed(changes, contact)
+        == (old schedule).count_of(contact) - times_placed(old changes, contact)
+    }
+  }
+
+  claim if succeeds {
+    every change in changes {
+      if is_covered(change) and new_contact(change) is none {
+        is_busy(request.antennas, schedule, change.booked.antenna, change.booked.time)
+      }
+    }
+  }
+
+  for at, edit change in changes {
+    invariant every index in 0..at {
+      if is_covered(changes[index]) and new_contact(changes[index]) is none {
+        is_busy(
+          request.antennas,
+          schedule,
+          changes[index].booked.antenna,
+          changes[index].booked.time,
+        )
+      }
+    }
+
+    if change.slot() is not none or not change.is_covered() { continue }
+    spec before = schedule
+    if schedule.place(change.booked, [change.booked.antenna]) is not none { change.outcome = :kept }
+    proof no_room_appears(request, before, schedule)
+    prove schedule.antennas() == request.antennas
+  }
 }
 
 // Gives each displaced reservation its time back on a free antenna, if there is one. The highest

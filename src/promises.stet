@@ -34,7 +34,7 @@ pub spec fn old_contacts(request: Request) -> [Contact] {
 // What a change says is on the schedule in place of its booked contact.
 pub spec fn new_contact(change: Change) -> Contact? {
   match change.outcome {
-    :unchanged | :too_late => change.booked
+    :unchanged | :too_late | :kept => change.booked
     :free_shift(slot) | :paid_move(slot) => Contact {
       ..change.booked,
       antenna: slot.antenna,
@@ -159,7 +159,8 @@ pub spec fn answers_for(change: Change, pass: Pass) -> Bool {
 }
 
 pub spec fn found_no_room(change: Change) -> Bool {
-  change.outcome is :refused or (change.outcome is :canceled(why) and why.reason is :no_room)
+  change.outcome is :kept | :refused
+    or (change.outcome is :canceled(why) and why.reason is :no_room)
 }
 
 pub spec fn is_taken_away(change: Change) -> Bool { change.outcome is :refused | :displaced(_) }
@@ -200,15 +201,17 @@ pub spec fn is_fair(request: Request, change: Change) -> Bool {
   match change.outcome {
     :unchanged => false
     :too_late => is_own
-      and (not may_change or (is_free and not may_move))
+      and (not may_change or ((is_free or is_covered(change)) and not may_move))
       and if change.pass is some(pass) {
         not is_out_of_reach(change.booked.time, pass.time, request.revision.received_at)
       }
+    :kept => may_move and is_covered(change)
     :free_shift(slot) => may_move and is_free and change.pass?.time == slot.time
     :paid_move(slot) => may_move and not is_free and change.pass?.time == slot.time
     :refused => may_move and is_free
     :canceled(why) => may_change
       and not is_free
+      and (may_move or not is_covered(change))
       and (why.reason is :no_room) == may_move
       and (why.reason is :no_pass) == (change.pass is none)
     :reassigned(_) | :displaced(_) => must_give_way(request, change.booked) and change.pass is none
@@ -251,6 +254,15 @@ pub spec fn is_crowded_out(antennas: [Antenna], changes: [Change], booked: Conta
   any change in changes {
     change.outcome is :free_shift(slot) | :paid_move(slot)
       and obstructs(antennas, booked, slot.antenna, slot.time)
+  }
+}
+
+// A covered booking only leaves the schedule if it's crowded out.
+pub spec fn keeps_covered_bookings(antennas: [Antenna], changes: [Change]) -> Bool {
+  every change in changes {
+    if is_covered(change) and new_contact(change) is none {
+      is_crowded_out(antennas, changes, change.booked)
+    }
   }
 }
 

@@ -1,5 +1,5 @@
 // `reconcile` turns a Request into a Reconciliation, and claims the library's rules.
-part guarantees, proofs/ledger
+part guarantees, proofs/covered, proofs/ledger
 
 import json { Json }
 import time { YearMonth }
@@ -10,11 +10,12 @@ import ./pairing
 import ./promises {
   adds_up, answers_for, booked_contacts, cents, changes_each_once, changes_of, contacts_on,
   contract_for, explains_schedule, found_no_room, gives_way_for_cause, has_all_its_time, has_begun,
-  has_free_booking, has_id, has_no_fee, is_billed_by, is_covered, is_crowded_out, is_fair,
+  has_free_booking, has_id, has_no_fee, is_billed_by, is_busy, is_covered, is_crowded_out, is_fair,
   is_free_pair, is_kept, is_near, is_shut_out, is_taken_away, is_true_of, is_within_tolerance,
-  is_written_off, leaves_none_out, lines_of, misses_no_free_shift, must_give_way,
-  names_passes_in_order, new_contact, old_contacts, old_shortfall, seconds_for, seconds_given_up,
-  seconds_in, seconds_lost, seconds_taken, times_changed, times_placed,
+  is_written_off, keeps_covered_bookings, leaves_none_out, lines_of, misses_no_free_shift,
+  must_give_way, names_passes_in_order, new_contact, obstructs, old_contacts, old_shortfall,
+  seconds_for, seconds_given_up, seconds_in, seconds_lost, seconds_taken, times_changed,
+  times_placed,
 }
 import ./request { Pass, Request, Revision }
 import ./statement { Statement }
@@ -72,6 +73,11 @@ pub fn reconcile(request: Request) -> Reconciliation uses nothing {
     every line in result.lines {
       if found_no_room(line.change) { is_shut_out(request, result.schedule, line.change) }
     }
+  }
+
+  // If its pass still covers it, a booking is only lost to another pass that has moved.
+  claim if succeeds {
+    keeps_covered_bookings(request.antennas, changes_of(result.lines))
   }
 
   // Every customer has a statement for each month that's due, and all of its figures are right.
@@ -157,6 +163,8 @@ pub fn reconcile(request: Request) -> Reconciliation uses nothing {
 
 // Returns what becomes of each contact that the revision affects, and the new schedule.
 fn rebook(request: Request) -> (List<Change>, Station) {
+  proved require old_contacts(request).all_distinct(contact => contact.id)
+
   claim if succeeds { result.1.has_antennas(request.antennas) }
   claim if succeeds {
     every change in result.0 { is_fair(request, change) }
@@ -172,6 +180,7 @@ fn rebook(request: Request) -> (List<Change>, Station) {
     every change in result.0 { gives_way_for_cause(request, result.1, change) }
   }
 
+  claim if succeeds { keeps_covered_bookings(request.antennas, result.0) }
   claim if succeeds { explains_schedule(request, result.0, result.1) }
   claim if succeeds { changes_each_once(request, result.0) }
   claim if succeeds {
@@ -182,10 +191,24 @@ fn rebook(request: Request) -> (List<Change>, Station) {
     Station(request.antennas, request.reservations + request.revision.contacts_in_order())
   var changes = pair_bookings(request)
   spec paired = changes
+  spec before = schedule
   displaced = moves.move_bookings(request, edit schedule, edit changes)
+  moves.keep_covered(request, edit schedule, edit changes)
   prove changes.map(change => change.booked) == paired.map(change => change.booked)
   prove every contact: Contact {
     times_changed(changes, contact) == times_changed(paired, contact)
+  }
+
+  prove every contact: Contact { before.count_of(contact) <= 1 } by {
+    listed_once(old_contacts(request), contact)
+  }
+
+  prove every index, change in changes {
+    if is_covered(change) and new_contact(change) is none {
+      is_crowded_out(request.antennas, changes, change.booked)
+    }
+  } by {
+    only_a_move_is_in_the_way(request, before, schedule, changes, index)
   }
 
   // Only the reviser's contacts were placed, and only others' were displaced. So each of those was

@@ -1,9 +1,10 @@
 // Passes that get longer or shorter than their bookings, on one morning at a small station.
 import ./billing { Charges }
+import ./change { Cancellation, Displacement, Outcome, Slot }
 import ./contract { CancellationTier, Contract }
 import ./reconciliation { Reconciliation, reconcile }
 import ./request { Booking, Pass, Request, Revision }
-import ./samples { at, terms }
+import ./samples { terms }
 import ./span { Instant, Span }
 import ./timeline { Antenna, Contact }
 
@@ -51,6 +52,10 @@ fn morning(passes: [Span]) -> Request {
   }
 }
 
+fn outcomes(result: Reconciliation) -> List<Outcome> {
+  result.lines.map(line => line.change.outcome)
+}
+
 fn charges(result: Reconciliation) -> List<Charges> { result.lines.map(line => line.charges) }
 
 fn has_b1_as_booked(result: Reconciliation) -> Bool {
@@ -61,6 +66,7 @@ fn has_b1_as_booked(result: Reconciliation) -> Bool {
 test "a booking stands if there's no room for its longer pass" {
   result = reconcile(morning([each(span("10:00:00", "10:10:01"), span("09:58:59", "10:11:01"))]))
   expect has_b1_as_booked(result)
+  expect outcomes(result) == [:kept]
   expect charges(result) == [Charges { airtime: 60 }]
   expect result.statements[0].scheduled_seconds == 600
   expect result.statements[0].shortfall_seconds == 3000
@@ -71,6 +77,87 @@ test "a booking stands if its longer pass has begun" {
   request.revision.received_at = clock("09:59:00")
   result = reconcile(request)
   expect has_b1_as_booked(result)
-  expect result.lines[0].change.outcome == :too_late
+  expect outcomes(result) == [:too_late]
   expect charges(result) == [Charges { airtime: 60 }]
+}
+
+test "a pass that leaves out a booked second doesn't keep its booking" {
+  result = reconcile(morning([span("10:00:01", "10:10:01")]))
+  expect outcomes(result) == [:refused]
+  expect charges(result) == [Charges { waived_seconds: 600 }]
+
+  var begun = morning([span("09:58:00", "10:09:59")])
+  begun.revision.received_at = clock("09:59:00")
+  expect outcomes(reconcile(begun)) == [:canceled(Cancellation { reason: :pass_has_begun })]
+}
+
+test "the whole pass is tried first, on another antenna or by priority" {
+  longer = span("10:00:00", "10:10:01")
+  var request = morning([longer])
+  request.contracts[0].antennas = ["south"]
+  expect outcomes(reconcile(request)) == [:free_shift(Slot { antenna: "south", time: longer })]
+
+  request = morning([longer])
+  request.contracts[0].priority = 4
+  expect outcomes(reconcile(request))
+    == [:free_shift(Slot { antenna: "north", time: longer }), :displaced(Displacement { by: "B1" })]
+}
+
+test "a booking is kept before a reservation can be reassigned into its time" {
+  shifted = span("09:40:30", "09:50:30")
+  var request = morning([shifted, span("10:00:00", "10:10:01")])
+  request.revision.bookings.push(Booking {
+    id: "B0",
+    antenna: "south",
+    time: span("09:40:00", "09:50:00"),
+  })
+
+  request.reservations.push(Contact {
+    id: "C1",
+    customer: "campus",
+    antenna: "south",
+    time: span("09:52:00", "10:02:00"),
+  })
+
+  result = reconcile(request)
+  expect outcomes(result) == [
+    :free_shift(Slot { antenna: "south", time: shifted }),
+    :kept,
+    :displaced(Displacement { by: "B0" }),
+  ]
+  expect charges(result) == [
+    Charges { airtime: 60 },
+    Charges { airtime: 60 },
+    Charges { credit: 15, waived_seconds: 600 },
+  ]
+}
+
+test "a booking isn't kept if another pass has moved into its turnaround" {
+  shifted = span("09:48:30", "09:58:30")
+  (end, outcome, charged) = each(
+    ("10:10:01", Outcome.refused, Charges { waived_seconds: 600 }),
+    (
+      "10:11:01",
+      Outcome.canceled(Cancellation { reason: :no_room }),
+      Charges { cancellation_fee: 60, paid_seconds: 600 },
+    ),
+  )
+  var request = morning([shifted, span("10:00:00", end)])
+  request.revision.bookings.push(Booking {
+    id: "B0",
+    antenna: "north",
+    time: span("09:48:00", "09:58:00"),
+  })
+
+  result = reconcile(request)
+  expect outcomes(result) == [:free_shift(Slot { antenna: "north", time: shifted }), outcome]
+  expect charges(result) == [Charges { airtime: 60 }, charged]
+}
+
+test "a pass that has widened past the pairing window isn't the booking's pass" {
+  var request = morning([span("09:58:59", "10:11:01")])
+  request.revision.pairing_window_seconds = 60
+  result = reconcile(request)
+  expect outcomes(result) == [:canceled(Cancellation { reason: :no_pass })]
+  expect result.unpaired_passes == request.revision.passes
 }

@@ -45,6 +45,8 @@ pub fn Span.precedes(self, next: Span, gap: Seconds) -> Bool {
   seconds_between(@end, next.start) >= gap
 }
 
+pub fn Span.covers(self, other: Span) -> Bool { @start <= other.start and @end >= other.end }
+
 // How far a pass moved, measured at whichever end moved further. If only the start counted, a
 // customer could cancel most of a contact for free by moving its end.
 pub fn Span.shift_to(self, revised: Span) -> Seconds {

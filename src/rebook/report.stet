@@ -32,6 +32,7 @@ fn describe(change: Change) -> Text {
   match change.outcome {
     :unchanged => "unchanged"
     :too_late => "stands: too late to change"
+    :kept => "stands: no room for the longer pass"
     :free_shift(slot) => "free shift to {slot.time.start} on {slot.antenna}"
     :paid_move(slot) => "paid move to {slot.time.start} on {slot.antenna}"
     :canceled(Cancellation { reason: :no_pass }) => "canceled: no revised pass"

@@ -1,5 +1,5 @@
 import rebooking { reconcile }
-import ../samples { reservation, revising }
+import ../samples { between, reservation, revising }
 
 // The outcomes that the example in main.tests doesn't have.
 test "each outcome has its own words, and odd seconds are shown" {
@@ -21,4 +21,11 @@ test "each outcome has its own words, and odd seconds are shown" {
     peer      2027-01   50m00s      0m59s   0m00s   0m00s     49m01s   0.00     0.00
 
     """
+}
+
+test "a booking that's kept is said to stand" {
+  var request = revising([0], [0], [reservation("r", "peer", "north", 660, 1200)])
+  request.revision.passes[0].time = between(0, 601)
+  expect render(reconcile(request)).lines()[1]
+    == "b0       polar       60.00  0.00    0.00  stands: no room for the longer pass"
 }

@@ -1,0 +1,61 @@
+// Why only a move can keep a covered booking from its booked time.
+part of reconciliation
+
+// A booking was clear of every other contact on the old schedule, so what's in its way is new.
+proof fn only_a_move_is_in_the_way(
+  request: Request,
+  before: Station,
+  after: Station,
+  changes: [Change],
+  index: Int,
+) {
+  require before.has_antennas(request.antennas)
+  require every contact: Contact { before.count_of(contact) <= 1 }
+  require every change in changes { change.outcome is not :reassigned(_) }
+  require every contact: Contact { times_changed(changes, contact) <= before.count_of(contact) }
+  require every contact: Contact {
+    after.count_of(contact)
+      <= before.count_of(contact) - times_changed(changes, contact) + times_placed(changes, contact)
+  }
+
+  require 0 <= index < changes.size, new_contact(changes[index]) is none
+  require is_busy(
+    request.antennas,
+    after,
+    changes[index].booked.antenna,
+    changes[index].booked.time,
+  )
+
+  claim is_crowded_out(request.antennas, changes, changes[index].booked)
+
+  booked = changes[index].booked
+  prove every change in changes { before.count_of(change.booked) > 0 }
+  prove every other: Contact {
+    if before.count_of(other) > 0
+        and obstructs(request.antennas, other, booked.antenna, booked.time) {
+      other == booked
+    }
+  } by {
+    is_alone(before, booked, other)
+  }
+
+  prove every at, change in changes {
+    if change.booked == booked { at == index }
+  }
+
+  prove every other: Contact {
+    if after.count_of(other) > 0
+        and obstructs(request.antennas, other, booked.antenna, booked.time) {
+      any change in changes {
+        new_contact(change) == other and change.outcome is :free_shift(_) | :paid_move(_)
+      }
+    }
+  }
+}
+
+proof fn is_alone(schedule: Station, contact: Contact, other: Contact) {
+  require schedule.count_of(contact) > 0, schedule.count_of(other) > 0
+  require obstructs(schedule.antennas(), other, contact.antenna, contact.time)
+
+  claim other == contact
+}
