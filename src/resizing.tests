@@ -161,3 +161,13 @@ test "a pass that has widened past the pairing window isn't the booking's pass" 
   expect outcomes(result) == [:canceled(Cancellation { reason: :no_pass })]
   expect result.unpaired_passes == request.revision.passes
 }
+
+test "cutting a pass to a second costs as much as canceling it" {
+  expect charges(reconcile(morning([]))) == [Charges { cancellation_fee: 60, paid_seconds: 600 }]
+
+  cut = span("10:00:00", "10:00:01")
+  result = reconcile(morning([cut]))
+  expect outcomes(result) == [:paid_move(Slot { antenna: "north", time: cut })]
+  expect charges(result) == [Charges { airtime: 0.10, cancellation_fee: 59.90, paid_seconds: 599 }]
+  expect result.statements[0].shortfall_seconds == 3000
+}
