@@ -51,6 +51,18 @@ pub proof fn no_fee_while_a_free_pass_is_left(request: Request, line: Line, pass
   }
 }
 
+// Beyond tolerance, nothing that a customer sends costs less than canceling, but for rounding.
+pub proof fn nothing_undercuts_canceling(request: Request, line: Line) {
+  claim if reconcile(request) returns result
+      and result.lines.has(line)
+      and line.change.booked.customer == request.revision.customer
+      and not is_within_tolerance(request, line.change) {
+    contract_for(request, request.revision.customer) is some(terms)
+      and total_cost(line) + 1
+        >= cost_to_cancel(terms, request.revision.received_at, line.change.booked.time)
+  }
+}
+
 // A pass that's still to come is never used up by a booking that can't have any of it.
 pub proof fn no_coming_pass_is_lost(request: Request, pass: Pass) {
   require request.revision.passes.has(pass), not has_begun(request, pass.time)

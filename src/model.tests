@@ -404,6 +404,19 @@ test "a covered booking only loses time to another of the revised passes" (seed:
   }
 }
 
+test "a paid move costs no less than canceling would have, but for a cent" (seed: u64) {
+  request = random_request(seed)
+  var canceling = copy request
+  canceling.revision.passes = []
+  canceled = reconcile(canceling).lines
+  for index, line in reconcile(request).lines {
+    if line.change.outcome is not :paid_move(_) { continue }
+    Charges { airtime, change_fee, cancellation_fee, .. } = line.charges
+    expect airtime + change_fee + cancellation_fee + 0.01
+      >= canceled[index].charges.cancellation_fee
+  }
+}
+
 fn kind(outcome: Outcome) -> Text {
   match outcome {
     :unchanged | :too_late | :kept | :refused | :canceled(_) => "{outcome}"

@@ -368,6 +368,15 @@ pub spec fn tier_percent(tiers: [CancellationTier], notice: Int) -> Int {
   if notice < tier.notice_under_seconds { max(others, tier.percent) } else { others }
 }
 
+// What the customer would pay to cancel this time outright.
+pub spec fn cost_to_cancel(terms: Contract, now: Instant, time: Span) -> Int {
+  cents(terms, time, tier_percent(terms.cancellation, Int(time.start) - Int(now)))
+}
+
+pub spec fn total_cost(line: Line) -> Int {
+  line.charges.airtime.units + line.charges.change_fee.units + line.charges.cancellation_fee.units
+}
+
 // Every amount on a line, under these terms, for a revision that's received at `now`.
 pub spec fn is_billed_by(terms: Contract, now: Instant, line: Line) -> Bool {
   change = line.change

@@ -9,13 +9,13 @@ import ./moves
 import ./pairing
 import ./promises {
   adds_up, answers_for, booked_contacts, cents, changes_each_once, changes_of, contacts_on,
-  contract_for, explains_schedule, found_no_room, gives_way_for_cause, has_all_its_time, has_begun,
-  has_free_booking, has_id, has_no_fee, is_billed_by, is_busy, is_covered, is_crowded_out, is_fair,
-  is_free_pair, is_kept, is_near, is_shut_out, is_taken_away, is_true_of, is_within_tolerance,
-  is_written_off, keeps_covered_bookings, leaves_none_out, lines_of, misses_no_free_shift,
-  must_give_way, names_passes_in_order, new_contact, obstructs, old_contacts, old_shortfall,
-  seconds_for, seconds_given_up, seconds_in, seconds_lost, seconds_taken, times_changed,
-  times_placed,
+  contract_for, cost_to_cancel, explains_schedule, found_no_room, gives_way_for_cause,
+  has_all_its_time, has_begun, has_free_booking, has_id, has_no_fee, is_billed_by, is_busy,
+  is_covered, is_crowded_out, is_fair, is_free_pair, is_kept, is_near, is_shut_out, is_taken_away,
+  is_true_of, is_within_tolerance, is_written_off, keeps_covered_bookings, leaves_none_out,
+  lines_of, misses_no_free_shift, must_give_way, names_passes_in_order, new_contact, obstructs,
+  old_contacts, old_shortfall, seconds_for, seconds_given_up, seconds_in, seconds_lost,
+  seconds_taken, times_changed, times_placed, total_cost,
 }
 import ./request { Pass, Request, Revision }
 import ./statement { Statement }
