@@ -15,6 +15,9 @@
 7. Canceling never costs me more than the booking would have.
 8. If my pass still covers my booking, I don't lose that booking, unless another of my revised passes
    has moved into its turnaround.
+9. A paid move, airtime and fee together, never costs less than canceling would have, but for one
+   cent of rounding.
+10. No line has both a change fee and a cancellation fee.
 
 ## Other rules
 - Pairing keeps passes in order. It finds the most free shifts, then the most pairs, then the least
@@ -49,11 +52,13 @@
   highest priority first and then earliest. They displace nobody, and earn no credit if they find one.
 - Notice runs from the revision's receipt to the booked start. Of the tiers that apply, the highest
   percent is charged. With no tier, canceling is free, and counts nothing toward the minimum.
-- The share of a cancellation that was paid for counts toward the minimum, so that nobody pays for
-  the same minutes as a fee and again as a shortfall.
+- Cut time is priced as a cancellation of so many seconds, with the booking's notice. If that ties
+  with the change fee, the line pays it as a cancellation fee.
+- The share of canceled or cut time that a cancellation fee pays for counts toward the minimum, so
+  that nobody pays for the same minutes as a fee and again as a shortfall.
 - Time is priced by the second. Each amount is rounded once to the nearest cent, with half going up.
-  A canceled booking's paid share is rounded up to a second.
-- A contact belongs to the UTC month in which it starts. Fees, credits and waived time belong to the
-  month of the original booking. A shortfall is reported in seconds, and isn't priced.
+  The paid share of canceled or cut time is rounded up to a second.
+- A contact belongs to the UTC month in which it starts. Fees, credits, and paid or waived time
+  belong to the month of the original booking. A shortfall is reported in seconds, and isn't priced.
 - Every customer gets a statement for the month of the revision's receipt, for each month that a
   line's contact was in or is in now, and for each month in `earlier`.

@@ -59,7 +59,7 @@ The result has a line for each booking, and for each reservation that gave way:
 | `too_late` | The booking has begun, or its pass has, and covers it or is within tolerance | Airtime, as booked | Its time |
 | `kept` | No room for a longer pass that covers the booking | Airtime, as booked | Its time |
 | `free_shift` | Moved within tolerance | The new airtime | The new time |
-| `paid_move` | Moved beyond tolerance | The new airtime and the change fee | The new time |
+| `paid_move` | Moved beyond tolerance | The new airtime, and the greater of the change fee and the cost of canceling any cut time | The new time, and any share of the cut time that's paid for |
 | `canceled` | No revised pass, or one beyond tolerance that has begun or has no room | A share of the price, by notice | That share |
 | `refused` | No room for a shift within tolerance | Nothing | Waived |
 | `reassigned` | A reservation gave way, and kept its time on another antenna | Airtime | Its time |
@@ -68,8 +68,9 @@ The result has a line for each booking, and for each reservation that gave way:
 A pass *covers* its booking if it starts no later and ends no earlier. Such a booking is only
 `canceled` or `refused` if another of the revised passes has moved to within a turnaround of it.
 
-A shift is measured against the booking as it stands, so small revisions can add up past the
-tolerance for free.
+*Cut time* is how much shorter a paid move is than its booking. A shift within tolerance has no fee,
+however much it cuts. A shift is measured against the booking as it stands, so small revisions can
+add up past the tolerance for free.
 
 A statement's `paid_seconds` and `waived_seconds` are running totals, so pass them as `earlier` with
 the next revision. Every month in `earlier` gets statements again, until you drop it.
@@ -114,6 +115,9 @@ src/guarantees.stet.
 - A reservation that gave way was in the way of the booking that its line names, where that booking
   is now. If it lost its time, no antenna that it may use is free then.
 - Every amount on a line is what the customer's contract gives for that outcome, to the cent.
+- No line has both a change fee and a cancellation fee.
+- A paid move, airtime and fee together, never costs less than canceling that booking would have,
+  but for one cent of rounding.
 - A cancellation fee is never more than the booking's price, and more notice never raises its percent.
 
 **Minimums**

@@ -10,7 +10,7 @@ pub data Charges {
   change_fee: Money = 0,
   cancellation_fee: Money = 0,
   credit: Money = 0,
-  paid_seconds: Seconds = 0,    // the share of a canceled booking that its fee pays for
+  paid_seconds: Seconds = 0,    // the share of canceled or cut time that its fee pays for
   waived_seconds: Seconds = 0,  // time that the station took, which comes off the minimum
 }
 
@@ -25,22 +25,40 @@ pub fn bill(take change: Change, terms: Contract, now: Instant) -> Line {
     result.charges.cancellation_fee.units <= cents(terms, result.change.booked.time, 100)
   }
 
+  claim if succeeds {
+    result.charges.change_fee == 0 or result.charges.cancellation_fee == 0
+  }
+
   seconds = change.booked.time.seconds()
   notice = seconds_between(now, change.booked.time.start)
   charges = match change.outcome {
     :unchanged | :too_late | :kept | :reassigned(_) => Charges { airtime: terms.price(seconds) }
     :free_shift(slot) => Charges { airtime: terms.price(slot.time.seconds()) }
     :paid_move(slot) => Charges {
+      ..move_charges(terms, seconds - slot.time.seconds(), notice),
       airtime: terms.price(slot.time.seconds()),
-      change_fee: terms.change_fee,
     }
-    :canceled(_) => Charges {
-      cancellation_fee: terms.cancellation_fee(seconds, notice),
-      paid_seconds: (seconds * terms.cancellation_percent(notice)).ceil_div(100),
-    }
+    :canceled(_) => cancellation_charges(terms, seconds, notice)
     :refused => Charges { waived_seconds: seconds }
     :displaced(_) => Charges { credit: terms.displacement_credit(seconds), waived_seconds: seconds }
   }
 
   Line { change, charges }
+}
+
+// A move that cuts time pays to cancel that time, unless the change fee is greater.
+fn move_charges(terms: Contract, cut_seconds: Int, notice: Int) -> Charges {
+  if cut_seconds > 0 {
+    cut = cancellation_charges(terms, cut_seconds, notice)
+    if cut.cancellation_fee >= terms.change_fee { return cut }
+  }
+
+  Charges { change_fee: terms.change_fee }
+}
+
+fn cancellation_charges(terms: Contract, seconds: Seconds, notice: Int) -> Charges {
+  Charges {
+    cancellation_fee: terms.cancellation_fee(seconds, notice),
+    paid_seconds: (seconds * terms.cancellation_percent(notice)).ceil_div(100),
+  }
 }

@@ -20,7 +20,7 @@ pub data Contract is Json {
   priority: Int,  // a higher number may displace a lower one
   rate_per_minute: Price,
   tolerance_seconds: Seconds,  // how far a pass may shift for free
-  change_fee: Price = 0,       // for each pass that's moved further than that
+  change_fee: Price = 0,       // for a pass that's moved further, unless its cut time costs as much
   cancellation: List<CancellationTier> = [],
   displacement_credit_percent: CreditPercent = 0,
   protection_seconds: Seconds = 0,  // a contact that starts this soon can't be displaced

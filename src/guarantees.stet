@@ -61,6 +61,20 @@ pub proof fn nothing_undercuts_canceling(request: Request, line: Line) {
       and total_cost(line) + 1
         >= cost_to_cancel(terms, request.revision.received_at, line.change.booked.time)
   }
+
+  if contract_for(request, request.revision.customer) is some(terms)
+      and new_contact(line.change) is some(contact) {
+    booked = line.change.booked.time
+    notice = Int(booked.start) - Int(request.revision.received_at)
+    cut = max(length(booked) - length(contact.time), 0)
+    parts_cost_no_less(
+      terms,
+      length(contact.time),
+      cut,
+      length(booked),
+      tier_percent(terms.cancellation, notice),
+    )
+  }
 }
 
 // A pass that's still to come is never used up by a booking that can't have any of it.

@@ -251,15 +251,24 @@ fn Model.charges(self, request: Request, was: Contact) -> Charges {
     charges.airtime = cost(terms, length(now.time), 100)
   }
 
-  if outcome is :paid_move(_) { charges.change_fee = terms.change_fee }
   if outcome is :refused | :displaced(_) { charges.waived_seconds = seconds }
   if outcome is :displaced(_) {
     charges.credit = cost(terms, seconds, terms.displacement_credit_percent)
   }
 
+  tiers = terms.cancellation.filter(tier => notice(request, was.time) < tier.notice_under_seconds)
+  percent = tiers.map(tier => tier.percent).max() else 0
+  if outcome is :paid_move(slot) {
+    cut = seconds - length(slot.time)
+    if cut <= 0 or terms.change_fee > cost(terms, cut, percent) {
+      charges.change_fee = terms.change_fee
+    } else {
+      charges.cancellation_fee = cost(terms, cut, percent)
+      charges.paid_seconds = (cut * percent + 99) / 100
+    }
+  }
+
   if outcome is :canceled(_) {
-    tiers = terms.cancellation.filter(tier => notice(request, was.time) < tier.notice_under_seconds)
-    percent = tiers.map(tier => tier.percent).max() else 0
     charges.cancellation_fee = cost(terms, seconds, percent)
     charges.paid_seconds = (seconds * percent + 99) / 100
   }

@@ -334,9 +334,13 @@ pub spec fn has_no_fee(line: Line) -> Bool {
   line.charges.change_fee == 0 and line.charges.cancellation_fee == 0
 }
 
-// A percentage of a contact's price, to the nearest cent.
+// A percentage of the price of so many seconds, to the nearest cent.
+pub spec fn cents_for(terms: Contract, seconds: Int, percent: Int) -> Int {
+  (terms.rate_per_minute.units * seconds * percent + 3000) / 6000
+}
+
 pub spec fn cents(terms: Contract, time: Span, percent: Int) -> Int {
-  (terms.rate_per_minute.units * length(time) * percent + 3000) / 6000
+  cents_for(terms, length(time), percent)
 }
 
 pub spec fn taken_from(change: Change) -> Int {
@@ -382,10 +386,13 @@ pub spec fn is_billed_by(terms: Contract, now: Instant, line: Line) -> Bool {
   change = line.change
   charges = line.charges
   time = change.booked.time
-  canceled_percent = if change.outcome is :canceled(_) {
-    tier_percent(terms.cancellation, Int(time.start) - Int(now))
-  } else {
-    0
+  percent = tier_percent(terms.cancellation, Int(time.start) - Int(now))
+  cut = if change.outcome is :paid_move(slot) { length(time) - length(slot.time) } else { 0 }
+  pays_for_cut = cut > 0 and cents_for(terms, cut, percent) >= terms.change_fee.units
+  canceled_seconds = match change.outcome {
+    :canceled(_) => length(time)
+    :paid_move(_) if pays_for_cut => cut
+    else => 0
   }
 
   credit_percent = if change.outcome is :displaced(_) {
@@ -397,9 +404,13 @@ pub spec fn is_billed_by(terms: Contract, now: Instant, line: Line) -> Bool {
   charges.airtime.units
       == (if new_contact(change) is some(contact) { cents(terms, contact.time, 100) } else { 0 })
     and charges.change_fee.units
-      == (if change.outcome is :paid_move(_) { terms.change_fee.units } else { 0 })
-    and charges.cancellation_fee.units == cents(terms, time, canceled_percent)
-    and charges.paid_seconds == (length(time) * canceled_percent + 99) / 100
+      == (if change.outcome is :paid_move(_) and not pays_for_cut {
+        terms.change_fee.units
+      } else {
+        0
+      })
+    and charges.cancellation_fee.units == cents_for(terms, canceled_seconds, percent)
+    and charges.paid_seconds == (canceled_seconds * percent + 99) / 100
     and charges.credit.units == cents(terms, time, credit_percent)
     and waives_what_was_taken(line)
 }

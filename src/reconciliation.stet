@@ -1,21 +1,22 @@
 // `reconcile` turns a Request into a Reconciliation, and claims the library's rules.
-part guarantees, proofs/covered, proofs/ledger
+part guarantees, proofs/covered, proofs/fees, proofs/ledger
 
 import json { Json }
 import time { YearMonth }
 import ./billing { Line }
 import ./change { Change }
+import ./contract { Contract }
 import ./moves
 import ./pairing
 import ./promises {
-  adds_up, answers_for, booked_contacts, cents, changes_each_once, changes_of, contacts_on,
-  contract_for, cost_to_cancel, explains_schedule, found_no_room, gives_way_for_cause,
+  adds_up, answers_for, booked_contacts, cents, cents_for, changes_each_once, changes_of,
+  contacts_on, contract_for, cost_to_cancel, explains_schedule, found_no_room, gives_way_for_cause,
   has_all_its_time, has_begun, has_free_booking, has_id, has_no_fee, is_billed_by, is_busy,
   is_covered, is_crowded_out, is_fair, is_free_pair, is_kept, is_near, is_shut_out, is_taken_away,
-  is_true_of, is_within_tolerance, is_written_off, keeps_covered_bookings, leaves_none_out,
+  is_true_of, is_within_tolerance, is_written_off, keeps_covered_bookings, leaves_none_out, length,
   lines_of, misses_no_free_shift, must_give_way, names_passes_in_order, new_contact, obstructs,
   old_contacts, old_shortfall, seconds_for, seconds_given_up, seconds_in, seconds_lost,
-  seconds_taken, times_changed, times_placed, total_cost,
+  seconds_taken, tier_percent, times_changed, times_placed, total_cost,
 }
 import ./request { Pass, Request, Revision }
 import ./statement { Statement }
@@ -94,6 +95,13 @@ pub fn reconcile(request: Request) -> Reconciliation uses nothing {
           or line.change.booked.customer != request.revision.customer {
         has_no_fee(line)
       }
+    }
+  }
+
+  // No line has both fees.
+  claim if succeeds {
+    every line in result.lines {
+      line.charges.change_fee == 0 or line.charges.cancellation_fee == 0
     }
   }
 

@@ -112,7 +112,7 @@ proof fn seconds_are_conserved(
 // Each second that leaves the schedule is waived, paid for or given up.
 proof fn lost_seconds_are_explained(lines: [Line], customer: Id, month: YearMonth) {
   require every line in lines {
-    line.change.outcome is :canceled(_) or line.charges.paid_seconds == 0
+    line.change.outcome is :canceled(_) | :paid_move(_) or line.charges.paid_seconds == 0
   }
 
   claim changes_of(lines).sum(change => seconds_lost(change, customer, month))
