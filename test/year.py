@@ -30,6 +30,16 @@ def span(start):
     return {"start": text(start), "end": text(start + 600)}
 
 
+# Most passes slip by up to 199 seconds. Some get longer instead, and some are cut to a minute.
+def revised(slot):
+    start, step = slot * SLOT, slot // 8
+    if step % 7 == 1:
+        return {"start": text(start), "end": text(start + 601 + step % 200)}
+    if step % 7 == 2:
+        return {"start": text(start), "end": text(start + 60)}
+    return span(start + step % 200)
+
+
 def make_request():
     bookings, passes, reservations = [], [], []
     for slot in range(SLOTS):
@@ -38,7 +48,7 @@ def make_request():
             contact = {"id": f"{antenna}-{slot}", "antenna": antenna, "time": time}
             if slot % 8 == 0 and index == 0:
                 bookings.append(contact)
-                passes.append({"id": f"p{slot}", "time": span(slot * SLOT + slot // 8 % 200)})
+                passes.append({"id": f"p{slot}", "time": revised(slot)})
             else:
                 reservations.append({**contact, "customer": f"c{(slot * 7 + index) % CUSTOMERS}"})
 
@@ -85,8 +95,14 @@ def check(result):
         kinds.add(kind)
         fees = charges["change_fee"] + charges["cancellation_fee"]
         if "pass" in change:
-            shift = second(change["pass"]["time"]["start"]) - second(booked["time"]["start"])
-            assert (fees == 0) == (shift <= TOLERANCE), line
+            at_start, at_end = (
+                second(change["pass"]["time"][end]) - second(booked["time"][end]) for end in ("start", "end")
+            )
+            assert (fees == 0) == (max(abs(at_start), abs(at_end)) <= TOLERANCE or kind == "kept"), line
+            if at_start <= 0 <= at_end:
+                assert booked["id"] in scheduled, line
+            if at_end < 0:
+                assert (charges["airtime"], fees, charges["paid_seconds"]) == (6, 27, 270), line
         if kind in ("refused", "displaced"):
             assert fees == charges["airtime"] == 0 and charges["waived_seconds"] == 600, line
         is_lost = kind in ("refused", "displaced", "canceled")
@@ -94,7 +110,7 @@ def check(result):
         lost += is_lost
 
     assert len(scheduled) + lost == SLOTS * len(ANTENNAS)
-    assert kinds >= {"unchanged", "free_shift", "paid_move", "canceled", "refused", "displaced"}, kinds
+    assert kinds >= {"unchanged", "kept", "free_shift", "paid_move", "canceled", "refused", "displaced"}, kinds
 
 
 def check_minimums(request, result):
