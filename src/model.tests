@@ -446,3 +446,18 @@ test "the random stations reach every outcome and every reason" {
 
   expect seen.size == 11
 }
+
+test "the widened passes reach every outcome of a covered booking" {
+  var seen = Set<Text>()
+  for seed in 0..200 {
+    for line in check_against_model(widened_request(u64(seed))).lines {
+      if line.change.pass is some(pass) and covers(pass.time, line.change.booked.time) {
+        seen.add(kind(line.change.outcome))
+      }
+    }
+  }
+
+  no_room = kind(:canceled(Cancellation { reason: :no_room }))
+  expect seen
+    == Set.of(["unchanged", "too_late", "kept", "free shift", "paid move", "refused", no_room])
+}
