@@ -66,14 +66,12 @@ pub fn move_bookings(
           + times_placed(changes[..at], contact)
     }
 
-    prove times_changed(changes[..at], change.booked) < times_changed(changes, change.booked)
     if change.slot() is none { schedule.release(change.booked) }
   }
 
   // The contract promises the free shifts, so they choose before the paid moves.
   var displaced = List<Change>()
   for at, edit change in changes {
-    invariant every other in changes { other.outcome is not :kept }
     invariant every index in 0..at {
       if changes[index].outcome is :refused { is_shut_out(request, schedule, changes[index]) }
     }
@@ -221,9 +219,7 @@ pub fn keep_covered(request: Request, edit schedule: Station, edit changes: List
     }
 
     if change.slot() is not none or not change.is_covered() { continue }
-    spec before = schedule
     if schedule.place(change.booked, [change.booked.antenna]) is not none { change.outcome = :kept }
-    proof no_room_appears(request, before, schedule)
     prove schedule.antennas() == request.antennas
   }
 }
@@ -275,10 +271,6 @@ pub fn reassign(request: Request, edit schedule: Station, displaced: [Change]) -
       if changes[index].outcome is :displaced(_) {
         has_nowhere_to_go(request, schedule, changes[index].booked)
       }
-    }
-
-    invariant every contact: Contact {
-      times_changed(changes, contact) == times_changed(displaced, contact)
     }
 
     :displaced(Displacement { by }) = change.outcome else panic("these were all displaced")

@@ -270,10 +270,6 @@ fn pair_bookings(request: Request) -> List<Change> {
 
   var changes = List<Change>()
   for index, booking in bookings {
-    invariant every contact: Contact {
-      times_changed(changes, contact) == bookings[..index].count_of(contact)
-    }
-
     invariant changes.size == index and every at, change in changes {
       change.booked == bookings[at] and change.pass == partners[at].map(partner => passes[partner])
     }

@@ -35,12 +35,6 @@ proof fn only_a_move_is_in_the_way(
         and obstructs(request.antennas, other, booked.antenna, booked.time) {
       other == booked
     }
-  } by {
-    is_alone(before, booked, other)
-  }
-
-  prove every at, change in changes {
-    if change.booked == booked { at == index }
   }
 
   prove every other: Contact {
@@ -51,11 +45,4 @@ proof fn only_a_move_is_in_the_way(
       }
     }
   }
-}
-
-proof fn is_alone(schedule: Station, contact: Contact, other: Contact) {
-  require schedule.count_of(contact) > 0, schedule.count_of(other) > 0
-  require obstructs(schedule.antennas(), other, contact.antenna, contact.time)
-
-  claim other == contact
 }

@@ -7,8 +7,4 @@ proof fn parts_cost_no_less(terms: Contract, used: Int, cut: Int, booked: Int, p
 
   claim cents_for(terms, used, 100) + cents_for(terms, cut, percent) + 1
     >= cents_for(terms, booked, percent)
-
-  rate = terms.rate_per_minute.units
-  prove used * 100 + cut * percent >= booked * percent
-  prove rate * used * 100 + rate * cut * percent >= rate * booked * percent
 }

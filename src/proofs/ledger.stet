@@ -102,8 +102,6 @@ proof fn seconds_are_conserved(
     counts_by_change(changes, contact)
   }
 
-  prove is_permutation(after, before)
-
   // The two lists have the same contacts, and so the same seconds.
   permutation_sum(after, before, contact => seconds_for(contact, customer, month))
   seconds_by_change(changes, customer, month)

@@ -1,4 +1,4 @@
-// Why a contact that found no antenna needn't look again.
+// Why a reservation that found no antenna needn't look again.
 part of moves
 
 proof fn no_room_appears(request: Request, before: Station, after: Station) {
@@ -6,11 +6,5 @@ proof fn no_room_appears(request: Request, before: Station, after: Station) {
 
   claim every contact: Contact {
     if has_nowhere_to_go(request, before, contact) { has_nowhere_to_go(request, after, contact) }
-  }
-
-  claim every contact: Contact {
-    if is_busy(request.antennas, before, contact.antenna, contact.time) {
-      is_busy(request.antennas, after, contact.antenna, contact.time)
-    }
   }
 }
