@@ -65,8 +65,9 @@ The result has a line for each booking, and for each reservation that gave way:
 | `reassigned` | A reservation gave way, and kept its time on another antenna | Airtime | Its time |
 | `displaced` | A reservation gave way, and lost its time | Nothing, and it earns a credit | Waived |
 
-A pass *covers* its booking if it starts no later and ends no earlier. Such a booking is only
-`canceled` or `refused` if another of the revised passes has moved to within a turnaround of it.
+A pass *covers* the booking that it's paired with if it starts no later and ends no earlier. Such a
+booking is only `canceled` or `refused` if another of the revised passes has moved to within a
+turnaround of it, on its antenna.
 
 *Cut time* is how much shorter a paid move is than its booking. A shift within tolerance has no fee,
 however much it cuts. A shift is measured against the booking as it stands, so small revisions can
@@ -79,7 +80,7 @@ the next revision. Every month in `earlier` gets statements again, until you dro
 `received_at`, or a pass could be moved too close to it. When you drop it, add its time to
 `paid_seconds`.
 
-NOTES.md has the finer rules.
+NOTES.md has the finer rules, and any open question.
 
 ## What's proved
 These hold for every result that `reconcile` returns. The claims are in src/reconciliation.stet and
