@@ -1,9 +1,10 @@
 # Notes
 
 ## Open questions
-1. **Should a pass that isn't paired with a booking keep it?** It doesn't. A booking with no paired
-   pass is canceled, even if the satellite is overhead throughout. That happens if its pass widens
-   past the pairing window, or if one long pass spans two bookings and goes to the other.
+1. **Should a `whole_time` let passes be paired out of order?** It doesn't. Two bookings can each
+   have a pass within tolerance, with the passes the other way round. Only one gets its free shift,
+   and the other may pay a fee. That takes a `whole_time`, and two bookings that together span no
+   more than twice the tolerance.
 
 ## Rules that must always hold
 1. No antenna has overlapping contacts, counting turnaround seconds.
@@ -18,17 +19,28 @@
 9. A paid move, airtime and fee together, never costs less than canceling would have, but for one
    cent of rounding.
 10. No line has both a change fee and a cancellation fee.
+11. My shortened contact lies within my pass or my reserved time, is never under my contract's
+    shortest, and displaces nobody.
+12. If my contract allows shortening, I never lose a contact for lack of room while a stretch that I
+    could use stays free.
+13. If my paired pass is within tolerance of the time that I was shortened from, I pay no fee.
 
 ## Other rules
 - Pairing keeps passes in order. It finds the most free shifts, then the most pairs, then the least
   shift in all. A tie goes to the earlier pass or booking.
 - A pass goes to one booking. If two bookings have just one pass within tolerance, the other is
   charged as a move or a cancellation, even if it matches that pass exactly.
+- Only a paired pass covers a booking. One with no paired pass is canceled, even if the satellite is
+  overhead throughout.
 - A revised pass with no booking isn't booked. It's reported, so that the scheduler can offer it.
 - A booking that has begun isn't paired with a pass that's still to come, unless the two overlap.
 - A pass is the same pass if it moved no more than the pairing window (45 minutes by default), or
   the tolerance if that's wider. A shift of exactly the tolerance is free.
 - A shift is measured at whichever end of the pass moved further, against the booking as it stands.
+  If the booking has a `whole_time`, the lesser of the two shifts counts, for pairing and for
+  tolerance. Everything else goes by `time`, including notice, covering and cut time.
+- A `whole_time` has to contain its contact's `time`. It holds no antenna, and may overlap anything.
+  A whole move drops it, and a contact that keeps its time keeps it.
 - A revision's bookings can't overlap each other, even on different antennas, and nor can its
   passes. For a pass that's booked on two antennas, send a revision for each antenna.
 - A request whose schedule already has an overlap is refused, as is JSON with an unknown field.
@@ -36,7 +48,6 @@
 - Free shifts choose their antennas before paid moves, and each group goes in order of time.
 - Antennas are chosen a pass at a time. So a reservation may give way to one pass, though a later
   pass then clears an antenna that had room for both.
-- A contact is placed or displaced whole. A pass that almost fits isn't shortened.
 - A pass tries its booked antenna, and then its contract's antennas in order. With none listed, it
   never changes antenna. Changing antenna costs nothing.
 - Priority is used only if no allowed antenna is free, by free shifts and paid moves alike. The
@@ -45,11 +56,28 @@
   of its start.
 - A shift within tolerance that finds no room is time that the station took, whoever is in the way,
   even the customer itself. It's waived, and earns no credit. A longer shift that finds no room is a
-  billable cancellation. Neither applies to a booking that's kept.
+  billable cancellation. Neither applies to a booking that's kept or shortened.
 - A covered booking's whole pass is tried first, with other antennas and priority. If it finds no
   room, the booking is kept after all the moves, on its booked antenna only. It displaces nobody.
+- Bookings that still have no room are then shortened, in the order in which the moves were tried.
 - After that, reservations that gave way take any free antenna that their contracts allow,
   highest priority first and then earliest. They displace nobody, and earn no credit if they find one.
+- Those that are still displaced are shortened last, in the same order. So what's left of one's
+  time may already have gone to a shortened booking, or to a lower priority that was reassigned.
+- A contact is only shortened if its contract gives `shortest_contact_seconds`, which is at least 1,
+  and doesn't limit a whole pass.
+- A shortened booking takes the longest free stretch of its pass, and a reservation of its reserved
+  time, on any antenna that it may use. A tie goes to the antenna that it tries first, and then to
+  the earlier stretch.
+- A stretch is passed over if it's under the contract's shortest, or if it starts in a later UTC
+  month than the booked time and any paired pass both do.
+- A booking that's shortened within tolerance has no fee and no credit. What's waived is the length
+  of its booking or its pass, whichever is less, minus the new length, and never below zero.
+- A booking that's shortened beyond tolerance is billed as a paid move to the new time, with its cut
+  time. Nothing is waived.
+- A shortened reservation has the seconds that it lost waived, and earns its credit on those alone.
+- A shortened booking's `whole_time` is its pass. A reservation's is the one that it had, or else
+  its reserved time. Time that was waived stays waived, even if a later move wins it back.
 - Notice runs from the revision's receipt to the booked start. Of the tiers that apply, the highest
   percent is charged. With no tier, canceling is free, and counts nothing toward the minimum.
 - Cut time is priced as a cancellation of so many seconds, with the booking's notice. If that ties
