@@ -69,6 +69,14 @@ pub fn random_request(seed: u64) -> Request {
     }
   }
 
+  for edit booking in request.revision.bookings {
+    booking.whole_time = random_whole_time(edit rng, booking.time)
+  }
+
+  for edit contact in request.reservations {
+    contact.whole_time = random_whole_time(edit rng, contact.time)
+  }
+
   rng.shuffle(edit request.contracts)
   rng.shuffle(edit request.earlier)
   rng.shuffle(edit request.revision.bookings)
@@ -101,6 +109,16 @@ fn random_contract(edit rng: random.Rng, customer: Id) -> Contract {
   }
 }
 
+// Some reach well past their neighbors.
+fn random_whole_time(edit rng: random.Rng, time: Span) -> Span? {
+  if rng.below(3) != 0 { return none }
+  reach = if rng.below(4) == 0 { 60 } else { 12 }
+  Span {
+    start: Instant(Int(time.start) - rng.below(reach)),
+    end: Instant(Int(time.end) + rng.below(reach)),
+  }
+}
+
 fn random_spans(edit rng: random.Rng, least_gap: Int, extra_gap: Int) -> List<Span> {
   var spans = List<Span>(), end = origin
   while end < origin + 200 {
@@ -118,6 +136,7 @@ pub fn booked(request: Request) -> List<Contact> {
     customer: request.revision.customer,
     antenna: b.antenna,
     time: b.time,
+    whole_time: b.whole_time,
   })
 }
 
@@ -199,7 +218,7 @@ fn run_model(request: Request, pairs: Map<Id, Span>) -> Model {
       model.contacts.push(booking)
       model.outcomes[booking.id] = if pass == booking.time { :unchanged } else { :too_late }
     } else if pass is some(time) and not has_begun {
-      movers.push((is_free, Contact { ..booking, time }))
+      movers.push((is_free, Contact { ..booking, time, whole_time: none }))
     } else {
       model.outcomes[booking.id] =
         :canceled(Cancellation { reason: if has_begun { :pass_has_begun } else { :no_pass } })

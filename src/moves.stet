@@ -5,7 +5,7 @@ import ./change { Cancellation, Change, Displacement, Reassignment, Slot }
 import ./priority
 import ./promises {
   found_no_room, gave_way_to, had_to_go, has_nowhere_to_go, is_busy, is_covered, is_fair,
-  is_shut_out, keeps_holders, may_use, new_contact, times_changed, times_placed,
+  is_shut_out, keeps_holders, may_use, moved_to, new_contact, times_changed, times_placed,
 }
 import ./request { Request }
 import ./station { Station }
@@ -121,10 +121,7 @@ fn make_room(
       schedule.count_of(contact) + times_changed(displaced, contact)
         == (old schedule).count_of(contact)
           + times_changed(old displaced, contact)
-          + Int(
-            result is some(slot)
-              and contact == Contact { ..change.booked, antenna: slot.antenna, time: slot.time }
-          )
+          + Int(result is some(slot) and contact == moved_to(change.booked, slot))
     }
   }
 
@@ -136,7 +133,7 @@ fn make_room(
   claim if succeeds and result is none { is_shut_out(request, schedule, change) }
 
   time = change.pass?.time else panic("only a paired booking is moved")
-  wanted = Contact { ..change.booked, time }
+  wanted = Contact { ..change.booked, time, whole_time: none }
   antennas = antennas_for(request, wanted)
   if schedule.place(wanted, antennas) is some(antenna) { return Slot { antenna, time } }
 

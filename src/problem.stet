@@ -13,6 +13,7 @@ pub type Problem =
   | contacts_too_close(Id, Id)
   | bookings_overlap(Id, Id)
   | passes_overlap(Id, Id)
+  | outside_whole_time(Id)
 
 pub Problem is Shown {
   fn text(self) -> Text {
@@ -28,6 +29,7 @@ pub Problem is Shown {
         "{a} and {b} already overlap, counting their antenna's turnaround"
       :bookings_overlap(a, b) => "bookings {a} and {b} overlap, so they aren't separate passes"
       :passes_overlap(a, b) => "passes {a} and {b} overlap"
+      :outside_whole_time(id) => "the whole_time of {id} doesn't contain its time"
     }
   }
 }

@@ -15,6 +15,7 @@ test "each problem names what's at fault" {
       "bookings b1 and b2 overlap, so they aren't separate passes",
     ),
     (Problem.passes_overlap("p1", "p2"), "passes p1 and p2 overlap"),
+    (Problem.outside_whole_time("b"), "the whole_time of b doesn't contain its time"),
   )
   expect "{problem}" == message
 }

@@ -2,7 +2,7 @@
 // `Instant.month`, it calls none of the code that it judges, so a slip there can't change a rule.
 import time { YearMonth }
 import ./billing { Line }
-import ./change { Change }
+import ./change { Change, Slot }
 import ./contract { CancellationTier, Contract }
 import ./request { EarlierTime, Pass, Request, Revision }
 import ./span { Instant, Span }
@@ -23,6 +23,7 @@ pub spec fn booked_contacts(revision: Revision) -> [Contact] {
     customer: revision.customer,
     antenna: booking.antenna,
     time: booking.time,
+    whole_time: booking.whole_time,
   })
 }
 
@@ -31,15 +32,16 @@ pub spec fn old_contacts(request: Request) -> [Contact] {
   request.reservations + booked_contacts(request.revision)
 }
 
+// A contact that has its whole pass is no longer shortened from anything.
+pub spec fn moved_to(booked: Contact, slot: Slot) -> Contact {
+  Contact { ..booked, antenna: slot.antenna, time: slot.time, whole_time: none }
+}
+
 // What a change says is on the schedule in place of its booked contact.
 pub spec fn new_contact(change: Change) -> Contact? {
   match change.outcome {
     :unchanged | :too_late | :kept => change.booked
-    :free_shift(slot) | :paid_move(slot) => Contact {
-      ..change.booked,
-      antenna: slot.antenna,
-      time: slot.time,
-    }
+    :free_shift(slot) | :paid_move(slot) => moved_to(change.booked, slot)
     :reassigned(move) => Contact { ..change.booked, antenna: move.antenna }
     :canceled(_) | :refused | :displaced(_) => none
   }

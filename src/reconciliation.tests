@@ -204,3 +204,23 @@ test "a pass doesn't choose again when a later one clears another antenna" {
     displaced("b0"),
   ]
 }
+
+test "a whole move drops a whole time, and a contact that keeps its time keeps it" {
+  var request = revising(
+    [-9000, 0, 6000, 12_000],
+    [0, 6001, 12_100],
+    [reservation("r", "low", "north", 6660, 7200)],
+  )
+  whole = between(-9000, 20_000)
+  for edit booking in request.revision.bookings { booking.whole_time = whole }
+  request.reservations[0].whole_time = whole
+  request.contracts[1].antennas = ["south"]
+  contacts = reconcile(request).schedule.timelines.flat_map(line => line.contacts)
+  expect contacts.map(contact => (contact.id, contact.whole_time)) == [
+    ("b-9000", some(whole)),
+    ("b0", some(whole)),
+    ("b6000", none),
+    ("b12000", none),
+    ("r", some(whole)),
+  ]
+}

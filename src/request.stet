@@ -7,7 +7,8 @@ import ./promises { booked_contacts, contract_for, old_contacts }
 import ./span { Instant, Seconds, Span }
 import ./timeline { Antenna, Contact, Id }
 
-pub data Booking is Json { id: Id, antenna: Id, time: Span }
+// `whole_time` is what it was shortened from, as the last schedule gave it.
+pub data Booking is Json { id: Id, antenna: Id, time: Span, whole_time: Span? = none }
 pub data Pass is Json { id: Id, time: Span }
 
 // New pass times for one satellite, and the bookings that they replace. Neither has to be in order.
@@ -43,7 +44,13 @@ internal fn Revision.contacts_in_order(self) -> List<Contact> {
   claim is_permutation(result, booked_contacts(self))
 
   @bookings
-    .map(Booking { id, antenna, time } => Contact { id, customer: @customer, antenna, time })
+    .map(Booking { id, antenna, time, whole_time } => Contact {
+      id,
+      customer: @customer,
+      antenna,
+      time,
+      whole_time,
+    })
     .sorted_by(contact => contact.time.start)
 }
 
@@ -69,7 +76,11 @@ internal fn Request.validate(self) {
   }
 
   _ = @contract_of(@revision.customer)
-  for contact in @reservations { _ = @contract_of(contact.customer) }
+  for contact in @reservations {
+    _ = @contract_of(contact.customer)
+    validate_whole_time(contact.id, contact.time, contact.whole_time)
+  }
+
   for row in @earlier { _ = @contract_of(row.customer) }
   if first_repeat(@earlier.map(row => (row.customer, row.month))) is some((id, month)) {
     fail Problem.repeated_month(id, month)
@@ -88,6 +99,9 @@ internal fn Request.validate(self) {
 // Pairing is one to one, so a second booking of the same pass would be billed as a cancellation.
 fn Revision.validate(self) {
   if first_repeat(@passes.map(pass => pass.id)) is some(id) { fail Problem.repeated_pass(id) }
+  for booking in @bookings {
+    validate_whole_time(booking.id, booking.time, booking.whole_time)
+  }
 
   if first_overlap(@bookings.map(booking => (booking.id, booking.time))) is some((a, b)) {
     fail Problem.bookings_overlap(a, b)
@@ -96,6 +110,10 @@ fn Revision.validate(self) {
   if first_overlap(@passes.map(pass => (pass.id, pass.time))) is some((a, b)) {
     fail Problem.passes_overlap(a, b)
   }
+}
+
+fn validate_whole_time(id: Id, time: Span, whole_time: Span?) {
+  if whole_time is some(whole) and not whole.covers(time) { fail Problem.outside_whole_time(id) }
 }
 
 fn first_repeat<T: Key + Copy + Owned>(ids: [T]) -> T? {

@@ -1,4 +1,4 @@
-import ./samples { at, reservation, revising, terms }
+import ./samples { at, between, reservation, revising, terms }
 
 test "the lists may be in any order, and passes may touch" {
   request = revising([6000, 0], [600, 0])
@@ -10,6 +10,20 @@ test "the lists may be in any order, and passes may touch" {
 test "one satellite's passes can't overlap" {
   expect revising([599, 0], []).validate() fails :bookings_overlap("b0", "b599")
   expect revising([], [599, 6000, 0]).validate() fails :passes_overlap("p0", "p599")
+}
+
+test "a whole time has to contain its contact's time, and may overlap anything" {
+  var request = revising([0, 660], [], [reservation("r", "low", "north", 1320, 1920)])
+  request.revision.bookings[0].whole_time = each(between(0, 600), between(-1, 9000))
+  request.reservations[0].whole_time = each(between(1320, 1920), between(0, 9000))
+  request.validate()
+
+  request.revision.bookings[0].whole_time = each(between(1, 600), between(0, 599))
+  expect request.validate() fails :outside_whole_time("b0")
+
+  request.revision.bookings[0].whole_time = none
+  request.reservations[0].whole_time = each(between(1321, 9000), between(0, 1919))
+  expect request.validate() fails :outside_whole_time("r")
 }
 
 test "an id can't be used twice" {

@@ -73,13 +73,13 @@ fn next_request(edit rng: random.Rng, last: Request, result: Reconciliation) -> 
   var request = Request { ..last, revision, reservations: [], earlier: running_totals(result) }
   var free_from = at(origin - 100)
   for contact in contacts_of(result).sorted_by(contact => contact.time.start) {
-    Contact { id, customer, antenna, time } = contact
+    Contact { id, customer, antenna, time, whole_time } = contact
     shift = rng.below(21) - 10
     moved = Span { start: Instant(Int(time.start) + shift), end: Instant(Int(time.end) + shift) }
     if may_drop(request, contact) and rng.below(2) == 0 {
       archive(edit request.earlier, contact)
     } else if customer == revision.customer and min(time.start, moved.start) >= free_from {
-      request.revision.bookings.push(Booking { id, antenna, time })
+      request.revision.bookings.push(Booking { id, antenna, time, whole_time })
       if rng.below(5) != 0 { request.revision.passes.push(Pass { id, time: moved }) }
       free_from = max(time.end, moved.end)
     } else {

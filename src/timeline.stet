@@ -9,7 +9,13 @@ pub type Id = Text where not it.is_empty(), "can't be empty"
 pub data Antenna is Json { id: Id, turnaround_seconds: Seconds }
 
 // Time on an antenna that's reserved for a customer.
-pub data Contact is Json { id: Id, customer: Id, antenna: Id, time: Span }
+pub data Contact is Json {
+  id: Id,
+  customer: Id,
+  antenna: Id,
+  time: Span,
+  whole_time: Span? = none,  // what it was shortened from, which holds no antenna
+}
 
 pub type Timeline { pub readonly antenna: Antenna, pub readonly contacts: List<Contact> = [] }
   claim every contact in @contacts { contact.antenna == @antenna.id }

@@ -43,6 +43,7 @@ test "--json has the outcomes, the statements and the new schedule" with scenari
 
     south = result.at("schedule").at("timelines").item(1)
     expect south.at("contacts").item(0).at("id").text() == "C1"
+    expect not output.contains("whole_time")
   })
 }
 
