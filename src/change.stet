@@ -32,17 +32,22 @@ pub data Change { booked: Contact, pass: Pass?, outcome: Outcome }
 
 // Decides what becomes of a booking unless room is found for it at its new time.
 internal fn Change.new(booked: Contact, pass: Pass?, tolerance: Seconds, now: Instant) -> Change {
-  Change { booked, pass, outcome: outcome_without_room(booked.time, pass?.time, tolerance, now) }
+  Change { booked, pass, outcome: outcome_without_room(booked, pass?.time, tolerance, now) }
 }
 
-fn outcome_without_room(booked: Span, revised: Span?, tolerance: Seconds, now: Instant) -> Outcome {
-  if revised == booked { return :unchanged }
-  if booked.start <= now { return :too_late }
+fn outcome_without_room(
+  booked: Contact,
+  revised: Span?,
+  tolerance: Seconds,
+  now: Instant,
+) -> Outcome {
+  if revised == booked.time { return :unchanged }
+  if booked.time.start <= now { return :too_late }
 
   time = revised else return :canceled(Cancellation { reason: :no_pass })
   is_free = booked.shift_to(time) <= tolerance
   if time.start <= now {
-    if is_free or time.covers(booked) { return :too_late }
+    if is_free or time.covers(booked.time) { return :too_late }
     :canceled(Cancellation { reason: :pass_has_begun })
   } else {
     if is_free { :refused } else { :canceled(Cancellation { reason: :no_room }) }

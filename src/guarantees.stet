@@ -30,7 +30,8 @@ pub proof fn each_line_is_true(request: Request) {
   }
 }
 
-// A booking has no fee while a pass within its tolerance goes unpaired, or is charged for.
+// A booking has no fee while a pass within its tolerance goes unpaired, or is charged for, unless
+// a whole time has put that pass out of order with another free shift.
 pub proof fn no_fee_while_a_free_pass_is_left(request: Request, line: Line, pass: Pass) {
   require request.revision.passes.has(pass)
 
@@ -38,7 +39,8 @@ pub proof fn no_fee_while_a_free_pass_is_left(request: Request, line: Line, pass
       and result.lines.has(line)
       and not has_no_fee(line)
       and contract_for(request, request.revision.customer) is some(terms)
-      and is_near(line.change.booked.time, pass.time, terms.tolerance_seconds) {
+      and is_near_booking(line.change.booked, pass.time, terms.tolerance_seconds)
+      and not would_overtake(request, changes_of(result.lines), line.change.booked, pass) {
     not result.unpaired_passes.has(pass)
       and any other in result.lines { other.change.pass == pass and has_no_fee(other) }
   }

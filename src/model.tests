@@ -167,10 +167,12 @@ pub fn in_the_way(request: Request, contacts: [Contact], antenna: Id, time: Span
   )
 }
 
-fn is_free_shift(request: Request, was: Span, now: Span) -> Bool {
+fn is_free_shift(request: Request, booking: Contact, now: Span) -> Bool {
   tolerance = reviser(request).tolerance_seconds
-  (Int(was.start) - Int(now.start)).abs() <= tolerance
-    and (Int(was.end) - Int(now.end)).abs() <= tolerance
+  [booking.time, booking.whole_time else booking.time].any(
+    was => (Int(was.start) - Int(now.start)).abs() <= tolerance
+      and (Int(was.end) - Int(now.end)).abs() <= tolerance
+  )
 }
 
 type Model {
@@ -210,7 +212,7 @@ fn run_model(request: Request, pairs: Map<Id, Span>) -> Model {
   var model = Model { contacts: request.reservations }, movers = List<(Bool, Contact)>()
   for booking in booked(request) {
     pass = pairs.get(booking.id)
-    is_free = pass is some(time) and is_free_shift(request, booking.time, time)
+    is_free = pass is some(time) and is_free_shift(request, booking, time)
     has_begun = pass is some(time) and notice(request, time) <= 0
     is_covered = pass is some(time) and covers(time, booking.time)
     is_too_late = notice(request, booking.time) <= 0 or (has_begun and (is_free or is_covered))
@@ -361,7 +363,7 @@ pub fn check_against_model(request: Request) -> Reconciliation {
   // They're paired by the reviser's own tolerance and the revision's window.
   times = request.revision.passes.map(pass => pass.time).sorted_by(time => time.start)
   partners = pairing.pair(
-    bookings.map(contact => contact.time),
+    bookings,
     times,
     reviser(request).tolerance_seconds,
     request.revision.pairing_window_seconds,

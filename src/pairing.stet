@@ -4,8 +4,9 @@
 // Pairing the nearest first would be simpler, but could charge a fee that another reading avoids.
 part proofs/pairing
 
-import ./promises { is_free_pair, is_out_of_reach }
+import ./promises { are_tangled, is_free_pair, is_out_of_reach }
 import ./span { Instant, Seconds, Span, seconds_between }
+import ./timeline { Contact }
 
 // Some pairs, in order. `last` is an index into the list of links, and each link records the free
 // pairs of the chain that it ends.
@@ -21,34 +22,44 @@ fn Chain.beats(self, other: Chain) -> Bool {
 // earlier booking or pass. The work grows with the number of pairs that are near enough to
 // consider.
 pub fn pair(
-  booked: [Span],
+  booked: [Contact],
   revised: [Span],
   tolerance: Seconds,
   window: Seconds,
   now: Instant,
 ) -> List<Size?> {
-  require are_in_order(booked), are_in_order(revised)
+  require are_in_order(booked.map(contact => contact.time)), are_in_order(revised)
+  require every contact in booked { (contact.whole_time else contact.time).covers(contact.time) }
 
   claim result.size == booked.size
   claim pairs_in_order(result, revised.size)
   claim every booking, partner in result {
-    if partner is some(pass) { not is_out_of_reach(booked[booking], revised[pass], now) }
+    if partner is some(pass) {
+      not is_out_of_reach(booked[booking].time, revised[pass], now)
+    }
   }
 
-  // If a booking and a pass would make a free pair, one of them is in such a pair.
-  claim every booking, time in booked {
+  // If a booking and a pass would make a free pair, one of them is in such a pair, or such a
+  // pair is out of order with them.
+  claim every booking, contact in booked {
     every pass, revised_time in revised {
-      if is_free_pair(time, revised_time, tolerance, now) {
-        (result[booking] is some(partner) and is_free_pair(time, revised[partner], tolerance, now))
-          or any other, other_time in booked {
-            result[other] == pass and is_free_pair(other_time, revised_time, tolerance, now)
+      if is_free_pair(contact, revised_time, tolerance, now) {
+        (result[booking] is some(partner)
+            and is_free_pair(contact, revised[partner], tolerance, now))
+          or any other, other_contact in booked {
+            result[other] == pass and is_free_pair(other_contact, revised_time, tolerance, now)
+          }
+          or any other, other_contact in booked {
+            result[other] is some(partner)
+              and is_free_pair(other_contact, revised[partner], tolerance, now)
+              and are_tangled(contact, revised_time, other_contact, revised[partner])
           }
       }
     }
   }
 
   spec sky = Sky { booked, revised, tolerance, now }
-  proof all_in_order(booked)
+  proof all_in_order(booked.map(contact => contact.time))
   proof all_in_order(revised)
 
   // A narrow window mustn't turn a free shift into a cancellation.
@@ -57,7 +68,7 @@ pub fn pair(
   // best[n] is the best chain of the bookings so far with the first n passes. It grows as the
   // bookings come within reach of more passes.
   var best: List<Chain> = [Chain {}], links = List<Link>()
-  for booking, time in booked {
+  for booking, contact in booked {
     invariant 1 <= best.size <= revised.size + 1 and are_linked(sky, links) and is_rising(best)
     invariant every n, chain in best { is_within(chain, links, booking, n) }
 
@@ -67,16 +78,18 @@ pub fn pair(
     // The table hasn't grown past this booking's reach.
     invariant best.size == 1
       or (booking > 0
-        and Int(revised[best.size - 2].start) <= Int(booked[booking - 1].start) + reach)
+        and Int(revised[best.size - 2].start) <= Int(booked[booking - 1].time.start) + reach)
 
     spec last_row = best
-    first = revised.partition_point(pass => seconds_between(pass.start, time.start) > reach)
+    time = contact.time
+    earliest = (contact.whole_time else time).start
+    first = revised.partition_point(pass => seconds_between(pass.start, earliest) > reach)
     end = revised.partition_point(pass => seconds_between(time.start, pass.start) <= reach)
     prove first <= end and best.size <= end + 1
 
     // The search skips no free shift.
     prove every pass, revised_time in revised {
-      if is_free_pair(time, revised_time, tolerance, now) { first <= pass < end }
+      if is_free_pair(contact, revised_time, tolerance, now) { first <= pass < end }
     }
 
     best.grow_to(end + 1, best[best.size - 1])
@@ -95,12 +108,12 @@ pub fn pair(
       }
 
       invariant every n in pass..end {
-        if is_free_pair(time, revised[n], tolerance, now) {
+        if is_free_pair(contact, revised[n], tolerance, now) {
           best[n + 1].free_pairs > grown[n].free_pairs
         }
       }
 
-      shift = time.shift_to(revised[pass])
+      shift = contact.shift_to(revised[pass])
       if shift > reach or not may_pair(time, revised[pass], now) { continue }
 
       before = best[pass]
@@ -165,7 +178,7 @@ pub fn pair(
   prove every booking in 0..booked.size {
     every pass in 0..revised.size {
       if is_free_pair(booked[booking], revised[pass], tolerance, now) {
-        free[booking] >= 0 or free.has(pass)
+        free[booking] >= 0 or free.has(pass) or is_tangled(sky, free, booking, pass)
       }
     }
   } by {

@@ -8,7 +8,12 @@ fn partners(
   window: Seconds = 2700,
   now: Int = -7200,
 ) -> List<Int> {
-  pair(passes(booked), passes(revised), tolerance, window, at(now)).map(partner => partner else -1)
+  bookings = passes(booked).map(time => booking_at(time))
+  pair(bookings, passes(revised), tolerance, window, at(now)).map(partner => partner else -1)
+}
+
+fn booking_at(time: Span, whole_time: Span? = none) -> Contact {
+  Contact { id: "b", customer: "polar", antenna: "north", time, whole_time }
 }
 
 fn passes(starts: [Int]) -> List<Span> { starts.map(start => between(start, start + 600)) }
@@ -49,6 +54,22 @@ test "a booking that has begun is only paired with a pass that has too, or that 
   expect partners([0], [599], now: 0) == [0]
 }
 
+test "a pass may be near the whole time, however far that is from the booked time" {
+  whole = each(between(-9000, 600), between(0, 9000))
+  booked = [booking_at(between(0, 600), whole)]
+  expect pair(booked, [whole], 0, 0, at(-9999)) == [some(0)]
+  expect pair(booked, [between(0, 600)], 0, 0, at(-9999)) == [some(0)]
+  expect pair(booked, [between(-4000, 4000)], 60, 2700, at(-9999)) == [none]
+}
+
+test "whole times don't let passes be paired out of order" {
+  booked = [
+    booking_at(between(0, 10), between(0, 1000)),
+    booking_at(between(20, 30), between(-1000, 30)),
+  ]
+  expect pair(booked, [between(-1000, 10), between(10, 1000)], 60, 60, at(-7200)) == [some(1), none]
+}
+
 type Small = Int where 0 <= it <= 6
 type Steps = List<(Small, Small)> where it.size <= 6
 type Score = (Int, Int, Int)
@@ -65,17 +86,35 @@ fn spans(steps: Steps) -> List<Span> {
   built
 }
 
+// Each cut is how far a booking's whole time reaches before it and after it.
+fn bookings_at(times: [Span], cuts: Steps) -> List<Contact> {
+  var bookings = List<Contact>()
+  for index, time in times {
+    bookings.push(booking_at(time, cuts.get(index).map(((before, after)) => Span {
+      start: Instant(Int(time.start) - 3 * before),
+      end: Instant(Int(time.end) + 3 * after),
+    })))
+  }
+
+  bookings
+}
+
+fn distance(a: Span, b: Span) -> Int {
+  max((Int(a.start) - Int(b.start)).abs(), (Int(a.end) - Int(b.end)).abs())
+}
+
 // Returns none if the two can't be paired.
-fn add_pair(score: Score, was: Span, pass: Span, rules: Rules) -> Score? {
+fn add_pair(score: Score, booking: Contact, pass: Span, rules: Rules) -> Score? {
   Rules { tolerance, window, now } = rules
+  was = booking.time
   if was.start <= now < pass.start and was.end <= pass.start { return none }
 
-  shift = max((Int(was.start) - Int(pass.start)).abs(), (Int(was.end) - Int(pass.end)).abs())
+  shift = min(distance(was, pass), distance(booking.whole_time else was, pass))
   if shift <= tolerance { return (score.0 + 1, score.1 + 1, score.2 - shift) }
   if shift <= window { (score.0, score.1 + 1, score.2 - shift) } else { none }
 }
 
-fn best_score(booked: [Span], revised: [Span], rules: Rules) -> Score {
+fn best_score(booked: [Contact], revised: [Span], rules: Rules) -> Score {
   if booked.is_empty() { return (0, 0, 0) }
 
   var best = best_score(booked[1..], revised, rules)
@@ -91,10 +130,11 @@ fn best_score(booked: [Span], revised: [Span], rules: Rules) -> Score {
 test "the pairs are in order, and no other pairing is better" (
   booked_steps: Steps,
   revised_steps: Steps,
+  cuts: Steps,
   tolerance: Small,
   half_window: Small,
 ) {
-  booked = spans(booked_steps)
+  booked = bookings_at(spans(booked_steps), each([], cuts))
   revised = spans(revised_steps)
   window = 2 * half_window
   now = at(each(-1, 3, 10, 20))

@@ -12,11 +12,12 @@ import ./promises {
   adds_up, answers_for, booked_contacts, cents, cents_for, changes_each_once, changes_of,
   contacts_on, contract_for, cost_to_cancel, explains_schedule, found_no_room, gives_way_for_cause,
   has_all_its_time, has_begun, has_free_booking, has_id, has_no_fee, is_billed_by, is_busy,
-  is_covered, is_crowded_out, is_fair, is_free_pair, is_kept, is_near, is_shut_out, is_taken_away,
-  is_true_of, is_within_tolerance, is_written_off, keeps_covered_bookings, leaves_none_out, length,
-  lines_of, misses_no_free_shift, must_give_way, names_passes_in_order, new_contact, obstructs,
-  old_contacts, old_shortfall, seconds_for, seconds_given_up, seconds_in, seconds_lost,
-  seconds_taken, tier_percent, times_changed, times_placed, total_cost,
+  is_covered, is_crowded_out, is_fair, is_free_pair, is_kept, is_near_booking, is_shut_out,
+  is_taken_away, is_true_of, is_within_tolerance, is_written_off, keeps_covered_bookings,
+  leaves_none_out, length, lines_of, misses_no_free_shift, must_give_way, names_passes_in_order,
+  new_contact, obstructs, old_contacts, old_shortfall, seconds_for, seconds_given_up, seconds_in,
+  seconds_lost, seconds_taken, tier_percent, times_changed, times_placed, total_cost,
+  would_overtake,
 }
 import ./request { Pass, Request, Revision }
 import ./statement { Statement }
@@ -262,10 +263,9 @@ fn pair_bookings(request: Request) -> List<Change> {
   terms = request.contract_of(revision.customer)
   bookings = revision.contacts_in_order()
   passes = revision.passes_in_order()
-  booked_times = bookings.map(booking => booking.time)
   revised_times = passes.map(pass => pass.time)
   partners = pairing.pair(
-    booked_times, revised_times, terms.tolerance_seconds, revision.pairing_window_seconds, now,
+    bookings, revised_times, terms.tolerance_seconds, revision.pairing_window_seconds, now,
   )
 
   var changes = List<Change>()
@@ -288,14 +288,17 @@ fn pair_bookings(request: Request) -> List<Change> {
   // This restates the claim of `pair` for the changes.
   prove every at, change in changes {
     every index, pass in passes {
-      if is_free_pair(change.booked.time, pass.time, terms.tolerance_seconds, now) {
-        is_within_tolerance(request, change) or has_free_booking(request, changes, pass)
+      if is_free_pair(change.booked, pass.time, terms.tolerance_seconds, now) {
+        is_within_tolerance(request, change)
+          or has_free_booking(request, changes, pass)
+          or would_overtake(request, changes, change.booked, pass)
       }
     }
   } by {
-    prove is_free_pair(booked_times[at], revised_times[index], terms.tolerance_seconds, now)
-    prove every other, time in booked_times {
-      if partners[other] == index and is_free_pair(time, pass.time, terms.tolerance_seconds, now) {
+    prove is_free_pair(bookings[at], revised_times[index], terms.tolerance_seconds, now)
+    prove every other, booking in bookings {
+      if partners[other] == index
+          and is_free_pair(booking, pass.time, terms.tolerance_seconds, now) {
         changes[other].pass == pass and is_within_tolerance(request, changes[other])
       }
     }

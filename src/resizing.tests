@@ -8,14 +8,14 @@ import ./samples { at, between, terms }
 import ./span { Instant, Span }
 import ./timeline { Antenna, Contact }
 
-fn clock(time: Str) -> Instant { Instant.read("2027-01-08T{time}Z") else panic("not a time") }
+pub fn clock(time: Str) -> Instant { Instant.read("2027-01-08T{time}Z") else panic("not a time") }
 
-fn span(start: Str, end: Str) -> Span { Span { start: clock(start), end: clock(end) } }
+pub fn span(start: Str, end: Str) -> Span { Span { start: clock(start), end: clock(end) } }
 
 fn booked_time() -> Span { span("10:00:00", "10:10:00") }
 
 // polar has B1 on north, and weather, which outranks it, starts there one turnaround later.
-fn morning(passes: [Span]) -> Request {
+pub fn morning(passes: [Span]) -> Request {
   polar = Contract {
     ..terms("polar", 2),
     cancellation: [
@@ -52,11 +52,11 @@ fn morning(passes: [Span]) -> Request {
   }
 }
 
-fn outcomes(result: Reconciliation) -> List<Outcome> {
+pub fn outcomes(result: Reconciliation) -> List<Outcome> {
   result.lines.map(line => line.change.outcome)
 }
 
-fn charges(result: Reconciliation) -> List<Charges> { result.lines.map(line => line.charges) }
+pub fn charges(result: Reconciliation) -> List<Charges> { result.lines.map(line => line.charges) }
 
 fn has_b1_as_booked(result: Reconciliation) -> Bool {
   b1 = Contact { id: "B1", customer: "polar", antenna: "north", time: booked_time() }

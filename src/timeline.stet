@@ -17,6 +17,13 @@ pub data Contact is Json {
   whole_time: Span? = none,  // what it was shortened from, which holds no antenna
 }
 
+// How far a pass is from this booking. The station's own cut mustn't look like a shift, so the
+// time that it was shortened from counts too.
+internal fn Contact.shift_to(self, pass: Span) -> Seconds {
+  shift = @time.shift_to(pass)
+  if @whole_time is some(whole) { min(shift, whole.shift_to(pass)) } else { shift }
+}
+
 pub type Timeline { pub readonly antenna: Antenna, pub readonly contacts: List<Contact> = [] }
   claim every contact in @contacts { contact.antenna == @antenna.id }
 

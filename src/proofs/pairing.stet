@@ -1,8 +1,8 @@
 // Why `pair` misses no free shift. Its table has as many as `most_free`, and no pairing has more,
-// even one that's out of order. So there can't be one more to add.
+// even one whose bookings with no whole time are out of order. So there can't be one more to add.
 part of pairing
 
-spec data Sky { booked: [Span], revised: [Span], tolerance: Int, now: Instant }
+spec data Sky { booked: [Contact], revised: [Span], tolerance: Int, now: Instant }
 
 spec fn Sky.is_free(self, booking: Int, pass: Int) -> Bool {
   0 <= booking < @booked.size
@@ -54,7 +54,7 @@ spec fn are_linked(sky: Sky, links: [Link]) -> Bool {
   every link in links {
     link.booking < sky.booked.size
       and link.pass < sky.revised.size
-      and not is_out_of_reach(sky.booked[link.booking], sky.revised[link.pass], sky.now)
+      and not is_out_of_reach(sky.booked[link.booking].time, sky.revised[link.pass], sky.now)
       and ends_before(links, link.previous, link.booking, link.pass)
       and link.free_pairs
         == free_pairs_to(links, link.previous) + Int(sky.is_free(link.booking, link.pass))
@@ -88,12 +88,36 @@ spec fn are_free_pairs(sky: Sky, free: [Int], passes: Int) -> Bool {
   }
 }
 
+spec fn is_tangled(sky: Sky, free: [Int], booking: Int, pass: Int) -> Bool {
+  sky.is_free(booking, pass) and any other, partner in free {
+    sky.is_free(other, partner)
+      and are_tangled(
+        sky.booked[booking],
+        sky.revised[pass],
+        sky.booked[other],
+        sky.revised[partner],
+      )
+  }
+}
+
+// Only bookings with no whole time have their passes out of order.
+spec fn is_untangled(sky: Sky, free: [Int]) -> Bool {
+  free.size <= sky.booked.size and every later, pass in free {
+    every earlier in 0..later {
+      if 0 <= pass < free[earlier] {
+        sky.booked[earlier].whole_time is none and sky.booked[later].whole_time is none
+      }
+    }
+  }
+}
+
 proof fn no_pairing_has_more(sky: Sky, free: [Int], passes: Int) {
   decreases free.size + passes
-  require are_apart(sky.booked),
+  require are_apart(sky.booked.map(contact => contact.time)),
     are_apart(sky.revised),
     passes >= 0,
-    are_free_pairs(sky, free, passes)
+    are_free_pairs(sky, free, passes),
+    is_untangled(sky, free)
 
   claim free.count(pass => pass >= 0) <= most_free(sky, free.size, passes)
 
@@ -114,16 +138,20 @@ proof fn no_pairing_has_more(sky: Sky, free: [Int], passes: Int) {
 }
 
 proof fn none_is_missed(sky: Sky, free: [Int]) {
-  require are_apart(sky.booked), are_apart(sky.revised), free.size == sky.booked.size
-  require are_free_pairs(sky, free, sky.revised.size)
+  require are_apart(sky.booked.map(contact => contact.time)),
+    are_apart(sky.revised),
+    free.size == sky.booked.size
+  require are_free_pairs(sky, free, sky.revised.size), is_untangled(sky, free)
   require free.count(pass => pass >= 0) >= most_free(sky, sky.booked.size, sky.revised.size)
 
   claim every booking in 0..sky.booked.size {
     every pass in 0..sky.revised.size {
-      if sky.is_free(booking, pass) { free[booking] >= 0 or free.has(pass) }
+      if sky.is_free(booking, pass) {
+        free[booking] >= 0 or free.has(pass) or is_tangled(sky, free, booking, pass)
+      }
     }
   } by {
-    if free[booking] < 0 and not free.has(pass) {
+    if free[booking] < 0 and not free.has(pass) and not is_tangled(sky, free, booking, pass) {
       no_pairing_has_more(sky, free.with_item_at(booking, pass), sky.revised.size)
     }
   }
