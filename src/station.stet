@@ -82,6 +82,10 @@ internal fn Station.in_the_way(self, antenna: Id, time: Span) -> [Contact] {
   @timelines[@index_of(antenna)].in_the_way(time)
 }
 
+internal fn Station.free_stretches(self, antenna: Id, time: Span) -> List<Span> {
+  @timelines[@index_of(antenna)].free_stretches(time)
+}
+
 // Frees the time of a contact that's on the schedule.
 internal fn Station.release(edit self, contact: Contact) {
   proved require @count_of(contact) > 0

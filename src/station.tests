@@ -1,4 +1,4 @@
-import ./samples { antennas, reservation }
+import ./samples { antennas, between, reservation }
 
 test "a contact goes on the first antenna that has room" {
   held = reservation("held", "other", "north", 0, 600)
@@ -25,4 +25,10 @@ test "a schedule that's already wrong is refused" {
   expect Station(antennas(), contacts) fails :contacts_too_close("a", "b")
   expect Station([], contacts) fails :unknown_antenna("north")
   expect Station(antennas() + antennas(), []) fails :repeated_antenna("north")
+}
+
+test "each antenna has its own free stretches" {
+  station = Station(antennas(), [reservation("held", "other", "north", 0, 600)])
+  expect station.free_stretches("north", between(300, 900)) == [between(660, 900)]
+  expect station.free_stretches("south", between(300, 900)) == [between(300, 900)]
 }

@@ -1,7 +1,7 @@
 // One antenna's contacts. Only this module can change them, and it's proved to keep them apart.
 import json { Json }
 import ./promises { are_too_close }
-import ./span { Seconds, Span }
+import ./span { Instant, Seconds, Span }
 
 pub type Id = Text where not it.is_empty(), "can't be empty"
 
@@ -58,6 +58,26 @@ internal fn Timeline.in_the_way(self, time: Span) -> [Contact] {
   first = @count_before(time)
   rest = @contacts[first..]
   rest[..rest.partition_point(other => not time.precedes(other.time, @antenna.turnaround_seconds))]
+}
+
+// Returns each part of `time` that a contact could have, as long as it can be, in order of time.
+internal fn Timeline.free_stretches(self, time: Span) -> List<Span> {
+  // These are Ints, since a turnaround may reach past the first or the last Instant.
+  var stretches = List<Span>(), free_from = Int(time.start)
+  for other in @in_the_way(time) {
+    free_until = Int(other.time.start) - @antenna.turnaround_seconds
+    if free_from < free_until {
+      stretches.push(Span { start: Instant(free_from), end: Instant(free_until) })
+    }
+
+    free_from = Int(other.time.end) + @antenna.turnaround_seconds
+  }
+
+  if free_from < Int(time.end) {
+    stretches.push(Span { start: Instant(free_from), end: time.end })
+  }
+
+  stretches
 }
 
 // Books the contact on this antenna, whichever one it names now, or returns false if there's no
