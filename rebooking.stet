@@ -24,6 +24,7 @@ pub fn reconcile(request: Request) -> Reconciliation fails Problem | AmountTooLa
 // Times, amounts and ids.
 pub type Instant = span.Instant
 pub type Seconds = span.Seconds
+pub type ShortestSeconds = contract.ShortestSeconds
 pub type Span = span.Span
 pub type Money = contract.Money
 pub type Price = contract.Price
@@ -53,6 +54,7 @@ pub type Cancellation = change.Cancellation
 pub type Reason = change.Reason
 pub type Reassignment = change.Reassignment
 pub type Displacement = change.Displacement
+pub type Shortening = change.Shortening
 pub type Statement = statement.Statement
 pub type Station = station.Station
 pub type Timeline = timeline.Timeline

@@ -41,9 +41,30 @@ pub fn bill(take change: Change, terms: Contract, now: Instant) -> Line {
     :canceled(_) => cancellation_charges(terms, seconds, notice)
     :refused => Charges { waived_seconds: seconds }
     :displaced(_) => Charges { credit: terms.displacement_credit(seconds), waived_seconds: seconds }
+    :shortened(part) => Charges {
+      ..shortening_charges(terms, change, part.time.seconds(), notice),
+      airtime: terms.price(part.time.seconds()),
+    }
   }
 
   Line { change, charges }
+}
+
+// Beyond tolerance, the lost time is the customer's doing. Within it, the station only took what
+// was both booked and still in the pass.
+fn shortening_charges(
+  terms: Contract,
+  change: Change,
+  new_seconds: Seconds,
+  notice: Int,
+) -> Charges {
+  seconds = change.booked.time.seconds()
+  pass = change.wanted_time()
+  if change.booked.shift_to(pass) > terms.tolerance_seconds {
+    return move_charges(terms, seconds - new_seconds, notice)
+  }
+
+  Charges { waived_seconds: max(min(seconds, pass.seconds()) - new_seconds, 0) }
 }
 
 // A move that cuts time pays to cancel that time, unless the change fee is greater.

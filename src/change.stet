@@ -13,6 +13,7 @@ pub data Cancellation { reason: Reason }
 // `by` is the booking that needed the time.
 pub data Displacement { by: Id }
 pub data Reassignment { by: Id, antenna: Id }
+pub data Shortening { antenna: Id, time: Span }
 
 pub type Outcome =
   | unchanged
@@ -24,6 +25,7 @@ pub type Outcome =
   | refused                   // the station has no room for a shift within tolerance
   | reassigned(Reassignment)  // a reservation keeps its time, on another antenna
   | displaced(Displacement)   // a reservation loses its time
+  | shortened(Shortening)     // there's only room for a part of the pass
 
 pub Outcome is Json { tag = :member("kind") }
 
@@ -59,12 +61,16 @@ internal fn Change.is_covered(self) -> Bool {
   @pass is some(pass) and pass.time.covers(@booked.time)
 }
 
+// The time that the contact would have if there were room.
+internal fn Change.wanted_time(self) -> Span { @pass?.time else @booked.time }
+
 // Returns where the contact is after the change, or none if it's off the schedule.
 pub fn Change.slot(self) -> Slot? {
   match @outcome {
     :unchanged | :too_late | :kept => Slot { antenna: @booked.antenna, time: @booked.time }
     :free_shift(slot) | :paid_move(slot) => slot
     :reassigned(Reassignment { antenna, .. }) => Slot { antenna, time: @booked.time }
+    :shortened(Shortening { antenna, time }) => Slot { antenna, time }
     :canceled(_) | :refused | :displaced(_) => none
   }
 }

@@ -12,6 +12,8 @@ pub type Percent = Int where 0 <= it <= 100
 // Compensation may be more than the time was worth.
 pub type CreditPercent = Int where it >= 0, "can't be negative"
 
+pub type ShortestSeconds = Seconds where it >= 1, "must be at least 1"
+
 // Canceling with less than this much notice costs this share of the booking's price.
 pub data CancellationTier is Json { notice_under_seconds: Seconds, percent: Percent }
 
@@ -26,6 +28,7 @@ pub data Contract is Json {
   protection_seconds: Seconds = 0,  // a contact that starts this soon can't be displaced
   monthly_minimum_seconds: Seconds = 0,
   antennas: List<Id> = [],  // where its contacts may be moved, in order of preference
+  shortest_contact_seconds: ShortestSeconds? = none,  // without it, no contact is shortened
 }
 
 // An amount doesn't fit in 64 bits.

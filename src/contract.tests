@@ -49,6 +49,7 @@ test "a term that's left out costs nothing and grants nothing" {
     protection_seconds: 0,
     monthly_minimum_seconds: 0,
     antennas: [],
+    shortest_contact_seconds: none,
   }
 }
 

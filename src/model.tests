@@ -3,7 +3,7 @@
 import random
 import time { YearMonth }
 import ./billing { Charges }
-import ./change { Cancellation, Change, Displacement, Outcome, Reassignment, Slot }
+import ./change { Cancellation, Change, Displacement, Outcome, Reassignment, Shortening, Slot }
 import ./contract { CancellationTier, Contract, Money }
 import ./pairing
 import ./reconciliation { Reconciliation, reconcile }
@@ -106,6 +106,7 @@ fn random_contract(edit rng: random.Rng, customer: Id) -> Contract {
     protection_seconds: rng.below(40),
     monthly_minimum_seconds: rng.below(150),
     antennas,
+    shortest_contact_seconds: if rng.below(3) == 0 { none } else { 1 + rng.below(6) },
   }
 }
 
@@ -176,6 +177,7 @@ fn is_free_shift(request: Request, booking: Contact, now: Span) -> Bool {
 }
 
 type Model {
+  pairs: Map<Id, Span>,
   contacts: List<Contact>,
   outcomes: Map<Id, Outcome> = Map(),
   bumped: List<(Contact, Id)> = [],
@@ -208,8 +210,36 @@ fn Model.book(edit self, request: Request, contact: Contact, may_displace: Bool)
   antenna
 }
 
+// Tries every part of the wanted time.
+fn Model.shorten(
+  edit self,
+  request: Request,
+  was: Contact,
+  wanted: Span,
+  whole_time: Span,
+) -> Slot? {
+  shortest = try terms_of(request, was).shortest_contact_seconds
+  var slots = List<Slot>()
+  for antenna in [was.antenna] + terms_of(request, was).antennas {
+    near = in_the_way(request, @contacts, antenna, wanted)
+    for start in Int(wanted.start)..Int(wanted.end) {
+      month = month_of(Instant(start))
+      if month > month_of(was.time.start) and month > month_of(wanted.start) { continue }
+      for end in start + shortest..=Int(wanted.end) {
+        time = Span { start: Instant(start), end: Instant(end) }
+        if not in_the_way(request, near, antenna, time).is_empty() { break }
+        slots.push(Slot { antenna, time })
+      }
+    }
+  }
+
+  slot = try slots.min_by(slot => -length(slot.time))
+  @contacts.push(Contact { ..was, antenna: slot.antenna, time: slot.time, whole_time })
+  slot
+}
+
 fn run_model(request: Request, pairs: Map<Id, Span>) -> Model {
-  var model = Model { contacts: request.reservations }, movers = List<(Bool, Contact)>()
+  var model = Model { pairs, contacts: request.reservations }, movers = List<(Bool, Contact)>()
   for booking in booked(request) {
     pass = pairs.get(booking.id)
     is_free = pass is some(time) and is_free_shift(request, booking, time)
@@ -227,9 +257,8 @@ fn run_model(request: Request, pairs: Map<Id, Span>) -> Model {
     }
   }
 
-  for (is_free, contact) in movers.sorted_by(
-    ((is_free, contact)) => (not is_free, contact.time.start)
-  ) {
+  movers.sort_by(((is_free, contact)) => (not is_free, contact.time.start))
+  for (is_free, contact) in movers {
     slot = model.book(request, contact, true).map(antenna => Slot { antenna, time: contact.time })
     model.outcomes[contact.id] = match slot {
       some(found) => if is_free { :free_shift(found) } else { :paid_move(found) }
@@ -245,6 +274,13 @@ fn run_model(request: Request, pairs: Map<Id, Span>) -> Model {
       model.contacts.push(booking)
       model.outcomes[booking.id] = :kept
     }
+  }
+
+  for (_, mover) in movers {
+    if model.contacts.any(contact => contact.id == mover.id) { continue }
+    was = booked(request).filter(booking => booking.id == mover.id)[0]
+    Slot { antenna, time } = model.shorten(request, was, mover.time, mover.time) else continue
+    model.outcomes[was.id] = :shortened(Shortening { antenna, time })
   }
 
   for (contact, by) in model.bumped.sorted_by(
@@ -279,8 +315,18 @@ fn Model.charges(self, request: Request, was: Contact) -> Charges {
 
   tiers = terms.cancellation.filter(tier => notice(request, was.time) < tier.notice_under_seconds)
   percent = tiers.map(tier => tier.percent).max() else 0
-  if outcome is :paid_move(slot) {
-    cut = seconds - length(slot.time)
+  var moved_to: Span? = if outcome is :paid_move(slot) { slot.time } else { none }
+  if outcome is :shortened(part) {
+    pass = @pairs[was.id]
+    if is_free_shift(request, was, pass) {
+      charges.waived_seconds = max(0, min(seconds, length(pass)) - length(part.time))
+    } else {
+      moved_to = part.time
+    }
+  }
+
+  if moved_to is some(time) {
+    cut = seconds - length(time)
     if cut <= 0 or terms.change_fee > cost(terms, cut, percent) {
       charges.change_fee = terms.change_fee
     } else {
@@ -405,7 +451,7 @@ test "bookings that are over make no difference to passes that are still to come
 }
 
 // Each booking's pass is a little longer at one end or both, or has slipped toward a neighbor.
-fn widened_request(seed: u64) -> Request {
+fn widened_request(seed: u64, may_shorten: Bool) -> Request {
   var rng = random.new(seed), request = random_request(seed)
   var passes = List<Pass>(), free_from = at(origin - 100)
   for booking in booked(request).sorted_by(contact => contact.time.start) {
@@ -416,11 +462,15 @@ fn widened_request(seed: u64) -> Request {
   }
 
   request.revision.passes = passes
+  if not may_shorten {
+    for edit terms in request.contracts { terms.shortest_contact_seconds = none }
+  }
+
   request
 }
 
 test "a covered booking only loses time to another of the revised passes" (seed: u64) {
-  request = widened_request(seed)
+  request = widened_request(seed, each(false, true))
   result = check_against_model(request)
   after = result.schedule.timelines.flat_map(timeline => timeline.contacts)
   before = booked(request)
@@ -454,6 +504,7 @@ fn kind(outcome: Outcome) -> Text {
     :paid_move(_) => "paid move"
     :reassigned(_) => "reassigned"
     :displaced(_) => "displaced"
+    :shortened(_) => "shortened"
   }
 }
 
@@ -465,13 +516,16 @@ test "the random stations reach every outcome and every reason" {
     }
   }
 
-  expect seen.size == 11
+  expect seen.size == 12
 }
 
 test "the widened passes reach every outcome of a covered booking" {
   var seen = Set<Text>()
-  for seed in 0..200 {
-    for line in check_against_model(widened_request(u64(seed))).lines {
+  for seed in 0..500 {
+    lines = [false, true].flat_map(
+      may_shorten => check_against_model(widened_request(u64(seed), may_shorten)).lines
+    )
+    for line in lines {
       if line.change.pass is some(pass) and covers(pass.time, line.change.booked.time) {
         seen.add(kind(line.change.outcome))
       }
@@ -479,6 +533,14 @@ test "the widened passes reach every outcome of a covered booking" {
   }
 
   no_room = kind(:canceled(Cancellation { reason: :no_room }))
-  expect seen
-    == Set.of(["unchanged", "too_late", "kept", "free shift", "paid move", "refused", no_room])
+  expect seen == Set.of([
+    "unchanged",
+    "too_late",
+    "kept",
+    "free shift",
+    "paid move",
+    "refused",
+    "shortened",
+    no_room,
+  ])
 }

@@ -1,13 +1,14 @@
 // Moves contacts on the schedule.
 part proofs/moves
 
-import ./change { Cancellation, Change, Displacement, Reassignment, Slot }
+import ./change { Cancellation, Change, Displacement, Reassignment, Shortening, Slot }
 import ./priority
 import ./promises {
   found_no_room, gave_way_to, had_to_go, has_nowhere_to_go, is_busy, is_covered, is_fair,
   is_shut_out, keeps_holders, may_use, moved_to, new_contact, times_changed, times_placed,
 }
 import ./request { Request }
+import ./shortening
 import ./station { Station }
 import ./timeline { Contact, Id }
 
@@ -281,6 +282,30 @@ pub fn reassign(request: Request, edit schedule: Station, displaced: [Change]) -
   }
 
   changes
+}
+
+// Shortens each booking that still has no room, if it can be, in the order in which the moves were
+// tried.
+pub fn shorten(request: Request, edit schedule: Station, edit changes: List<Change>) {
+  for edit change in changes {
+    if change.outcome is :refused { take_stretch(request, edit schedule, edit change) }
+  }
+
+  for edit change in changes {
+    if change.outcome is :canceled(Cancellation { reason: :no_room }) {
+      take_stretch(request, edit schedule, edit change)
+    }
+  }
+}
+
+// Books the contact for a part of its time, if it can. It displaces nobody.
+fn take_stretch(request: Request, edit schedule: Station, edit change: Change) {
+  antennas = antennas_for(request, change.booked)
+  Slot { antenna, time } =
+    shortening.choose_stretch(request, schedule, change, antennas) else return
+  shortened = Contact { ..change.booked, time, whole_time: change.wanted_time() }
+  _ = schedule.place(shortened, [antenna]) else panic("the stretch is free")
+  change.outcome = :shortened(Shortening { antenna, time })
 }
 
 // The antenna that was booked comes first, whether or not the contract lists it.

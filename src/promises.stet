@@ -43,6 +43,12 @@ pub spec fn new_contact(change: Change) -> Contact? {
     :unchanged | :too_late | :kept => change.booked
     :free_shift(slot) | :paid_move(slot) => moved_to(change.booked, slot)
     :reassigned(move) => Contact { ..change.booked, antenna: move.antenna }
+    :shortened(part) => Contact {
+      ..change.booked,
+      antenna: part.antenna,
+      time: part.time,
+      whole_time: change.pass?.time,
+    }
     :canceled(_) | :refused | :displaced(_) => none
   }
 }
@@ -239,6 +245,7 @@ pub spec fn is_fair(request: Request, change: Change) -> Bool {
     :free_shift(slot) => may_move and is_free and change.pass?.time == slot.time
     :paid_move(slot) => may_move and not is_free and change.pass?.time == slot.time
     :refused => may_move and is_free
+    :shortened(_) => may_move
     :canceled(why) => may_change
       and not is_free
       and (may_move or not is_covered(change))

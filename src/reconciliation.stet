@@ -203,6 +203,7 @@ fn rebook(request: Request) -> (List<Change>, Station) {
   spec before = schedule
   displaced = moves.move_bookings(request, edit schedule, edit changes)
   moves.keep_covered(request, edit schedule, edit changes)
+  moves.shorten(request, edit schedule, edit changes)
   prove changes.map(change => change.booked) == paired.map(change => change.booked)
   prove every contact: Contact {
     times_changed(changes, contact) == times_changed(paired, contact)

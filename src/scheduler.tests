@@ -103,8 +103,13 @@ fn given_up(result: Reconciliation, customer: Id, month: YearMonth) -> Int {
   var seconds = 0
   for line in result.lines {
     was = line.change.booked
-    if line.change.outcome is not :free_shift(_) | :paid_move(_) | :canceled(_) { continue }
-    if is_in(was, customer, month) { seconds += length(was.time) - line.charges.paid_seconds }
+    is_own_change = line.change.outcome is :free_shift(_) | :paid_move(_) | :canceled(_)
+      or (line.change.outcome is :shortened(_) and line.change.pass is not none)
+    if not is_own_change { continue }
+    if is_in(was, customer, month) {
+      seconds += length(was.time) - line.charges.paid_seconds - line.charges.waived_seconds
+    }
+
     if line.change.slot() is some(slot)
         and is_in(Contact { ..was, time: slot.time }, customer, month) {
       seconds -= length(slot.time)

@@ -1,6 +1,6 @@
 // Contacts that almost fit, and the revisions after them, on the morning of resizing.tests.
 import ./billing { Charges }
-import ./change { Cancellation, Slot }
+import ./change { Cancellation, Outcome, Shortening, Slot }
 import ./problem { Problem }
 import ./reconciliation { Reconciliation, reconcile }
 import ./request { Request }
@@ -12,11 +12,117 @@ fn scheduled(result: Reconciliation, id: Id) -> Contact {
   result.schedule.timelines.flat_map(line => line.contacts).filter(found => found.id == id)[0]
 }
 
+// polar's contacts may be cut to five minutes, and campus's to four.
+fn slipping(pass: Span = span("10:00:30", "10:10:30")) -> Request {
+  var request = morning([pass])
+  request.contracts[0].shortest_contact_seconds = 300
+  request.contracts[2].shortest_contact_seconds = 240
+  request
+}
+
+fn shortened(antenna: Id, start: Str, end: Str) -> Outcome {
+  :shortened(Shortening { antenna, time: span(start, end) })
+}
+
+test "a pass that slips toward a neighbor is shortened, if its contract allows that length" {
+  var request = slipping()
+  request.contracts[0].shortest_contact_seconds = each(300, 570)
+  result = reconcile(request)
+  expect outcomes(result) == [shortened("north", "10:00:30", "10:10:00")]
+  expect charges(result) == [Charges { airtime: 57, waived_seconds: 30 }]
+  expect scheduled(result, "B1").whole_time == span("10:00:30", "10:10:30")
+  expect result.statements[0].shortfall_seconds == 3000
+
+  request.contracts[0].shortest_contact_seconds = if each(true, false) { 571 } else { none }
+  expect outcomes(reconcile(request)) == [:refused]
+  expect charges(reconcile(request)) == [Charges { waived_seconds: 600 }]
+}
+
+test "time that the pass itself lost isn't waived" {
+  result = reconcile(slipping(span("10:00:50", "10:10:10")))
+  expect outcomes(result) == [shortened("north", "10:00:50", "10:10:00")]
+  expect charges(result) == [Charges { airtime: 55, waived_seconds: 10 }]
+  expect result.statements[0].shortfall_seconds == 3040
+}
+
+test "a covered booking is kept, though a longer stretch is free" {
+  result = reconcile(slipping(span("09:59:10", "10:10:10")))
+  expect outcomes(result) == [:kept]
+  expect charges(result) == [Charges { airtime: 60 }]
+  expect scheduled(result, "B1").whole_time is none
+}
+
+test "beyond tolerance, a shortened booking is billed as a paid move" {
+  (pass, outcome, charged, shortfall) = each(
+    (
+      span("10:01:30", "10:11:30"),
+      shortened("north", "10:01:30", "10:10:00"),
+      Charges { airtime: 51, change_fee: 15 },
+      3090,
+    ),
+    (
+      span("10:04:00", "10:14:00"),
+      shortened("north", "10:04:00", "10:10:00"),
+      Charges { airtime: 36, cancellation_fee: 24, paid_seconds: 240 },
+      3000,
+    ),
+    (
+      span("10:05:01", "10:15:01"),
+      Outcome.canceled(Cancellation { reason: :no_room }),
+      Charges { cancellation_fee: 60, paid_seconds: 600 },
+      3000,
+    ),
+  )
+  result = reconcile(slipping(pass))
+  expect outcomes(result) == [outcome]
+  expect charges(result) == [charged]
+  expect result.statements[0].shortfall_seconds == shortfall
+}
+
+test "the longest stretch may be on another antenna, but a tie stays on the booked one" {
+  (end, outcome, charged) = each(
+    (
+      "09:58:40",
+      shortened("south", "10:00:40", "10:10:30"),
+      Charges { airtime: 59, waived_seconds: 10 },
+    ),
+    (
+      "09:59:00",
+      shortened("north", "10:00:30", "10:10:00"),
+      Charges { airtime: 57, waived_seconds: 30 },
+    ),
+  )
+  var request = slipping()
+  request.contracts[0].antennas = ["south"]
+  request.reservations.push(Contact {
+    id: "W2",
+    customer: "weather",
+    antenna: "south",
+    time: span("09:50:00", end),
+  })
+
+  result = reconcile(request)
+  expect outcomes(result) == [outcome]
+  expect charges(result) == [charged]
+}
+
+test "of two equal stretches, the earlier is taken" {
+  var request = slipping(span("10:05:00", "10:27:00"))
+  expect outcomes(reconcile(request)) == [shortened("north", "10:05:00", "10:10:00")]
+  request.revision.passes[0].time = span("10:05:00", "10:27:01")
+  expect outcomes(reconcile(request)) == [shortened("north", "10:22:00", "10:27:01")]
+}
+
+test "the shortest doesn't limit a whole pass" {
+  pass = span("10:00:00", "10:00:01")
+  expect outcomes(reconcile(slipping(pass))) == [:paid_move(Slot { antenna: "north", time: pass })]
+}
+
 fn whole_pass() -> Span { span("10:04:00", "10:14:00") }
 
 // An earlier revision has shortened B1 to the first six minutes of its pass.
 fn after_a_cut(pass: Span) -> Request {
-  var request = morning([pass])
+  var request = slipping(pass)
   request.revision.bookings[0].time = span("10:04:00", "10:10:00")
   request.revision.bookings[0].whole_time = whole_pass()
   request
@@ -34,6 +140,14 @@ test "sending the whole pass again keeps the booking, or wins the pass back for 
   expect outcomes(clear) == [:free_shift(Slot { antenna: "north", time: whole_pass() })]
   expect charges(clear) == [Charges { airtime: 60 }]
   expect scheduled(clear, "B1").whole_time is none
+}
+
+test "a pass that's near the whole time is shortened again with no fee" {
+  pass = span("10:04:20", "10:14:20")
+  result = reconcile(after_a_cut(pass))
+  expect outcomes(result) == [shortened("north", "10:04:20", "10:10:00")]
+  expect charges(result) == [Charges { airtime: 34, waived_seconds: 20 }]
+  expect scheduled(result, "B1").whole_time == pass
 }
 
 test "a pass that's near the shortened time is a free shift too" {

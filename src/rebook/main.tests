@@ -47,14 +47,15 @@ test "--json has the outcomes, the statements and the new schedule" with scenari
   })
 }
 
-table Mistake      | from: Str    | to: Str             | message: Str {
-  misspelled_term  | "change_fee" | "chnage_fee"        | `"contracts[0]": line 8: chnage_fee isn't allowed here. Did you mean change_fee?`
-  negative_rate    | "6.00"       | "-6.00"             | `"contracts[0].rate_per_minute": can't be negative`
-  part_of_a_cent   | "6.00"       | "6.001"             | `"contracts[0].rate_per_minute": must have at most 2 digits after the point`
-  part_of_a_second | "10:00:25Z"  | "10:00:25.5Z"       | `"revision.passes[0].time.start": must be a time in whole seconds, such as 2027-01-08T10:00:00Z`
-  backward_pass    | "10:10:25Z"  | "09:10:25Z"         | `"revision.passes[0].time": must end after it starts`
-  double_booked    | "10:12:00Z"  | "10:11:59Z"         | "B1 and C1 already overlap, counting their antenna's turnaround"
-  huge_rate        | "6.00"       | "90000000000000000" | "an amount of money is too large"
+table Mistake      | from: Str             | to: Str                         | message: Str {
+  misspelled_term  | "change_fee"          | "chnage_fee"                    | `"contracts[0]": line 8: chnage_fee isn't allowed here. Did you mean change_fee?`
+  negative_rate    | "6.00"                | "-6.00"                         | `"contracts[0].rate_per_minute": can't be negative`
+  part_of_a_cent   | "6.00"                | "6.001"                         | `"contracts[0].rate_per_minute": must have at most 2 digits after the point`
+  part_of_a_second | "10:00:25Z"           | "10:00:25.5Z"                   | `"revision.passes[0].time.start": must be a time in whole seconds, such as 2027-01-08T10:00:00Z`
+  backward_pass    | "10:10:25Z"           | "09:10:25Z"                     | `"revision.passes[0].time": must end after it starts`
+  double_booked    | "10:12:00Z"           | "10:11:59Z"                     | "B1 and C1 already overlap, counting their antenna's turnaround"
+  no_shortest      | `"change_fee": 15.00` | `"shortest_contact_seconds": 0` | `"contracts[0].shortest_contact_seconds": must be at least 1`
+  huge_rate        | "6.00"                | "90000000000000000"             | "an amount of money is too large"
 }
 
 test "a bad request exits with 1 and says why" with scenarios {

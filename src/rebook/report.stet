@@ -1,6 +1,7 @@
 // A Reconciliation as tables for a person to read.
 import rebooking {
-  Cancellation, Change, Displacement, Line, Pass, Reassignment, Reconciliation, Statement,
+  Cancellation, Change, Displacement, Line, Pass, Reassignment, Reconciliation, Shortening,
+  Statement,
 }
 import unicode
 
@@ -41,6 +42,8 @@ fn describe(change: Change) -> Text {
     :refused => "refused: no room within tolerance"
     :reassigned(Reassignment { by, antenna }) => "reassigned to {antenna} by {by}"
     :displaced(Displacement { by }) => "displaced by {by}"
+    :shortened(Shortening { antenna, time }) =>
+      "shortened to {time.seconds()} s from {time.start} on {antenna}"
   }
 }
 

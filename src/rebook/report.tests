@@ -29,3 +29,10 @@ test "a booking that's kept is said to stand" {
   expect render(reconcile(request)).lines()[1]
     == "b0       polar       60.00  0.00    0.00  stands: no room for the longer pass"
 }
+
+test "a shortened booking has its new length, start and antenna" {
+  var request = revising([0], [30], [reservation("r", "peer", "north", 660, 1200)])
+  request.contracts[0].shortest_contact_seconds = 300
+  expect render(reconcile(request)).lines()[1]
+    == "b0       polar       57.00  0.00    0.00  shortened to 570 s from 2027-01-08T00:00:30Z on north"
+}
