@@ -40,7 +40,7 @@ pub fn bill(take change: Change, terms: Contract, now: Instant) -> Line {
     }
     :canceled(_) => cancellation_charges(terms, seconds, notice)
     :refused => Charges { waived_seconds: seconds }
-    :displaced(_) => Charges { credit: terms.displacement_credit(seconds), waived_seconds: seconds }
+    :displaced(_) => displacement_charges(terms, seconds)
     :shortened(part) => Charges {
       ..shortening_charges(terms, change, part.time.seconds(), notice),
       airtime: terms.price(part.time.seconds()),
@@ -50,8 +50,9 @@ pub fn bill(take change: Change, terms: Contract, now: Instant) -> Line {
   Line { change, charges }
 }
 
-// Beyond tolerance, the lost time is the customer's doing. Within it, the station only took what
-// was both booked and still in the pass.
+// A reservation has no pass, and is displaced from the time that it lost. A booking beyond
+// tolerance lost its time by its own doing. Within it, the station took no more than a whole move
+// would have left.
 fn shortening_charges(
   terms: Contract,
   change: Change,
@@ -59,7 +60,7 @@ fn shortening_charges(
   notice: Int,
 ) -> Charges {
   seconds = change.booked.time.seconds()
-  pass = change.wanted_time()
+  pass = change.pass?.time else return displacement_charges(terms, seconds - new_seconds)
   if change.booked.shift_to(pass) > terms.tolerance_seconds {
     return move_charges(terms, seconds - new_seconds, notice)
   }
@@ -75,6 +76,10 @@ fn move_charges(terms: Contract, cut_seconds: Int, notice: Int) -> Charges {
   }
 
   Charges { change_fee: terms.change_fee }
+}
+
+fn displacement_charges(terms: Contract, seconds: Seconds) -> Charges {
+  Charges { credit: terms.displacement_credit(seconds), waived_seconds: seconds }
 }
 
 fn cancellation_charges(terms: Contract, seconds: Seconds, notice: Int) -> Charges {

@@ -13,7 +13,7 @@ pub data Cancellation { reason: Reason }
 // `by` is the booking that needed the time.
 pub data Displacement { by: Id }
 pub data Reassignment { by: Id, antenna: Id }
-pub data Shortening { antenna: Id, time: Span }
+pub data Shortening { antenna: Id, time: Span, by: Id? = none }  // only a reservation has a `by`
 
 pub type Outcome =
   | unchanged
@@ -25,7 +25,7 @@ pub type Outcome =
   | refused                   // the station has no room for a shift within tolerance
   | reassigned(Reassignment)  // a reservation keeps its time, on another antenna
   | displaced(Displacement)   // a reservation loses its time
-  | shortened(Shortening)     // there's only room for a part of the pass
+  | shortened(Shortening)     // there's only room for a part of the pass or the reserved time
 
 pub Outcome is Json { tag = :member("kind") }
 
@@ -70,7 +70,7 @@ pub fn Change.slot(self) -> Slot? {
     :unchanged | :too_late | :kept => Slot { antenna: @booked.antenna, time: @booked.time }
     :free_shift(slot) | :paid_move(slot) => slot
     :reassigned(Reassignment { antenna, .. }) => Slot { antenna, time: @booked.time }
-    :shortened(Shortening { antenna, time }) => Slot { antenna, time }
+    :shortened(Shortening { antenna, time, .. }) => Slot { antenna, time }
     :canceled(_) | :refused | :displaced(_) => none
   }
 }

@@ -283,13 +283,21 @@ fn run_model(request: Request, pairs: Map<Id, Span>) -> Model {
     model.outcomes[was.id] = :shortened(Shortening { antenna, time })
   }
 
-  for (contact, by) in model.bumped.sorted_by(
+  bumped = model.bumped.sorted_by(
     ((contact, _)) => (-terms_of(request, contact).priority, contact.time.start)
-  ) {
+  )
+  for (contact, by) in bumped {
     model.outcomes[contact.id] = match model.book(request, contact, false) {
       some(antenna) => :reassigned(Reassignment { by, antenna })
       none => :displaced(Displacement { by })
     }
+  }
+
+  for (was, by) in bumped {
+    if model.contacts.any(contact => contact.id == was.id) { continue }
+    Slot { antenna, time } =
+      model.shorten(request, was, was.time, was.whole_time else was.time) else continue
+    model.outcomes[was.id] = :shortened(Shortening { antenna, time, by })
   }
 
   model
@@ -316,7 +324,10 @@ fn Model.charges(self, request: Request, was: Contact) -> Charges {
   tiers = terms.cancellation.filter(tier => notice(request, was.time) < tier.notice_under_seconds)
   percent = tiers.map(tier => tier.percent).max() else 0
   var moved_to: Span? = if outcome is :paid_move(slot) { slot.time } else { none }
-  if outcome is :shortened(part) {
+  if outcome is :shortened(part) and request.reservations.has(was) {
+    charges.waived_seconds = seconds - length(part.time)
+    charges.credit = cost(terms, charges.waived_seconds, terms.displacement_credit_percent)
+  } else if outcome is :shortened(part) {
     pass = @pairs[was.id]
     if is_free_shift(request, was, pass) {
       charges.waived_seconds = max(0, min(seconds, length(pass)) - length(part.time))
@@ -504,7 +515,7 @@ fn kind(outcome: Outcome) -> Text {
     :paid_move(_) => "paid move"
     :reassigned(_) => "reassigned"
     :displaced(_) => "displaced"
-    :shortened(_) => "shortened"
+    :shortened(part) => if part.by is none { "shortened" } else { "shortened reservation" }
   }
 }
 
@@ -516,7 +527,7 @@ test "the random stations reach every outcome and every reason" {
     }
   }
 
-  expect seen.size == 12
+  expect seen.size == 13
 }
 
 test "the widened passes reach every outcome of a covered booking" {

@@ -284,11 +284,13 @@ pub fn reassign(request: Request, edit schedule: Station, displaced: [Change]) -
   changes
 }
 
-// Shortens each booking that still has no room, if it can be, in the order in which the moves were
-// tried.
+// Shortens each contact that still has no room, if it can be. They choose in order, except that
+// free shifts come before paid moves, as they did for their whole passes.
 pub fn shorten(request: Request, edit schedule: Station, edit changes: List<Change>) {
   for edit change in changes {
-    if change.outcome is :refused { take_stretch(request, edit schedule, edit change) }
+    if change.outcome is :refused | :displaced(_) {
+      take_stretch(request, edit schedule, edit change)
+    }
   }
 
   for edit change in changes {
@@ -303,9 +305,11 @@ fn take_stretch(request: Request, edit schedule: Station, edit change: Change) {
   antennas = antennas_for(request, change.booked)
   Slot { antenna, time } =
     shortening.choose_stretch(request, schedule, change, antennas) else return
-  shortened = Contact { ..change.booked, time, whole_time: change.wanted_time() }
+  whole_time = change.pass?.time else change.booked.whole_time else change.booked.time
+  shortened = Contact { ..change.booked, time, whole_time }
   _ = schedule.place(shortened, [antenna]) else panic("the stretch is free")
-  change.outcome = :shortened(Shortening { antenna, time })
+  by: Id? = if change.outcome is :displaced(why) { why.by } else { none }
+  change.outcome = :shortened(Shortening { antenna, time, by })
 }
 
 // The antenna that was booked comes first, whether or not the contract lists it.

@@ -47,7 +47,7 @@ pub spec fn new_contact(change: Change) -> Contact? {
       ..change.booked,
       antenna: part.antenna,
       time: part.time,
-      whole_time: change.pass?.time,
+      whole_time: change.pass?.time else change.booked.whole_time else change.booked.time,
     }
     :canceled(_) | :refused | :displaced(_) => none
   }

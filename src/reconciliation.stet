@@ -237,8 +237,9 @@ fn rebook(request: Request) -> (List<Change>, Station) {
     }
   }
 
-  changes += moves.reassign(request, edit schedule, displaced)
-  (changes, schedule)
+  var gave_way = moves.reassign(request, edit schedule, displaced)
+  moves.shorten(request, edit schedule, edit gave_way)
+  (changes + gave_way, schedule)
 }
 
 fn pair_bookings(request: Request) -> List<Change> {

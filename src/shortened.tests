@@ -1,9 +1,10 @@
 // Contacts that almost fit, and the revisions after them, on the morning of resizing.tests.
 import ./billing { Charges }
-import ./change { Cancellation, Outcome, Shortening, Slot }
+import ./change { Cancellation, Displacement, Outcome, Reassignment, Shortening, Slot }
 import ./problem { Problem }
 import ./reconciliation { Reconciliation, reconcile }
-import ./request { Request }
+import ./request { Booking, Pass, Request }
+import ./samples { between }
 import ./resizing { charges, clock, morning, outcomes, span }
 import ./span as spans { Instant, Span }
 import ./timeline { Contact, Id }
@@ -20,8 +21,8 @@ fn slipping(pass: Span = span("10:00:30", "10:10:30")) -> Request {
   request
 }
 
-fn shortened(antenna: Id, start: Str, end: Str) -> Outcome {
-  :shortened(Shortening { antenna, time: span(start, end) })
+fn shortened(antenna: Id, start: Str, end: Str, by: Id? = none) -> Outcome {
+  :shortened(Shortening { antenna, time: span(start, end), by })
 }
 
 test "a pass that slips toward a neighbor is shortened, if its contract allows that length" {
@@ -116,6 +117,96 @@ test "of two equal stretches, the earlier is taken" {
 test "the shortest doesn't limit a whole pass" {
   pass = span("10:00:00", "10:00:01")
   expect outcomes(reconcile(slipping(pass))) == [:paid_move(Slot { antenna: "north", time: pass })]
+}
+
+fn c1(antenna: Id, time: Span) -> Contact {
+  Contact { id: "C1", customer: "campus", antenna, time }
+}
+
+test "a reservation that gives way is shortened, unless it can be reassigned whole" {
+  reserved = span("10:12:00", "10:22:00")
+  var request = Request { ..slipping(), reservations: [c1("north", reserved)] }
+  shift = Outcome.free_shift(Slot { antenna: "north", time: span("10:00:30", "10:10:30") })
+  cut = reconcile(request)
+  expect outcomes(cut) == [shift, shortened("north", "10:12:30", "10:22:00", "B1")]
+  expect charges(cut)
+    == [Charges { airtime: 60 }, Charges { airtime: 28.50, credit: 0.75, waived_seconds: 30 }]
+  expect scheduled(cut, "C1").whole_time == reserved
+
+  request.contracts[2].antennas = ["north", "south"]
+  whole = reconcile(request)
+  expect outcomes(whole) == [shift, :reassigned(Reassignment { by: "B1", antenna: "south" })]
+  expect charges(whole) == [Charges { airtime: 60 }, Charges { airtime: 30 }]
+}
+
+test "a reservation that's shortened again keeps its whole time, but gets none of it back" {
+  whole_time = span("10:11:00", "10:30:00")
+  reservation = Contact { ..c1("north", span("10:12:00", "10:22:00")), whole_time }
+  result = reconcile(Request { ..slipping(), reservations: [reservation] })
+  expect scheduled(result, "C1") == Contact { ..reservation, time: span("10:12:30", "10:22:00") }
+  expect charges(result)[1] == Charges { airtime: 28.50, credit: 0.75, waived_seconds: 30 }
+}
+
+test "a booking is shortened before a reservation can be reassigned into its time" {
+  shifted = span("09:40:30", "09:50:30")
+  var request = slipping()
+  request.revision.bookings.push(Booking {
+    id: "B0",
+    antenna: "south",
+    time: span("09:40:00", "09:50:00"),
+  })
+
+  request.revision.passes.push(Pass { id: "P0", time: shifted })
+  request.reservations.push(c1("south", span("09:52:00", "10:02:00")))
+  result = reconcile(request)
+  expect outcomes(result) == [
+    :free_shift(Slot { antenna: "south", time: shifted }),
+    shortened("north", "10:00:30", "10:10:00"),
+    shortened("south", "09:52:30", "10:02:00", "B0"),
+  ]
+  expect charges(result) == [
+    Charges { airtime: 60 },
+    Charges { airtime: 57, waived_seconds: 30 },
+    Charges { airtime: 28.50, credit: 0.75, waived_seconds: 30 },
+  ]
+}
+
+// These seconds count from the start of February.
+fn month_end(start: Int, end: Int) -> Span { between(24 * 86_400 + start, 24 * 86_400 + end) }
+
+test "a reservation isn't shortened into the next month" {
+  (start, outcome, charged) = each(
+    (
+      -721,
+      Outcome.shortened(Shortening { antenna: "north", time: month_end(-1, 600), by: "B1" }),
+      Charges { airtime: 30.05, credit: 7.48, waived_seconds: 299 },
+    ),
+    (
+      -720,
+      Outcome.displaced(Displacement { by: "B1" }),
+      Charges { credit: 22.50, waived_seconds: 900 },
+    ),
+  )
+  pass = month_end(start, start + 600)
+  var request = Request { ..slipping(pass), reservations: [c1("north", month_end(-300, 600))] }
+  request.revision.received_at = month_end(-18 * 3600, 0).start
+  request.revision.bookings[0].time = month_end(-1020, -420)
+  result = reconcile(request)
+  expect outcomes(result) == [:paid_move(Slot { antenna: "north", time: pass }), outcome]
+  expect charges(result) == [Charges { airtime: 60, change_fee: 15 }, charged]
+}
+
+// W1 and its turnaround leave one stretch, which starts 30 s into February.
+test "a booking is only shortened into the next month if it or its pass starts there" {
+  (booked, pass, time) = each<(Span, Span, Span?)>(
+    (month_end(-1500, -900), month_end(-1, 600), none),
+    (month_end(-1500, -900), month_end(0, 600), month_end(30, 600)),
+    (month_end(30, 630), month_end(-1, 600), month_end(30, 600)),
+  )
+  var request = slipping(pass)
+  request.revision.bookings[0].time = booked
+  request.reservations[0].time = month_end(-600, -90)
+  expect reconcile(request).lines[0].change.slot()?.time == time
 }
 
 fn whole_pass() -> Span { span("10:04:00", "10:14:00") }

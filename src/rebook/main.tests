@@ -47,6 +47,19 @@ test "--json has the outcomes, the statements and the new schedule" with scenari
   })
 }
 
+test "--json has a shortened contact's outcome and its whole time" {
+  input = example.replace(`"priority"`, `"shortest_contact_seconds": 60, "priority"`)
+  result = json.parse(answer(input, true))
+  expect result.at("lines").item(1).at("change").at("outcome").json()
+    == `{"kind":"shortened","antenna":"north","time":{"start":"2027-01-08T11:35:50Z","end":"2027-01-08T11:45:00Z"}}`
+  expect result.at("lines").item(5).at("change").at("outcome").json()
+    == `{"kind":"shortened","antenna":"north","time":{"start":"2027-01-08T13:23:15Z","end":"2027-01-08T13:31:00Z"},"by":"B3"}`
+
+  north = result.at("schedule").at("timelines").item(0)
+  expect north.at("contacts").item(1).at("whole_time").json()
+    == `{"start":"2027-01-08T11:35:50Z","end":"2027-01-08T11:45:50Z"}`
+}
+
 table Mistake      | from: Str             | to: Str                         | message: Str {
   misspelled_term  | "change_fee"          | "chnage_fee"                    | `"contracts[0]": line 8: chnage_fee isn't allowed here. Did you mean change_fee?`
   negative_rate    | "6.00"                | "-6.00"                         | `"contracts[0].rate_per_minute": can't be negative`

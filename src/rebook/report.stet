@@ -42,8 +42,12 @@ fn describe(change: Change) -> Text {
     :refused => "refused: no room within tolerance"
     :reassigned(Reassignment { by, antenna }) => "reassigned to {antenna} by {by}"
     :displaced(Displacement { by }) => "displaced by {by}"
-    :shortened(Shortening { antenna, time }) =>
-      "shortened to {time.seconds()} s from {time.start} on {antenna}"
+    :shortened(Shortening {
+      antenna,
+      time,
+      by,
+    }) => "shortened to {time.seconds()} s from {time.start} on {antenna}"
+      + if by is some(id) { " by {id}" } else { "" }
   }
 }
 

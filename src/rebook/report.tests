@@ -36,3 +36,10 @@ test "a shortened booking has its new length, start and antenna" {
   expect render(reconcile(request)).lines()[1]
     == "b0       polar       57.00  0.00    0.00  shortened to 570 s from 2027-01-08T00:00:30Z on north"
 }
+
+test "a shortened reservation names the booking that it gave way to" {
+  var request = revising([0], [30], [reservation("r", "low", "north", 660, 1200)])
+  request.contracts[1].shortest_contact_seconds = 300
+  expect render(reconcile(request)).lines()[2]
+    == "r        low         51.00  0.00    0.75  shortened to 510 s from 2027-01-08T00:11:30Z on north by b0"
+}
