@@ -42,6 +42,18 @@ test "time that was taken stays waived through a revision of another month" {
   }
 }
 
+test "time that was waived stays waived when the whole pass is won back" {
+  var request = revising([0], [30], [reservation("r", "peer", "north", 660, 1200)])
+  request.contracts[0].shortest_contact_seconds = 300
+  first = reconcile(request)
+  Contact { id, antenna, time, whole_time, .. } = contacts_of(first)[0]
+  request.revision.bookings = [Booking { id, antenna, time, whole_time }]
+  second = reconcile(Request { ..request, reservations: [], earlier: running_totals(first) })
+  expect [first.statements[0], second.statements[0]].map(
+    row => (row.scheduled_seconds, row.waived_seconds)
+  ) == [(570, 30), (600, 30)]
+}
+
 fn may_drop(request: Request, contact: Contact) -> Bool {
   antenna = request.antennas.filter(found => found.id == contact.antenna)[0]
   Int(contact.time.end) + antenna.turnaround_seconds <= Int(request.revision.received_at)
@@ -66,7 +78,8 @@ fn archive(edit earlier: List<EarlierTime>, contact: Contact) {
   }
 }
 
-// Some customer shifts or drops a few of its contacts, a little after the last revision.
+// Some customer shifts or drops a few of its contacts, a little after the last revision. It
+// mostly sends the whole pass of one that was shortened.
 fn next_request(edit rng: random.Rng, last: Request, result: Reconciliation) -> Request {
   now = Instant(Int(last.revision.received_at) + rng.below(40))
   revision = Revision { customer: "c{rng.below(4)}", received_at: now, bookings: [], passes: [] }
@@ -75,7 +88,8 @@ fn next_request(edit rng: random.Rng, last: Request, result: Reconciliation) -> 
   for contact in contacts_of(result).sorted_by(contact => contact.time.start) {
     Contact { id, customer, antenna, time, whole_time } = contact
     shift = rng.below(21) - 10
-    moved = Span { start: Instant(Int(time.start) + shift), end: Instant(Int(time.end) + shift) }
+    known = if whole_time is some(whole) and rng.below(3) != 0 { whole } else { time }
+    moved = Span { start: Instant(Int(known.start) + shift), end: Instant(Int(known.end) + shift) }
     if may_drop(request, contact) and rng.below(2) == 0 {
       archive(edit request.earlier, contact)
     } else if customer == revision.customer and min(time.start, moved.start) >= free_from {

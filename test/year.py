@@ -12,6 +12,7 @@ ANTENNAS = [f"a{n}" for n in range(10)]
 CUSTOMERS = 50
 TURNAROUND = 120
 TOLERANCE = 60
+SHORTEST = 450
 MINIMUM = 10**6  # More than anyone books in a month, so every second shows in a shortfall.
 SLOT = 720  # Ten minutes and a turnaround, so every antenna is full.
 SLOTS = 365 * 86400 // SLOT
@@ -80,14 +81,19 @@ def make_request():
     }
 
 
-def check(result):
-    scheduled = set()
+# Returns the contacts by id.
+def check_schedule(result):
+    scheduled = {}
     for timeline in result["schedule"]["timelines"]:
         contacts = timeline["contacts"]
-        scheduled.update(contact["id"] for contact in contacts)
+        scheduled.update((contact["id"], contact) for contact in contacts)
         for earlier, later in zip(contacts, contacts[1:]):
             assert second(earlier["time"]["end"]) + TURNAROUND <= second(later["time"]["start"]), later
+    return scheduled
 
+
+def check(result):
+    scheduled = check_schedule(result)
     kinds, lost = set(), 0
     for line in result["lines"]:
         change, charges = line["change"], line["charges"]
@@ -126,13 +132,54 @@ def check_minimums(request, result):
             assert row["shortfall_seconds"] == MINIMUM - progress[row["customer"], row["month"]], row
 
 
-request = make_request()
-with tempfile.TemporaryDirectory() as work:
-    program, year = Path(work, "rebook"), Path(work, "year.json")
-    subprocess.run(["stet", "build", SOURCE, "-o", program], check=True)
-    year.write_text(json.dumps(request))
-    printed = subprocess.run([program, "--json", year], stdout=subprocess.PIPE, check=True)
+# Returns the new schedule's contacts by id.
+def check_shortening(result):
+    scheduled = check_schedule(result)
+    lines = [line for line in result["lines"] if line["change"]["outcome"]["kind"] == "shortened"]
+    assert {"by" in line["change"]["outcome"] for line in lines} == {False, True}
+    for line in lines:
+        change, charges = line["change"], line["charges"]
+        whole, contact = change.get("pass", change["booked"])["time"], scheduled[change["booked"]["id"]]
+        start, end = second(contact["time"]["start"]), second(contact["time"]["end"])
+        assert contact["whole_time"] == whole, line
+        assert second(whole["start"]) <= start <= end - SHORTEST and end <= second(whole["end"]), line
+        is_paid = second(whole["start"]) - second(change["booked"]["time"]["start"]) > TOLERANCE
+        assert (charges["change_fee"] + charges["cancellation_fee"] > 0) == is_paid, line
+        assert charges["waived_seconds"] == (0 if is_paid else 600 - (end - start)), line
 
-result = json.loads(printed.stdout)
-check(result)
-check_minimums(request, result)
+    assert sum("whole_time" in contact for contact in scheduled.values()) == len(lines)
+    return scheduled
+
+
+# The same passes, sent again for the new schedule.
+def repeated(request, scheduled):
+    others = dict(scheduled)
+    own = [others.pop(booking["id"]) for booking in request["revision"]["bookings"] if booking["id"] in others]
+    bookings = [{name: value for name, value in contact.items() if name != "customer"} for contact in own]
+    return {**request, "revision": {**request["revision"], "bookings": bookings}, "reservations": list(others.values())}
+
+
+def rebook(program, request):
+    printed = subprocess.run([program, "--json"], input=json.dumps(request).encode(), stdout=subprocess.PIPE, check=True)
+    return json.loads(printed.stdout)
+
+
+with tempfile.TemporaryDirectory() as work:
+    program = Path(work, "rebook")
+    subprocess.run(["stet", "build", SOURCE, "-o", program], check=True)
+
+    request = make_request()
+    result = rebook(program, request)
+    check(result)
+    check_minimums(request, result)
+
+    for contract in request["contracts"]:
+        contract["shortest_contact_seconds"] = SHORTEST
+    result = rebook(program, request)
+    scheduled = check_shortening(result)
+    check_minimums(request, result)
+
+    for line in rebook(program, repeated(request, scheduled))["lines"]:
+        change = line["change"]
+        if "whole_time" in change["booked"] and change["booked"]["customer"] == request["revision"]["customer"]:
+            assert change["outcome"]["kind"] in ("kept", "free_shift"), line
