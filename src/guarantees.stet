@@ -117,23 +117,19 @@ pub proof fn a_lost_shift_is_written_off(request: Request) {
   each_line_is_true(request)
 }
 
-// A reservation only loses its time to a higher priority, and then it's written off and credited.
+// A reservation only loses time to a higher priority, and what it loses is written off and
+// credited.
 pub proof fn a_lost_reservation_is_made_good(request: Request, contact: Contact) {
   require request.reservations.has(contact)
 
   claim if reconcile(request) returns result and not is_kept(result.schedule, contact) {
     must_give_way(request, contact)
       and contract_for(request, contact.customer) is some(terms)
-      and any line in result.lines {
-        line.change.booked == contact
-          and is_written_off(line)
-          and line.charges.credit.units
-            == cents(terms, contact.time, terms.displacement_credit_percent)
-      }
+      and any line in result.lines { line.change.booked == contact and is_made_good(terms, line) }
   }
 
   if reconcile(request) returns result {
-    kept_or_displaced(request, changes_of(result.lines), result.schedule, contact)
+    kept_or_taken(request, changes_of(result.lines), result.schedule, contact)
   }
 }
 
@@ -148,7 +144,9 @@ pub proof fn taken_time_never_counts(request: Request, row: Statement) {
       )
   }
 
-  if reconcile(request) returns result and result.statements.has(row) {
+  if reconcile(request) returns result
+      and result.statements.has(row)
+      and contract_for(request, row.customer) is some(terms) {
     seconds_are_conserved(
       request,
       changes_of(result.lines),
@@ -156,7 +154,11 @@ pub proof fn taken_time_never_counts(request: Request, row: Statement) {
       row.customer,
       row.month,
     )
-    lost_seconds_are_explained(result.lines, row.customer, row.month)
+    prove every line in result.lines { is_explained(line, terms, row.month) } by {
+      line_is_explained(request, line, terms, row.month)
+    }
+
+    lost_seconds_are_explained(result.lines, terms, row.month)
   }
 }
 
@@ -172,5 +174,57 @@ pub proof fn a_bystander_keeps_its_progress(request: Request, row: Statement) {
   taken_time_never_counts(request, row)
   if reconcile(request) returns result {
     prove every line in result.lines { seconds_given_up(line, row.customer, row.month) == 0 }
+  }
+}
+
+// A shortened contact is on the schedule for a part of its pass or its reserved time that its
+// contract allows, and nobody gave way to it.
+pub proof fn a_shortened_contact_stays_in_bounds(request: Request, line: Line, contact: Contact) {
+  require line.change.outcome is :shortened(_), contact.id == line.change.booked.id
+
+  claim if reconcile(request) returns result
+      and result.lines.has(line)
+      and result.schedule.count_of(contact) > 0 {
+    contains(full_time(line.change), contact.time)
+      and contract_for(request, contact.customer) is some(terms)
+      and terms.shortest_contact_seconds is some(shortest)
+      and length(contact.time) >= shortest
+  }
+
+  claim if reconcile(request) returns result and result.lines.has(line) {
+    every other in result.lines { blamed_by(other.change) != contact.id }
+  }
+
+  each_line_is_true(request)
+}
+
+// The station's own cut is never charged for as a shift.
+pub proof fn the_whole_pass_is_still_free(request: Request, line: Line) {
+  claim if reconcile(request) returns result
+      and result.lines.has(line)
+      and contract_for(request, line.change.booked.customer) is some(terms)
+      and line.change.booked.whole_time is some(whole)
+      and line.change.pass is some(pass)
+      and is_near(whole, pass.time, terms.tolerance_seconds) {
+    has_no_fee(line)
+  }
+}
+
+// Within tolerance, being shortened adds no more to any month's shortfall than the whole move
+// would.
+pub proof fn a_cut_adds_to_no_shortfall(request: Request, line: Line, month: YearMonth) {
+  require line.change.outcome is :shortened(_), is_within_tolerance(request, line.change)
+
+  claim if reconcile(request) returns result and result.lines.has(line) {
+    booked = line.change.booked
+    whole = Contact { ..booked, time: full_time(line.change) }
+    seconds_given_up(line, booked.customer, month) <= max(
+      seconds_for(booked, booked.customer, month) - seconds_for(whole, booked.customer, month),
+      0,
+    )
+  }
+
+  if line.change.outcome is :shortened(part) and full_time(line.change).start <= part.time.start {
+    months_are_in_order(full_time(line.change).start, part.time.start)
   }
 }

@@ -4,8 +4,9 @@ part proofs/moves
 import ./change { Cancellation, Change, Displacement, Reassignment, Shortening, Slot }
 import ./priority
 import ./promises {
-  found_no_room, gave_way_to, had_to_go, has_nowhere_to_go, is_busy, is_covered, is_fair,
-  is_shut_out, keeps_holders, may_use, moved_to, new_contact, times_changed, times_placed,
+  found_no_room, gave_way_to, had_to_go, has_no_stretch, has_nowhere_to_go, is_lost_for_room,
+  is_same_or_shortened, is_busy, is_covered, is_fair, is_shut_out, keeps_holders, may_use, moved_to,
+  new_contact, times_changed, times_placed,
 }
 import ./request { Request }
 import ./shortening
@@ -29,6 +30,7 @@ pub fn move_bookings(
   }
 
   claim every change in changes { is_fair(request, change) }
+  claim every change in changes { change.outcome is not :shortened(_) }
   claim changes.size == old changes.size
   claim every index, change in changes {
     change.booked == (old changes)[index].booked and change.pass == (old changes)[index].pass
@@ -83,7 +85,7 @@ pub fn move_bookings(
   }
 
   for at, edit change in changes {
-    invariant every other in changes { other.outcome is not :kept }
+    invariant every other in changes { other.outcome is not :kept | :shortened(_) }
     invariant every index, other in changes {
       if other.outcome is :refused or (index < at and found_no_room(other)) {
         is_shut_out(request, schedule, other)
@@ -287,13 +289,62 @@ pub fn reassign(request: Request, edit schedule: Station, displaced: [Change]) -
 // Shortens each contact that still has no room, if it can be. They choose in order, except that
 // free shifts come before paid moves, as they did for their whole passes.
 pub fn shorten(request: Request, edit schedule: Station, edit changes: List<Change>) {
-  for edit change in changes {
+  proved require schedule.has_antennas(request.antennas)
+  proved require every change in changes { is_fair(request, change) }
+
+  claim if succeeds {
+    every change in changes { is_fair(request, change) }
+  }
+
+  claim changes.size == old changes.size
+  claim if succeeds {
+    every contact: Contact {
+      times_changed(changes, contact) == times_changed(old changes, contact)
+    }
+  }
+
+  claim if succeeds {
+    every index, change in changes { is_same_or_shortened((old changes)[index], change) }
+  }
+
+  claim if succeeds {
+    every contact: Contact {
+      schedule.count_of(contact) >= (old schedule).count_of(contact)
+    }
+  }
+
+  claim if succeeds {
+    every contact: Contact {
+      schedule.count_of(contact) - times_placed(changes, contact)
+        == (old schedule).count_of(contact) - times_placed(old changes, contact)
+    }
+  }
+
+  claim if succeeds {
+    every change in changes {
+      if is_lost_for_room(change) { has_no_stretch(request, schedule, change) }
+    }
+  }
+
+  for at, edit change in changes {
+    invariant every index in 0..at {
+      if changes[index].outcome is :refused | :displaced(_) {
+        has_no_stretch(request, schedule, changes[index])
+      }
+    }
+
     if change.outcome is :refused | :displaced(_) {
       take_stretch(request, edit schedule, edit change)
     }
   }
 
-  for edit change in changes {
+  for at, edit change in changes {
+    invariant every index, other in changes {
+      if other.outcome is :refused | :displaced(_) or (index < at and is_lost_for_room(other)) {
+        has_no_stretch(request, schedule, other)
+      }
+    }
+
     if change.outcome is :canceled(Cancellation { reason: :no_room }) {
       take_stretch(request, edit schedule, edit change)
     }
@@ -302,6 +353,28 @@ pub fn shorten(request: Request, edit schedule: Station, edit changes: List<Chan
 
 // Books the contact for a part of its time, if it can. It displaces nobody.
 fn take_stretch(request: Request, edit schedule: Station, edit change: Change) {
+  proved require schedule.has_antennas(request.antennas)
+  proved require is_fair(request, change) and is_lost_for_room(change)
+
+  claim if succeeds {
+    is_fair(request, change) and is_same_or_shortened(old change, change)
+  }
+
+  claim if succeeds and is_lost_for_room(change) { has_no_stretch(request, schedule, change) }
+  claim if succeeds {
+    every contact: Contact {
+      schedule.count_of(contact)
+        == (old schedule).count_of(contact) + Int(new_contact(change) == contact)
+    }
+  }
+
+  // The schedule only fills up, so one that found no stretch still has none.
+  claim if succeeds {
+    every other: Change {
+      if has_no_stretch(request, old schedule, other) { has_no_stretch(request, schedule, other) }
+    }
+  }
+
   antennas = antennas_for(request, change.booked)
   Slot { antenna, time } =
     shortening.choose_stretch(request, schedule, change, antennas) else return

@@ -196,7 +196,12 @@ pub spec fn answers_for(change: Change, pass: Pass) -> Bool {
 
 pub spec fn found_no_room(change: Change) -> Bool {
   change.outcome is :kept | :refused
+    or (change.outcome is :shortened(part) and part.by is none)
     or (change.outcome is :canceled(why) and why.reason is :no_room)
+}
+
+pub spec fn is_lost_for_room(change: Change) -> Bool {
+  is_taken_away(change) or (change.outcome is :canceled(why) and why.reason is :no_room)
 }
 
 pub spec fn is_taken_away(change: Change) -> Bool { change.outcome is :refused | :displaced(_) }
@@ -245,7 +250,12 @@ pub spec fn is_fair(request: Request, change: Change) -> Bool {
     :free_shift(slot) => may_move and is_free and change.pass?.time == slot.time
     :paid_move(slot) => may_move and not is_free and change.pass?.time == slot.time
     :refused => may_move and is_free
-    :shortened(_) => may_move
+    :shortened(part) => may_shorten_to(request, change, part.time)
+      and if part.by is none {
+        may_move
+      } else {
+        must_give_way(request, change.booked) and change.pass is none
+      }
     :canceled(why) => may_change
       and not is_free
       and (may_move or not is_covered(change))
@@ -253,6 +263,22 @@ pub spec fn is_fair(request: Request, change: Change) -> Bool {
       and (why.reason is :no_pass) == (change.pass is none)
     :reassigned(_) | :displaced(_) => must_give_way(request, change.booked) and change.pass is none
   }
+}
+
+// A booking's pass, or a reservation's reserved time.
+pub spec fn full_time(change: Change) -> Span {
+  if change.pass is some(pass) { pass.time } else { change.booked.time }
+}
+
+// The contract allows a contact of this length, and the time is a part of the full time that
+// doesn't start in a later month than both that and the booked time.
+pub spec fn may_shorten_to(request: Request, change: Change, time: Span) -> Bool {
+  contract_for(request, change.booked.customer) is some(terms)
+    and terms.shortest_contact_seconds is some(shortest)
+    and length(time) >= shortest
+    and contains(full_time(change), time)
+    and (time.start.month() <= change.booked.time.start.month()
+      or time.start.month() <= full_time(change).start.month())
 }
 
 // The contact was booked on this antenna, or its customer's contract lists it.
@@ -294,10 +320,14 @@ pub spec fn is_crowded_out(antennas: [Antenna], changes: [Change], booked: Conta
   }
 }
 
-// A covered booking only leaves the schedule if it's crowded out.
+pub spec fn is_lost_or_shortened(change: Change) -> Bool {
+  new_contact(change) is none or change.outcome is :shortened(_)
+}
+
+// A covered booking is only shortened, or leaves the schedule, if it's crowded out.
 pub spec fn keeps_covered_bookings(antennas: [Antenna], changes: [Change]) -> Bool {
   every change in changes {
-    if is_covered(change) and new_contact(change) is none {
+    if is_covered(change) and is_lost_or_shortened(change) {
       is_crowded_out(antennas, changes, change.booked)
     }
   }
@@ -326,15 +356,23 @@ pub spec fn keeps_holders(request: Request, before: Station, after: Station) -> 
   }
 }
 
+// The booking that a reservation's change names.
+pub spec fn blamed_by(change: Change) -> Id? {
+  match change.outcome {
+    :displaced(why) => why.by
+    :reassigned(move) => move.by
+    :shortened(part) => part.by
+    else => none
+  }
+}
+
 // The change names the booking that it gave way to, and was in the way of that one's new place.
+// That booking wasn't shortened, or it would have a whole time.
 pub spec fn gave_way_to(request: Request, change: Change, mover: Contact) -> Bool {
   obstructs(request.antennas, change.booked, mover.antenna, mover.time)
     and mover.customer == request.revision.customer
-    and match change.outcome {
-      :displaced(why) => why.by == mover.id
-      :reassigned(move) => move.by == mover.id
-      else => false
-    }
+    and mover.whole_time is none
+    and blamed_by(change) == mover.id
 }
 
 pub spec fn had_to_go(request: Request, schedule: Station, change: Change) -> Bool {
@@ -358,9 +396,31 @@ pub spec fn has_nowhere_to_go(request: Request, schedule: Station, contact: Cont
   }
 }
 
+// Each time that the contact could be shortened to is taken, on every antenna that it may use.
+pub spec fn has_no_stretch(request: Request, schedule: Station, change: Change) -> Bool {
+  every antenna: Id {
+    every time: Span {
+      if may_use(request, change.booked, antenna) and may_shorten_to(request, change, time) {
+        is_busy(request.antennas, schedule, antenna, time)
+      }
+    }
+  }
+}
+
+// All that has happened to the change, if anything, is that a contact with no room got a stretch.
+pub spec fn is_same_or_shortened(was: Change, now: Change) -> Bool {
+  now == was
+    or (is_lost_for_room(was)
+      and now.outcome is :shortened(part)
+      and now.booked == was.booked
+      and now.pass == was.pass
+      and part.by == blamed_by(was))
+}
+
 pub spec fn gives_way_for_cause(request: Request, schedule: Station, change: Change) -> Bool {
   match change.outcome {
     :reassigned(_) => had_to_go(request, schedule, change)
+    :shortened(part) if part.by is not none => had_to_go(request, schedule, change)
     :displaced(_) =>
       had_to_go(request, schedule, change) and has_nowhere_to_go(request, schedule, change.booked)
     else => true
@@ -380,8 +440,23 @@ pub spec fn cents(terms: Contract, time: Span, percent: Int) -> Int {
   cents_for(terms, length(time), percent)
 }
 
-pub spec fn taken_from(change: Change) -> Int {
-  if is_taken_away(change) { length(change.booked.time) } else { 0 }
+// The booking moved beyond tolerance, for all of its pass or a part.
+pub spec fn is_paid_move(terms: Contract, change: Change) -> Bool {
+  change.outcome is :paid_move(_)
+    or (change.outcome is :shortened(_)
+      and change.pass is some(pass)
+      and not is_near_booking(change.booked, pass.time, terms.tolerance_seconds))
+}
+
+pub spec fn new_length(change: Change) -> Int {
+  if new_contact(change) is some(contact) { length(contact.time) } else { 0 }
+}
+
+pub spec fn taken_from(terms: Contract, change: Change) -> Int {
+  booked = length(change.booked.time)
+  if is_taken_away(change) { return booked }
+  if change.outcome is not :shortened(_) or is_paid_move(terms, change) { return 0 }
+  max(min(booked, length(full_time(change))) - new_length(change), 0)
 }
 
 pub spec fn belongs_to(contact: Contact, customer: Id, month: YearMonth) -> Bool {
@@ -392,12 +467,19 @@ pub spec fn lines_of(lines: [Line], customer: Id, month: YearMonth) -> [Line] {
   lines.filter(line => belongs_to(line.change.booked, customer, month))
 }
 
-pub spec fn seconds_taken(lines: [Line], customer: Id, month: YearMonth) -> Int {
-  lines_of(lines, customer, month).sum(line => taken_from(line.change))
+pub spec fn seconds_taken(lines: [Line], terms: Contract, month: YearMonth) -> Int {
+  lines_of(lines, terms.customer, month).sum(line => taken_from(terms, line.change))
 }
 
-pub spec fn waives_what_was_taken(line: Line) -> Bool {
-  line.charges.waived_seconds == taken_from(line.change)
+pub spec fn waives_what_was_taken(terms: Contract, line: Line) -> Bool {
+  line.charges.waived_seconds == taken_from(terms, line.change)
+}
+
+// Each of this customer's lines waives just what was taken.
+pub spec fn waives_all_that_was_taken(terms: Contract, lines: [Line]) -> Bool {
+  every line in lines {
+    if line.change.booked.customer == terms.customer { waives_what_was_taken(terms, line) }
+  }
 }
 
 // The highest percent of the tiers that this much notice falls under.
@@ -424,32 +506,29 @@ pub spec fn is_billed_by(terms: Contract, now: Instant, line: Line) -> Bool {
   charges = line.charges
   time = change.booked.time
   percent = tier_percent(terms.cancellation, Int(time.start) - Int(now))
-  cut = if change.outcome is :paid_move(slot) { length(time) - length(slot.time) } else { 0 }
+  cut = if is_paid_move(terms, change) { length(time) - new_length(change) } else { 0 }
   pays_for_cut = cut > 0 and cents_for(terms, cut, percent) >= terms.change_fee.units
   canceled_seconds = match change.outcome {
     :canceled(_) => length(time)
-    :paid_move(_) if pays_for_cut => cut
+    :paid_move(_) | :shortened(_) if pays_for_cut => cut
     else => 0
   }
 
-  credit_percent = if change.outcome is :displaced(_) {
-    terms.displacement_credit_percent
-  } else {
-    0
+  credited_seconds = match change.outcome {
+    :displaced(_) => length(time)
+    :shortened(_) if change.pass is none => length(time) - new_length(change)
+    else => 0
   }
 
   charges.airtime.units
       == (if new_contact(change) is some(contact) { cents(terms, contact.time, 100) } else { 0 })
     and charges.change_fee.units
-      == (if change.outcome is :paid_move(_) and not pays_for_cut {
-        terms.change_fee.units
-      } else {
-        0
-      })
+      == (if is_paid_move(terms, change) and not pays_for_cut { terms.change_fee.units } else { 0 })
     and charges.cancellation_fee.units == cents_for(terms, canceled_seconds, percent)
     and charges.paid_seconds == (canceled_seconds * percent + 99) / 100
-    and charges.credit.units == cents(terms, time, credit_percent)
-    and waives_what_was_taken(line)
+    and charges.credit.units
+      == cents_for(terms, credited_seconds, terms.displacement_credit_percent)
+    and waives_what_was_taken(terms, line)
 }
 
 // The line bills nothing for a contact, and takes all of its time off the minimum.
@@ -457,6 +536,16 @@ pub spec fn is_written_off(line: Line) -> Bool {
   has_no_fee(line)
     and line.charges.airtime == 0
     and line.charges.waived_seconds == length(line.change.booked.time)
+}
+
+// The line bills just the time that's left, and waives and credits the rest.
+pub spec fn is_made_good(terms: Contract, line: Line) -> Bool {
+  left = new_length(line.change)
+  lost = length(line.change.booked.time) - left
+  has_no_fee(line)
+    and line.charges.airtime.units == cents_for(terms, left, 100)
+    and line.charges.waived_seconds == lost
+    and line.charges.credit.units == cents_for(terms, lost, terms.displacement_credit_percent)
 }
 
 // What a contact adds to a customer's month.
@@ -491,7 +580,7 @@ pub spec fn totals(
     and row.paid_seconds
       == before.sum(time => time.paid_seconds) + own.sum(line => line.charges.paid_seconds)
     and row.waived_seconds
-      == before.sum(time => time.waived_seconds) + seconds_taken(lines, row.customer, row.month)
+      == before.sum(time => time.waived_seconds) + seconds_taken(lines, terms, row.month)
     and row.shortfall_seconds
       == max(0, row.minimum_seconds - row.scheduled_seconds - row.paid_seconds - row.waived_seconds)
     and row.fees.units
@@ -541,9 +630,18 @@ pub spec fn seconds_lost(change: Change, customer: Id, month: YearMonth) -> Int 
     - if new_contact(change) is some(contact) { seconds_for(contact, customer, month) } else { 0 }
 }
 
-// The time that a customer gives up by its own move or cancellation, and doesn't pay for.
+// The time that a customer gives up by its own move or cancellation, and doesn't pay for. Of a
+// shortened booking, that's what isn't waived.
 pub spec fn seconds_given_up(line: Line, customer: Id, month: YearMonth) -> Int {
-  if line.change.outcome is not :free_shift(_) | :paid_move(_) | :canceled(_) { return 0 }
+  if line.change.outcome is not :free_shift(_) | :paid_move(_) | :canceled(_)
+      and not (line.change.outcome is :shortened(part) and part.by is none) {
+    return 0
+  }
+
   seconds_lost(line.change, customer, month)
-    - if belongs_to(line.change.booked, customer, month) { line.charges.paid_seconds } else { 0 }
+    - if belongs_to(line.change.booked, customer, month) {
+      line.charges.paid_seconds + line.charges.waived_seconds
+    } else {
+      0
+    }
 }

@@ -1,5 +1,5 @@
 // `reconcile` turns a Request into a Reconciliation, and claims the library's rules.
-part guarantees, proofs/covered, proofs/fees, proofs/ledger
+part guarantees, proofs/covered, proofs/fees, proofs/ledger, proofs/pairs
 
 import json { Json }
 import time { YearMonth }
@@ -9,20 +9,22 @@ import ./contract { Contract }
 import ./moves
 import ./pairing
 import ./promises {
-  adds_up, answers_for, booked_contacts, cents, cents_for, changes_each_once, changes_of,
-  contacts_on, contract_for, cost_to_cancel, explains_schedule, found_no_room, gives_way_for_cause,
-  has_all_its_time, has_begun, has_free_booking, has_id, has_no_fee, is_billed_by, is_busy,
-  is_covered, is_crowded_out, is_fair, is_free_pair, is_kept, is_near_booking, is_shut_out,
-  is_taken_away, is_true_of, is_within_tolerance, is_written_off, keeps_covered_bookings,
-  leaves_none_out, length, lines_of, misses_no_free_shift, must_give_way, names_passes_in_order,
-  new_contact, obstructs, old_contacts, old_shortfall, seconds_for, seconds_given_up, seconds_in,
-  seconds_lost, seconds_taken, tier_percent, times_changed, times_placed, total_cost,
-  would_overtake,
+  adds_up, answers_for, is_same_or_shortened, is_made_good, belongs_to, taken_from, booked_contacts,
+  cents, cents_for, changes_each_once, changes_of, contacts_on, contract_for, cost_to_cancel,
+  explains_schedule, found_no_room, gives_way_for_cause, has_all_its_time, has_begun,
+  has_free_booking, has_id, has_no_fee, has_no_stretch, is_lost_for_room, is_lost_or_shortened,
+  blamed_by, contains, full_time, is_near, new_length, is_billed_by, is_busy, is_covered,
+  is_crowded_out, is_fair, is_free_pair, is_kept, is_near_booking, is_shut_out, is_taken_away,
+  is_true_of, is_within_tolerance, is_written_off, keeps_covered_bookings, leaves_none_out, length,
+  lines_of, misses_no_free_shift, must_give_way, names_passes_in_order, new_contact, obstructs,
+  old_contacts, old_shortfall, seconds_for, seconds_given_up, seconds_in, seconds_lost,
+  seconds_taken, tier_percent, times_changed, times_placed, total_cost, would_overtake,
 }
 import ./request { Pass, Request, Revision }
+import ./span { Span, months_are_in_order }
 import ./statement { Statement }
 import ./station { Station }
-import ./timeline { Contact, Id, Timeline }
+import ./timeline { Antenna, Contact, Id, Timeline }
 
 pub data Reconciliation is Json {
   lines: List<Line>,  // each booking in order of time, then each reservation that gave way
@@ -77,7 +79,15 @@ pub fn reconcile(request: Request) -> Reconciliation uses nothing {
     }
   }
 
-  // If its pass still covers it, a booking is only lost to another pass that has moved.
+  // A contact is only lost for lack of room if no stretch that it could be shortened to is free.
+  claim if succeeds {
+    every line in result.lines {
+      if is_lost_for_room(line.change) { has_no_stretch(request, result.schedule, line.change) }
+    }
+  }
+
+  // If its pass still covers it, a booking is only lost or shortened for another pass that has
+  // moved.
   claim if succeeds {
     keeps_covered_bookings(request.antennas, changes_of(result.lines))
   }
@@ -116,13 +126,14 @@ pub fn reconcile(request: Request) -> Reconciliation uses nothing {
   // It also comes off that month's minimum, second for second.
   claim if succeeds {
     every row in result.statements {
-      row.shortfall_seconds <= max(
-        0,
-        row.minimum_seconds
-          - row.scheduled_seconds
-          - row.paid_seconds
-          - seconds_taken(result.lines, row.customer, row.month),
-      )
+      contract_for(request, row.customer) is some(terms)
+        and row.shortfall_seconds <= max(
+          0,
+          row.minimum_seconds
+            - row.scheduled_seconds
+            - row.paid_seconds
+            - seconds_taken(result.lines, terms, row.month),
+        )
     }
   }
 
@@ -189,6 +200,12 @@ fn rebook(request: Request) -> (List<Change>, Station) {
     every change in result.0 { gives_way_for_cause(request, result.1, change) }
   }
 
+  claim if succeeds {
+    every change in result.0 {
+      if is_lost_for_room(change) { has_no_stretch(request, result.1, change) }
+    }
+  }
+
   claim if succeeds { keeps_covered_bookings(request.antennas, result.0) }
   claim if succeeds { explains_schedule(request, result.0, result.1) }
   claim if succeeds { changes_each_once(request, result.0) }
@@ -203,7 +220,6 @@ fn rebook(request: Request) -> (List<Change>, Station) {
   spec before = schedule
   displaced = moves.move_bookings(request, edit schedule, edit changes)
   moves.keep_covered(request, edit schedule, edit changes)
-  moves.shorten(request, edit schedule, edit changes)
   prove changes.map(change => change.booked) == paired.map(change => change.booked)
   prove every contact: Contact {
     times_changed(changes, contact) == times_changed(paired, contact)
@@ -220,6 +236,9 @@ fn rebook(request: Request) -> (List<Change>, Station) {
   } by {
     only_a_move_is_in_the_way(request, before, schedule, changes, index)
   }
+
+  spec moved = changes
+  moves.shorten(request, edit schedule, edit changes)
 
   // Only the reviser's contacts were placed, and only others' were displaced. So each of those was
   // a reservation, and not a booking that had just moved.
@@ -239,6 +258,16 @@ fn rebook(request: Request) -> (List<Change>, Station) {
 
   var gave_way = moves.reassign(request, edit schedule, displaced)
   moves.shorten(request, edit schedule, edit gave_way)
+  spec all = changes + gave_way
+  proof pairs_still_hold(request, paired, all)
+  proof shortening_crowds_nobody_out(request.antennas, moved, all)
+  prove every contact: Contact {
+    times_changed(all, contact)
+        == times_changed(paired, contact) + times_changed(displaced, contact)
+      and times_placed(all, contact)
+        == times_placed(changes, contact) + times_placed(gave_way, contact)
+  }
+
   (changes + gave_way, schedule)
 }
 

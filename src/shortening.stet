@@ -1,6 +1,8 @@
 // Which part of its time a contact gets, if there's no room for all of it.
 import ./change { Change, Slot }
+import ./promises { contains, is_busy, may_shorten_to }
 import ./request { Request }
+import ./span { Span, months_are_in_order }
 import ./station { Station }
 import ./timeline { Id }
 
@@ -12,6 +14,22 @@ pub fn choose_stretch(
   change: Change,
   antennas: [Id],
 ) -> Slot? {
+  proved require schedule.has_antennas(request.antennas)
+
+  claim if succeeds and result is some(slot) {
+    antennas.has(slot.antenna) and may_shorten_to(request, change, slot.time)
+  }
+
+  claim if succeeds and result is none {
+    every antenna in antennas {
+      every part: Span {
+        if may_shorten_to(request, change, part) {
+          is_busy(request.antennas, schedule, antenna, part)
+        }
+      }
+    }
+  }
+
   shortest = try request.contract_of(change.booked.customer).shortest_contact_seconds
   wanted = change.wanted_time()
 
@@ -19,8 +37,37 @@ pub fn choose_stretch(
   last_month = max(change.booked.time.start.month(), wanted.start.month())
 
   var best: Slot? = none
-  for antenna in antennas {
-    for time in schedule.free_stretches(antenna, wanted) {
+  for at, antenna in antennas {
+    invariant if best is none {
+      every tried in antennas[..at] {
+        every part: Span {
+          if may_shorten_to(request, change, part) {
+            is_busy(request.antennas, schedule, tried, part)
+          }
+        }
+      }
+    }
+
+    stretches = schedule.free_stretches(antenna, wanted)
+
+    // If a part of a stretch would do, so would all of it.
+    prove every stretch in stretches {
+      every part: Span {
+        if contains(stretch, part) and may_shorten_to(request, change, part) {
+          may_shorten_to(request, change, stretch)
+        }
+      }
+    } by {
+      months_are_in_order(stretch.start, part.start)
+    }
+
+    spec before = best
+    for index, time in stretches {
+      invariant if best is none {
+        before is none
+          and every tried in stretches[..index] { not may_shorten_to(request, change, tried) }
+      }
+
       if time.seconds() < shortest or time.start.month() > last_month { continue }
       if best is some(longest) and time.seconds() <= longest.time.seconds() { continue }
       best = Slot { antenna, time }

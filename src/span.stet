@@ -33,6 +33,12 @@ fn has_fraction(text: Str) -> Bool {
 
 pub fn Instant.month(self) -> time.YearMonth { time.date(@moment()).year_month() }
 
+pub proof fn months_are_in_order(earlier: Instant, later: Instant) {
+  require earlier <= later
+
+  claim earlier.month() <= later.month()
+}
+
 // This is negative if `to` comes first.
 pub fn seconds_between(from: Instant, to: Instant) -> Int { Int(to) - Int(from) }
 

@@ -8,7 +8,7 @@ import ./billing { Line }
 import ./contract { AmountTooLarge, Contract, Money }
 import ./promises {
   adds_up, contacts_on, contract_for, has_statement, is_due, leaves_none_out, lines_of, seconds_in,
-  taken_from, totals, waives_what_was_taken,
+  taken_from, totals, waives_all_that_was_taken,
 }
 import ./request { EarlierTime, Request }
 import ./station { Station }
@@ -29,7 +29,7 @@ pub data Statement is Json {
 // Returns a statement for every customer, for each month that the revision touches or that has
 // earlier time.
 pub fn statements(request: Request, schedule: Station, lines: [Line]) -> List<Statement> {
-  proved require every line in lines { waives_what_was_taken(line) }
+  proved require every terms in request.contracts { waives_all_that_was_taken(terms, lines) }
   proved require request.contracts.all_distinct(terms => terms.customer)
 
   claim if succeeds {
@@ -54,7 +54,7 @@ fn statements_for(
   terms: Contract,
   months: [YearMonth],
 ) -> List<Statement> {
-  proved require every line in lines { waives_what_was_taken(line) }
+  proved require waives_all_that_was_taken(terms, lines)
   proved require contract_for(request, terms.customer) == terms
 
   claim if succeeds {
@@ -84,7 +84,7 @@ fn Statement.new(
   lines: [Line],
   earlier: [EarlierTime],
 ) -> Statement {
-  proved require every line in lines { waives_what_was_taken(line) }
+  proved require waives_all_that_was_taken(terms, lines)
   proved require every contact in own_contacts { contact.customer == terms.customer }
 
   claim if succeeds {
@@ -112,7 +112,11 @@ fn Statement.new(
     own_earlier.sum(row => row.waived_seconds) + own_lines.sum(line => line.charges.waived_seconds)
 
   // What these lines waive is just what was taken from them.
-  proof sum_same(own_lines, line => line.charges.waived_seconds, line => taken_from(line.change))
+  proof sum_same(
+    own_lines,
+    line => line.charges.waived_seconds,
+    line => taken_from(terms, line.change),
+  )
 
   prove own_lines == lines_of(lines, customer, month)
   prove scheduled_seconds == seconds_in(own_contacts, customer, month)

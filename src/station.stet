@@ -1,7 +1,7 @@
 // The schedule of all the antennas.
 import json { Json }
 import ./problem { Problem }
-import ./promises { is_busy, obstructs }
+import ./promises { contains, is_busy, obstructs }
 import ./span { Span }
 import ./timeline { Antenna, Contact, Id, Timeline }
 
@@ -83,6 +83,19 @@ internal fn Station.in_the_way(self, antenna: Id, time: Span) -> [Contact] {
 }
 
 internal fn Station.free_stretches(self, antenna: Id, time: Span) -> List<Span> {
+  claim if succeeds {
+    every stretch in result { contains(time, stretch) }
+  }
+
+  claim if succeeds {
+    every part: Span {
+      if contains(time, part) {
+        (any stretch in result { contains(stretch, part) })
+          or is_busy(@antennas(), self, antenna, part)
+      }
+    }
+  }
+
   @timelines[@index_of(antenna)].free_stretches(time)
 }
 

@@ -1,6 +1,6 @@
 // One antenna's contacts. Only this module can change them, and it's proved to keep them apart.
 import json { Json }
-import ./promises { are_too_close }
+import ./promises { are_too_close, contains }
 import ./span { Instant, Seconds, Span }
 
 pub type Id = Text where not it.is_empty(), "can't be empty"
@@ -62,9 +62,28 @@ internal fn Timeline.in_the_way(self, time: Span) -> [Contact] {
 
 // Returns each part of `time` that a contact could have, as long as it can be, in order of time.
 internal fn Timeline.free_stretches(self, time: Span) -> List<Span> {
+  claim every stretch in result { contains(time, stretch) }
+
+  // Any part that nothing is in the way of lies within one of them.
+  claim every part: Span {
+    if contains(time, part) {
+      (any stretch in result { contains(stretch, part) })
+        or any other in @contacts { are_too_close(other.time, part, @antenna.turnaround_seconds) }
+    }
+  }
+
   // These are Ints, since a turnaround may reach past the first or the last Instant.
   var stretches = List<Span>(), free_from = Int(time.start)
   for other in @in_the_way(time) {
+    invariant free_from >= Int(time.start)
+    invariant every part: Span {
+      if contains(time, part) and Int(part.start) < free_from {
+        (any stretch in stretches { contains(stretch, part) }) or any contact in @contacts {
+          are_too_close(contact.time, part, @antenna.turnaround_seconds)
+        }
+      }
+    }
+
     free_until = Int(other.time.start) - @antenna.turnaround_seconds
     if free_from < free_until {
       stretches.push(Span { start: Instant(free_from), end: Instant(free_until) })

@@ -11,7 +11,7 @@ proof fn only_a_move_is_in_the_way(
 ) {
   require before.has_antennas(request.antennas)
   require every contact: Contact { before.count_of(contact) <= 1 }
-  require every change in changes { change.outcome is not :reassigned(_) }
+  require every change in changes { change.outcome is not :reassigned(_) | :shortened(_) }
   require every contact: Contact { times_changed(changes, contact) <= before.count_of(contact) }
   require every contact: Contact {
     after.count_of(contact)
@@ -44,5 +44,27 @@ proof fn only_a_move_is_in_the_way(
         new_contact(change) == other and change.outcome is :free_shift(_) | :paid_move(_)
       }
     }
+  }
+}
+
+// Only a booking that had no time left is shortened, and the moves stay as they were.
+proof fn shortening_crowds_nobody_out(antennas: [Antenna], before: [Change], after: [Change]) {
+  require keeps_covered_bookings(antennas, before), before.size <= after.size
+  require every index, change in after {
+    if index < before.size {
+      is_same_or_shortened(before[index], change)
+    } else {
+      change.pass is none
+    }
+  }
+
+  claim keeps_covered_bookings(antennas, after)
+
+  prove every index, change in before {
+    if change.outcome is :free_shift(_) | :paid_move(_) { after[index] == change }
+  }
+
+  prove every booked: Contact {
+    if is_crowded_out(antennas, before, booked) { is_crowded_out(antennas, after, booked) }
   }
 }

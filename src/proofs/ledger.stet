@@ -38,19 +38,17 @@ proof fn each_change_is_true(request: Request, changes: [Change], schedule: Stat
   }
 }
 
-proof fn kept_or_displaced(
-  request: Request,
-  changes: [Change],
-  schedule: Station,
-  contact: Contact,
-) {
+proof fn kept_or_taken(request: Request, changes: [Change], schedule: Station, contact: Contact) {
   require old_contacts(request).all_distinct(each => each.id)
   require explains_schedule(request, changes, schedule), changes_each_once(request, changes)
   require every change in changes { is_fair(request, change) }
   require request.reservations.has(contact)
 
-  claim is_kept(schedule, contact)
-    or any change in changes { change.booked == contact and change.outcome is :displaced(_) }
+  claim is_kept(schedule, contact) or any change in changes {
+    change.booked == contact
+      and change.outcome is :displaced(_) | :shortened(_)
+      and blamed_by(change) is not none
+  }
 
   listed_once(old_contacts(request), contact)
   if changes.find_where(change => change.booked == contact) is some(index) {
@@ -108,13 +106,35 @@ proof fn seconds_are_conserved(
 }
 
 // Each second that leaves the schedule is waived, paid for or given up.
-proof fn lost_seconds_are_explained(lines: [Line], customer: Id, month: YearMonth) {
-  require every line in lines {
-    line.change.outcome is :canceled(_) | :paid_move(_) or line.charges.paid_seconds == 0
+spec fn is_explained(line: Line, terms: Contract, month: YearMonth) -> Bool {
+  seconds_lost(line.change, terms.customer, month)
+    == seconds_given_up(line, terms.customer, month)
+      + if belongs_to(line.change.booked, terms.customer, month) {
+        taken_from(terms, line.change) + line.charges.paid_seconds
+      } else {
+        0
+      }
+}
+
+proof fn line_is_explained(request: Request, line: Line, terms: Contract, month: YearMonth) {
+  require is_fair(request, line.change)
+  require if line.change.booked.customer == terms.customer {
+    is_billed_by(terms, request.revision.received_at, line)
   }
 
-  claim changes_of(lines).sum(change => seconds_lost(change, customer, month))
-    == seconds_taken(lines, customer, month)
-      + lines_of(lines, customer, month).sum(line => line.charges.paid_seconds)
-      + lines.sum(line => seconds_given_up(line, customer, month))
+  claim is_explained(line, terms, month)
+
+  // A shortened reservation stays in its month.
+  if line.change.outcome is :shortened(part) {
+    months_are_in_order(full_time(line.change).start, part.time.start)
+  }
+}
+
+proof fn lost_seconds_are_explained(lines: [Line], terms: Contract, month: YearMonth) {
+  require every line in lines { is_explained(line, terms, month) }
+
+  claim changes_of(lines).sum(change => seconds_lost(change, terms.customer, month))
+    == seconds_taken(lines, terms, month)
+      + lines_of(lines, terms.customer, month).sum(line => line.charges.paid_seconds)
+      + lines.sum(line => seconds_given_up(line, terms.customer, month))
 }
