@@ -4,9 +4,9 @@ part proofs/moves
 import ./change { Cancellation, Change, Displacement, Reassignment, Shortening, Slot }
 import ./priority
 import ./promises {
-  found_no_room, gave_way_to, had_to_go, has_no_stretch, has_nowhere_to_go, is_lost_for_room,
-  is_same_or_shortened, is_busy, is_covered, is_fair, is_shut_out, keeps_holders, may_use, moved_to,
-  new_contact, times_changed, times_placed,
+  cannot_be_whole, found_no_room, gave_way_to, had_to_go, has_no_stretch, has_nowhere_to_go,
+  is_lost_for_room, is_same_or_shortened, is_busy, is_covered, is_fair, is_shut_out, keeps_holders,
+  may_use, moved_to, new_contact, times_changed, times_placed,
 }
 import ./request { Request }
 import ./shortening
@@ -326,6 +326,14 @@ pub fn shorten(request: Request, edit schedule: Station, edit changes: List<Chan
     }
   }
 
+  claim if succeeds {
+    every index, change in changes {
+      if cannot_be_whole(request, old schedule, (old changes)[index]) {
+        cannot_be_whole(request, schedule, change)
+      }
+    }
+  }
+
   for at, edit change in changes {
     invariant every index in 0..at {
       if changes[index].outcome is :refused | :displaced(_) {
@@ -368,7 +376,17 @@ fn take_stretch(request: Request, edit schedule: Station, edit change: Change) {
     }
   }
 
-  // The schedule only fills up, so one that found no stretch still has none.
+  claim if succeeds and cannot_be_whole(request, old schedule, old change) {
+    cannot_be_whole(request, schedule, change)
+  }
+
+  // The schedule only fills up, so one that found no room still has none.
+  claim if succeeds {
+    every other: Change {
+      if cannot_be_whole(request, old schedule, other) { cannot_be_whole(request, schedule, other) }
+    }
+  }
+
   claim if succeeds {
     every other: Change {
       if has_no_stretch(request, old schedule, other) { has_no_stretch(request, schedule, other) }

@@ -396,6 +396,20 @@ pub spec fn has_nowhere_to_go(request: Request, schedule: Station, contact: Cont
   }
 }
 
+// Another contact is in the way of the full time, on every antenna that this one may use. For a
+// booking, it's one that can't be displaced.
+pub spec fn cannot_be_whole(request: Request, schedule: Station, change: Change) -> Bool {
+  every antenna: Id {
+    if may_use(request, change.booked, antenna) {
+      any contact: Contact {
+        schedule.count_of(contact) > Int(new_contact(change) == contact)
+          and obstructs(request.antennas, contact, antenna, full_time(change))
+          and (change.pass is none or not must_give_way(request, contact))
+      }
+    }
+  }
+}
+
 // Each time that the contact could be shortened to is taken, on every antenna that it may use.
 pub spec fn has_no_stretch(request: Request, schedule: Station, change: Change) -> Bool {
   every antenna: Id {

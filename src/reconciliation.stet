@@ -9,16 +9,17 @@ import ./contract { Contract }
 import ./moves
 import ./pairing
 import ./promises {
-  adds_up, answers_for, is_same_or_shortened, is_made_good, belongs_to, taken_from, booked_contacts,
-  cents, cents_for, changes_each_once, changes_of, contacts_on, contract_for, cost_to_cancel,
-  explains_schedule, found_no_room, gives_way_for_cause, has_all_its_time, has_begun,
-  has_free_booking, has_id, has_no_fee, has_no_stretch, is_lost_for_room, is_lost_or_shortened,
-  blamed_by, contains, full_time, is_near, new_length, is_billed_by, is_busy, is_covered,
-  is_crowded_out, is_fair, is_free_pair, is_kept, is_near_booking, is_shut_out, is_taken_away,
-  is_true_of, is_within_tolerance, is_written_off, keeps_covered_bookings, leaves_none_out, length,
-  lines_of, misses_no_free_shift, must_give_way, names_passes_in_order, new_contact, obstructs,
-  old_contacts, old_shortfall, seconds_for, seconds_given_up, seconds_in, seconds_lost,
-  seconds_taken, tier_percent, times_changed, times_placed, total_cost, would_overtake,
+  adds_up, answers_for, cannot_be_whole, is_same_or_shortened, is_made_good, belongs_to, taken_from,
+  booked_contacts, cents, cents_for, changes_each_once, changes_of, contacts_on, contract_for,
+  cost_to_cancel, explains_schedule, found_no_room, gives_way_for_cause, has_all_its_time,
+  has_begun, has_free_booking, has_id, has_no_fee, has_no_stretch, is_lost_for_room,
+  is_lost_or_shortened, blamed_by, contains, full_time, is_near, new_length, is_billed_by, is_busy,
+  is_covered, is_crowded_out, is_fair, is_free_pair, is_kept, is_near_booking, is_shut_out,
+  is_taken_away, is_true_of, is_within_tolerance, is_written_off, keeps_covered_bookings,
+  leaves_none_out, length, lines_of, misses_no_free_shift, must_give_way, names_passes_in_order,
+  new_contact, obstructs, old_contacts, old_shortfall, seconds_for, seconds_given_up, seconds_in,
+  seconds_lost, seconds_taken, tier_percent, times_changed, times_placed, total_cost,
+  would_overtake,
 }
 import ./request { Pass, Request, Revision }
 import ./span { Span, months_are_in_order }
@@ -76,6 +77,15 @@ pub fn reconcile(request: Request) -> Reconciliation uses nothing {
   claim if succeeds {
     every line in result.lines {
       if found_no_room(line.change) { is_shut_out(request, result.schedule, line.change) }
+    }
+  }
+
+  // A contact is only shortened if there's no room for all of it.
+  claim if succeeds {
+    every line in result.lines {
+      if line.change.outcome is :shortened(_) {
+        cannot_be_whole(request, result.schedule, line.change)
+      }
     }
   }
 
@@ -206,6 +216,12 @@ fn rebook(request: Request) -> (List<Change>, Station) {
     }
   }
 
+  claim if succeeds {
+    every change in result.0 {
+      if change.outcome is :shortened(_) { cannot_be_whole(request, result.1, change) }
+    }
+  }
+
   claim if succeeds { keeps_covered_bookings(request.antennas, result.0) }
   claim if succeeds { explains_schedule(request, result.0, result.1) }
   claim if succeeds { changes_each_once(request, result.0) }
@@ -238,7 +254,15 @@ fn rebook(request: Request) -> (List<Change>, Station) {
   }
 
   spec moved = changes
+  prove every change in changes {
+    if is_lost_for_room(change) { cannot_be_whole(request, schedule, change) }
+  }
+
   moves.shorten(request, edit schedule, edit changes)
+
+  prove every change in changes {
+    if change.outcome is :shortened(_) { cannot_be_whole(request, schedule, change) }
+  }
 
   // Only the reviser's contacts were placed, and only others' were displaced. So each of those was
   // a reservation, and not a booking that had just moved.
@@ -257,6 +281,10 @@ fn rebook(request: Request) -> (List<Change>, Station) {
   }
 
   var gave_way = moves.reassign(request, edit schedule, displaced)
+  prove every change in gave_way {
+    if is_lost_for_room(change) { cannot_be_whole(request, schedule, change) }
+  }
+
   moves.shorten(request, edit schedule, edit gave_way)
   spec all = changes + gave_way
   proof pairs_still_hold(request, paired, all)
