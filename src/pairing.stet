@@ -59,7 +59,6 @@ pub fn pair(
   }
 
   spec sky = Sky { booked, revised, tolerance, now }
-  proof all_in_order(booked.map(contact => contact.time))
   proof all_in_order(revised)
 
   // A narrow window mustn't turn a free shift into a cancellation.

@@ -266,6 +266,11 @@ fn rebook(request: Request) -> (List<Change>, Station) {
 
   // Only the reviser's contacts were placed, and only others' were displaced. So each of those was
   // a reservation, and not a booking that had just moved.
+  prove every change in changes {
+    change.booked.customer == request.revision.customer
+      and if new_contact(change) is some(contact) { contact.customer == request.revision.customer }
+  }
+
   prove every contact: Contact {
     if contact.customer == request.revision.customer {
       times_changed(displaced, contact) == 0

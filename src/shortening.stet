@@ -58,6 +58,7 @@ pub fn choose_stretch(
         }
       }
     } by {
+      // The stretch starts no later, and so in no later month.
       months_are_in_order(stretch.start, part.start)
     }
 

@@ -59,12 +59,4 @@ proof fn shortening_crowds_nobody_out(antennas: [Antenna], before: [Change], aft
   }
 
   claim keeps_covered_bookings(antennas, after)
-
-  prove every index, change in before {
-    if change.outcome is :free_shift(_) | :paid_move(_) { after[index] == change }
-  }
-
-  prove every booked: Contact {
-    if is_crowded_out(antennas, before, booked) { is_crowded_out(antennas, after, booked) }
-  }
 }

@@ -14,20 +14,4 @@ proof fn pairs_still_hold(request: Request, paired: [Change], all: [Change]) {
   }
 
   claim names_passes_in_order(request, all) and misses_no_free_shift(request, all)
-
-  prove every index, change in paired {
-    all[index].booked == change.booked and all[index].pass == change.pass
-  }
-
-  prove every pass: Pass {
-    if has_free_booking(request, paired, pass) { has_free_booking(request, all, pass) }
-  }
-
-  prove every booked: Contact {
-    every pass: Pass {
-      if would_overtake(request, paired, booked, pass) {
-        would_overtake(request, all, booked, pass)
-      }
-    }
-  }
 }
