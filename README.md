@@ -1,8 +1,9 @@
 # Satellite Passes Rebooked
 
 A library that reconciles booked antenna time with a satellite's revised pass times, and a small
-command that drives it. It pairs old passes with new, moves those that fit and applies priority
-rights. It returns the new schedule, fees, credits and progress toward monthly minimums.
+command that drives it. It pairs old passes with new, moves those that fit, applies priority
+rights, and shortens those that almost fit. It returns the new schedule, fees, credits and progress
+toward monthly minimums.
 
 ## The command
 
@@ -46,7 +47,7 @@ RFC 3339, in whole seconds.
 | Part | What it holds |
 |-|-|
 | `antennas` | Each antenna's turnaround |
-| `contracts` | Each customer's priority, rate, tolerance, fees, credit, minimum and allowed antennas |
+| `contracts` | Each customer's priority, rate, tolerance, fees, credit, minimum, allowed antennas and shortest contact |
 | `revision` | One satellite's `bookings`, its revised `passes`, and when they were received |
 | `reservations` | Every other contact, **including that satellite's bookings that the revision doesn't cover** |
 | `earlier` | Optional: time that counts toward a minimum, but is in neither list of contacts |
@@ -64,14 +65,26 @@ The result has a line for each booking, and for each reservation that gave way:
 | `refused` | No room for a shift within tolerance | Nothing | Waived |
 | `reassigned` | A reservation gave way, and kept its time on another antenna | Airtime | Its time |
 | `displaced` | A reservation gave way, and lost its time | Nothing, and it earns a credit | Waived |
+| `shortened` | A booking within tolerance only has room for a part of its pass | The new airtime | The new time, and the rest of the booking's or the pass's length, whichever is less, is waived |
+| `shortened` | The same, beyond tolerance | As a `paid_move` to the new time | As a `paid_move` |
+| `shortened`, with `by` | A reservation gave way, and kept a part of its time | The new airtime, and it earns a credit on the rest | The new time, and the rest is waived |
 
 A pass *covers* the booking that it's paired with if it starts no later and ends no earlier. Such a
-booking is only `canceled` or `refused` if another of the revised passes has moved to within a
-turnaround of it, on its antenna.
+booking is only `canceled`, `refused` or `shortened` if another of the revised passes has moved to
+within a turnaround of it, on its antenna.
 
 *Cut time* is how much shorter a paid move is than its booking. A shift within tolerance has no fee,
 however much it cuts. A shift is measured against the booking as it stands, so small revisions can
 add up past the tolerance for free.
+
+A contact that would be lost for lack of room is *shortened* if its contract gives
+`shortest_contact_seconds`, and a stretch that long is free. It takes the longest, but never one that
+starts in a later UTC month than its booked time and its pass both do. The table says
+`shortened to 570 s from 2027-01-08T10:00:30Z on north`, and adds `by B1` for a reservation.
+
+A shortened contact has a `whole_time` on the new schedule: its pass, or the time that was first
+reserved. **Pass that back with the booking or the reservation,** or the station's cut will look like
+the customer's shift. A pass is within tolerance if it's near either `time` or `whole_time`.
 
 A statement's `paid_seconds` and `waived_seconds` are running totals, so pass them as `earlier` with
 the next revision. Every month in `earlier` gets statements again, until you drop it.
@@ -91,34 +104,42 @@ src/guarantees.stet.
 - No booking vanishes. The new schedule is the old one with just the changes that the lines tell of.
   Each of the revision's bookings has one line, and no contact has two.
 - A line tells where its contact is now. If it says that the contact is gone, it's gone.
-- A booking only moves to the time of one of the revised passes, and no pass goes to two bookings.
-  One whose paired pass didn't move, or that has begun, stays as it is.
+- A booking only moves to one of the revised passes, or a part of one, and no pass goes to two
+  bookings. One whose paired pass didn't move, or that has begun, stays as it is.
 - A contact stays on its booked antenna, or goes to one that its own contract lists.
 - A paired pass that fits is moved, unless it or its booking has begun. If a line says that there
   was no room, then on the new schedule each allowed antenna is held by a contact that can't be
   displaced. That may be one of the customer's own.
 - A booking that its paired pass covers stays on the schedule for all of its booked time, unless
   another revised pass has moved to within a turnaround of that time, on its antenna.
+- A shortened contact lies within its pass or its reserved time, and is never under its contract's
+  shortest. Nobody gave way to it, and on each allowed antenna another contact is in the way of the
+  whole pass or reserved time.
+- If a contact is lost for lack of room, then on the new schedule no stretch is free that it could
+  have been shortened to.
+- A shortened contact has the `whole_time` that's described above. A whole move drops it, and a
+  contact that keeps its time keeps it.
 - The unpaired passes are just those that no line names, in order of time.
 - A pass that's still to come is listed as unpaired, or its booking has an antenna for some of it,
   or its line says that there was no room.
 
 **Fees and credits**
-- A booking whose paired pass is within tolerance has no change fee or cancellation fee, even if it
-  finds no room. No other customer's line has either fee.
+- A booking whose paired pass is within tolerance, of its `time` or its `whole_time`, has no change
+  fee or cancellation fee, even if it finds no room. No other customer's line has either fee.
 - If a booking has a fee, each pass within its tolerance was paired with another booking, which has
-  no fee.
+  no fee. The exception is a pass that's out of order with another booking's free shift, where one
+  of the two bookings has a `whole_time` (see NOTES.md).
 - If a booking leaves the schedule though its paired pass is within tolerance, nothing is billed
   and all of its time is waived.
 - A reservation keeps its time unless the reviser outranks its customer, and it's outside its
-  protected time. If it loses the time, nothing is billed, all of it is waived, and it earns exactly
-  its contract's credit. It only changes antenna on the same conditions.
+  protected time. Whatever time it loses isn't billed, is waived, and earns exactly its contract's
+  credit. It only changes antenna on the same conditions.
 - A reservation that gave way was in the way of the booking that its line names, where that booking
-  is now. If it lost its time, no antenna that it may use is free then.
+  is now. If it lost all its time, no antenna that it may use is free then.
 - Every amount on a line is what the customer's contract gives for that outcome, to the cent.
 - No line has both a change fee and a cancellation fee.
-- A paid move, airtime and fee together, never costs less than canceling that booking would have,
-  but for one cent of rounding.
+- A paid move, whole or shortened, never costs less in airtime and fee than canceling that booking
+  would have, but for one cent of rounding.
 - A cancellation fee is never more than the booking's price, and more notice never raises its percent.
 
 **Minimums**
@@ -127,12 +148,15 @@ src/guarantees.stet.
 - Time that the station takes never adds to a shortfall. A shortfall differs from what it was before
   the revision only by the customer's own moves and cancellations, so another customer's revision
   leaves it just as it was.
+- A booking that's shortened within tolerance adds no more to any month's shortfall than moving to
+  its whole pass would have.
 
 ## What's only tested
 The proofs stop at these:
 - **That a valid request gets an answer, and the choices in it:** which of two passes gets the one
-  free place, which antenna is used or cleared, who gives way and who is reassigned. Those are
-  tested against a plain model on crowded random stations. They don't always displace the fewest.
+  free place, which antenna is used or cleared, who gives way, who is reassigned, who is shortened
+  first and that it gets the longest stretch. Those are tested against a plain model on crowded
+  random stations. They don't always displace the fewest.
 - **Which passes beyond tolerance are paired,** and that the pairing is the best one, against a
   search of all pairings.
 - **Which month a time is in.** The claims and the code share `Instant.month`.
@@ -142,9 +166,10 @@ The proofs stop at these:
 - The order of the lines and the statements, and that no statement is extra or repeated.
 - Refusing bad requests, the defaults of fields that are left out, and the command's text and JSON.
 - A year of ten full antennas (438,000 contacts, of which 5,475 are revised), which takes about
-  2 seconds and 300 MB.
+  2 seconds and 370 MB.
 
 ## What's checked at run time
 Overflow and indexes are checked on every call. So are the assumptions that pairing is given its
-times in order and apart, and that an antenna has room once it's cleared. If one failed, the call
-would panic, and return no answer. An amount of money that's too large is refused.
+times in order and apart, each within any `whole_time`, and that an antenna has room once it's cleared
+or a stretch is found there. If one failed, the call would panic, and return no answer. An amount of
+money that's too large is refused.

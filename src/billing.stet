@@ -50,9 +50,9 @@ pub fn bill(take change: Change, terms: Contract, now: Instant) -> Line {
   Line { change, charges }
 }
 
-// A reservation has no pass, and is displaced from the time that it lost. A booking beyond
-// tolerance lost its time by its own doing. Within it, the station took no more than a whole move
-// would have left.
+// A reservation, which has no pass, is credited for the time that it lost. Beyond tolerance, a
+// booking's loss is its customer's doing. Within it, the station can't have taken more than was
+// booked, or than the pass still had.
 fn shortening_charges(
   terms: Contract,
   change: Change,
