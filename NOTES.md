@@ -1,10 +1,15 @@
 # Notes
 
 ## Open questions
-1. **Should a `whole_time` let passes be paired out of order?** It doesn't. Two bookings can each
-   have a pass within tolerance, with the passes the other way round. Only one gets its free shift,
-   and the other may pay a fee. That takes a `whole_time`, and two bookings that together span no
-   more than twice the tolerance.
+1. **What should a contact that the station shortened pay, under a least billed length?** The whole
+   least length would bill the seconds that the station took, against rule 3. So those come off it
+   first. With a least of 300 s, 600 s cut to 200 s is billed for 200 s, and 180 s cut to 150 s for
+   270 s. Later revisions know of the cut only by `whole_time`, which doesn't say how much was
+   waived. So they take off all that's missing from it, even after a cut beyond tolerance.
+2. **Should paid seconds come off the least length in later revisions too?** Only a line's own do.
+   With a least of 300 s, a paid move from 600 s to 120 s that pays for 480 s is billed for 120 s. If
+   the next revision lists it as `unchanged`, it's billed for 300 s, since a booking carries no record
+   of what was paid.
 
 ## Rules that must always hold
 1. No antenna has overlapping contacts, counting turnaround seconds.
@@ -24,10 +29,15 @@
 12. If my contract allows shortening, I never lose a contact for lack of room while a stretch that I
     could use stays free.
 13. If my paired pass is within tolerance of the time that I was shortened from, I pay no fee.
+14. A least billed length changes nothing in the result but airtime.
+15. My contact's airtime is never under the price of its real length, and never over the price of
+    that or my least billed length, whichever is longer.
 
 ## Other rules
 - Pairing keeps passes in order. It finds the most free shifts, then the most pairs, then the least
   shift in all. A tie goes to the earlier pass or booking.
+- Passes are always paired in order, even where a `whole_time` would make the other order free. Only
+  one of the two bookings then gets its free shift, and the other may pay a fee.
 - A pass goes to one booking. If two bookings have just one pass within tolerance, the other is
   charged as a move or a cancellation, even if it matches that pass exactly.
 - Only a paired pass covers a booking. One with no paired pass is canceled, even if the satellite is
@@ -38,7 +48,7 @@
   the tolerance if that's wider. A shift of exactly the tolerance is free.
 - A shift is measured at whichever end of the pass moved further, against the booking as it stands.
   If the booking has a `whole_time`, the lesser of the two shifts counts, for pairing and for
-  tolerance. Everything else goes by `time`, including notice, covering and cut time.
+  tolerance. Notice, covering and cut time go by `time`.
 - A `whole_time` has to contain its contact's `time`. It holds no antenna, and may overlap anything.
   A whole move drops it, and a contact that keeps its time keeps it.
 - A revision's bookings can't overlap each other, even on different antennas, and nor can its
@@ -84,6 +94,11 @@
   with the change fee, the line pays it as a cancellation fee.
 - The share of canceled or cut time that a cancellation fee pays for counts toward the minimum, so
   that nobody pays for the same minutes as a fee and again as a shortfall.
+- A line's airtime is for its contact's real length, or for `least_billed_seconds` less the line's own
+  paid seconds and the time that the station took, if that's longer. A lost contact has no airtime.
+- For that, the station took what a contact lacks of its `whole_time`, if it keeps its time or is a
+  reservation. From a booking that's shortened within tolerance, it took what's waived, but measured
+  from any `whole_time` that the booking had. It took nothing from a whole move or a paid one.
 - Time is priced by the second. Each amount is rounded once to the nearest cent, with half going up.
   The paid share of canceled or cut time is rounded up to a second.
 - A contact belongs to the UTC month in which it starts. Fees, credits, and paid or waived time
