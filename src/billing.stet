@@ -31,20 +31,19 @@ pub fn bill(take change: Change, terms: Contract, now: Instant) -> Line {
 
   seconds = change.booked.time.seconds()
   notice = seconds_between(now, change.booked.time.start)
-  charges = match change.outcome {
-    :unchanged | :too_late | :kept | :reassigned(_) => Charges { airtime: terms.price(seconds) }
-    :free_shift(slot) => Charges { airtime: terms.price(slot.time.seconds()) }
-    :paid_move(slot) => Charges {
-      ..move_charges(terms, seconds - slot.time.seconds(), notice),
-      airtime: terms.price(slot.time.seconds()),
-    }
+  var charges = match change.outcome {
+    :unchanged | :too_late | :kept | :reassigned(_) | :free_shift(_) => Charges {}
+    :paid_move(slot) => move_charges(terms, seconds - slot.time.seconds(), notice)
     :canceled(_) => cancellation_charges(terms, seconds, notice)
     :refused => Charges { waived_seconds: seconds }
     :displaced(_) => displacement_charges(terms, seconds)
-    :shortened(part) => Charges {
-      ..shortening_charges(terms, change, part.time.seconds(), notice),
-      airtime: terms.price(part.time.seconds()),
-    }
+    :shortened(part) => shortening_charges(terms, change, part.time.seconds(), notice)
+  }
+
+  if change.slot() is some(slot) {
+    // The least length mustn't bill for seconds that a fee has paid for, or that the station took.
+    least = terms.least_billed_seconds - charges.paid_seconds - charges.waived_seconds
+    charges.airtime = terms.price(max(slot.time.seconds(), least))
   }
 
   Line { change, charges }

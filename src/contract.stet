@@ -29,6 +29,7 @@ pub data Contract is Json {
   monthly_minimum_seconds: Seconds = 0,
   antennas: List<Id> = [],  // where its contacts may be moved, in order of preference
   shortest_contact_seconds: ShortestSeconds? = none,  // without it, no contact is shortened
+  least_billed_seconds: Seconds = 0,  // a shorter contact's airtime is priced at this length
 }
 
 // An amount doesn't fit in 64 bits.

@@ -50,6 +50,7 @@ test "a term that's left out costs nothing and grants nothing" {
     monthly_minimum_seconds: 0,
     antennas: [],
     shortest_contact_seconds: none,
+    least_billed_seconds: 0,
   }
 }
 

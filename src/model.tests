@@ -82,6 +82,10 @@ pub fn random_request(seed: u64) -> Request {
   rng.shuffle(edit request.revision.bookings)
   rng.shuffle(edit request.revision.passes)
   rng.shuffle(edit request.reservations)
+  for edit terms in request.contracts {
+    if rng.below(3) != 0 { terms.least_billed_seconds = rng.below(25) }
+  }
+
   request
 }
 
@@ -312,10 +316,6 @@ fn Model.charges(self, request: Request, was: Contact) -> Charges {
   seconds = length(was.time)
   outcome = @outcomes[was.id]
   var charges = Charges {}
-  for now in @contacts.filter(contact => contact.id == was.id) {
-    charges.airtime = cost(terms, length(now.time), 100)
-  }
-
   if outcome is :refused | :displaced(_) { charges.waived_seconds = seconds }
   if outcome is :displaced(_) {
     charges.credit = cost(terms, seconds, terms.displacement_credit_percent)
@@ -349,6 +349,12 @@ fn Model.charges(self, request: Request, was: Contact) -> Charges {
   if outcome is :canceled(_) {
     charges.cancellation_fee = cost(terms, seconds, percent)
     charges.paid_seconds = (seconds * percent + 99) / 100
+  }
+
+  for now in @contacts.filter(contact => contact.id == was.id) {
+    accounted_for = length(now.time) + charges.paid_seconds + charges.waived_seconds
+    extra = max(terms.least_billed_seconds - accounted_for, 0)
+    charges.airtime = cost(terms, length(now.time) + extra, 100)
   }
 
   charges

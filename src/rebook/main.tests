@@ -60,6 +60,14 @@ test "--json has a shortened contact's outcome and its whole time" {
     == `{"start":"2027-01-08T11:35:50Z","end":"2027-01-08T11:45:50Z"}`
 }
 
+test "a least billed length only shows as airtime, in the table and in the JSON" {
+  as_json = each(false, true)
+  input = example.replace(`"priority"`, `"least_billed_seconds": 540, "priority"`)
+  before = answer(example, as_json)
+  expect before.count("24.00") == 1
+  expect answer(input, as_json) == before.replace("24.00", "27.00")
+}
+
 table Mistake      | from: Str             | to: Str                         | message: Str {
   misspelled_term  | "change_fee"          | "chnage_fee"                    | `"contracts[0]": line 8: chnage_fee isn't allowed here. Did you mean change_fee?`
   negative_rate    | "6.00"                | "-6.00"                         | `"contracts[0].rate_per_minute": can't be negative`
@@ -68,6 +76,7 @@ table Mistake      | from: Str             | to: Str                         | m
   backward_pass    | "10:10:25Z"           | "09:10:25Z"                     | `"revision.passes[0].time": must end after it starts`
   double_booked    | "10:12:00Z"           | "10:11:59Z"                     | "B1 and C1 already overlap, counting their antenna's turnaround"
   no_shortest      | `"change_fee": 15.00` | `"shortest_contact_seconds": 0` | `"contracts[0].shortest_contact_seconds": must be at least 1`
+  negative_least   | `"change_fee": 15.00` | `"least_billed_seconds": -1`    | `"contracts[0].least_billed_seconds": must be 0 to 315569519999`
   huge_rate        | "6.00"                | "90000000000000000"             | "an amount of money is too large"
 }
 

@@ -1,0 +1,143 @@
+// Contacts that are under their contracts' least billed length, on the morning of resizing.tests.
+import ./billing { Charges }
+import ./change { Cancellation, Displacement, Reassignment, Slot }
+import ./contract { CancellationTier, Money }
+import ./model { random_request }
+import ./reconciliation { Reconciliation, reconcile }
+import ./request { Request }
+import ./resizing { charges, clock, morning, outcomes, span }
+import ./span as spans { Span }
+import ./timeline { Contact }
+
+// B1 is three minutes long. polar is billed for at least five, and campus for four.
+fn brief(passes: [Span], reservations: [Contact] = []) -> Request {
+  var request = Request { ..morning(passes), reservations: copy reservations }
+  request.revision.bookings[0].time = span("10:00:00", "10:03:00")
+  request.contracts[0].least_billed_seconds = 300
+  request.contracts[2].least_billed_seconds = 240
+  request
+}
+
+fn w1(start: Str) -> Contact {
+  Contact { id: "W1", customer: "weather", antenna: "north", time: span(start, "10:15:00") }
+}
+
+fn c1(end: Str) -> Contact {
+  Contact { id: "C1", customer: "campus", antenna: "north", time: span("10:05:00", end) }
+}
+
+test "a contact is billed for its real length or the least length, whichever is longer" {
+  (least, airtime) = each<(Int, Money)>((300, 30), (181, 18.10), (180, 18), (0, 18))
+  var request = brief([span("10:00:00", "10:03:00")])
+  request.contracts[0].least_billed_seconds = least
+  result = reconcile(request)
+  expect outcomes(result) == [:unchanged]
+  expect charges(result) == [Charges { airtime }]
+  expect result.statements[0].shortfall_seconds == 3420
+}
+
+test "a free shift is billed for the least length, which is rounded once" {
+  (rate, airtime) = each<(Money, Money)>((6, 30), (6.01, 30.05))
+  time = span("10:00:30", "10:03:00")
+  var request = brief([time])
+  request.contracts[0].rate_per_minute = rate
+  result = reconcile(request)
+  expect outcomes(result) == [:free_shift(Slot { antenna: "north", time })]
+  expect charges(result) == [Charges { airtime }]
+  expect result.statements[0].shortfall_seconds == 3450
+}
+
+test "a change fee comes on top of the least length" {
+  (end, airtime) = each<(Str, Money)>(("10:05:00", 30), ("10:08:00", 36))
+  time = span("10:02:00", end)
+  result = reconcile(brief([time]))
+  expect outcomes(result) == [:paid_move(Slot { antenna: "north", time })]
+  expect charges(result) == [Charges { airtime, change_fee: 15 }]
+}
+
+test "a cancellation goes by real seconds, unless it's too late" {
+  var request = brief([])
+  expect outcomes(reconcile(request)) == [:canceled(Cancellation { reason: :no_pass })]
+  expect charges(reconcile(request)) == [Charges { cancellation_fee: 18, paid_seconds: 180 }]
+
+  request.revision.received_at = clock("10:01:00")
+  expect outcomes(reconcile(request)) == [:too_late]
+  expect charges(reconcile(request)) == [Charges { airtime: 30 }]
+}
+
+test "a line's paid seconds come off the least length" {
+  (percent, charged) = each(
+    (100, Charges { airtime: 12, cancellation_fee: 48, paid_seconds: 480 }),
+    (35, Charges { airtime: 13.20, cancellation_fee: 16.80, paid_seconds: 168 }),
+    (25, Charges { airtime: 30, change_fee: 15 }),
+  )
+  time = span("10:00:00", "10:02:00")
+  var request = brief([time])
+  request.revision.bookings[0].time = span("10:00:00", "10:10:00")
+  request.contracts[0].cancellation = [CancellationTier { notice_under_seconds: 86_400, percent }]
+  result = reconcile(request)
+  expect outcomes(result) == [:paid_move(Slot { antenna: "north", time })]
+  expect charges(result) == [charged]
+}
+
+test "the extra seconds hold no antenna" {
+  result = reconcile(brief([span("10:00:00", "10:03:30")], [w1("10:05:00")]))
+  expect outcomes(result) == [:kept]
+  expect charges(result) == [Charges { airtime: 30 }]
+}
+
+test "a reservation is billed for its own least length, unless it's displaced" {
+  slot = Slot { antenna: "north", time: span("10:00:30", "10:03:30") }
+  var request = brief([slot.time], [c1("10:07:00")])
+  lost = reconcile(request)
+  expect outcomes(lost) == [:free_shift(slot), :displaced(Displacement { by: "B1" })]
+  expect charges(lost) == [Charges { airtime: 30 }, Charges { credit: 3, waived_seconds: 120 }]
+
+  request.contracts[2].antennas = ["south"]
+  moved = reconcile(request)
+  expect outcomes(moved)
+    == [:free_shift(slot), :reassigned(Reassignment { by: "B1", antenna: "south" })]
+  expect charges(moved) == [Charges { airtime: 30 }, Charges { airtime: 12 }]
+}
+
+// Any contact may be cut to a minute.
+fn crowded(pass: Span, neighbor: Contact) -> Request {
+  var request = brief([pass], [neighbor])
+  for edit terms in request.contracts { terms.shortest_contact_seconds = 60 }
+  request
+}
+
+test "time that the station takes from a booking comes off the least length" {
+  (least, airtime) = each<(Int, Money)>((300, 27), (181, 15.10), (180, 15), (160, 15))
+  var request = crowded(span("10:00:30", "10:03:30"), w1("10:05:00"))
+  request.contracts[0].least_billed_seconds = least
+  expect charges(reconcile(request)) == [Charges { airtime, waived_seconds: 30 }]
+
+  request.contracts[0].shortest_contact_seconds = none
+  expect charges(reconcile(request)) == [Charges { waived_seconds: 180 }]
+}
+
+test "time that the station takes from a reservation comes off the least length" {
+  (end, airtime) = each<(Str, Money)>(("10:07:00", 10.50), ("10:09:00", 10.50), ("10:09:10", 11))
+  result = reconcile(crowded(span("10:00:30", "10:03:30"), c1(end)))
+  expect charges(result)[1] == Charges { airtime, credit: 0.75, waived_seconds: 30 }
+}
+
+test "beyond tolerance, a shortened booking is billed for all of the least length" {
+  result = reconcile(crowded(span("10:01:30", "10:04:30"), w1("10:05:00")))
+  expect outcomes(result) is [:shortened(_)]
+  expect charges(result) == [Charges { airtime: 30, change_fee: 15 }]
+}
+
+fn without_airtime(take result: Reconciliation) -> Reconciliation {
+  for edit line in result.lines { line.charges.airtime = 0 }
+  result
+}
+
+test "a least billed length changes nothing but airtime" (seed: u64) {
+  var request = random_request(seed)
+  billed = without_airtime(reconcile(request))
+  least = each(0, 86_400)
+  for edit terms in request.contracts { terms.least_billed_seconds = least }
+  expect without_airtime(reconcile(request)) == billed
+}
