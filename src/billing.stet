@@ -42,11 +42,28 @@ pub fn bill(take change: Change, terms: Contract, now: Instant) -> Line {
 
   if change.slot() is some(slot) {
     // The least length mustn't bill for seconds that a fee has paid for, or that the station took.
-    least = terms.least_billed_seconds - charges.paid_seconds - charges.waived_seconds
+    taken = taken_so_far(terms, change, slot.time.seconds())
+    least = terms.least_billed_seconds - charges.paid_seconds - taken
     charges.airtime = terms.price(max(slot.time.seconds(), least))
   }
 
   Line { change, charges }
+}
+
+// How much shorter the station has made a contact that's still on the schedule. Earlier revisions'
+// cuts count too, since this line's airtime replaces theirs.
+fn taken_so_far(terms: Contract, change: Change, new_seconds: Seconds) -> Seconds {
+  whole_seconds = (change.booked.whole_time else change.booked.time).seconds()
+  due_seconds = match change.outcome {
+    :free_shift(_) | :paid_move(_) => return 0
+    :shortened(_) if change.pass is some(pass) => {
+      if change.booked.shift_to(pass.time) > terms.tolerance_seconds { return 0 }
+      min(whole_seconds, pass.time.seconds())
+    }
+    else => whole_seconds
+  }
+
+  max(due_seconds - new_seconds, 0)
 }
 
 // A reservation, which has no pass, is credited for the time that it lost. Beyond tolerance, a

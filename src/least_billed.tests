@@ -1,6 +1,6 @@
 // Contacts that are under their contracts' least billed length, on the morning of resizing.tests.
 import ./billing { Charges }
-import ./change { Cancellation, Displacement, Reassignment, Slot }
+import ./change { Cancellation, Displacement, Outcome, Reassignment, Slot }
 import ./contract { CancellationTier, Money }
 import ./model { random_request }
 import ./reconciliation { Reconciliation, reconcile }
@@ -127,6 +127,53 @@ test "beyond tolerance, a shortened booking is billed for all of the least lengt
   result = reconcile(crowded(span("10:01:30", "10:04:30"), w1("10:05:00")))
   expect outcomes(result) is [:shortened(_)]
   expect charges(result) == [Charges { airtime: 30, change_fee: 15 }]
+}
+
+// An earlier revision has cut B1 to 150 s from a pass of 180 s, and billed it 27.00.
+fn after_a_cut(pass: Span) -> Request {
+  var request = crowded(pass, w1("10:05:00"))
+  request.revision.bookings[0].time = span("10:00:30", "10:03:00")
+  request.revision.bookings[0].whole_time = span("10:00:30", "10:03:30")
+  request
+}
+
+test "a later revision doesn't bill for what the station took from a booking" {
+  (end, now, outcome) = each(
+    ("10:03:30", "06:00:00", Outcome.kept),
+    ("10:03:30", "10:01:00", Outcome.too_late),
+    ("10:03:00", "06:00:00", Outcome.unchanged),
+  )
+  var request = after_a_cut(span("10:00:30", end))
+  request.revision.received_at = clock(now)
+  result = reconcile(request)
+  expect outcomes(result) == [outcome]
+  expect charges(result) == [Charges { airtime: 27 }]
+}
+
+test "a second cut comes off with the first, but time that the pass itself lost doesn't" {
+  (end, airtime) = each<(Str, Money)>(("10:03:50", 25), ("10:04:00", 25), ("10:03:40", 26))
+  result = reconcile(after_a_cut(span("10:00:50", end)))
+  expect charges(result) == [Charges { airtime, waived_seconds: 20 }]
+}
+
+test "an earlier cut no longer comes off after a whole move, or a paid one" {
+  (pass, charged) = each(
+    (span("10:00:00", "10:03:00"), Charges { airtime: 30 }),
+    (span("10:00:40", "10:02:40"), Charges { airtime: 30 }),
+    (span("09:58:00", "10:00:30"), Charges { airtime: 30, change_fee: 15 }),
+    (span("10:02:00", "10:05:00"), Charges { airtime: 30, change_fee: 15 }),
+  )
+  expect charges(reconcile(after_a_cut(pass))) == [charged]
+}
+
+test "a later revision doesn't bill for what the station took from a reservation" {
+  cut = Contact { ..c1("10:07:00"), whole_time: span("10:05:00", "10:07:20") }
+  var request = crowded(span("10:00:30", "10:03:30"), cut)
+  expect charges(reconcile(request))[1]
+    == Charges { airtime: 9.50, credit: 0.75, waived_seconds: 30 }
+
+  request.contracts[2].antennas = ["south"]
+  expect charges(reconcile(request))[1] == Charges { airtime: 11 }
 }
 
 fn without_airtime(take result: Reconciliation) -> Reconciliation {

@@ -352,8 +352,13 @@ fn Model.charges(self, request: Request, was: Contact) -> Charges {
   }
 
   for now in @contacts.filter(contact => contact.id == was.id) {
-    accounted_for = length(now.time) + charges.paid_seconds + charges.waived_seconds
-    extra = max(terms.least_billed_seconds - accounted_for, 0)
+    // The extra seconds are those that it would have had if the station had never cut it.
+    var uncut = length(now.time) + charges.waived_seconds
+    if moved_to is none and was.whole_time is some(before) and now.whole_time is some(after) {
+      uncut = max(uncut, min(length(before), length(after)))
+    }
+
+    extra = max(terms.least_billed_seconds - charges.paid_seconds - uncut, 0)
     charges.airtime = cost(terms, length(now.time) + extra, 100)
   }
 
