@@ -13,6 +13,7 @@ CUSTOMERS = 50
 TURNAROUND = 120
 TOLERANCE = 60
 SHORTEST = 450
+LEAST_BILLED = 660
 MINIMUM = 10**6  # More than anyone books in a month, so every second shows in a shortfall.
 SLOT = 720  # Ten minutes and a turnaround, so every antenna is full.
 SLOTS = 365 * 86400 // SLOT
@@ -151,6 +152,17 @@ def check_shortening(result):
     return scheduled
 
 
+# Compares the results with and without a least billed length. A second costs 0.10.
+def check_least_billed(billed, plain):
+    assert {**billed, "lines": plain["lines"]} == plain
+    assert len(billed["lines"]) == len(plain["lines"])
+    for line, plain_line in zip(billed["lines"], plain["lines"]):
+        charges = plain_line["charges"]
+        least = (LEAST_BILLED - charges["paid_seconds"] - charges["waived_seconds"]) / 10
+        airtime = max(charges["airtime"], least) if charges["airtime"] else 0
+        assert line == {**plain_line, "charges": {**charges, "airtime": airtime}}, line
+
+
 # The same passes, sent again for the new schedule.
 def repeated(request, scheduled):
     others = dict(scheduled)
@@ -178,6 +190,9 @@ with tempfile.TemporaryDirectory() as work:
     result = rebook(program, request)
     scheduled = check_shortening(result)
     check_minimums(request, result)
+
+    contracts = [{**contract, "least_billed_seconds": LEAST_BILLED} for contract in request["contracts"]]
+    check_least_billed(rebook(program, {**request, "contracts": contracts}), result)
 
     for line in rebook(program, repeated(request, scheduled))["lines"]:
         change = line["change"]
