@@ -2,7 +2,7 @@
 import json { Json }
 import ./change { Change }
 import ./contract { Contract, Money }
-import ./promises { cents, is_billed_by }
+import ./promises { cents, is_billed_by, new_length, uncut_length }
 import ./span { Instant, Seconds, seconds_between }
 
 pub data Charges {
@@ -44,6 +44,8 @@ pub fn bill(take change: Change, terms: Contract, now: Instant) -> Line {
     // The least length mustn't bill for seconds that a fee has paid for, or that the station took.
     taken = taken_so_far(terms, change, slot.time.seconds())
     least = terms.least_billed_seconds - charges.paid_seconds - taken
+    prove slot.time.seconds() == new_length(change)
+    prove taken == uncut_length(terms, change) - new_length(change)
     charges.airtime = terms.price(max(slot.time.seconds(), least))
   }
 

@@ -71,7 +71,7 @@ pub proof fn nothing_undercuts_canceling(request: Request, line: Line) {
     cut = max(length(booked) - length(contact.time), 0)
     parts_cost_no_less(
       terms,
-      length(contact.time),
+      length(contact.time) + extra_seconds(terms, line),
       cut,
       length(booked),
       tier_percent(terms.cancellation, notice),
@@ -130,6 +130,15 @@ pub proof fn a_lost_reservation_is_made_good(request: Request, contact: Contact)
 
   if reconcile(request) returns result {
     kept_or_taken(request, changes_of(result.lines), result.schedule, contact)
+
+    // So what the station has taken in all includes what this line waives.
+    prove is_within_whole_time(contact) and every line in result.lines {
+      if line.change.booked == contact
+          and line.change.outcome is :displaced(_) | :shortened(_)
+          and blamed_by(line.change) is not none {
+        contract_for(request, contact.customer) is some(terms) and is_made_good(terms, line)
+      }
+    }
   }
 }
 
@@ -226,5 +235,79 @@ pub proof fn a_cut_adds_to_no_shortfall(request: Request, line: Line, month: Yea
 
   if line.change.outcome is :shortened(part) and full_time(line.change).start <= part.time.start {
     months_are_in_order(full_time(line.change).start, part.time.start)
+  }
+}
+
+// A contact's airtime is at least the price of its real length, and at most the price of that or
+// the least billed length. One that's off the schedule has none.
+pub proof fn airtime_stays_in_bounds(request: Request, line: Line, contact: Contact) {
+  require contact.id == line.change.booked.id
+
+  claim if reconcile(request) returns result
+      and result.lines.has(line)
+      and result.schedule.count_of(contact) > 0 {
+    contract_for(request, contact.customer) is some(terms)
+      and cents(terms, contact.time, 100) <= line.charges.airtime.units
+      and line.charges.airtime.units
+        <= cents_for(terms, max(length(contact.time), terms.least_billed_seconds), 100)
+  }
+
+  claim if reconcile(request) returns result
+      and result.lines.has(line)
+      and not has_id(result.schedule, contact.id) {
+    line.charges.airtime == 0
+  }
+
+  each_line_is_true(request)
+}
+
+// A least billed length never bills for seconds that the line waives, or that its fee pays for.
+pub proof fn no_second_is_billed_again(request: Request, line: Line) {
+  spec settled = line.charges.waived_seconds + line.charges.paid_seconds
+
+  claim if reconcile(request) returns result and result.lines.has(line) {
+    contract_for(request, line.change.booked.customer) is some(terms)
+      and line.charges.airtime.units
+        <= cents_for(terms, max(new_length(line.change), terms.least_billed_seconds - settled), 100)
+  }
+
+  if reconcile(request) returns result
+      and result.lines.has(line)
+      and contract_for(request, line.change.booked.customer) is some(terms) {
+    prove changes_of(result.lines).has(line.change)
+    prove times_changed(changes_of(result.lines), line.change.booked) > 0
+    prove old_contacts(request).has(line.change.booked)
+    prove is_within_whole_time(line.change.booked)
+    prove new_length(line.change) + extra_seconds(terms, line)
+      <= max(new_length(line.change), terms.least_billed_seconds - settled)
+  }
+}
+
+// Nor does it bill for an earlier cut, for as long as the contact keeps its time.
+pub proof fn an_earlier_cut_stays_unbilled(request: Request, line: Line, whole: Span) {
+  require line.change.booked.whole_time == whole
+  require line.change.outcome is :unchanged | :too_late | :kept | :reassigned(_)
+
+  spec cut = length(whole) - length(line.change.booked.time)
+
+  claim if reconcile(request) returns result and result.lines.has(line) {
+    contract_for(request, line.change.booked.customer) is some(terms)
+      and line.charges.airtime.units
+        <= cents_for(terms, max(length(whole), terms.least_billed_seconds) - cut, 100)
+  }
+}
+
+// Whatever the least billed length, the same change has the same charges, but for its airtime.
+pub proof fn a_least_length_only_adds_airtime(a: Request, b: Request, in_a: Line, in_b: Line) {
+  require in_a.change == in_b.change, a.revision == b.revision
+
+  claim if reconcile(a) returns first
+      and reconcile(b) returns second
+      and first.lines.has(in_a)
+      and second.lines.has(in_b)
+      and contract_for(a, in_a.change.booked.customer) is some(terms)
+      and contract_for(b, in_b.change.booked.customer) is some(other)
+      and Contract { ..terms, least_billed_seconds: other.least_billed_seconds } == other {
+    Charges { ..in_a.charges, airtime: in_b.charges.airtime } == in_b.charges
   }
 }

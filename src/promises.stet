@@ -118,6 +118,10 @@ pub spec fn contains(outer: Span, inner: Span) -> Bool {
   outer.start <= inner.start and inner.end <= outer.end
 }
 
+pub spec fn is_within_whole_time(contact: Contact) -> Bool {
+  contains(contact.whole_time else contact.time, contact.time)
+}
+
 // The booking has begun, so it can't move, and it has no part of this pass that's still to come.
 pub spec fn is_out_of_reach(booked: Span, pass: Span, now: Instant) -> Bool {
   booked.start <= now < pass.start and booked.end <= pass.start
@@ -514,6 +518,26 @@ pub spec fn total_cost(line: Line) -> Int {
   line.charges.airtime.units + line.charges.change_fee.units + line.charges.cancellation_fee.units
 }
 
+// How long a contact that's still on the schedule would be if the station had never cut it. What a
+// whole move or a paid one loses is its customer's doing.
+pub spec fn uncut_length(terms: Contract, change: Change) -> Int {
+  left = new_length(change)
+  if change.outcome is :free_shift(_) or is_paid_move(terms, change) { return left }
+
+  whole = length(change.booked.whole_time else change.booked.time)
+  if change.outcome is :shortened(_) and change.pass is some(pass) {
+    return max(left, min(whole, length(pass.time)))
+  }
+
+  max(left, whole)
+}
+
+// What the least billed length adds to a contact's real length.
+pub spec fn extra_seconds(terms: Contract, line: Line) -> Int {
+  if new_contact(line.change) is none { return 0 }
+  max(terms.least_billed_seconds - line.charges.paid_seconds - uncut_length(terms, line.change), 0)
+}
+
 // Every amount on a line, under these terms, for a revision that's received at `now`.
 pub spec fn is_billed_by(terms: Contract, now: Instant, line: Line) -> Bool {
   change = line.change
@@ -534,8 +558,7 @@ pub spec fn is_billed_by(terms: Contract, now: Instant, line: Line) -> Bool {
     else => 0
   }
 
-  charges.airtime.units
-      == (if new_contact(change) is some(contact) { cents(terms, contact.time, 100) } else { 0 })
+  charges.airtime.units == cents_for(terms, new_length(change) + extra_seconds(terms, line), 100)
     and charges.change_fee.units
       == (if is_paid_move(terms, change) and not pays_for_cut { terms.change_fee.units } else { 0 })
     and charges.cancellation_fee.units == cents_for(terms, canceled_seconds, percent)
@@ -552,12 +575,15 @@ pub spec fn is_written_off(line: Line) -> Bool {
     and line.charges.waived_seconds == length(line.change.booked.time)
 }
 
-// The line bills just the time that's left, and waives and credits the rest.
+// The line bills the time that's left, and waives and credits the rest. A least billed length adds
+// just what it would have to the whole reservation, and nothing to one that's gone.
 pub spec fn is_made_good(terms: Contract, line: Line) -> Bool {
   left = new_length(line.change)
   lost = length(line.change.booked.time) - left
+  whole = length(line.change.booked.whole_time else line.change.booked.time)
+  extra = if left > 0 { max(terms.least_billed_seconds - whole, 0) } else { 0 }
   has_no_fee(line)
-    and line.charges.airtime.units == cents_for(terms, left, 100)
+    and line.charges.airtime.units == cents_for(terms, left + extra, 100)
     and line.charges.waived_seconds == lost
     and line.charges.credit.units == cents_for(terms, lost, terms.displacement_credit_percent)
 }

@@ -3,7 +3,7 @@ part guarantees, proofs/covered, proofs/fees, proofs/ledger, proofs/pairs
 
 import json { Json }
 import time { YearMonth }
-import ./billing { Line }
+import ./billing { Charges, Line }
 import ./change { Change }
 import ./contract { Contract }
 import ./moves
@@ -19,7 +19,7 @@ import ./promises {
   leaves_none_out, length, lines_of, misses_no_free_shift, must_give_way, names_passes_in_order,
   new_contact, obstructs, old_contacts, old_shortfall, seconds_for, seconds_given_up, seconds_in,
   seconds_lost, seconds_taken, tier_percent, times_changed, times_placed, total_cost,
-  would_overtake,
+  would_overtake, extra_seconds, is_within_whole_time, uncut_length,
 }
 import ./request { Pass, Request, Revision }
 import ./span { Span, months_are_in_order }
@@ -38,6 +38,11 @@ pub data Reconciliation is Json {
 pub fn reconcile(request: Request) -> Reconciliation uses nothing {
   // A Station's own claims keep its contacts apart, and these are the turnarounds that they count.
   claim if succeeds { result.schedule.has_antennas(request.antennas) }
+
+  // A request is refused if a whole time leaves out some of its contact.
+  claim if succeeds {
+    old_contacts(request).all(contact => is_within_whole_time(contact))
+  }
 
   // The new schedule differs from the old one by just what the lines say.
   claim if succeeds { old_contacts(request).all_distinct(contact => contact.id) }

@@ -3,7 +3,7 @@ import json { Json }
 import time { YearMonth }
 import ./contract { Contract }
 import ./problem { Problem }
-import ./promises { booked_contacts, contract_for, old_contacts }
+import ./promises { booked_contacts, contract_for, is_within_whole_time, old_contacts }
 import ./span { Instant, Seconds, Span }
 import ./timeline { Antenna, Contact, Id }
 
@@ -70,6 +70,9 @@ internal fn Request.validate(self) {
   claim if succeeds { old_contacts(self).all_distinct(contact => contact.id) }
   claim if succeeds { @contracts.all_distinct(terms => terms.customer) }
   claim if succeeds { @revision.passes.all_distinct(pass => pass.id) }
+  claim if succeeds {
+    old_contacts(self).all(contact => is_within_whole_time(contact))
+  }
 
   if first_repeat(@contracts.map(terms => terms.customer)) is some(id) {
     fail Problem.repeated_customer(id)
