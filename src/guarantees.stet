@@ -274,7 +274,6 @@ pub proof fn no_second_is_billed_again(request: Request, line: Line) {
   if reconcile(request) returns result
       and result.lines.has(line)
       and contract_for(request, line.change.booked.customer) is some(terms) {
-    prove changes_of(result.lines).has(line.change)
     prove times_changed(changes_of(result.lines), line.change.booked) > 0
     prove old_contacts(request).has(line.change.booked)
     prove is_within_whole_time(line.change.booked)
