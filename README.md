@@ -47,7 +47,7 @@ RFC 3339, in whole seconds.
 | Part | What it holds |
 |-|-|
 | `antennas` | Each antenna's turnaround |
-| `contracts` | Each customer's priority, rate, tolerance, fees, credit, minimum, allowed antennas and shortest contact |
+| `contracts` | Each customer's priority, rate, tolerance, fees, credit, minimum, allowed antennas, shortest contact and least billed length |
 | `revision` | One satellite's `bookings`, its revised `passes`, and when they were received |
 | `reservations` | Every other contact, **including that satellite's bookings that the revision doesn't cover** |
 | `earlier` | Optional: time that counts toward a minimum, but is in neither list of contacts |
@@ -85,6 +85,19 @@ starts in a later UTC month than its booked time and its pass both do. The table
 A shortened contact has a `whole_time` on the new schedule: its pass, or the time that was first
 reserved. **Pass that back with the booking or the reservation,** or the station's cut will look like
 the customer's shift. A pass is within tolerance if it's near either `time` or `whole_time`.
+
+A contract may give `least_billed_seconds`, which is 0 if it's left out, and can't be negative. If a
+line's contact is on the new schedule for less than that, its airtime is the price of that many
+seconds, whether it's a booking or a reservation. Its real length is always billed in full, but two
+things first come off the least length:
+- The line's own `paid_seconds`, which its fee has paid for.
+- Time that the station took from the contact, which is never billed. That's the line's
+  `waived_seconds`, and any earlier cut that its `whole_time` shows, until it's moved whole or beyond
+  tolerance.
+
+So with a least of 300 s, a contact of 180 s is billed for 300 s, or for 270 s if the station takes
+30 s of it. Only airtime changes. Fees, credits and statements go by real seconds, so the extra ones
+don't count toward a minimum, and they hold no antenna.
 
 A statement's `paid_seconds` and `waived_seconds` are running totals, so pass them as `earlier` with
 the next revision. Every month in `earlier` gets statements again, until you drop it.
@@ -137,6 +150,11 @@ src/guarantees.stet.
 - A reservation that gave way was in the way of the booking that its line names, where that booking
   is now. If it lost all its time, no antenna that it may use is free then.
 - Every amount on a line is what the customer's contract gives for that outcome, to the cent.
+- A contact's airtime is never under the price of its real length, and never over the price of that
+  or its least billed length, whichever is longer. One that leaves the schedule has none.
+- A least billed length never bills for the seconds that a line waives or that its fee pays for, nor
+  for an earlier cut to a contact that keeps its time.
+- For the same outcome, a least billed length changes nothing on a line but its airtime.
 - No line has both a change fee and a cancellation fee.
 - A paid move, whole or shortened, never costs less in airtime and fee than canceling that booking
   would have, but for one cent of rounding.
@@ -159,6 +177,8 @@ The proofs stop at these:
   random stations. They don't always displace the fewest.
 - **Which passes beyond tolerance are paired,** and that the pairing is the best one, against a
   search of all pairings.
+- **That a least billed length has no bearing on who moves where.** Tests compare whole results with
+  and without one, on random stations and on the full year.
 - **Which month a time is in.** The claims and the code share `Instant.month`.
 - **A series of revisions.** A proof is about one call. Tests play a scheduler that carries each
   result into the next revision, and check that no waived or paid time is lost, and that nothing is
