@@ -109,8 +109,14 @@ the next revision. Every month in `earlier` gets statements again, until you dro
 NOTES.md has the finer rules, and any open question.
 
 ## What's proved
-These hold for every result that `reconcile` returns. The claims are in src/reconciliation.stet and
-src/guarantees.stet.
+These hold for every result that `reconcile` returns. The main claims are in src/reconciliation.stet
+and src/guarantees.stet. They share two limits:
+- **Each is about one revision.** A later one prices a contact afresh, so under a least billed length
+  its airtime can rise or fall though it hasn't moved. It can also bill for seconds that an earlier
+  line waived, or charged a fee for. REVIEWS.md has examples.
+- **Time that the station takes** means what a reservation, or a booking within tolerance, loses for
+  lack of room. Beyond tolerance, that loss is the customer's own move or cancellation, so it can
+  cost a fee and add to a shortfall.
 
 **The schedule**
 - No antenna has overlapping contacts, counting its turnaround.
@@ -130,8 +136,8 @@ src/guarantees.stet.
   whole pass or reserved time.
 - If a contact is lost for lack of room, then on the new schedule no stretch is free that it could
   have been shortened to.
-- A shortened contact has the `whole_time` that's described above. A whole move drops it, and a
-  contact that keeps its time keeps it.
+- A shortened contact has the `whole_time` that's described above. That stays while the contact's
+  time does, and is dropped when it moves to a whole pass.
 - The unpaired passes are just those that no line names, in order of time.
 - A pass that's still to come is listed as unpaired, or its booking has an antenna for some of it,
   or its line says that there was no room.
@@ -140,20 +146,20 @@ src/guarantees.stet.
 - A booking whose paired pass is within tolerance, of its `time` or its `whole_time`, has no change
   fee or cancellation fee, even if it finds no room. No other customer's line has either fee.
 - If a booking has a fee, each pass within its tolerance was paired with another booking, which has
-  no fee. The exception is a pass that's out of order with another booking's free shift, where one
-  of the two bookings has a `whole_time` (see NOTES.md).
+  no fee. The exception is where taking that pass would swap the order of two bookings, one of
+  which has a `whole_time` (see NOTES.md).
 - If a booking leaves the schedule though its paired pass is within tolerance, nothing is billed
   and all of its time is waived.
-- A reservation keeps its time unless the reviser outranks its customer, and it's outside its
-  protected time. Whatever time it loses isn't billed, is waived, and earns exactly its contract's
-  credit. It only changes antenna on the same conditions.
+- A reservation only loses time or changes antenna if the revising customer has a higher priority,
+  and it starts more than its contract's `protection_seconds` after the revision is received.
+  Whatever time it loses isn't billed, is waived, and earns exactly its contract's credit.
 - A reservation that gave way was in the way of the booking that its line names, where that booking
   is now. If it lost all its time, no antenna that it may use is free then.
 - Every amount on a line is what the customer's contract gives for that outcome, to the cent.
-- A contact's airtime is never under the price of its real length, and never over the price of that
-  or its least billed length, whichever is longer. One that leaves the schedule has none.
-- A least billed length never bills for the seconds that a line waives or that its fee pays for, nor
-  for an earlier cut to a contact that keeps its time.
+- A line's airtime is never under the price of its contact's real length, and never over the price
+  of that or the least billed length, whichever is longer. A contact that leaves the schedule has none.
+- A line's own waived and paid seconds come off its least billed length. If the contact keeps its
+  time, so does all that it lacks of its `whole_time`, whether or not that was ever waived.
 - For the same outcome, a least billed length changes nothing on a line but its airtime.
 - No line has both a change fee and a cancellation fee.
 - A paid move, whole or shortened, never costs less in airtime and fee than canceling that booking
@@ -166,8 +172,9 @@ src/guarantees.stet.
 - Time that the station takes never adds to a shortfall. A shortfall differs from what it was before
   the revision only by the customer's own moves and cancellations, so another customer's revision
   leaves it just as it was.
-- A booking that's shortened within tolerance adds no more to any month's shortfall than moving to
-  its whole pass would have.
+- Shortening a booking within tolerance only raises a month's shortfall if moving to the whole pass
+  would have, and by no more. Where the whole pass would have lowered a shortfall, the shortened one
+  may lower it by less.
 
 ## What's only tested
 The proofs stop at these:
@@ -175,8 +182,8 @@ The proofs stop at these:
   free place, which antenna is used or cleared, who gives way, who is reassigned, who is shortened
   first and that it gets the longest stretch. Those are tested against a plain model on crowded
   random stations. They don't always displace the fewest.
-- **Which passes beyond tolerance are paired,** and that the pairing is the best one, against a
-  search of all pairings.
+- **Which passes beyond tolerance are paired,** and so whether such a booking is moved, kept or
+  canceled. Tests check that the pairing is the best one, against a search of all pairings.
 - **That a least billed length has no bearing on who moves where.** Tests compare whole results with
   and without one, on random stations and on the full year.
 - **Which month a time is in.** The claims and the code share `Instant.month`.
