@@ -23,6 +23,28 @@ fn contacts_of(result: Reconciliation) -> List<Contact> {
   result.schedule.timelines.flat_map(timeline => timeline.contacts)
 }
 
+fn as_booking(contact: Contact) -> Booking {
+  Contact { id, antenna, time, whole_time, .. } = contact
+  Booking { id, antenna, time, whole_time }
+}
+
+// The request after `last`, in which a customer sends these passes for all of its contacts.
+pub fn following(last: Request, customer: Id, passes: [Span]) -> Request {
+  result = reconcile(last)
+  contacts = contacts_of(result)
+  Request {
+    ..last,
+    revision: Revision {
+      ..last.revision,
+      customer,
+      bookings: contacts.filter(contact => contact.customer == customer).map(as_booking),
+      passes: passes.map(time => Pass { id: "{time.start}", time }),
+    },
+    reservations: contacts.filter(contact => contact.customer != customer),
+    earlier: running_totals(result),
+  }
+}
+
 test "time that was taken stays waived through a revision of another month" {
   february = 30 * 86_400
   neighbor = reservation("r", "low", "north", february + 660, february + 1260)
@@ -46,8 +68,7 @@ test "time that was waived stays waived when the whole pass is won back" {
   var request = revising([0], [30], [reservation("r", "peer", "north", 660, 1200)])
   request.contracts[0].shortest_contact_seconds = 300
   first = reconcile(request)
-  Contact { id, antenna, time, whole_time, .. } = contacts_of(first)[0]
-  request.revision.bookings = [Booking { id, antenna, time, whole_time }]
+  request.revision.bookings = [as_booking(contacts_of(first)[0])]
   second = reconcile(Request { ..request, reservations: [], earlier: running_totals(first) })
   expect [first.statements[0], second.statements[0]].map(
     row => (row.scheduled_seconds, row.waived_seconds)
@@ -86,14 +107,14 @@ fn next_request(edit rng: random.Rng, last: Request, result: Reconciliation) -> 
   var request = Request { ..last, revision, reservations: [], earlier: running_totals(result) }
   var free_from = at(origin - 100)
   for contact in contacts_of(result).sorted_by(contact => contact.time.start) {
-    Contact { id, customer, antenna, time, whole_time } = contact
+    Contact { id, customer, time, whole_time, .. } = contact
     shift = rng.below(21) - 10
     known = if whole_time is some(whole) and rng.below(3) != 0 { whole } else { time }
     moved = Span { start: Instant(Int(known.start) + shift), end: Instant(Int(known.end) + shift) }
     if may_drop(request, contact) and rng.below(2) == 0 {
       archive(edit request.earlier, contact)
     } else if customer == revision.customer and min(time.start, moved.start) >= free_from {
-      request.revision.bookings.push(Booking { id, antenna, time, whole_time })
+      request.revision.bookings.push(as_booking(contact))
       if rng.below(5) != 0 { request.revision.passes.push(Pass { id, time: moved }) }
       free_from = max(time.end, moved.end)
     } else {

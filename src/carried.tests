@@ -1,0 +1,124 @@
+// Results that are carried into the next request, on the morning of resizing.tests.
+import ./billing { Charges }
+import ./change { Outcome, Reassignment, Shortening, Slot }
+import ./contract { CancellationTier, Money }
+import ./reconciliation { reconcile }
+import ./request { Request }
+import ./resizing { charges, morning, outcomes, span }
+import ./scheduler { following }
+import ./span as spans { Span }
+import ./timeline { Contact, Id }
+
+// B1 starts at 10:00. polar's contacts may be cut to a minute, and are billed for at least five.
+fn booked_until(end: Str, pass: Span, reservations: [Contact] = []) -> Request {
+  var request = Request { ..morning([pass]), reservations: copy reservations }
+  request.revision.bookings[0].time = span("10:00:00", end)
+  request.contracts[0].shortest_contact_seconds = 60
+  request.contracts[0].least_billed_seconds = 300
+  request.contracts[1].rate_per_minute = 8
+  request
+}
+
+fn w1(start: Str, end: Str = "10:20:00") -> Contact {
+  Contact { id: "W1", customer: "weather", antenna: "north", time: span(start, end) }
+}
+
+fn on_north(start: Str, end: Str) -> Slot { Slot { antenna: "north", time: span(start, end) } }
+
+fn shortened(start: Str, end: Str, by: Id? = none) -> Outcome {
+  :shortened(Shortening { antenna: "north", time: span(start, end), by })
+}
+
+test "seconds that a fee paid for aren't billed when the same pass is sent again" {
+  (percent, airtime, cancellation_fee, paid_seconds, shortfall) =
+    each<(Int, Money, Money, Int, Int)>((100, 12, 48, 480, 3000), (35, 13.20, 16.80, 168, 3312))
+  slot = on_north("10:00:00", "10:02:00")
+  var request = booked_until("10:10:00", slot.time)
+  request.contracts[0].cancellation = [CancellationTier { notice_under_seconds: 86_400, percent }]
+  first = reconcile(request)
+  expect outcomes(first) == [:paid_move(slot)]
+  expect charges(first) == [Charges { airtime, cancellation_fee, paid_seconds }]
+
+  second = reconcile(following(request, "polar", [slot.time]))
+  expect outcomes(second) == [:unchanged]
+  expect charges(second) == [Charges { airtime }]
+  expect second.statements[0].shortfall_seconds == shortfall
+}
+
+test "seconds that a fee paid for aren't billed when the contact gives way" {
+  var request = booked_until("10:10:00", span("10:00:00", "10:02:00"), [w1("09:48:00", "09:58:00")])
+  request.contracts[0].displacement_credit_percent = 0
+  request = following(request, "weather", [span("09:48:30", "09:58:30")])
+  cut = reconcile(request)
+  expect outcomes(cut)[1] == shortened("10:00:30", "10:02:00", "W1")
+  expect charges(cut)[1] == Charges { airtime: 9, waived_seconds: 30 }
+
+  request.contracts[0].antennas = ["south"]
+  moved = reconcile(request)
+  expect outcomes(moved)[1] == :reassigned(Reassignment { by: "W1", antenna: "south" })
+  expect charges(moved)[1] == Charges { airtime: 12 }
+}
+
+test "time that the station took stays off the bill until the contact grows" {
+  request = booked_until("10:03:00", span("10:00:30", "10:03:30"), [w1("10:05:00")])
+  first = reconcile(request)
+  expect outcomes(first) == [shortened("10:00:30", "10:03:00")]
+  expect charges(first) == [Charges { airtime: 27, waived_seconds: 30 }]
+
+  (pass, outcome, charged) = each(
+    (
+      span("10:00:31", "10:03:01"),
+      shortened("10:00:31", "10:03:00"),
+      Charges { airtime: 26.90, waived_seconds: 1 },
+    ),
+    (
+      span("10:00:31", "10:03:00"),
+      Outcome.free_shift(on_north("10:00:31", "10:03:00")),
+      Charges { airtime: 27 },
+    ),
+    (
+      span("10:00:20", "10:03:00"),
+      Outcome.free_shift(on_north("10:00:20", "10:03:00")),
+      Charges { airtime: 28 },
+    ),
+    (
+      span("09:59:50", "10:03:00"),
+      Outcome.free_shift(on_north("09:59:50", "10:03:00")),
+      Charges { airtime: 30 },
+    ),
+    (
+      span("09:50:00", "09:52:30"),
+      Outcome.paid_move(on_north("09:50:00", "09:52:30")),
+      Charges { airtime: 27, change_fee: 15 },
+    ),
+  )
+  second = reconcile(following(request, "polar", [pass]))
+  expect outcomes(second) == [outcome]
+  expect charges(second) == [charged]
+  expect second.statements[0].waived_seconds == 30 + charged.waived_seconds
+}
+
+test "a contact that had nothing waived or paid for stays at its least billed length" {
+  (neighbor, pass, outcome, charged) = each(
+    (
+      w1("10:07:00"),
+      span("10:02:00", "10:07:00"),
+      shortened("10:02:00", "10:05:00"),
+      Charges { airtime: 30, change_fee: 15 },
+    ),
+    (
+      w1("10:05:10"),
+      span("10:00:10", "10:04:00"),
+      shortened("10:00:10", "10:03:10"),
+      Charges { airtime: 30 },
+    ),
+  )
+  request = booked_until("10:03:00", pass, [neighbor])
+  first = reconcile(request)
+  expect outcomes(first) == [outcome]
+  expect charges(first) == [charged]
+
+  second = reconcile(following(request, "polar", [pass]))
+  expect outcomes(second) == [:kept]
+  expect charges(second) == [Charges { airtime: 30 }]
+}
