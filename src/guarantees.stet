@@ -310,3 +310,25 @@ pub proof fn a_least_length_only_adds_airtime(a: Request, b: Request, in_a: Line
     Charges { ..in_a.charges, airtime: in_b.charges.airtime } == in_b.charges
   }
 }
+
+// Under the same contract, a contact's airtime stays the same from one line to its next if it keeps
+// its length, and only rises if it gets longer. Revisions that give it no line may come in between.
+pub proof fn airtime_only_rises_with_length(a: Request, b: Request, in_a: Line, in_b: Line) {
+  spec contact = in_b.change.booked
+
+  require contact.id == in_a.change.booked.id
+  require contract_for(a, contact.customer) == contract_for(b, contact.customer)
+
+  claim if reconcile(a) returns first
+      and reconcile(b) returns second
+      and first.lines.has(in_a)
+      and first.schedule.count_of(contact) > 0
+      and second.lines.has(in_b) {
+    (in_b.charges.airtime <= in_a.charges.airtime or new_length(in_b.change) > length(contact.time))
+      and if new_length(in_b.change) == length(contact.time) {
+        in_b.charges.airtime == in_a.charges.airtime
+      }
+  }
+
+  each_line_is_true(a)
+}

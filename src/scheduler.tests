@@ -1,6 +1,7 @@
 // Plays a scheduler that carries each result into the next revision, as README.md says to.
 import random
 import time { YearMonth }
+import ./contract { Money }
 import ./model {
   booked, check_against_model, in_the_way, is_in, length, month_of, months, origin, random_request,
 }
@@ -170,6 +171,25 @@ test "over many revisions, only a customer's own changes alter its progress" (se
       expected[(customer, month)] -= given_up(result, customer, month)
       expect progress(contacts_of(result), running_totals(result), customer, month)
         == expected[(customer, month)]
+    }
+
+    request = next_request(edit rng, request, result)
+  }
+}
+
+test "over many revisions, airtime only rises if the contact gets longer" (seed: u64) {
+  var rng = random.new(seed), request = random_request(seed), prices = Map<Id, Money>()
+  for _ in 0..6 {
+    result = reconcile(request)
+    for line in result.lines {
+      was = line.change.booked
+      airtime = line.charges.airtime
+      if prices.get(was.id) is some(price) and line.change.slot() is some(slot) {
+        if length(slot.time) == length(was.time) { expect airtime == price }
+        if length(slot.time) < length(was.time) { expect airtime <= price }
+      }
+
+      prices[was.id] = airtime
     }
 
     request = next_request(edit rng, request, result)
