@@ -1,15 +1,10 @@
 # Notes
 
 ## Open questions
-1. **What should a contact that the station shortened pay, under a least billed length?** The whole
-   least length would bill the seconds that the station took, against rule 3. So those come off it
-   first. With a least of 300 s, 600 s cut to 200 s is billed for 200 s, and 180 s cut to 150 s for
-   270 s. Later revisions know of the cut only by `whole_time`, which doesn't say how much was
-   waived. So they take off all that's missing from it, even after a cut beyond tolerance.
-2. **Should paid seconds come off the least length in later revisions too?** Only a line's own do.
-   With a least of 300 s, a paid move from 600 s to 120 s that pays for 480 s is billed for 120 s. If
-   the next revision lists it as `unchanged`, it's billed for 300 s, since a booking carries no record
-   of what was paid.
+1. **Should growth use up settled seconds if it only undoes the customer's own shrinking?** Today any
+   growth does. With a least of 300 s, a contact of 150 s with 30 s waived costs 27.00. After a free
+   shift to 120 s and another back to 150 s, it has none settled, and costs 30.00. The station's 30 s
+   weren't won back, so this sits badly with rule 3.
 
 ## Rules that must always hold
 1. No antenna has overlapping contacts, counting turnaround seconds.
@@ -32,6 +27,8 @@
 14. A least billed length changes nothing in the result but airtime.
 15. My contact's airtime is never under the price of its real length, and never over the price of
     that or my least billed length, whichever is longer.
+16. From one revision to the next, under the same contract, my contact's airtime stays the same if it
+    keeps its time, and only rises if it gets longer.
 
 ## Other rules
 - Pairing keeps passes in order. It finds the most free shifts, then the most pairs, then the least
@@ -94,11 +91,10 @@
   with the change fee, the line pays it as a cancellation fee.
 - The share of canceled or cut time that a cancellation fee pays for counts toward the minimum, so
   that nobody pays for the same minutes as a fee and again as a shortfall.
-- A line's airtime is for its contact's real length, or for `least_billed_seconds` less the line's own
-  paid seconds and the time that the station took, if that's longer. A lost contact has no airtime.
-- For that, the station took what a contact lacks of its `whole_time`, if it keeps its time or is a
-  reservation. From a booking that's shortened within tolerance, it took what's waived, but measured
-  from any `whole_time` that the booking had. It took nothing from a whole move or a paid one.
+- The new schedule leaves out a moved or cut contact's `settled_seconds` where that means the same.
+  A line's `booked` has the figure as it was sent.
+- `settled_seconds` may be more than the least billed length. A request is refused if a contact's
+  new figure wouldn't fit in 64 bits.
 - Time is priced by the second. Each amount is rounded once to the nearest cent, with half going up.
   The paid share of canceled or cut time is rounded up to a second.
 - A contact belongs to the UTC month in which it starts. Fees, credits, and paid or waived time

@@ -86,14 +86,16 @@ A shortened contact has a `whole_time` on the new schedule: its pass, or the tim
 reserved. **Pass that back with the booking or the reservation,** or the station's cut will look like
 the customer's shift. A pass is within tolerance if it's near either `time` or `whole_time`.
 
-A contract may give `least_billed_seconds`, which is 0 if it's left out, and can't be negative. If a
-line's contact is on the new schedule for less than that, its airtime is the price of that many
-seconds, whether it's a booking or a reservation. Its real length is always billed in full, but two
-things first come off the least length:
-- The line's own `paid_seconds`, which its fee has paid for.
-- Time that the station took from the contact, which is never billed. That's the line's
-  `waived_seconds`, and any earlier cut that its `whole_time` shows, until it's moved whole or beyond
-  tolerance.
+A contract may give `least_billed_seconds`, which is 0 if it's left out, and can't be negative. A
+line's airtime is the price of its contact's real length, or of that least length less the contact's
+`settled_seconds`, whichever is longer. That goes for a booking and a reservation alike.
+
+*Settled seconds* are those that a contact has lost, and that a fee paid for or the station waived. A
+line adds its own `paid_seconds` and `waived_seconds` to the figure, and takes off any seconds by which
+its contact grew, never going below 0. The contact has the new figure on the new schedule, whether or
+not its contract has a least length. **Pass that back too.** It can't be negative. If it's left out,
+it's what the contact lacks of its `whole_time`, or 0 if it has none. Only airtime depends on it, so
+time that was waived or paid for stays on the statement, even if it's won back.
 
 So with a least of 300 s, a contact of 180 s is billed for 300 s, or for 270 s if the station takes
 30 s of it. Only airtime changes. Fees, credits and statements go by real seconds, so the extra ones

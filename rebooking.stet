@@ -25,6 +25,7 @@ pub fn reconcile(request: Request) -> Reconciliation fails Problem | AmountTooLa
 pub type Instant = span.Instant
 pub type Seconds = span.Seconds
 pub type ShortestSeconds = contract.ShortestSeconds
+pub type SettledSeconds = timeline.SettledSeconds
 pub type Span = span.Span
 pub type Money = contract.Money
 pub type Price = contract.Price

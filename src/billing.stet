@@ -2,8 +2,11 @@
 import json { Json }
 import ./change { Change }
 import ./contract { Contract, Money }
-import ./promises { cents, is_billed_by, new_length, uncut_length }
-import ./span { Instant, Seconds, seconds_between }
+import ./problem { Problem }
+import ./promises { cents, is_billed_by }
+import ./request { Request }
+import ./span { Instant, Seconds, Span, seconds_between }
+import ./timeline { Contact, SettledSeconds }
 
 pub data Charges {
   airtime: Money = 0,  // the contact's whole price now, which replaces its old one
@@ -37,46 +40,41 @@ pub fn bill(take change: Change, terms: Contract, now: Instant) -> Line {
     :canceled(_) => cancellation_charges(terms, seconds, notice)
     :refused => Charges { waived_seconds: seconds }
     :displaced(_) => displacement_charges(terms, seconds)
-    :shortened(part) => shortening_charges(terms, change, part.time.seconds(), notice)
+    :shortened(part) => new_time_charges(terms, change, part.time.seconds(), notice)
   }
 
   if change.slot() is some(slot) {
     // The least length mustn't bill for seconds that a fee has paid for, or that the station took.
-    taken = taken_so_far(terms, change, slot.time.seconds())
-    least = terms.least_billed_seconds - charges.paid_seconds - taken
-    prove slot.time.seconds() == new_length(change)
-    prove taken == uncut_length(terms, change) - new_length(change)
+    least = terms.least_billed_seconds - settle(change.booked, slot.time, charges)
     charges.airtime = terms.price(max(slot.time.seconds(), least))
   }
 
   Line { change, charges }
 }
 
-// How much shorter the station has made a contact that's still on the schedule. Earlier revisions'
-// cuts count too, since this line's airtime replaces theirs.
-fn taken_so_far(terms: Contract, change: Change, new_seconds: Seconds) -> Seconds {
-  whole_seconds = (change.booked.whole_time else change.booked.time).seconds()
-  due_seconds = match change.outcome {
-    :free_shift(_) | :paid_move(_) => return 0
-    :shortened(_) if change.pass is some(pass) => {
-      if change.booked.shift_to(pass.time) > terms.tolerance_seconds { return 0 }
-      min(whole_seconds, pass.time.seconds())
-    }
-    else => whole_seconds
-  }
+// Returns the contact for the new schedule, if the change gives it this time: all or a part of its
+// pass or its reserved time.
+pub fn retimed(request: Request, change: Change, time: Span, whole_time: Span?) -> Contact {
+  terms = request.contract_of(change.booked.customer)
+  notice = seconds_between(request.revision.received_at, change.booked.time.start)
+  settled = settle(change.booked, time, new_time_charges(terms, change, time.seconds(), notice))
+  var contact = Contact { ..change.booked, time, whole_time, settled_seconds: none }
+  if contact.settled() != settled { contact.settled_seconds = settled }
+  contact
+}
 
-  max(due_seconds - new_seconds, 0)
+// Returns a contact's settled seconds, once a line with these charges has given it this time.
+fn settle(booked: Contact, time: Span, charges: Charges) -> SettledSeconds {
+  growth = max(time.seconds() - booked.time.seconds(), 0)
+  total = booked.settled().checked_add(charges.paid_seconds + charges.waived_seconds - growth)
+    else fail Problem.settled_too_large(booked.id)
+  max(total, 0)
 }
 
 // A reservation, which has no pass, is credited for the time that it lost. Beyond tolerance, a
 // booking's loss is its customer's doing. Within it, the station can't have taken more than was
 // booked, or than the pass still had.
-fn shortening_charges(
-  terms: Contract,
-  change: Change,
-  new_seconds: Seconds,
-  notice: Int,
-) -> Charges {
+fn new_time_charges(terms: Contract, change: Change, new_seconds: Seconds, notice: Int) -> Charges {
   seconds = change.booked.time.seconds()
   pass = change.pass?.time else return displacement_charges(terms, seconds - new_seconds)
   if change.booked.shift_to(pass) > terms.tolerance_seconds {

@@ -2,10 +2,13 @@
 import ./billing { Charges }
 import ./change { Outcome, Reassignment, Shortening, Slot }
 import ./contract { CancellationTier, Money }
-import ./reconciliation { reconcile }
+import ./model { settled }
+import ./problem { Problem }
+import ./reconciliation { Reconciliation, reconcile }
 import ./request { Request }
 import ./resizing { charges, morning, outcomes, span }
 import ./scheduler { following }
+import ./shortened as shortened_tests { scheduled }
 import ./span as spans { Span }
 import ./timeline { Contact, Id }
 
@@ -29,6 +32,8 @@ fn shortened(start: Str, end: Str, by: Id? = none) -> Outcome {
   :shortened(Shortening { antenna: "north", time: span(start, end), by })
 }
 
+fn b1_settled(result: Reconciliation) -> Int { settled(scheduled(result, "B1")) }
+
 test "seconds that a fee paid for aren't billed when the same pass is sent again" {
   (percent, airtime, cancellation_fee, paid_seconds, shortfall) =
     each<(Int, Money, Money, Int, Int)>((100, 12, 48, 480, 3000), (35, 13.20, 16.80, 168, 3312))
@@ -38,10 +43,12 @@ test "seconds that a fee paid for aren't billed when the same pass is sent again
   first = reconcile(request)
   expect outcomes(first) == [:paid_move(slot)]
   expect charges(first) == [Charges { airtime, cancellation_fee, paid_seconds }]
+  expect b1_settled(first) == paid_seconds
 
   second = reconcile(following(request, "polar", [slot.time]))
   expect outcomes(second) == [:unchanged]
   expect charges(second) == [Charges { airtime }]
+  expect b1_settled(second) == paid_seconds
   expect second.statements[0].shortfall_seconds == shortfall
 }
 
@@ -52,11 +59,13 @@ test "seconds that a fee paid for aren't billed when the contact gives way" {
   cut = reconcile(request)
   expect outcomes(cut)[1] == shortened("10:00:30", "10:02:00", "W1")
   expect charges(cut)[1] == Charges { airtime: 9, waived_seconds: 30 }
+  expect b1_settled(cut) == 510
 
   request.contracts[0].antennas = ["south"]
   moved = reconcile(request)
   expect outcomes(moved)[1] == :reassigned(Reassignment { by: "W1", antenna: "south" })
   expect charges(moved)[1] == Charges { airtime: 12 }
+  expect b1_settled(moved) == 480
 }
 
 test "time that the station took stays off the bill until the contact grows" {
@@ -64,37 +73,44 @@ test "time that the station took stays off the bill until the contact grows" {
   first = reconcile(request)
   expect outcomes(first) == [shortened("10:00:30", "10:03:00")]
   expect charges(first) == [Charges { airtime: 27, waived_seconds: 30 }]
+  expect b1_settled(first) == 30
 
-  (pass, outcome, charged) = each(
+  (pass, outcome, charged, figure) = each(
     (
       span("10:00:31", "10:03:01"),
       shortened("10:00:31", "10:03:00"),
       Charges { airtime: 26.90, waived_seconds: 1 },
+      31,
     ),
     (
       span("10:00:31", "10:03:00"),
       Outcome.free_shift(on_north("10:00:31", "10:03:00")),
       Charges { airtime: 27 },
+      30,
     ),
     (
       span("10:00:20", "10:03:00"),
       Outcome.free_shift(on_north("10:00:20", "10:03:00")),
       Charges { airtime: 28 },
+      20,
     ),
     (
       span("09:59:50", "10:03:00"),
       Outcome.free_shift(on_north("09:59:50", "10:03:00")),
       Charges { airtime: 30 },
+      0,
     ),
     (
       span("09:50:00", "09:52:30"),
       Outcome.paid_move(on_north("09:50:00", "09:52:30")),
       Charges { airtime: 27, change_fee: 15 },
+      30,
     ),
   )
   second = reconcile(following(request, "polar", [pass]))
   expect outcomes(second) == [outcome]
   expect charges(second) == [charged]
+  expect b1_settled(second) == figure
   expect second.statements[0].waived_seconds == 30 + charged.waived_seconds
 }
 
@@ -117,8 +133,31 @@ test "a contact that had nothing waived or paid for stays at its least billed le
   first = reconcile(request)
   expect outcomes(first) == [outcome]
   expect charges(first) == [charged]
+  expect b1_settled(first) == 0
 
   second = reconcile(following(request, "polar", [pass]))
   expect outcomes(second) == [:kept]
   expect charges(second) == [Charges { airtime: 30 }]
+}
+
+test "settled seconds that are left out are what the contact lacks of its whole time" {
+  (given, airtime) = each<(Int?, Money)>((none, 27), (0, 30), (500, 15), (Int.max_value(), 15))
+  pass = span("10:00:30", "10:03:30")
+  var request = booked_until("10:03:00", pass, [w1("10:05:00")])
+  request.revision.bookings[0].time = span("10:00:30", "10:03:00")
+  request.revision.bookings[0].whole_time = pass
+  if given is some(seconds) { request.revision.bookings[0].settled_seconds = seconds }
+  result = reconcile(request)
+  expect outcomes(result) == [:kept]
+  expect charges(result) == [Charges { airtime }]
+  expect b1_settled(result) == (given else 30)
+}
+
+test "settled seconds that would overflow are refused" {
+  var request = booked_until("10:10:00", span("10:00:00", "10:02:00"))
+  request.revision.bookings[0].settled_seconds = Int.max_value() - 480
+  expect b1_settled(reconcile(request)) == Int.max_value()
+
+  request.revision.bookings[0].settled_seconds = Int.max_value() - 479
+  expect reconcile(request) fails Problem.settled_too_large("B1")
 }

@@ -150,18 +150,17 @@ test "a later revision doesn't bill for what the station took from a booking" {
   expect charges(result) == [Charges { airtime: 27 }]
 }
 
-test "a second cut comes off with the first, but time that the pass itself lost doesn't" {
-  (end, airtime) = each<(Str, Money)>(("10:03:50", 25), ("10:04:00", 25), ("10:03:40", 26))
-  result = reconcile(after_a_cut(span("10:00:50", end)))
-  expect charges(result) == [Charges { airtime, waived_seconds: 20 }]
+test "a second cut comes off with the first, however long the pass is now" {
+  result = reconcile(after_a_cut(span("10:00:50", each("10:03:50", "10:04:00", "10:03:40"))))
+  expect charges(result) == [Charges { airtime: 25, waived_seconds: 20 }]
 }
 
-test "an earlier cut no longer comes off after a whole move, or a paid one" {
+test "an earlier cut still comes off after a whole move or a paid one, unless it's won back" {
   (pass, charged) = each(
     (span("10:00:00", "10:03:00"), Charges { airtime: 30 }),
-    (span("10:00:40", "10:02:40"), Charges { airtime: 30 }),
-    (span("09:58:00", "10:00:30"), Charges { airtime: 30, change_fee: 15 }),
-    (span("10:02:00", "10:05:00"), Charges { airtime: 30, change_fee: 15 }),
+    (span("10:00:40", "10:02:40"), Charges { airtime: 27 }),
+    (span("09:58:00", "10:00:30"), Charges { airtime: 27, change_fee: 15 }),
+    (span("10:02:00", "10:05:00"), Charges { airtime: 27, change_fee: 15 }),
   )
   expect charges(reconcile(after_a_cut(pass))) == [charged]
 }

@@ -86,6 +86,14 @@ pub fn random_request(seed: u64) -> Request {
     if rng.below(3) != 0 { terms.least_billed_seconds = rng.below(25) }
   }
 
+  for edit booking in request.revision.bookings {
+    if rng.below(3) == 0 { booking.settled_seconds = rng.below(15) }
+  }
+
+  for edit contact in request.reservations {
+    if rng.below(3) == 0 { contact.settled_seconds = rng.below(15) }
+  }
+
   request
 }
 
@@ -142,6 +150,7 @@ pub fn booked(request: Request) -> List<Contact> {
     antenna: b.antenna,
     time: b.time,
     whole_time: b.whole_time,
+    settled_seconds: b.settled_seconds,
   })
 }
 
@@ -154,6 +163,16 @@ fn reviser(request: Request) -> Contract {
 }
 
 pub fn length(time: Span) -> Int { Int(time.end) - Int(time.start) }
+
+pub fn settled(contact: Contact) -> Int {
+  if contact.settled_seconds is some(seconds) { return seconds }
+  if contact.whole_time is some(whole) { length(whole) - length(contact.time) } else { 0 }
+}
+
+fn settled_after(was: Contact, now: Contact, charges: Charges) -> Int {
+  grew_by = max(0, length(now.time) - length(was.time))
+  max(0, settled(was) + charges.paid_seconds + charges.waived_seconds - grew_by)
+}
 
 fn covers(outer: Span, inner: Span) -> Bool {
   outer.start <= inner.start and outer.end >= inner.end
@@ -352,17 +371,21 @@ fn Model.charges(self, request: Request, was: Contact) -> Charges {
   }
 
   for now in @contacts.filter(contact => contact.id == was.id) {
-    // The extra seconds are those that it would have had if the station had never cut it.
-    var uncut = length(now.time) + charges.waived_seconds
-    if moved_to is none and was.whole_time is some(before) and now.whole_time is some(after) {
-      uncut = max(uncut, min(length(before), length(after)))
-    }
-
-    extra = max(terms.least_billed_seconds - charges.paid_seconds - uncut, 0)
-    charges.airtime = cost(terms, length(now.time) + extra, 100)
+    least = terms.least_billed_seconds - settled_after(was, now, charges)
+    charges.airtime = cost(terms, max(length(now.time), least), 100)
   }
 
   charges
+}
+
+// The new schedule, with every contact's settled seconds written out.
+fn Model.schedule(self, request: Request) -> List<Contact> {
+  before = Map.of(booked(request) + request.reservations, was => (was.id, was))
+  @contacts.map(now => {
+    was = before[now.id]
+    charges = if @outcomes.has(was.id) { @charges(request, was) } else { Charges {} }
+    Contact { ..now, settled_seconds: settled_after(was, now, charges) }
+  })
 }
 
 pub fn is_in(contact: Contact, customer: Id, month: YearMonth) -> Bool {
@@ -414,7 +437,8 @@ pub fn check_against_model(request: Request) -> Reconciliation {
   before = booked(request) + request.reservations
   after = result.schedule.timelines.flat_map(timeline => timeline.contacts)
 
-  expect after.sorted_by(contact => contact.id) == model.contacts.sorted_by(contact => contact.id)
+  expect after.map(now => Contact { ..now, settled_seconds: settled(now) }).sorted_by(now => now.id)
+    == model.schedule(request).sorted_by(now => now.id)
   expect Map.of(result.lines, line => (line.change.booked.id, line.change.outcome))
     == model.outcomes
   expect result.lines.size == model.outcomes.size

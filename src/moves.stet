@@ -1,6 +1,7 @@
 // Moves contacts on the schedule.
 part proofs/moves
 
+import ./billing
 import ./change { Cancellation, Change, Displacement, Reassignment, Shortening, Slot }
 import ./priority
 import ./promises {
@@ -136,7 +137,7 @@ fn make_room(
   claim if succeeds and result is none { is_shut_out(request, schedule, change) }
 
   time = change.pass?.time else panic("only a paired booking is moved")
-  wanted = Contact { ..change.booked, time, whole_time: none }
+  wanted = billing.retimed(request, change, time, whole_time: none)
   antennas = antennas_for(request, wanted)
   if schedule.place(wanted, antennas) is some(antenna) { return Slot { antenna, time } }
 
@@ -397,7 +398,7 @@ fn take_stretch(request: Request, edit schedule: Station, edit change: Change) {
   Slot { antenna, time } =
     shortening.choose_stretch(request, schedule, change, antennas) else return
   whole_time = change.pass?.time else change.booked.whole_time else change.booked.time
-  shortened = Contact { ..change.booked, time, whole_time }
+  shortened = billing.retimed(request, change, time, whole_time)
   _ = schedule.place(shortened, [antenna]) else panic("the stretch is free")
   by: Id? = if change.outcome is :displaced(why) { why.by } else { none }
   change.outcome = :shortened(Shortening { antenna, time, by })

@@ -14,6 +14,7 @@ pub type Problem =
   | bookings_overlap(Id, Id)
   | passes_overlap(Id, Id)
   | outside_whole_time(Id)
+  | settled_too_large(Id)
 
 pub Problem is Shown {
   fn text(self) -> Text {
@@ -30,6 +31,7 @@ pub Problem is Shown {
       :bookings_overlap(a, b) => "bookings {a} and {b} overlap, so they aren't separate passes"
       :passes_overlap(a, b) => "passes {a} and {b} overlap"
       :outside_whole_time(id) => "the whole_time of {id} doesn't contain its time"
+      :settled_too_large(id) => "the settled_seconds of {id} would be too large"
     }
   }
 }

@@ -16,6 +16,7 @@ test "each problem names what's at fault" {
     ),
     (Problem.passes_overlap("p1", "p2"), "passes p1 and p2 overlap"),
     (Problem.outside_whole_time("b"), "the whole_time of b doesn't contain its time"),
+    (Problem.settled_too_large("b"), "the settled_seconds of b would be too large"),
   )
   expect "{problem}" == message
 }

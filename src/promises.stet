@@ -24,6 +24,7 @@ pub spec fn booked_contacts(revision: Revision) -> [Contact] {
     antenna: booking.antenna,
     time: booking.time,
     whole_time: booking.whole_time,
+    settled_seconds: booking.settled_seconds,
   })
 }
 

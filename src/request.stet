@@ -5,10 +5,17 @@ import ./contract { Contract }
 import ./problem { Problem }
 import ./promises { booked_contacts, contract_for, is_within_whole_time, old_contacts }
 import ./span { Instant, Seconds, Span }
-import ./timeline { Antenna, Contact, Id }
+import ./timeline { Antenna, Contact, Id, SettledSeconds }
 
-// `whole_time` is what it was shortened from, as the last schedule gave it.
-pub data Booking is Json { id: Id, antenna: Id, time: Span, whole_time: Span? = none }
+// `whole_time` and `settled_seconds` are its Contact's, as the last schedule gave them.
+pub data Booking is Json {
+  id: Id,
+  antenna: Id,
+  time: Span,
+  whole_time: Span? = none,
+  settled_seconds: SettledSeconds? = none,
+}
+
 pub data Pass is Json { id: Id, time: Span }
 
 // New pass times for one satellite, and the bookings that they replace. Neither has to be in order.
@@ -44,12 +51,13 @@ internal fn Revision.contacts_in_order(self) -> List<Contact> {
   claim is_permutation(result, booked_contacts(self))
 
   @bookings
-    .map(Booking { id, antenna, time, whole_time } => Contact {
+    .map(Booking { id, antenna, time, whole_time, settled_seconds } => Contact {
       id,
       customer: @customer,
       antenna,
       time,
       whole_time,
+      settled_seconds,
     })
     .sorted_by(contact => contact.time.start)
 }

@@ -25,8 +25,8 @@ fn contacts_of(result: Reconciliation) -> List<Contact> {
 }
 
 fn as_booking(contact: Contact) -> Booking {
-  Contact { id, antenna, time, whole_time, .. } = contact
-  Booking { id, antenna, time, whole_time }
+  Contact { id, antenna, time, whole_time, settled_seconds, .. } = contact
+  Booking { id, antenna, time, whole_time, settled_seconds }
 }
 
 // The request after `last`, in which a customer sends these passes for all of its contacts.

@@ -9,7 +9,7 @@ import ./resizing { charges, clock, morning, outcomes, span }
 import ./span as spans { Instant, Span }
 import ./timeline { Contact, Id }
 
-fn scheduled(result: Reconciliation, id: Id) -> Contact {
+pub fn scheduled(result: Reconciliation, id: Id) -> Contact {
   result.schedule.timelines.flat_map(line => line.contacts).filter(found => found.id == id)[0]
 }
 

@@ -5,6 +5,10 @@ import ./span { Instant, Seconds, Span }
 
 pub type Id = Text where not it.is_empty(), "can't be empty"
 
+// Seconds that a contact has lost, and that were paid for or waived. They come off its least billed
+// length.
+pub type SettledSeconds = Int where it >= 0, "can't be negative"
+
 // `turnaround_seconds` is the least time that it needs between one contact and the next.
 pub data Antenna is Json { id: Id, turnaround_seconds: Seconds }
 
@@ -14,7 +18,12 @@ pub data Contact is Json {
   customer: Id,
   antenna: Id,
   time: Span,
-  whole_time: Span? = none,  // what it was shortened from, which holds no antenna
+  whole_time: Span? = none,                 // what it was shortened from, which holds no antenna
+  settled_seconds: SettledSeconds? = none,  // if it's left out, what it lacks of its whole_time
+}
+
+internal fn Contact.settled(self) -> Int {
+  @settled_seconds else ((@whole_time else @time).seconds() - @time.seconds())
 }
 
 // How far a pass is from this booking. The station's own cut mustn't look like a shift, so the

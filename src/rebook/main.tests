@@ -44,6 +44,7 @@ test "--json has the outcomes, the statements and the new schedule" with scenari
     south = result.at("schedule").at("timelines").item(1)
     expect south.at("contacts").item(0).at("id").text() == "C1"
     expect not output.contains("whole_time")
+    expect not output.contains("settled_seconds")
   })
 }
 
@@ -60,6 +61,15 @@ test "--json has a shortened contact's outcome and its whole time" {
     == `{"start":"2027-01-08T11:35:50Z","end":"2027-01-08T11:45:50Z"}`
 }
 
+test "--json has the settled seconds that a booking and a reservation were sent with" {
+  input = example
+    .replace(`"id": "B1"`, `"id": "B1", "settled_seconds": 7`)
+    .replace(`"id": "C1"`, `"id": "C1", "settled_seconds": 8`)
+  timelines = json.parse(answer(input, true)).at("schedule").at("timelines")
+  expect timelines.item(0).at("contacts").item(0).at("settled_seconds").int() == 7
+  expect timelines.item(1).at("contacts").item(0).at("settled_seconds").int() == 8
+}
+
 test "a least billed length only shows as airtime, in the table and in the JSON" {
   as_json = each(false, true)
   input = example.replace(`"priority"`, `"least_billed_seconds": 540, "priority"`)
@@ -68,16 +78,18 @@ test "a least billed length only shows as airtime, in the table and in the JSON"
   expect answer(input, as_json) == before.replace("24.00", "27.00")
 }
 
-table Mistake      | from: Str             | to: Str                         | message: Str {
-  misspelled_term  | "change_fee"          | "chnage_fee"                    | `"contracts[0]": line 8: chnage_fee isn't allowed here. Did you mean change_fee?`
-  negative_rate    | "6.00"                | "-6.00"                         | `"contracts[0].rate_per_minute": can't be negative`
-  part_of_a_cent   | "6.00"                | "6.001"                         | `"contracts[0].rate_per_minute": must have at most 2 digits after the point`
-  part_of_a_second | "10:00:25Z"           | "10:00:25.5Z"                   | `"revision.passes[0].time.start": must be a time in whole seconds, such as 2027-01-08T10:00:00Z`
-  backward_pass    | "10:10:25Z"           | "09:10:25Z"                     | `"revision.passes[0].time": must end after it starts`
-  double_booked    | "10:12:00Z"           | "10:11:59Z"                     | "B1 and C1 already overlap, counting their antenna's turnaround"
-  no_shortest      | `"change_fee": 15.00` | `"shortest_contact_seconds": 0` | `"contracts[0].shortest_contact_seconds": must be at least 1`
-  negative_least   | `"change_fee": 15.00` | `"least_billed_seconds": -1`    | `"contracts[0].least_billed_seconds": must be 0 to 315569519999`
-  huge_rate        | "6.00"                | "90000000000000000"             | "an amount of money is too large"
+table Mistake      | from: Str             | to: Str                             | message: Str {
+  misspelled_term  | "change_fee"          | "chnage_fee"                        | `"contracts[0]": line 8: chnage_fee isn't allowed here. Did you mean change_fee?`
+  negative_rate    | "6.00"                | "-6.00"                             | `"contracts[0].rate_per_minute": can't be negative`
+  part_of_a_cent   | "6.00"                | "6.001"                             | `"contracts[0].rate_per_minute": must have at most 2 digits after the point`
+  part_of_a_second | "10:00:25Z"           | "10:00:25.5Z"                       | `"revision.passes[0].time.start": must be a time in whole seconds, such as 2027-01-08T10:00:00Z`
+  backward_pass    | "10:10:25Z"           | "09:10:25Z"                         | `"revision.passes[0].time": must end after it starts`
+  double_booked    | "10:12:00Z"           | "10:11:59Z"                         | "B1 and C1 already overlap, counting their antenna's turnaround"
+  no_shortest      | `"change_fee": 15.00` | `"shortest_contact_seconds": 0`     | `"contracts[0].shortest_contact_seconds": must be at least 1`
+  negative_least   | `"change_fee": 15.00` | `"least_billed_seconds": -1`        | `"contracts[0].least_billed_seconds": must be 0 to 315569519999`
+  negative_booking | `"id": "B1"`          | `"id": "B1", "settled_seconds": -1` | `"revision.bookings[0].settled_seconds": can't be negative`
+  negative_reserve | `"id": "C1"`          | `"id": "C1", "settled_seconds": -1` | `"reservations[0].settled_seconds": can't be negative`
+  huge_rate        | "6.00"                | "90000000000000000"                 | "an amount of money is too large"
 }
 
 test "a bad request exits with 1 and says why" with scenarios {
