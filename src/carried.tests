@@ -161,3 +161,51 @@ test "settled seconds that would overflow are refused" {
   request.revision.bookings[0].settled_seconds = Int.max_value() - 479
   expect reconcile(request) fails Problem.settled_too_large("B1")
 }
+
+test "a shift that would have been free is still free after the station's cut" {
+  var request = booked_until("10:10:00", span("10:00:00", "10:10:00"), [w1("09:48:00", "09:58:00")])
+  request = following(request, "weather", [span("09:49:00", "09:59:00")])
+  cut = reconcile(request)
+  expect outcomes(cut)[1] == shortened("10:01:00", "10:10:00", "W1")
+  expect b1_settled(cut) == 60
+
+  slipped = span("10:00:40", "10:10:40")
+  request = following(request, "polar", [slipped])
+  kept = reconcile(request)
+  expect outcomes(kept) == [:kept]
+  expect charges(kept) == [Charges { airtime: 54 }]
+  expect b1_settled(kept) == 60
+
+  (slot, is_free) =
+    each((on_north("10:01:20", "10:11:20"), true), (on_north("10:01:41", "10:11:41"), false))
+  moved = reconcile(following(request, "polar", [slot.time]))
+  expect charges(moved) == [Charges { airtime: 60, change_fee: if is_free { 0 } else { 15 } }]
+  expect outcomes(moved) == [if is_free { :free_shift(slot) } else { :paid_move(slot) }]
+  expect scheduled(kept, "B1").whole_time == slipped
+}
+
+test "a kept booking takes its pass as its whole time, if that's within tolerance" {
+  (pass, is_free) =
+    each((span("10:00:00", "10:04:00"), true), (span("10:00:00", "10:04:01"), false))
+  var request = booked_until("10:03:00", pass, [w1("10:05:00")])
+  if each(false, true) { request.contracts[0].shortest_contact_seconds = none }
+  kept = reconcile(request)
+  expect outcomes(kept) == [:kept]
+  expect charges(kept) == [Charges { airtime: 30 }]
+  expect b1_settled(kept) == 0
+
+  slot = on_north("10:00:00", "10:04:30")
+  moved = reconcile(Request { ..following(request, "polar", [slot.time]), reservations: [] })
+  expect charges(moved) == [Charges { airtime: 30, change_fee: if is_free { 0 } else { 15 } }]
+  expect outcomes(moved) == [if is_free { :free_shift(slot) } else { :paid_move(slot) }]
+  expect scheduled(kept, "B1").whole_time == if is_free { some(pass) } else { none }
+}
+
+test "a booking that's kept for a pass beyond tolerance keeps the whole time that it had" {
+  whole_time = span("10:00:00", "10:03:30")
+  var request = booked_until("10:03:00", span("10:00:00", "10:04:31"), [w1("10:05:00")])
+  request.revision.bookings[0].whole_time = whole_time
+  result = reconcile(request)
+  expect outcomes(result) == [:kept]
+  expect scheduled(result, "B1").whole_time == whole_time
+}
