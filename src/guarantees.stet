@@ -332,3 +332,31 @@ pub proof fn airtime_only_rises_with_length(a: Request, b: Request, in_a: Line, 
 
   each_line_is_true(a)
 }
+
+// A booking that's kept or shortened for a pass within tolerance has no fee if its next paired pass
+// is within tolerance of that one. It may have given way to other customers in between, which
+// leaves its whole time as it was.
+pub proof fn the_next_shift_is_still_free(
+  a: Request,
+  b: Request,
+  in_a: Line,
+  in_b: Line,
+  contact: Contact,
+) {
+  require in_a.change.outcome is :kept | :shortened(_), is_within_tolerance(a, in_a.change)
+  require contact.id == in_a.change.booked.id, in_b.change.booked.whole_time == contact.whole_time
+
+  claim if reconcile(a) returns first
+      and reconcile(b) returns second
+      and first.lines.has(in_a)
+      and first.schedule.count_of(contact) > 0
+      and second.lines.has(in_b)
+      and contract_for(b, in_b.change.booked.customer) is some(terms)
+      and in_a.change.pass is some(last)
+      and in_b.change.pass is some(next)
+      and is_near(last.time, next.time, terms.tolerance_seconds) {
+    has_no_fee(in_b)
+  }
+
+  each_line_is_true(a)
+}

@@ -497,7 +497,7 @@ test "bookings that are over make no difference to passes that are still to come
 }
 
 // Each booking's pass is a little longer at one end or both, or has slipped toward a neighbor.
-fn widened_request(seed: u64, may_shorten: Bool) -> Request {
+pub fn widened_request(seed: u64, may_shorten: Bool) -> Request {
   var rng = random.new(seed), request = random_request(seed)
   var passes = List<Pass>(), free_from = at(origin - 100)
   for booking in booked(request).sorted_by(contact => contact.time.start) {

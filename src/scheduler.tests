@@ -4,6 +4,7 @@ import time { YearMonth }
 import ./contract { Money }
 import ./model {
   booked, check_against_model, in_the_way, is_in, length, month_of, months, origin, random_request,
+  widened_request,
 }
 import ./reconciliation { Reconciliation, reconcile }
 import ./request { Booking, EarlierTime, Pass, Request, Revision }
@@ -193,6 +194,38 @@ test "over many revisions, airtime only rises if the contact gets longer" (seed:
     }
 
     request = next_request(edit rng, request, result)
+  }
+}
+
+fn is_near(was: Span, now: Span, tolerance: Int) -> Bool {
+  (Int(now.start) - Int(was.start)).abs() <= tolerance
+    and (Int(now.end) - Int(was.end)).abs() <= tolerance
+}
+
+test "a booking that had no room for a free shift pays nothing for the next one" (seed: u64) {
+  request = widened_request(seed, each(false, true))
+  tolerance = request.contracts.filter(terms => terms.customer == "c0")[0].tolerance_seconds
+  result = reconcile(request)
+  for line in result.lines {
+    was = line.change.booked
+    pass = line.change.pass?.time else continue
+    if line.change.outcome is not :kept | :shortened(_) { continue }
+    if not [was.time, was.whole_time else was.time].any(time => is_near(time, pass, tolerance)) {
+      continue
+    }
+
+    // It's sent alone, so that no other booking can be paired with its pass.
+    for shift in [-tolerance, tolerance] {
+      slipped = Span {
+        start: Instant(Int(pass.start) + shift),
+        end: Instant(Int(pass.end) + shift),
+      }
+
+      var next = following(request, "c0", [slipped])
+      next.revision.bookings = contacts_of(result).filter(now => now.id == was.id).map(as_booking)
+      charges = reconcile(next).lines[0].charges
+      expect charges.change_fee == 0 and charges.cancellation_fee == 0
+    }
   }
 }
 
