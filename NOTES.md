@@ -23,12 +23,14 @@
     shortest, and displaces nobody.
 12. If my contract allows shortening, I never lose a contact for lack of room while a stretch that I
     could use stays free.
-13. If my paired pass is within tolerance of the time that I was shortened from, I pay no fee.
+13. If my paired pass is within tolerance of my booking's `whole_time`, I pay no fee.
 14. A least billed length changes nothing in the result but airtime.
 15. My contact's airtime is never under the price of its real length, and never over the price of
     that or my least billed length, whichever is longer.
 16. From one revision to the next, under the same contract, my contact's airtime stays the same if it
     keeps its time, and only rises if it gets longer.
+17. If my booking is kept or shortened for a pass within tolerance, and its next paired pass is within
+    tolerance of that one, I pay no fee.
 
 ## Other rules
 - Pairing keeps passes in order. It finds the most free shifts, then the most pairs, then the least
@@ -47,7 +49,8 @@
   If the booking has a `whole_time`, the lesser of the two shifts counts, for pairing and for
   tolerance. Notice, covering and cut time go by `time`.
 - A `whole_time` has to contain its contact's `time`. It holds no antenna, and may overlap anything.
-  A whole move drops it, and a contact that keeps its time keeps it.
+  A whole move drops it. A contact that keeps its time keeps it, unless it's `kept` for a pass within
+  tolerance, which then replaces it. A pass that's only near the replaced one is beyond tolerance.
 - A revision's bookings can't overlap each other, even on different antennas, and nor can its
   passes. For a pass that's booked on two antennas, send a revision for each antenna.
 - A request whose schedule already has an overlap is refused, as is JSON with an unknown field.

@@ -83,8 +83,10 @@ starts in a later UTC month than its booked time and its pass both do. The table
 `shortened to 570 s from 2027-01-08T10:00:30Z on north`, and adds `by B1` for a reservation.
 
 A shortened contact has a `whole_time` on the new schedule: its pass, or the time that was first
-reserved. **Pass that back with the booking or the reservation,** or the station's cut will look like
-the customer's shift. A pass is within tolerance if it's near either `time` or `whole_time`.
+reserved. A booking that's `kept` for a pass within tolerance takes that pass as its `whole_time` too,
+in place of any that it had, whether or not its contract allows shortening. **Pass that back with the
+booking or the reservation,** or the station's cut will look like the customer's shift. A pass is
+within tolerance if it's near either `time` or `whole_time`.
 
 A contract may give `least_billed_seconds`, which is 0 if it's left out, and can't be negative. A
 line's airtime is the price of its contact's real length, or of that least length less the contact's

@@ -294,7 +294,9 @@ fn run_model(request: Request, pairs: Map<Id, Span>) -> Model {
         and covers(time, booking.time)
         and not model.contacts.any(contact => contact.id == booking.id)
         and in_the_way(request, model.contacts, booking.antenna, booking.time).is_empty() {
-      model.contacts.push(booking)
+      var kept = copy booking
+      if is_free_shift(request, booking, time) { kept.whole_time = time }
+      model.contacts.push(kept)
       model.outcomes[booking.id] = :kept
     }
   }

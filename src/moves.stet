@@ -220,9 +220,17 @@ pub fn keep_covered(request: Request, edit schedule: Station, edit changes: List
     }
 
     if change.slot() is not none or not change.is_covered() { continue }
-    if schedule.place(change.booked, [change.booked.antenna]) is not none { change.outcome = :kept }
+    kept = kept_contact(request, change)
+    if schedule.place(kept, [kept.antenna]) is not none { change.outcome = :kept }
     prove schedule.antennas() == request.antennas
   }
+}
+
+// A pass within tolerance becomes the booking's whole time, so that its next shift is measured from
+// where it would have been if there were room.
+fn kept_contact(request: Request, change: Change) -> Contact {
+  if change.outcome is not :refused { return change.booked }
+  billing.retimed(request, change, change.booked.time, whole_time: change.wanted_time())
 }
 
 // Gives each displaced reservation its time back on a free antenna, if there is one. The highest

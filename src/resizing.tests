@@ -58,14 +58,18 @@ pub fn outcomes(result: Reconciliation) -> List<Outcome> {
 
 pub fn charges(result: Reconciliation) -> List<Charges> { result.lines.map(line => line.charges) }
 
-fn has_b1_as_booked(result: Reconciliation) -> Bool {
-  b1 = Contact { id: "B1", customer: "polar", antenna: "north", time: booked_time() }
-  result.schedule.timelines[0].contacts.has(b1)
+fn booked_b1() -> Contact {
+  Contact { id: "B1", customer: "polar", antenna: "north", time: booked_time() }
 }
 
 test "a booking stands if there's no room for its longer pass" {
-  result = reconcile(morning([each(span("10:00:00", "10:10:01"), span("09:58:59", "10:11:01"))]))
-  expect has_b1_as_booked(result)
+  near = span("10:00:00", "10:10:01")
+  (pass, b1) = each(
+    (near, Contact { ..booked_b1(), whole_time: near, settled_seconds: 0 }),
+    (span("09:58:59", "10:11:01"), booked_b1()),
+  )
+  result = reconcile(morning([pass]))
+  expect result.schedule.timelines[0].contacts.has(b1)
   expect outcomes(result) == [:kept]
   expect charges(result) == [Charges { airtime: 60 }]
   expect result.statements[0].scheduled_seconds == 600
@@ -76,7 +80,7 @@ test "a booking stands if its longer pass has begun" {
   var request = morning([span("09:58:00", "10:10:00")])
   request.revision.received_at = clock("09:59:00")
   result = reconcile(request)
-  expect has_b1_as_booked(result)
+  expect result.schedule.timelines[0].contacts.has(booked_b1())
   expect outcomes(result) == [:too_late]
   expect charges(result) == [Charges { airtime: 60 }]
 }

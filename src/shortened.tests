@@ -47,10 +47,11 @@ test "time that the pass itself lost isn't waived" {
 }
 
 test "a covered booking is kept, though a longer stretch is free" {
-  result = reconcile(slipping(span("09:59:10", "10:10:10")))
+  pass = span("09:59:10", "10:10:10")
+  result = reconcile(slipping(pass))
   expect outcomes(result) == [:kept]
   expect charges(result) == [Charges { airtime: 60 }]
-  expect scheduled(result, "B1").whole_time is none
+  expect scheduled(result, "B1").whole_time == pass
 }
 
 test "beyond tolerance, a shortened booking is billed as a paid move" {

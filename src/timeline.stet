@@ -18,7 +18,7 @@ pub data Contact is Json {
   customer: Id,
   antenna: Id,
   time: Span,
-  whole_time: Span? = none,                 // what it was shortened from, which holds no antenna
+  whole_time: Span? = none,                 // what it had no room for, which holds no antenna
   settled_seconds: SettledSeconds? = none,  // if it's left out, what it lacks of its whole_time
 }
 
@@ -27,7 +27,7 @@ internal fn Contact.settled(self) -> Int {
 }
 
 // How far a pass is from this booking. The station's own cut mustn't look like a shift, so the
-// time that it was shortened from counts too.
+// whole time counts too.
 internal fn Contact.shift_to(self, pass: Span) -> Seconds {
   shift = @time.shift_to(pass)
   if @whole_time is some(whole) { min(shift, whole.shift_to(pass)) } else { shift }
