@@ -110,6 +110,11 @@ the next revision. Every month in `earlier` gets statements again, until you dro
 `received_at`, or a pass could be moved too close to it. When you drop it, add its time to
 `paid_seconds`.
 
+**A revision's bookings can't overlap, even on different antennas, and a new schedule's may.** A
+`too_late` booking stays where it was, so the satellite's next one can move to overlap it on another
+antenna. Sending both again fails with "bookings B1 and B2 overlap". Send the `too_late` booking as a
+reservation instead, and leave its pass out. It still holds its antenna, and counts toward the minimum.
+
 NOTES.md has the finer rules, and any open question.
 
 ## What's proved

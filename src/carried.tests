@@ -5,8 +5,8 @@ import ./contract { CancellationTier, Money }
 import ./model { settled }
 import ./problem { Problem }
 import ./reconciliation { Reconciliation, reconcile }
-import ./request { Request }
-import ./resizing { charges, morning, outcomes, span }
+import ./request { Booking, Request }
+import ./resizing { charges, clock, morning, outcomes, span }
 import ./scheduler { following }
 import ./shortened as shortened_tests { scheduled }
 import ./span as spans { Span }
@@ -208,4 +208,28 @@ test "a booking that's kept for a pass beyond tolerance keeps the whole time tha
   result = reconcile(request)
   expect outcomes(result) == [:kept]
   expect scheduled(result, "B1").whole_time == whole_time
+}
+
+test "a booking that's too late, and overlaps the next one, is sent back as a reservation" {
+  slot = Slot { antenna: "south", time: span("10:09:30", "10:19:30") }
+  passes = [span("09:59:30", "10:09:30"), slot.time]
+  var request = Request { ..morning(passes), reservations: [] }
+  request.revision.received_at = clock("10:01:00")
+  request.revision.bookings.push(Booking {
+    id: "B2",
+    antenna: "south",
+    time: span("10:10:00", "10:20:00"),
+  })
+
+  first = reconcile(request)
+  expect outcomes(first) == [:too_late, :free_shift(slot)]
+  expect charges(first) == [Charges { airtime: 60 }, Charges { airtime: 60 }]
+  expect reconcile(following(request, "polar", passes)) fails Problem.bookings_overlap("B1", "B2")
+
+  request = following(request, "polar", [slot.time])
+  request.revision.bookings.retain(booking => booking.id != "B1")
+  request.reservations.push(scheduled(first, "B1"))
+  second = reconcile(request)
+  expect outcomes(second) == [:unchanged]
+  expect second.statements[0].shortfall_seconds == 2400
 }
