@@ -28,6 +28,10 @@ def second(written):
     return int((datetime.fromisoformat(written.replace("Z", "+00:00")) - NEW_YEAR).total_seconds())
 
 
+def length(time):
+    return second(time["end"]) - second(time["start"])
+
+
 def span(start):
     return {"start": text(start), "end": text(start + 600)}
 
@@ -148,7 +152,14 @@ def check_shortening(result):
         assert (charges["change_fee"] + charges["cancellation_fee"] > 0) == is_paid, line
         assert charges["waived_seconds"] == (0 if is_paid else 600 - (end - start)), line
 
-    assert sum("whole_time" in contact for contact in scheduled.values()) == len(lines)
+    kept = [
+        change
+        for change in (line["change"] for line in result["lines"])
+        if change["outcome"]["kind"] == "kept"
+        and second(change["pass"]["time"]["end"]) - second(change["booked"]["time"]["end"]) <= TOLERANCE
+    ]
+    assert kept and all(scheduled[change["booked"]["id"]]["whole_time"] == change["pass"]["time"] for change in kept)
+    assert sum("whole_time" in contact for contact in scheduled.values()) == len(lines) + len(kept)
     return scheduled
 
 
@@ -169,6 +180,20 @@ def repeated(request, scheduled):
     own = [others.pop(booking["id"]) for booking in request["revision"]["bookings"] if booking["id"] in others]
     bookings = [{name: value for name, value in contact.items() if name != "customer"} for contact in own]
     return {**request, "revision": {**request["revision"], "bookings": bookings}, "reservations": list(others.values())}
+
+
+# A contact's airtime stays the same if it keeps its length, and only rises if it gets longer.
+def check_repricing(first, again):
+    prices = {line["change"]["booked"]["id"]: line["charges"]["airtime"] for line in first["lines"]}
+    scheduled, compared = check_schedule(again), 0
+    for line in again["lines"]:
+        booked = line["change"]["booked"]
+        if booked["id"] in prices and booked["id"] in scheduled:
+            growth = length(scheduled[booked["id"]]["time"]) - length(booked["time"])
+            rise = line["charges"]["airtime"] - prices[booked["id"]]
+            assert growth > 0 or (rise == 0 if growth == 0 else rise <= 0), line
+            compared += 1
+    assert compared > 0
 
 
 def rebook(program, request):
@@ -192,9 +217,13 @@ with tempfile.TemporaryDirectory() as work:
     check_minimums(request, result)
 
     contracts = [{**contract, "least_billed_seconds": LEAST_BILLED} for contract in request["contracts"]]
-    check_least_billed(rebook(program, {**request, "contracts": contracts}), result)
+    request = {**request, "contracts": contracts}
+    billed = rebook(program, request)
+    check_least_billed(billed, result)
 
-    for line in rebook(program, repeated(request, scheduled))["lines"]:
+    again = rebook(program, repeated(request, scheduled))
+    check_repricing(billed, again)
+    for line in again["lines"]:
         change = line["change"]
         if "whole_time" in change["booked"] and change["booked"]["customer"] == request["revision"]["customer"]:
             assert change["outcome"]["kind"] in ("kept", "free_shift"), line
