@@ -3,7 +3,10 @@ import json { Json }
 import ./change { Change }
 import ./contract { Contract, Money }
 import ./problem { Problem }
-import ./promises { cents, is_billed_by }
+import ./promises {
+  cents, figure_fits, is_billed_by, is_charged_by, cents_for, pays_for_cut, tier_percent,
+  new_figure, new_length, settled_with,
+}
 import ./request { Request }
 import ./span { Instant, Seconds, Span, seconds_between }
 import ./timeline { Contact, SettledSeconds }
@@ -21,7 +24,7 @@ pub data Line is Json { change: Change, charges: Charges }
 
 pub fn bill(take change: Change, terms: Contract, now: Instant) -> Line {
   claim if succeeds {
-    result.change == old change and is_billed_by(terms, now, result)
+    result.change == old change and is_billed_by(terms, now, result) and figure_fits(result)
   }
 
   claim if succeeds {
@@ -43,9 +46,11 @@ pub fn bill(take change: Change, terms: Contract, now: Instant) -> Line {
     :shortened(part) => new_time_charges(terms, change, part.time.seconds(), notice)
   }
 
+  prove is_charged_by(terms, now, change, charges) by { cases change.outcome }
   if change.slot() is some(slot) {
     // The least length mustn't bill for seconds that a fee has paid for, or that the station took.
     least = terms.least_billed_seconds - settle(change.booked, slot.time, charges)
+    prove slot.time.seconds() == new_length(change)
     charges.airtime = terms.price(max(slot.time.seconds(), least))
   }
 
@@ -55,6 +60,15 @@ pub fn bill(take change: Change, terms: Contract, now: Instant) -> Line {
 // Returns the contact for the new schedule, if the change gives it this time: all or a part of its
 // pass or its reserved time.
 pub fn retimed(request: Request, change: Change, time: Span, whole_time: Span?) -> Contact {
+  claim if succeeds {
+    result == Contact {
+      ..change.booked,
+      time,
+      whole_time,
+      settled_seconds: new_figure(request, change.booked, change.pass, time, whole_time),
+    }
+  }
+
   terms = request.contract_of(change.booked.customer)
   notice = seconds_between(request.revision.received_at, change.booked.time.start)
   settled = settle(change.booked, time, new_time_charges(terms, change, time.seconds(), notice))
@@ -65,6 +79,10 @@ pub fn retimed(request: Request, change: Change, time: Span, whole_time: Span?) 
 
 // Returns a contact's settled seconds, once a line with these charges has given it this time.
 fn settle(booked: Contact, time: Span, charges: Charges) -> SettledSeconds {
+  claim if succeeds {
+    result == settled_with(booked, time.seconds(), charges.paid_seconds + charges.waived_seconds)
+  }
+
   growth = max(time.seconds() - booked.time.seconds(), 0)
   total = booked.settled().checked_add(charges.paid_seconds + charges.waived_seconds - growth)
     else fail Problem.settled_too_large(booked.id)
@@ -86,6 +104,21 @@ fn new_time_charges(terms: Contract, change: Change, new_seconds: Seconds, notic
 
 // A move that cuts time pays to cancel that time, unless the change fee is greater.
 fn move_charges(terms: Contract, cut_seconds: Int, notice: Int) -> Charges {
+  spec percent = tier_percent(terms.cancellation, notice)
+
+  claim if succeeds {
+    result.airtime == 0
+      and result.credit == 0
+      and result.waived_seconds == 0
+      and if pays_for_cut(terms, cut_seconds, percent) {
+        result.change_fee == 0
+          and result.cancellation_fee.units == cents_for(terms, cut_seconds, percent)
+          and result.paid_seconds == (cut_seconds * percent + 99) / 100
+      } else {
+        result == Charges { change_fee: terms.change_fee }
+      }
+  }
+
   if cut_seconds > 0 {
     cut = cancellation_charges(terms, cut_seconds, notice)
     if cut.cancellation_fee >= terms.change_fee { return cut }

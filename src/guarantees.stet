@@ -20,11 +20,13 @@ pub proof fn no_booking_vanishes(request: Request, contact: Contact) {
 // Each line tells just where its contact is now, if anywhere.
 pub proof fn each_line_is_true(request: Request) {
   claim if reconcile(request) returns result {
-    every line in result.lines { is_true_of(result.schedule, line.change) }
+    every line in result.lines { is_true_of(request, result.schedule, line.change) }
   }
 
   if reconcile(request) returns result {
-    prove every index, line in result.lines { is_true_of(result.schedule, line.change) } by {
+    prove every index, line in result.lines {
+      is_true_of(request, result.schedule, line.change)
+    } by {
       each_change_is_true(request, changes_of(result.lines), result.schedule, index)
     }
   }
@@ -65,13 +67,13 @@ pub proof fn nothing_undercuts_canceling(request: Request, line: Line) {
   }
 
   if contract_for(request, request.revision.customer) is some(terms)
-      and new_contact(line.change) is some(contact) {
+      and new_slot(line.change) is some(slot) {
     booked = line.change.booked.time
     notice = Int(booked.start) - Int(request.revision.received_at)
-    cut = max(length(booked) - length(contact.time), 0)
+    cut = max(length(booked) - length(slot.time), 0)
     parts_cost_no_less(
       terms,
-      length(contact.time) + extra_seconds(terms, line),
+      length(slot.time) + extra_seconds(terms, line),
       cut,
       length(booked),
       tier_percent(terms.cancellation, notice),
@@ -259,16 +261,52 @@ pub proof fn airtime_stays_in_bounds(request: Request, line: Line, contact: Cont
   }
 
   each_line_is_true(request)
+  settled_seconds_are_carried(request, line, contact)
+  if reconcile(request) returns result
+      and result.lines.has(line)
+      and result.schedule.count_of(contact) > 0 {
+    prove is_true_of(request, result.schedule, line.change)
+    prove new_contact(request, line.change) == contact
+    prove settled(contact) >= 0
+  }
+}
+
+// A line adds its paid and waived seconds to its contact's settled ones, and takes off any growth.
+// The contact has that figure on the new schedule, and just that comes off its least billed length.
+pub proof fn settled_seconds_are_carried(request: Request, line: Line, contact: Contact) {
+  require contact.id == line.change.booked.id
+
+  claim if reconcile(request) returns result
+      and result.lines.has(line)
+      and result.schedule.count_of(contact) > 0 {
+    settled(contact) == settled_after(line)
+      and contract_for(request, contact.customer) is some(terms)
+      and line.charges.airtime.units == cents_for(
+        terms,
+        max(length(contact.time), terms.least_billed_seconds - settled(contact)),
+        100,
+      )
+  }
+
+  each_line_is_true(request)
+  if reconcile(request) returns result and result.lines.has(line) {
+    prove times_changed(changes_of(result.lines), line.change.booked) > 0
+    prove old_contacts(request).has(line.change.booked)
+    prove is_within_whole_time(line.change.booked)
+    if contract_for(request, line.change.booked.customer) is some(terms) {
+      figure_is_the_lines(request, terms, line)
+    }
+  }
 }
 
 // A least billed length never bills for seconds that the line waives, or that its fee pays for.
 pub proof fn no_second_is_billed_again(request: Request, line: Line) {
-  spec settled = line.charges.waived_seconds + line.charges.paid_seconds
+  spec own = line.charges.waived_seconds + line.charges.paid_seconds
 
   claim if reconcile(request) returns result and result.lines.has(line) {
     contract_for(request, line.change.booked.customer) is some(terms)
       and line.charges.airtime.units
-        <= cents_for(terms, max(new_length(line.change), terms.least_billed_seconds - settled), 100)
+        <= cents_for(terms, max(new_length(line.change), terms.least_billed_seconds - own), 100)
   }
 
   if reconcile(request) returns result
@@ -278,21 +316,23 @@ pub proof fn no_second_is_billed_again(request: Request, line: Line) {
     prove old_contacts(request).has(line.change.booked)
     prove is_within_whole_time(line.change.booked)
     prove new_length(line.change) + extra_seconds(terms, line)
-      <= max(new_length(line.change), terms.least_billed_seconds - settled)
+      <= max(new_length(line.change), terms.least_billed_seconds - own)
   }
 }
 
 // Nor does it bill for an earlier cut, for as long as the contact keeps its time.
-pub proof fn an_earlier_cut_stays_unbilled(request: Request, line: Line, whole: Span) {
-  require line.change.booked.whole_time == whole
+pub proof fn an_earlier_cut_stays_unbilled(request: Request, line: Line) {
   require line.change.outcome is :unchanged | :too_late | :kept | :reassigned(_)
 
-  spec cut = length(whole) - length(line.change.booked.time)
+  spec booked = line.change.booked
 
   claim if reconcile(request) returns result and result.lines.has(line) {
-    contract_for(request, line.change.booked.customer) is some(terms)
-      and line.charges.airtime.units
-        <= cents_for(terms, max(length(whole), terms.least_billed_seconds) - cut, 100)
+    contract_for(request, booked.customer) is some(terms)
+      and line.charges.airtime.units <= cents_for(
+        terms,
+        max(length(booked.time), terms.least_billed_seconds - settled(booked)),
+        100,
+      )
   }
 }
 
@@ -331,6 +371,7 @@ pub proof fn airtime_only_rises_with_length(a: Request, b: Request, in_a: Line, 
   }
 
   each_line_is_true(a)
+  settled_seconds_are_carried(a, in_a, contact)
 }
 
 // A booking that's kept or shortened for a pass within tolerance has no fee if its next paired pass
@@ -359,4 +400,11 @@ pub proof fn the_next_shift_is_still_free(
   }
 
   each_line_is_true(a)
+  if reconcile(a) returns first and first.lines.has(in_a) and first.schedule.count_of(contact) > 0 {
+    prove is_true_of(a, first.schedule, in_a.change)
+    prove new_contact(a, in_a.change) == contact
+    prove contact.whole_time == in_a.change.pass?.time
+  }
+
+  the_whole_pass_is_still_free(b, in_b)
 }

@@ -7,7 +7,7 @@ import ./priority
 import ./promises {
   cannot_be_whole, found_no_room, gave_way_to, had_to_go, has_no_stretch, has_nowhere_to_go,
   is_lost_for_room, is_same_or_shortened, is_busy, is_covered, is_fair, is_shut_out, keeps_holders,
-  may_use, moved_to, new_contact, times_changed, times_placed,
+  may_use, moved_to, new_contact, new_slot, times_changed, times_placed,
 }
 import ./request { Request }
 import ./shortening
@@ -47,7 +47,7 @@ pub fn move_bookings(
         == (old schedule).count_of(contact)
           - times_changed(old changes, contact)
           - times_changed(result, contact)
-          + times_placed(changes, contact)
+          + times_placed(request, changes, contact)
     }
   }
 
@@ -67,7 +67,7 @@ pub fn move_bookings(
       schedule.count_of(contact)
         == (old schedule).count_of(contact)
           - times_changed(changes[..at], contact)
-          + times_placed(changes[..at], contact)
+          + times_placed(request, changes[..at], contact)
     }
 
     if change.slot() is none { schedule.release(change.booked) }
@@ -125,7 +125,7 @@ fn make_room(
       schedule.count_of(contact) + times_changed(displaced, contact)
         == (old schedule).count_of(contact)
           + times_changed(old displaced, contact)
-          + Int(result is some(slot) and contact == moved_to(change.booked, slot))
+          + Int(result is some(slot) and contact == moved_to(request, change, slot))
     }
   }
 
@@ -194,14 +194,14 @@ pub fn keep_covered(request: Request, edit schedule: Station, edit changes: List
 
   claim if succeeds {
     every contact: Contact {
-      schedule.count_of(contact) - times_placed(changes, contact)
-        == (old schedule).count_of(contact) - times_placed(old changes, contact)
+      schedule.count_of(contact) - times_placed(request, changes, contact)
+        == (old schedule).count_of(contact) - times_placed(request, old changes, contact)
     }
   }
 
   claim if succeeds {
     every change in changes {
-      if is_covered(change) and new_contact(change) is none {
+      if is_covered(change) and new_slot(change) is none {
         is_busy(request.antennas, schedule, change.booked.antenna, change.booked.time)
       }
     }
@@ -209,7 +209,7 @@ pub fn keep_covered(request: Request, edit schedule: Station, edit changes: List
 
   for at, edit change in changes {
     invariant every index in 0..at {
-      if is_covered(changes[index]) and new_contact(changes[index]) is none {
+      if is_covered(changes[index]) and new_slot(changes[index]) is none {
         is_busy(
           request.antennas,
           schedule,
@@ -256,7 +256,8 @@ pub fn reassign(request: Request, edit schedule: Station, displaced: [Change]) -
 
   claim if succeeds {
     every contact: Contact {
-      schedule.count_of(contact) == (old schedule).count_of(contact) + times_placed(result, contact)
+      schedule.count_of(contact)
+        == (old schedule).count_of(contact) + times_placed(request, result, contact)
     }
   }
 
@@ -324,8 +325,8 @@ pub fn shorten(request: Request, edit schedule: Station, edit changes: List<Chan
 
   claim if succeeds {
     every contact: Contact {
-      schedule.count_of(contact) - times_placed(changes, contact)
-        == (old schedule).count_of(contact) - times_placed(old changes, contact)
+      schedule.count_of(contact) - times_placed(request, changes, contact)
+        == (old schedule).count_of(contact) - times_placed(request, old changes, contact)
     }
   }
 
@@ -381,7 +382,7 @@ fn take_stretch(request: Request, edit schedule: Station, edit change: Change) {
   claim if succeeds {
     every contact: Contact {
       schedule.count_of(contact)
-        == (old schedule).count_of(contact) + Int(new_contact(change) == contact)
+        == (old schedule).count_of(contact) + Int(new_contact(request, change) == contact)
     }
   }
 

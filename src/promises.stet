@@ -1,14 +1,14 @@
 // The words in which the rules of NOTES.md are claimed. None of this is built. Apart from
 // `Instant.month`, it calls none of the code that it judges, so a slip there can't change a rule.
 import time { YearMonth }
-import ./billing { Line }
+import ./billing { Charges, Line }
 import ./change { Change, Slot }
 import ./contract { CancellationTier, Contract }
 import ./request { EarlierTime, Pass, Request, Revision }
 import ./span { Instant, Span }
 import ./statement { Statement }
 import ./station { Station }
-import ./timeline { Antenna, Contact, Id, Timeline }
+import ./timeline { Antenna, Contact, Id, SettledSeconds, Timeline }
 
 pub spec fn length(time: Span) -> Int { Int(time.end) - Int(time.start) }
 
@@ -33,24 +33,105 @@ pub spec fn old_contacts(request: Request) -> [Contact] {
   request.reservations + booked_contacts(request.revision)
 }
 
+pub spec fn settled(contact: Contact) -> Int {
+  contact.settled_seconds else (length(contact.whole_time else contact.time) - length(contact.time))
+}
+
+// A contact's settled seconds, once it has this length and so many more are paid for or waived.
+pub spec fn settled_with(booked: Contact, left: Int, more: Int) -> Int {
+  max(settled(booked) + more - max(left - length(booked.time), 0), 0)
+}
+
+pub spec fn settled_after(line: Line) -> Int {
+  more = line.charges.paid_seconds + line.charges.waived_seconds
+  settled_with(line.change.booked, new_length(line.change), more)
+}
+
+pub spec fn figure_fits(line: Line) -> Bool {
+  new_slot(line.change) is none or settled_after(line) <= Int.max_value()
+}
+
+// What a line will pay for or waive, if it leaves its contact this many seconds.
+pub spec fn seconds_to_settle(
+  terms: Contract,
+  now: Instant,
+  booked: Contact,
+  pass: Pass?,
+  left: Int,
+) -> Int {
+  wanted = pass?.time else return length(booked.time) - left
+  if is_near_booking(booked, wanted, terms.tolerance_seconds) {
+    return max(min(length(booked.time), length(wanted)) - left, 0)
+  }
+
+  cut = length(booked.time) - left
+  percent = tier_percent(terms.cancellation, Int(booked.time.start) - Int(now))
+  if pays_for_cut(terms, cut, percent) { (cut * percent + 99) / 100 } else { 0 }
+}
+
+// The settled_seconds of a contact with a new time. It's left out where that means the same.
+pub spec fn new_figure(
+  request: Request,
+  booked: Contact,
+  pass: Pass?,
+  time: Span,
+  whole_time: Span?,
+) -> SettledSeconds? {
+  opaque
+
+  terms = try contract_for(request, booked.customer)
+  more = seconds_to_settle(terms, request.revision.received_at, booked, pass, length(time))
+  figure = settled_with(booked, length(time), more)
+  if figure == length(whole_time else time) - length(time) or figure > Int.max_value() {
+    return none
+  }
+
+  figure
+}
+
+pub spec fn placed_at(request: Request, change: Change, slot: Slot, whole_time: Span?) -> Contact {
+  Contact {
+    ..change.booked,
+    antenna: slot.antenna,
+    time: slot.time,
+    whole_time,
+    settled_seconds: new_figure(request, change.booked, change.pass, slot.time, whole_time),
+  }
+}
+
 // A contact that has its whole pass is no longer shortened from anything.
-pub spec fn moved_to(booked: Contact, slot: Slot) -> Contact {
-  Contact { ..booked, antenna: slot.antenna, time: slot.time, whole_time: none }
+pub spec fn moved_to(request: Request, change: Change, slot: Slot) -> Contact {
+  placed_at(request, change, slot, none)
+}
+
+// Where and when a change says that its contact is now.
+pub spec fn new_slot(change: Change) -> Slot? {
+  match change.outcome {
+    :unchanged | :too_late | :kept => Slot {
+      antenna: change.booked.antenna,
+      time: change.booked.time,
+    }
+    :free_shift(slot) | :paid_move(slot) => slot
+    :reassigned(move) => Slot { antenna: move.antenna, time: change.booked.time }
+    :shortened(part) => Slot { antenna: part.antenna, time: part.time }
+    :canceled(_) | :refused | :displaced(_) => none
+  }
 }
 
 // What a change says is on the schedule in place of its booked contact.
-pub spec fn new_contact(change: Change) -> Contact? {
+pub spec fn new_contact(request: Request, change: Change) -> Contact? {
+  slot = try new_slot(change)
   match change.outcome {
-    :unchanged | :too_late | :kept => change.booked
-    :free_shift(slot) | :paid_move(slot) => moved_to(change.booked, slot)
-    :reassigned(move) => Contact { ..change.booked, antenna: move.antenna }
-    :shortened(part) => Contact {
-      ..change.booked,
-      antenna: part.antenna,
-      time: part.time,
-      whole_time: change.pass?.time else change.booked.whole_time else change.booked.time,
-    }
-    :canceled(_) | :refused | :displaced(_) => none
+    :free_shift(_) | :paid_move(_) => moved_to(request, change, slot)
+    :kept if is_within_tolerance(request, change) =>
+      placed_at(request, change, slot, full_time(change))
+    :shortened(_) => placed_at(
+      request,
+      change,
+      slot,
+      change.pass?.time else change.booked.whole_time else change.booked.time,
+    )
+    else => Contact { ..change.booked, antenna: slot.antenna }
   }
 }
 
@@ -61,8 +142,8 @@ pub spec fn times_changed(changes: [Change], contact: Contact) -> Int {
   changes.count(change => change.booked == contact)
 }
 
-pub spec fn times_placed(changes: [Change], contact: Contact) -> Int {
-  changes.count(change => new_contact(change) == contact)
+pub spec fn times_placed(request: Request, changes: [Change], contact: Contact) -> Int {
+  changes.count(change => new_contact(request, change) == contact)
 }
 
 // The schedule is the old one, less each contact that was changed, plus what it was changed to.
@@ -71,7 +152,7 @@ pub spec fn explains_schedule(request: Request, changes: [Change], schedule: Sta
     schedule.count_of(contact)
       == old_contacts(request).count_of(contact)
         - times_changed(changes, contact)
-        + times_placed(changes, contact)
+        + times_placed(request, changes, contact)
   }
 }
 
@@ -87,18 +168,18 @@ pub spec fn changes_each_once(request: Request, changes: [Change]) -> Bool {
 }
 
 // The schedule has what the change says it has, and nothing else with that id.
-pub spec fn is_true_of(schedule: Station, change: Change) -> Bool {
+pub spec fn is_true_of(request: Request, schedule: Station, change: Change) -> Bool {
   claim if result {
-    has_id(schedule, change.booked.id) == (new_contact(change) is not none)
+    has_id(schedule, change.booked.id) == (new_slot(change) is not none)
   } by {
-    if new_contact(change) is some(contact) {
+    if new_contact(request, change) is some(contact) {
       prove if result { schedule.count_of(contact) > 0 }
     }
   }
 
   every contact: Contact {
     if contact.id == change.booked.id {
-      (schedule.count_of(contact) > 0) == (new_contact(change) == contact)
+      (schedule.count_of(contact) > 0) == (new_contact(request, change) == contact)
     }
   }
 }
@@ -193,8 +274,8 @@ pub spec fn names_passes_in_order(request: Request, changes: [Change]) -> Bool {
 
 // The booking has an antenna for some of this pass, or was turned down for lack of room.
 pub spec fn answers_for(change: Change, pass: Pass) -> Bool {
-  change.pass == pass and match new_contact(change) {
-    some(contact) => contact.time.start < pass.time.end and pass.time.start < contact.time.end
+  change.pass == pass and match new_slot(change) {
+    some(slot) => slot.time.start < pass.time.end and pass.time.start < slot.time.end
     none => found_no_room(change)
   }
 }
@@ -240,7 +321,7 @@ pub spec fn is_fair(request: Request, change: Change) -> Bool {
   may_change = is_own and not has_begun(request, change.booked.time)
   may_move = may_change and change.pass is some(pass) and not has_begun(request, pass.time)
   if change.pass?.time == change.booked.time { return is_own and change.outcome is :unchanged }
-  if new_contact(change) is some(contact) and not may_use(request, change.booked, contact.antenna) {
+  if new_slot(change) is some(slot) and not may_use(request, change.booked, slot.antenna) {
     return false
   }
 
@@ -326,7 +407,7 @@ pub spec fn is_crowded_out(antennas: [Antenna], changes: [Change], booked: Conta
 }
 
 pub spec fn is_lost_or_shortened(change: Change) -> Bool {
-  new_contact(change) is none or change.outcome is :shortened(_)
+  new_slot(change) is none or change.outcome is :shortened(_)
 }
 
 // A covered booking is only shortened, or leaves the schedule, if it's crowded out.
@@ -407,7 +488,7 @@ pub spec fn cannot_be_whole(request: Request, schedule: Station, change: Change)
   every antenna: Id {
     if may_use(request, change.booked, antenna) {
       any contact: Contact {
-        schedule.count_of(contact) > Int(new_contact(change) == contact)
+        schedule.count_of(contact) > Int(new_contact(request, change) == contact)
           and obstructs(request.antennas, contact, antenna, full_time(change))
           and (change.pass is none or not must_give_way(request, contact))
       }
@@ -468,7 +549,7 @@ pub spec fn is_paid_move(terms: Contract, change: Change) -> Bool {
 }
 
 pub spec fn new_length(change: Change) -> Int {
-  if new_contact(change) is some(contact) { length(contact.time) } else { 0 }
+  if new_slot(change) is some(slot) { length(slot.time) } else { 0 }
 }
 
 pub spec fn taken_from(terms: Contract, change: Change) -> Int {
@@ -519,37 +600,33 @@ pub spec fn total_cost(line: Line) -> Int {
   line.charges.airtime.units + line.charges.change_fee.units + line.charges.cancellation_fee.units
 }
 
-// How long a contact that's still on the schedule would be if the station had never cut it. What a
-// whole move or a paid one loses is its customer's doing.
-pub spec fn uncut_length(terms: Contract, change: Change) -> Int {
-  left = new_length(change)
-  if change.outcome is :free_shift(_) or is_paid_move(terms, change) { return left }
-
-  whole = length(change.booked.whole_time else change.booked.time)
-  if change.outcome is :shortened(_) and change.pass is some(pass) {
-    return max(left, min(whole, length(pass.time)))
-  }
-
-  max(left, whole)
-}
-
 // What the least billed length adds to a contact's real length.
 pub spec fn extra_seconds(terms: Contract, line: Line) -> Int {
-  if new_contact(line.change) is none { return 0 }
-  max(terms.least_billed_seconds - line.charges.paid_seconds - uncut_length(terms, line.change), 0)
+  if new_slot(line.change) is none { return 0 }
+  max(terms.least_billed_seconds - settled_after(line) - new_length(line.change), 0)
+}
+
+// A paid move pays to cancel its cut time, in place of the change fee.
+pub spec fn pays_for_cut(terms: Contract, cut: Int, percent: Int) -> Bool {
+  cut > 0 and cents_for(terms, cut, percent) >= terms.change_fee.units
 }
 
 // Every amount on a line, under these terms, for a revision that's received at `now`.
 pub spec fn is_billed_by(terms: Contract, now: Instant, line: Line) -> Bool {
-  change = line.change
-  charges = line.charges
+  seconds = new_length(line.change) + extra_seconds(terms, line)
+  line.charges.airtime.units == cents_for(terms, seconds, 100)
+    and is_charged_by(terms, now, line.change, line.charges)
+}
+
+// Every amount but the airtime.
+pub spec fn is_charged_by(terms: Contract, now: Instant, change: Change, charges: Charges) -> Bool {
   time = change.booked.time
   percent = tier_percent(terms.cancellation, Int(time.start) - Int(now))
   cut = if is_paid_move(terms, change) { length(time) - new_length(change) } else { 0 }
-  pays_for_cut = cut > 0 and cents_for(terms, cut, percent) >= terms.change_fee.units
+  is_cut_paid = pays_for_cut(terms, cut, percent)
   canceled_seconds = match change.outcome {
     :canceled(_) => length(time)
-    :paid_move(_) | :shortened(_) if pays_for_cut => cut
+    :paid_move(_) | :shortened(_) if is_cut_paid => cut
     else => 0
   }
 
@@ -559,14 +636,13 @@ pub spec fn is_billed_by(terms: Contract, now: Instant, line: Line) -> Bool {
     else => 0
   }
 
-  charges.airtime.units == cents_for(terms, new_length(change) + extra_seconds(terms, line), 100)
-    and charges.change_fee.units
-      == (if is_paid_move(terms, change) and not pays_for_cut { terms.change_fee.units } else { 0 })
+  charges.change_fee.units
+      == (if is_paid_move(terms, change) and not is_cut_paid { terms.change_fee.units } else { 0 })
     and charges.cancellation_fee.units == cents_for(terms, canceled_seconds, percent)
     and charges.paid_seconds == (canceled_seconds * percent + 99) / 100
     and charges.credit.units
       == cents_for(terms, credited_seconds, terms.displacement_credit_percent)
-    and waives_what_was_taken(terms, line)
+    and charges.waived_seconds == taken_from(terms, change)
 }
 
 // The line bills nothing for a contact, and takes all of its time off the minimum.
@@ -577,12 +653,12 @@ pub spec fn is_written_off(line: Line) -> Bool {
 }
 
 // The line bills the time that's left, and waives and credits the rest. A least billed length adds
-// just what it would have to the whole reservation, and nothing to one that's gone.
+// just what it did before the cut, and nothing to a contact that's gone.
 pub spec fn is_made_good(terms: Contract, line: Line) -> Bool {
   left = new_length(line.change)
   lost = length(line.change.booked.time) - left
-  whole = length(line.change.booked.whole_time else line.change.booked.time)
-  extra = if left > 0 { max(terms.least_billed_seconds - whole, 0) } else { 0 }
+  uncut = length(line.change.booked.time) + settled(line.change.booked)
+  extra = if left > 0 { max(terms.least_billed_seconds - uncut, 0) } else { 0 }
   has_no_fee(line)
     and line.charges.airtime.units == cents_for(terms, left + extra, 100)
     and line.charges.waived_seconds == lost
@@ -640,7 +716,7 @@ pub spec fn is_due(request: Request, lines: [Line], month: YearMonth) -> Bool {
     or (any row in request.earlier { row.month == month })
     or any line in lines {
       line.change.booked.time.start.month() == month
-        or (new_contact(line.change) is some(contact) and contact.time.start.month() == month)
+        or (new_slot(line.change) is some(slot) and slot.time.start.month() == month)
     }
 }
 
@@ -668,7 +744,11 @@ pub spec fn old_shortfall(request: Request, terms: Contract, month: YearMonth) -
 // What a line takes off the schedule for a customer's month, less what it puts there.
 pub spec fn seconds_lost(change: Change, customer: Id, month: YearMonth) -> Int {
   seconds_for(change.booked, customer, month)
-    - if new_contact(change) is some(contact) { seconds_for(contact, customer, month) } else { 0 }
+    - if new_slot(change) is some(slot) {
+      seconds_for(Contact { ..change.booked, time: slot.time }, customer, month)
+    } else {
+      0
+    }
 }
 
 // The time that a customer gives up by its own move or cancellation, and doesn't pay for. Of a

@@ -19,7 +19,8 @@ import ./promises {
   leaves_none_out, length, lines_of, misses_no_free_shift, must_give_way, names_passes_in_order,
   new_contact, obstructs, old_contacts, old_shortfall, seconds_for, seconds_given_up, seconds_in,
   seconds_lost, seconds_taken, tier_percent, times_changed, times_placed, total_cost,
-  would_overtake, extra_seconds, is_within_whole_time, uncut_length,
+  would_overtake, extra_seconds, is_within_whole_time, figure_fits, new_figure, new_slot, settled,
+  settled_after,
 }
 import ./request { Pass, Request, Revision }
 import ./span { Span, months_are_in_order }
@@ -76,6 +77,11 @@ pub fn reconcile(request: Request) -> Reconciliation uses nothing {
         and contract_for(request, line.change.booked.customer) is some(terms)
         and is_billed_by(terms, request.revision.received_at, line)
     }
+  }
+
+  // A request is refused if a contact's new settled seconds wouldn't fit.
+  claim if succeeds {
+    every line in result.lines { figure_fits(line) }
   }
 
   // A pass that fits is moved. One that's turned down is held on every antenna that it may use.
@@ -251,7 +257,7 @@ fn rebook(request: Request) -> (List<Change>, Station) {
   }
 
   prove every index, change in changes {
-    if is_covered(change) and new_contact(change) is none {
+    if is_covered(change) and new_slot(change) is none {
       is_crowded_out(request.antennas, changes, change.booked)
     }
   } by {
@@ -273,14 +279,16 @@ fn rebook(request: Request) -> (List<Change>, Station) {
   // a reservation, and not a booking that had just moved.
   prove every change in changes {
     change.booked.customer == request.revision.customer
-      and if new_contact(change) is some(contact) { contact.customer == request.revision.customer }
+      and if new_contact(request, change) is some(contact) {
+        contact.customer == request.revision.customer
+      }
   }
 
   prove every contact: Contact {
     if contact.customer == request.revision.customer {
       times_changed(displaced, contact) == 0
     } else {
-      times_placed(changes, contact) == 0 and times_changed(changes, contact) == 0
+      times_placed(request, changes, contact) == 0 and times_changed(changes, contact) == 0
     }
   }
 
@@ -302,8 +310,8 @@ fn rebook(request: Request) -> (List<Change>, Station) {
   prove every contact: Contact {
     times_changed(all, contact)
         == times_changed(paired, contact) + times_changed(displaced, contact)
-      and times_placed(all, contact)
-        == times_placed(changes, contact) + times_placed(gave_way, contact)
+      and times_placed(request, all, contact)
+        == times_placed(request, changes, contact) + times_placed(request, gave_way, contact)
   }
 
   (changes + gave_way, schedule)

@@ -15,10 +15,12 @@ proof fn only_a_move_is_in_the_way(
   require every contact: Contact { times_changed(changes, contact) <= before.count_of(contact) }
   require every contact: Contact {
     after.count_of(contact)
-      <= before.count_of(contact) - times_changed(changes, contact) + times_placed(changes, contact)
+      <= before.count_of(contact)
+        - times_changed(changes, contact)
+        + times_placed(request, changes, contact)
   }
 
-  require 0 <= index < changes.size, new_contact(changes[index]) is none
+  require 0 <= index < changes.size, new_slot(changes[index]) is none
   require is_busy(
     request.antennas,
     after,
@@ -41,7 +43,7 @@ proof fn only_a_move_is_in_the_way(
     if after.count_of(other) > 0
         and obstructs(request.antennas, other, booked.antenna, booked.time) {
       any change in changes {
-        new_contact(change) == other and change.outcome is :free_shift(_) | :paid_move(_)
+        new_contact(request, change) == other and change.outcome is :free_shift(_) | :paid_move(_)
       }
     }
   }

@@ -1,4 +1,5 @@
-// Why giving up a booking in two parts saves no more than a cent.
+// Why giving up a booking in two parts saves no more than a cent, and why the schedule's settled
+// seconds agree with the lines.
 part of reconciliation
 
 // Time that's used costs its whole price, which is at least what canceling it would.
@@ -7,4 +8,21 @@ proof fn parts_cost_no_less(terms: Contract, used: Int, cut: Int, booked: Int, p
 
   claim cents_for(terms, used, 100) + cents_for(terms, cut, percent) + 1
     >= cents_for(terms, booked, percent)
+}
+
+// A contact is placed before its line is billed, with the figure that the line then comes to.
+proof fn figure_is_the_lines(request: Request, terms: Contract, line: Line) {
+  require contract_for(request, line.change.booked.customer) == terms
+  require is_fair(request, line.change), is_within_whole_time(line.change.booked)
+  require is_billed_by(terms, request.revision.received_at, line), figure_fits(line)
+
+  claim if new_contact(request, line.change) is some(contact) {
+    settled(contact) == settled_after(line)
+  }
+
+  if new_contact(request, line.change) is some(contact) {
+    unfold new_figure(
+      request, line.change.booked, line.change.pass, contact.time, contact.whole_time,
+    )
+  }
 }

@@ -18,7 +18,7 @@ proof fn each_change_is_true(request: Request, changes: [Change], schedule: Stat
   require explains_schedule(request, changes, schedule), changes_each_once(request, changes)
   require 0 <= index < changes.size
 
-  claim is_true_of(schedule, changes[index])
+  claim is_true_of(request, schedule, changes[index])
 
   was = old_contacts(request)
   booked = changes[index].booked
@@ -63,20 +63,20 @@ proof fn counts_by_timeline(timelines: [Timeline], contact: Contact) {
 
 spec fn booked_in(changes: [Change]) -> [Contact] { changes.map(change => change.booked) }
 
-spec fn placed_by(changes: [Change]) -> [Contact] {
+spec fn placed_by(request: Request, changes: [Change]) -> [Contact] {
   last = changes.last() else return []
-  others = placed_by(changes[..changes.size - 1])
-  if new_contact(last) is some(contact) { others + [contact] } else { others }
+  others = placed_by(request, changes[..changes.size - 1])
+  if new_contact(request, last) is some(contact) { others + [contact] } else { others }
 }
 
-proof fn counts_by_change(changes: [Change], contact: Contact) {
+proof fn counts_by_change(request: Request, changes: [Change], contact: Contact) {
   claim booked_in(changes).count_of(contact) == times_changed(changes, contact)
-  claim placed_by(changes).count_of(contact) == times_placed(changes, contact)
+  claim placed_by(request, changes).count_of(contact) == times_placed(request, changes, contact)
 }
 
-proof fn seconds_by_change(changes: [Change], customer: Id, month: YearMonth) {
+proof fn seconds_by_change(request: Request, changes: [Change], customer: Id, month: YearMonth) {
   claim seconds_in(booked_in(changes), customer, month)
-      - seconds_in(placed_by(changes), customer, month)
+      - seconds_in(placed_by(request, changes), customer, month)
     == changes.sum(change => seconds_lost(change, customer, month))
 }
 
@@ -94,15 +94,15 @@ proof fn seconds_are_conserved(
       - changes.sum(change => seconds_lost(change, customer, month))
 
   after = contacts_on(schedule.timelines) + booked_in(changes)
-  before = old_contacts(request) + placed_by(changes)
+  before = old_contacts(request) + placed_by(request, changes)
   prove every contact: Contact { after.count_of(contact) == before.count_of(contact) } by {
     counts_by_timeline(schedule.timelines, contact)
-    counts_by_change(changes, contact)
+    counts_by_change(request, changes, contact)
   }
 
   // The two lists have the same contacts, and so the same seconds.
   permutation_sum(after, before, contact => seconds_for(contact, customer, month))
-  seconds_by_change(changes, customer, month)
+  seconds_by_change(request, changes, customer, month)
 }
 
 // Each second that leaves the schedule is waived, paid for or given up.
