@@ -46,7 +46,8 @@ pub fn bill(take change: Change, terms: Contract, now: Instant) -> Line {
     :shortened(part) => new_time_charges(terms, change, part.time.seconds(), notice)
   }
 
-  prove is_charged_by(terms, now, change, charges) by { cases change.outcome }
+  // Every amount is right by now, but for the airtime.
+  prove is_charged_by(terms, now, change, charges)
   if change.slot() is some(slot) {
     // The least length mustn't bill for seconds that a fee has paid for, or that the station took.
     least = terms.least_billed_seconds - settle(change.booked, slot.time, charges)

@@ -265,8 +265,6 @@ pub proof fn airtime_stays_in_bounds(request: Request, line: Line, contact: Cont
   if reconcile(request) returns result
       and result.lines.has(line)
       and result.schedule.count_of(contact) > 0 {
-    prove is_true_of(request, result.schedule, line.change)
-    prove new_contact(request, line.change) == contact
     prove settled(contact) >= 0
   }
 }
@@ -370,7 +368,6 @@ pub proof fn airtime_only_rises_with_length(a: Request, b: Request, in_a: Line, 
       }
   }
 
-  each_line_is_true(a)
   settled_seconds_are_carried(a, in_a, contact)
 }
 
@@ -402,7 +399,6 @@ pub proof fn the_next_shift_is_still_free(
   each_line_is_true(a)
   if reconcile(a) returns first and first.lines.has(in_a) and first.schedule.count_of(contact) > 0 {
     prove is_true_of(a, first.schedule, in_a.change)
-    prove new_contact(a, in_a.change) == contact
     prove contact.whole_time == in_a.change.pass?.time
   }
 

@@ -190,7 +190,7 @@ pub spec fn is_near(was: Span, now: Span, tolerance: Int) -> Bool {
     and (Int(now.end) - Int(was.end)).abs() <= tolerance
 }
 
-// The pass is near the booked time, or the time that the booking was shortened from.
+// The pass is near the booked time, or the booking's whole time.
 pub spec fn is_near_booking(booked: Contact, pass: Span, tolerance: Int) -> Bool {
   is_near(booked.time, pass, tolerance)
     or (booked.whole_time is some(whole) and is_near(whole, pass, tolerance))
