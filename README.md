@@ -120,9 +120,9 @@ NOTES.md has the finer rules, and any open question.
 ## What's proved
 These hold for every result that `reconcile` returns. The main claims are in src/reconciliation.stet
 and src/guarantees.stet. They share two limits:
-- **Each is about one revision.** A later one prices a contact afresh, so under a least billed length
-  its airtime can rise or fall though it hasn't moved. It can also bill for seconds that an earlier
-  line waived, or charged a fee for. REVIEWS.md has examples.
+- **Each is about one revision,** but for the two under "From one revision to the next". If a contact
+  shrinks for free and then grows again, that uses up its settled seconds, so a later line can bill for
+  time that an earlier one waived or charged a fee for (see NOTES.md).
 - **Time that the station takes** means what a reservation, or a booking within tolerance, loses for
   lack of room. Beyond tolerance, that loss is the customer's own move or cancellation, so it can
   cost a fee and add to a shortfall.
@@ -145,8 +145,10 @@ and src/guarantees.stet. They share two limits:
   whole pass or reserved time.
 - If a contact is lost for lack of room, then on the new schedule no stretch is free that it could
   have been shortened to.
-- A shortened contact has the `whole_time` that's described above. That stays while the contact's
-  time does, and is dropped when it moves to a whole pass.
+- A contact that's shortened, or kept for a pass within tolerance, has the `whole_time` that's
+  described above. Otherwise that stays while the contact's time does, and is dropped when it moves to
+  a whole pass.
+- A line's contact has the `settled_seconds` that are described above, and any other keeps its own.
 - The unpaired passes are just those that no line names, in order of time.
 - A pass that's still to come is listed as unpaired, or its booking has an antenna for some of it,
   or its line says that there was no room.
@@ -167,8 +169,8 @@ and src/guarantees.stet. They share two limits:
 - Every amount on a line is what the customer's contract gives for that outcome, to the cent.
 - A line's airtime is never under the price of its contact's real length, and never over the price
   of that or the least billed length, whichever is longer. A contact that leaves the schedule has none.
-- A line's own waived and paid seconds come off its least billed length. If the contact keeps its
-  time, so does all that it lacks of its `whole_time`, whether or not that was ever waived.
+- What comes off a least billed length is just the contact's settled seconds on the new schedule.
+  Those include all that its line waives or pays for.
 - For the same outcome, a least billed length changes nothing on a line but its airtime.
 - No line has both a change fee and a cancellation fee.
 - A paid move, whole or shortened, never costs less in airtime and fee than canceling that booking
@@ -185,6 +187,12 @@ and src/guarantees.stet. They share two limits:
   would have, and by no more. Where the whole pass would have lowered a shortfall, the shortened one
   may lower it by less.
 
+**From one revision to the next,** if the contact is passed back as the new schedule had it
+- Under the same contract, its airtime stays the same if it keeps its length, and only rises if it
+  gets longer.
+- If a booking is kept or shortened for a pass within tolerance, and its next paired pass is within
+  tolerance of that one, it has no fee.
+
 ## What's only tested
 The proofs stop at these:
 - **That a valid request gets an answer, and the choices in it:** which of two passes gets the one
@@ -193,19 +201,20 @@ The proofs stop at these:
   random stations. They don't always displace the fewest.
 - **Which passes beyond tolerance are paired,** and so whether such a booking is moved, kept or
   canceled. Tests check that the pairing is the best one, against a search of all pairings.
-- **That a least billed length has no bearing on who moves where.** Tests compare whole results with
-  and without one, on random stations and on the full year.
+- **That a least billed length and settled seconds have no bearing on who moves where.** Tests compare
+  whole results with and without a least length, on random stations and on the full year. The model
+  places contacts without reading either.
 - **Which month a time is in.** The claims and the code share `Instant.month`.
-- **A series of revisions.** A proof is about one call. Tests play a scheduler that carries each
-  result into the next revision, and check that no waived or paid time is lost, and that nothing is
-  booked in the turnaround of a contact that was dropped.
+- **The rest of a series of revisions.** Tests play a scheduler that carries each result into the next
+  revision, and check that no waived or paid time is lost, and that nothing is booked in the
+  turnaround of a contact that was dropped.
 - The order of the lines and the statements, and that no statement is extra or repeated.
 - Refusing bad requests, the defaults of fields that are left out, and the command's text and JSON.
 - A year of ten full antennas (438,000 contacts, of which 5,475 are revised), which takes about
-  2 seconds and 370 MB.
+  3 seconds and 390 MB.
 
 ## What's checked at run time
 Overflow and indexes are checked on every call. So are the assumptions that pairing is given its
 times in order and apart, each within any `whole_time`, and that an antenna has room once it's cleared
 or a stretch is found there. If one failed, the call would panic, and return no answer. An amount of
-money that's too large is refused.
+money or of settled seconds that's too large for 64 bits is refused.
