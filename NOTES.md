@@ -1,13 +1,7 @@
 # Notes
 
 ## Open questions
-1. **Should growth use up settled seconds if it only undoes the customer's own shrinking?** Today any
-   growth does. With a least of 300 s, a contact of 150 s with 30 s waived costs 27.00. After a free
-   shift to 120 s and another back to 150 s, it has none settled, and costs 30.00. The station's 30 s
-   weren't won back, so this sits badly with rule 3.
-2. **Should a pass near the time that a booking was first shortened from stay free for good?** Today
-   only the latest `whole_time` counts (rule 13). 10:00 to 10:10 is cut to start at 10:01, and is then
-   `kept` for a pass 40 s later. A pass from 09:59:30 to 10:09:30 then pays, as it would with no cut.
+None.
 
 ## Rules that must always hold
 1. No antenna has overlapping contacts, counting turnaround seconds.

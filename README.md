@@ -117,12 +117,28 @@ reservation instead, and leave its pass out. It still holds its antenna, and cou
 
 NOTES.md has the finer rules, and any open question.
 
+## Limits
+The owner has decided that these stay as they are.
+- Any growth uses up settled seconds, even if it only undoes the customer's own shrinking. So a least
+  billed length can come to bill for time that was waived or paid for.
+- Only the latest `whole_time` counts. A pass that's only near one that was replaced is beyond
+  tolerance.
+- A `too_late` booking forgets its pass, so two small slips can add up to a paid cancellation.
+- Waived or paid time that's won back counts twice toward the minimum, and a customer can pile it up.
+- Winning back a cut uses priority, however small the cut was. One second can cost another customer
+  a whole contact.
+- A reassigned contact only goes back to its first antenna if its contract lists that antenna.
+- New terms apply to any old booking or month that's still in the request.
+- The order of a customer's revisions can matter, since one satellite's booking may be in the way of
+  another's pass until it has been revised too.
+- Notice runs to the booking as it stands, so moving a booking later can make canceling it cheaper.
+
 ## What's proved
 These hold for every result that `reconcile` returns. The main claims are in src/reconciliation.stet
 and src/guarantees.stet. They share two limits:
 - **Each is about one revision,** but for the two under "From one revision to the next". If a contact
   shrinks for free and then grows again, that uses up its settled seconds, so a later line can bill for
-  time that an earlier one waived or charged a fee for (see NOTES.md).
+  time that an earlier one waived or charged a fee for.
 - **Time that the station takes** means what a reservation, or a booking within tolerance, loses for
   lack of room. Beyond tolerance, that loss is the customer's own move or cancellation, so it can
   cost a fee and add to a shortfall.
