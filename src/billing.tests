@@ -1,6 +1,6 @@
+import ./fixtures/samples { at, between, reservation, revising }
 import ./reconciliation { reconcile }
 import ./request { Request }
-import ./samples { at, between, reservation, revising }
 
 fn charges(request: Request) -> List<Charges> { reconcile(request).lines.map(line => line.charges) }
 

@@ -2,7 +2,7 @@
 import ./billing { Charges }
 import ./change { Outcome, Reassignment, Shortening, Slot }
 import ./contract { CancellationTier, Money }
-import ./model { settled }
+import ./fixtures/plain { settled }
 import ./problem { Problem }
 import ./reconciliation { Reconciliation, reconcile }
 import ./request { Booking, Request }

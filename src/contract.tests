@@ -1,4 +1,4 @@
-import ./samples { terms }
+import ./fixtures/samples { terms }
 
 test "time is priced by the second, and half a cent rounds up" {
   contract = Contract { ..terms("polar"), rate_per_minute: 0.01 }

@@ -2,7 +2,7 @@
 import ./billing { Charges }
 import ./change { Cancellation, Displacement, Outcome, Reassignment, Slot }
 import ./contract { CancellationTier, Money }
-import ./model { random_request }
+import ./fixtures/random_stations { random_request }
 import ./reconciliation { Reconciliation, reconcile }
 import ./request { Request }
 import ./resizing { charges, clock, morning, outcomes, span }

@@ -1,4 +1,4 @@
-import ./samples { at, between }
+import ./fixtures/samples { at, between }
 
 // Pairs ten-minute passes that start at these seconds. In the result, -1 stands for no partner.
 fn partners(

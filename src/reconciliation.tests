@@ -1,6 +1,8 @@
 import ./change { Cancellation, Displacement, Outcome, Reason, Reassignment, Slot }
-import ./samples { at, between, reservation, revising }
-import ./timeline { Id }
+import ./fixtures/model { check_against_model }
+import ./fixtures/plain { booked }
+import ./fixtures/random_stations { kind, origin, random_request }
+import ./fixtures/samples { at, between, reservation, revising }
 
 fn outcomes(request: Request) -> List<Outcome> {
   reconcile(request).lines.map(line => line.change.outcome)
@@ -223,4 +225,31 @@ test "a whole move drops a whole time, and a contact that keeps its time keeps i
     ("b12000", none),
     ("r", some(whole)),
   ]
+}
+
+test "reconcile agrees with the model" (seed: u64) { _ = check_against_model(random_request(seed)) }
+
+test "the random stations reach every outcome and every reason" {
+  var seen = Set<Text>()
+  for seed in 0..500 {
+    for line in check_against_model(random_request(u64(seed))).lines {
+      seen.add(kind(line.change.outcome))
+    }
+  }
+
+  expect seen.size == 13
+}
+
+test "bookings that are over make no difference to passes that are still to come" (seed: u64) {
+  var request = random_request(seed)
+  now = at(origin + 100)
+  request.revision.received_at = now
+  request.revision.passes.retain(pass => pass.time.start > now)
+  listed = check_against_model(request)
+
+  request.reservations += booked(request).filter(contact => contact.time.end <= now)
+  request.revision.bookings.retain(booking => booking.time.end > now)
+  unlisted = check_against_model(request)
+  expect listed.lines.filter(line => line.change.booked.time.end > now) == unlisted.lines
+  expect listed.unpaired_passes == unlisted.unpaired_passes
 }

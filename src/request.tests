@@ -1,4 +1,4 @@
-import ./samples { at, between, reservation, revising, terms }
+import ./fixtures/samples { at, between, reservation, revising, terms }
 
 test "the lists may be in any order, and passes may touch" {
   request = revising([6000, 0], [600, 0])

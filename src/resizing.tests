@@ -2,10 +2,13 @@
 import ./billing { Charges }
 import ./change { Cancellation, Displacement, Outcome, Slot }
 import ./contract { CancellationTier, Contract }
+import ./fixtures/model { check_against_model }
+import ./fixtures/plain { booked, covers, in_the_way }
+import ./fixtures/random_stations { kind, random_request, widened_request }
+import ./fixtures/samples { at, between, terms }
 import ./reconciliation { Reconciliation, reconcile }
 import ./request { Booking, Pass, Request, Revision }
-import ./samples { at, between, terms }
-import ./span { Instant, Span }
+import ./span as spans { Instant, Span }
 import ./timeline { Antenna, Contact }
 
 pub fn clock(time: Str) -> Instant { Instant.read("2027-01-08T{time}Z") else panic("not a time") }
@@ -217,4 +220,58 @@ test "paid cut time counts in the booking's month, and the new time in its own" 
   rows = reconcile(request).statements.filter(row => row.customer == "polar")
   expect rows.map(row => (row.month.month, row.scheduled_seconds, row.paid_seconds, row.fees.units))
     == [(1, 0, 540, 5400), (2, 60, 0, 0)]
+}
+
+test "a covered booking only loses time to another of the revised passes" (seed: u64) {
+  request = widened_request(seed, each(false, true))
+  result = check_against_model(request)
+  after = result.schedule.timelines.flat_map(timeline => timeline.contacts)
+  before = booked(request)
+  moved = after.filter(now => before.any(was => was.id == now.id and was.time != now.time))
+  for line in result.lines {
+    was = line.change.booked
+    if line.change.pass is some(pass) and covers(pass.time, was.time) {
+      expect after.any(now => now.id == was.id and covers(now.time, was.time))
+        or not in_the_way(request, moved, was.antenna, was.time).is_empty()
+    }
+  }
+}
+
+test "the widened passes reach every outcome of a covered booking" {
+  var seen = Set<Text>()
+  for seed in 0..500 {
+    lines = [false, true].flat_map(
+      may_shorten => check_against_model(widened_request(u64(seed), may_shorten)).lines
+    )
+    for line in lines {
+      if line.change.pass is some(pass) and covers(pass.time, line.change.booked.time) {
+        seen.add(kind(line.change.outcome))
+      }
+    }
+  }
+
+  no_room = kind(:canceled(Cancellation { reason: :no_room }))
+  expect seen == Set.of([
+    "unchanged",
+    "too_late",
+    "kept",
+    "free shift",
+    "paid move",
+    "refused",
+    "shortened",
+    no_room,
+  ])
+}
+
+test "a paid move costs no less than canceling would have, but for a cent" (seed: u64) {
+  request = random_request(seed)
+  var canceling = copy request
+  canceling.revision.passes = []
+  canceled = reconcile(canceling).lines
+  for index, line in reconcile(request).lines {
+    if line.change.outcome is not :paid_move(_) { continue }
+    Charges { airtime, change_fee, cancellation_fee, .. } = line.charges
+    expect airtime + change_fee + cancellation_fee + 0.01
+      >= canceled[index].charges.cancellation_fee
+  }
 }

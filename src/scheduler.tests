@@ -2,13 +2,14 @@
 import random
 import time { YearMonth }
 import ./contract { Money }
-import ./model {
-  booked, check_against_model, in_the_way, is_in, length, month_of, months, origin, random_request,
-  widened_request,
+import ./fixtures/model { check_against_model }
+import ./fixtures/plain { booked, in_the_way, is_near, length }
+import ./fixtures/random_stations {
+  is_in, month_of, months, origin, random_request, widened_request,
 }
+import ./fixtures/samples { at, reservation, revising }
 import ./reconciliation { Reconciliation, reconcile }
 import ./request { Booking, EarlierTime, Pass, Request, Revision }
-import ./samples { at, reservation, revising }
 import ./span { Instant, Span }
 import ./timeline { Contact, Id }
 
@@ -195,11 +196,6 @@ test "over many revisions, airtime only rises if the contact gets longer" (seed:
 
     request = next_request(edit rng, request, result)
   }
-}
-
-fn is_near(was: Span, now: Span, tolerance: Int) -> Bool {
-  (Int(now.start) - Int(was.start)).abs() <= tolerance
-    and (Int(now.end) - Int(was.end)).abs() <= tolerance
 }
 
 test "a booking that had no room for a free shift pays nothing for the next one" (seed: u64) {

@@ -1,10 +1,10 @@
 // Contacts that almost fit, and the revisions after them, on the morning of resizing.tests.
 import ./billing { Charges }
 import ./change { Cancellation, Displacement, Outcome, Reassignment, Shortening, Slot }
+import ./fixtures/samples { between }
 import ./problem { Problem }
 import ./reconciliation { Reconciliation, reconcile }
 import ./request { Booking, Pass, Request }
-import ./samples { between }
 import ./resizing { charges, clock, morning, outcomes, span }
 import ./span as spans { Instant, Span }
 import ./timeline { Contact, Id }

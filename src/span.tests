@@ -1,4 +1,4 @@
-import ./samples { at, between }
+import ./fixtures/samples { at, between }
 
 test "a time may have any offset, and is written in UTC" {
   span = json.decode<Span>(`{"start":"2027-01-08T01:00:00+01:00","end":"2027-01-08T00:10:00.0Z"}`)

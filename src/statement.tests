@@ -1,6 +1,6 @@
+import ./fixtures/samples { at, reservation, revising }
 import ./problem { Problem }
 import ./reconciliation { reconcile }
-import ./samples { at, reservation, revising }
 
 const january = YearMonth { year: 2027, month: 1 }
 const february = YearMonth { year: 2027, month: 2 }

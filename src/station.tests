@@ -1,4 +1,4 @@
-import ./samples { antennas, between, reservation }
+import ./fixtures/samples { antennas, between, reservation }
 
 test "a contact goes on the first antenna that has room" {
   held = reservation("held", "other", "north", 0, 600)

@@ -1,4 +1,4 @@
-import ./samples { between }
+import ./fixtures/samples { between }
 
 fn contact(id: Id, start: Int, end: Int) -> Contact {
   Contact { id, customer: "polar", antenna: "north", time: between(start, end) }

@@ -1,5 +1,5 @@
 import rebooking { reconcile }
-import ../samples { between, reservation, revising }
+import ../fixtures/samples { between, reservation, revising }
 
 // The outcomes that the example in main.tests doesn't have.
 test "each outcome has its own words, and odd seconds are shown" {
