@@ -1,16 +1,15 @@
-// Results that are carried into the next request, on the morning of resizing.tests.
+// Results that are carried into the next request.
 import ./billing { Charges }
-import ./change { Outcome, Reassignment, Shortening, Slot }
+import ./change { Outcome, Slot }
 import ./contract { CancellationTier, Money }
-import ./fixtures/plain { settled }
+import ./fixtures/morning { b1_settled, clock, morning, on_north, shortened, span, w1 }
+import ./fixtures/results { charges, outcomes, reassigned, scheduled }
+import ./fixtures/series { following }
 import ./problem { Problem }
-import ./reconciliation { Reconciliation, reconcile }
+import ./reconciliation { reconcile }
 import ./request { Booking, Request }
-import ./resizing { charges, clock, morning, outcomes, span }
-import ./scheduler { following }
-import ./shortened as shortened_tests { scheduled }
 import ./span as spans { Span }
-import ./timeline { Contact, Id }
+import ./timeline { Contact }
 
 // B1 starts at 10:00. polar's contacts may be cut to a minute, and are billed for at least five.
 fn booked_until(end: Str, pass: Span, reservations: [Contact] = []) -> Request {
@@ -21,18 +20,6 @@ fn booked_until(end: Str, pass: Span, reservations: [Contact] = []) -> Request {
   request.contracts[1].rate_per_minute = 8
   request
 }
-
-fn w1(start: Str, end: Str = "10:20:00") -> Contact {
-  Contact { id: "W1", customer: "weather", antenna: "north", time: span(start, end) }
-}
-
-fn on_north(start: Str, end: Str) -> Slot { Slot { antenna: "north", time: span(start, end) } }
-
-fn shortened(start: Str, end: Str, by: Id? = none) -> Outcome {
-  :shortened(Shortening { antenna: "north", time: span(start, end), by })
-}
-
-fn b1_settled(result: Reconciliation) -> Int { settled(scheduled(result, "B1")) }
 
 test "seconds that a fee paid for aren't billed when the same pass is sent again" {
   (percent, airtime, cancellation_fee, paid_seconds, shortfall) =
@@ -57,13 +44,13 @@ test "seconds that a fee paid for aren't billed when the contact gives way" {
   request.contracts[0].displacement_credit_percent = 0
   request = following(request, "weather", [span("09:48:30", "09:58:30")])
   cut = reconcile(request)
-  expect outcomes(cut)[1] == shortened("10:00:30", "10:02:00", "W1")
+  expect outcomes(cut)[1] == shortened("north", "10:00:30", "10:02:00", "W1")
   expect charges(cut)[1] == Charges { airtime: 9, waived_seconds: 30 }
   expect b1_settled(cut) == 510
 
   request.contracts[0].antennas = ["south"]
   moved = reconcile(request)
-  expect outcomes(moved)[1] == :reassigned(Reassignment { by: "W1", antenna: "south" })
+  expect outcomes(moved)[1] == reassigned("W1", "south")
   expect charges(moved)[1] == Charges { airtime: 12 }
   expect b1_settled(moved) == 480
 }
@@ -71,14 +58,14 @@ test "seconds that a fee paid for aren't billed when the contact gives way" {
 test "time that the station took stays off the bill until the contact grows" {
   request = booked_until("10:03:00", span("10:00:30", "10:03:30"), [w1("10:05:00")])
   first = reconcile(request)
-  expect outcomes(first) == [shortened("10:00:30", "10:03:00")]
+  expect outcomes(first) == [shortened("north", "10:00:30", "10:03:00")]
   expect charges(first) == [Charges { airtime: 27, waived_seconds: 30 }]
   expect b1_settled(first) == 30
 
   (pass, outcome, charged, figure) = each(
     (
       span("10:00:31", "10:03:01"),
-      shortened("10:00:31", "10:03:00"),
+      shortened("north", "10:00:31", "10:03:00"),
       Charges { airtime: 26.90, waived_seconds: 1 },
       31,
     ),
@@ -119,13 +106,13 @@ test "a contact that had nothing waived or paid for stays at its least billed le
     (
       w1("10:07:00"),
       span("10:02:00", "10:07:00"),
-      shortened("10:02:00", "10:05:00"),
+      shortened("north", "10:02:00", "10:05:00"),
       Charges { airtime: 30, change_fee: 15 },
     ),
     (
       w1("10:05:10"),
       span("10:00:10", "10:04:00"),
-      shortened("10:00:10", "10:03:10"),
+      shortened("north", "10:00:10", "10:03:10"),
       Charges { airtime: 30 },
     ),
   )
@@ -166,7 +153,7 @@ test "a shift that would have been free is still free after the station's cut" {
   var request = booked_until("10:10:00", span("10:00:00", "10:10:00"), [w1("09:48:00", "09:58:00")])
   request = following(request, "weather", [span("09:49:00", "09:59:00")])
   cut = reconcile(request)
-  expect outcomes(cut)[1] == shortened("10:01:00", "10:10:00", "W1")
+  expect outcomes(cut)[1] == shortened("north", "10:01:00", "10:10:00", "W1")
   expect b1_settled(cut) == 60
 
   slipped = span("10:00:40", "10:10:40")

@@ -1,11 +1,12 @@
-// Contacts that are under their contracts' least billed length, on the morning of resizing.tests.
+// Contacts that are under their contracts' least billed length.
 import ./billing { Charges }
-import ./change { Cancellation, Displacement, Outcome, Reassignment, Slot }
+import ./change { Outcome, Slot }
 import ./contract { CancellationTier, Money }
+import ./fixtures/morning { c1, clock, morning, span, w1 }
 import ./fixtures/random_stations { random_request }
+import ./fixtures/results { canceled, charges, displaced, outcomes, reassigned }
 import ./reconciliation { Reconciliation, reconcile }
 import ./request { Request }
-import ./resizing { charges, clock, morning, outcomes, span }
 import ./span as spans { Span }
 import ./timeline { Contact }
 
@@ -16,14 +17,6 @@ fn brief(passes: [Span], reservations: [Contact] = []) -> Request {
   request.contracts[0].least_billed_seconds = 300
   request.contracts[2].least_billed_seconds = 240
   request
-}
-
-fn w1(start: Str) -> Contact {
-  Contact { id: "W1", customer: "weather", antenna: "north", time: span(start, "10:15:00") }
-}
-
-fn c1(end: Str) -> Contact {
-  Contact { id: "C1", customer: "campus", antenna: "north", time: span("10:05:00", end) }
 }
 
 test "a contact is billed for its real length or the least length, whichever is longer" {
@@ -57,7 +50,7 @@ test "a change fee comes on top of the least length" {
 
 test "a cancellation goes by real seconds, unless it's too late" {
   var request = brief([])
-  expect outcomes(reconcile(request)) == [:canceled(Cancellation { reason: :no_pass })]
+  expect outcomes(reconcile(request)) == [canceled(:no_pass)]
   expect charges(reconcile(request)) == [Charges { cancellation_fee: 18, paid_seconds: 180 }]
 
   request.revision.received_at = clock("10:01:00")
@@ -88,15 +81,14 @@ test "the extra seconds hold no antenna" {
 
 test "a reservation is billed for its own least length, unless it's displaced" {
   slot = Slot { antenna: "north", time: span("10:00:30", "10:03:30") }
-  var request = brief([slot.time], [c1("10:07:00")])
+  var request = brief([slot.time], [c1("10:05:00", "10:07:00")])
   lost = reconcile(request)
-  expect outcomes(lost) == [:free_shift(slot), :displaced(Displacement { by: "B1" })]
+  expect outcomes(lost) == [:free_shift(slot), displaced("B1")]
   expect charges(lost) == [Charges { airtime: 30 }, Charges { credit: 3, waived_seconds: 120 }]
 
   request.contracts[2].antennas = ["south"]
   moved = reconcile(request)
-  expect outcomes(moved)
-    == [:free_shift(slot), :reassigned(Reassignment { by: "B1", antenna: "south" })]
+  expect outcomes(moved) == [:free_shift(slot), reassigned("B1", "south")]
   expect charges(moved) == [Charges { airtime: 30 }, Charges { airtime: 12 }]
 }
 
@@ -119,7 +111,7 @@ test "time that the station takes from a booking comes off the least length" {
 
 test "time that the station takes from a reservation comes off the least length" {
   (end, airtime) = each<(Str, Money)>(("10:07:00", 10.50), ("10:09:00", 10.50), ("10:09:10", 11))
-  result = reconcile(crowded(span("10:00:30", "10:03:30"), c1(end)))
+  result = reconcile(crowded(span("10:00:30", "10:03:30"), c1("10:05:00", end)))
   expect charges(result)[1] == Charges { airtime, credit: 0.75, waived_seconds: 30 }
 }
 
@@ -166,7 +158,7 @@ test "an earlier cut still comes off after a whole move or a paid one, unless it
 }
 
 test "a later revision doesn't bill for what the station took from a reservation" {
-  cut = Contact { ..c1("10:07:00"), whole_time: span("10:05:00", "10:07:20") }
+  cut = Contact { ..c1("10:05:00", "10:07:00"), whole_time: span("10:05:00", "10:07:20") }
   var request = crowded(span("10:00:30", "10:03:30"), cut)
   expect charges(reconcile(request))[1]
     == Charges { airtime: 9.50, credit: 0.75, waived_seconds: 30 }

@@ -1,27 +1,22 @@
-import ./change { Cancellation, Displacement, Outcome, Reason, Reassignment, Slot }
+import ./change { Slot }
 import ./fixtures/model { check_against_model }
 import ./fixtures/plain { booked }
 import ./fixtures/random_stations { kind, origin, random_request }
+import ./fixtures/results { canceled, contacts_of, displaced, outcomes, reassigned }
 import ./fixtures/samples { at, between, reservation, revising }
-
-fn outcomes(request: Request) -> List<Outcome> {
-  reconcile(request).lines.map(line => line.change.outcome)
-}
 
 fn slot(antenna: Id, start: Int) -> Slot { Slot { antenna, time: between(start, start + 600) } }
 
-fn canceled(reason: Reason) -> Outcome { :canceled(Cancellation { reason }) }
-
 test "a shift is free up to the tolerance, in either direction" {
   sign = each(-1, 1)
-  expect outcomes(revising([0], [0])) == [:unchanged]
-  expect outcomes(revising([0], [60 * sign])) == [:free_shift(slot("north", 60 * sign))]
-  expect outcomes(revising([0], [61 * sign])) == [:paid_move(slot("north", 61 * sign))]
+  expect outcomes(reconcile(revising([0], [0]))) == [:unchanged]
+  expect outcomes(reconcile(revising([0], [60 * sign]))) == [:free_shift(slot("north", 60 * sign))]
+  expect outcomes(reconcile(revising([0], [61 * sign]))) == [:paid_move(slot("north", 61 * sign))]
 }
 
 test "a booking with no pass is canceled, and a pass with no booking isn't booked" {
   result = reconcile(revising([0], [6000]))
-  expect result.lines.map(line => line.change.outcome) == [canceled(:no_pass)]
+  expect outcomes(result) == [canceled(:no_pass)]
   expect result.unpaired_passes.map(pass => pass.id) == ["p6000"]
   expect result.schedule.timelines.all(line => line.contacts.is_empty())
 }
@@ -29,9 +24,9 @@ test "a booking with no pass is canceled, and a pass with no booking isn't booke
 test "the revision's window decides whether a pass moved or was dropped" {
   var request = revising([0], [300])
   request.revision.pairing_window_seconds = 300
-  expect outcomes(request) == [:paid_move(slot("north", 300))]
+  expect outcomes(reconcile(request)) == [:paid_move(slot("north", 300))]
   request.revision.pairing_window_seconds = 299
-  expect outcomes(request) == [canceled(:no_pass)]
+  expect outcomes(reconcile(request)) == [canceled(:no_pass)]
 }
 
 test "unpaired passes come in order of time" {
@@ -41,72 +36,69 @@ test "unpaired passes come in order of time" {
 
 test "with no room, a small shift is refused and a large one is canceled" {
   neighbor = reservation("r", each("polar", "peer", "high"), "north", 660, 1200)
-  expect outcomes(revising([0], [1], [neighbor])) == [:refused]
-  expect outcomes(revising([0], [61], [neighbor])) == [canceled(:no_room)]
+  expect outcomes(reconcile(revising([0], [1], [neighbor]))) == [:refused]
+  expect outcomes(reconcile(revising([0], [61], [neighbor]))) == [canceled(:no_room)]
 }
 
 test "a pass stays on its antenna if it can, and else takes the contract's first free one" {
   var request = revising([0, 6000], [30, 6030], [reservation("r", "peer", "north", 660, 1200)])
   request.contracts[0].antennas = ["west", "south", "north"]
-  expect outcomes(request) == [:free_shift(slot("west", 30)), :free_shift(slot("north", 6030))]
+  expect outcomes(reconcile(request))
+    == [:free_shift(slot("west", 30)), :free_shift(slot("north", 6030))]
 }
 
 test "a pass may move into time that the next booking leaves" {
-  expect outcomes(revising([0, 660], [50, 710]))
+  expect outcomes(reconcile(revising([0, 660], [50, 710])))
     == [:free_shift(slot("north", 50)), :free_shift(slot("north", 710))]
 }
 
 test "a free shift chooses before an earlier paid move" {
-  expect outcomes(revising([0, 1000], [380, 990]))
+  expect outcomes(reconcile(revising([0, 1000], [380, 990])))
     == [canceled(:no_room), :free_shift(slot("north", 990))]
 }
 
 test "a booking that has begun stands" {
   var request = revising([-6000, 0], [each(10, 900)])
   request.revision.received_at = at(0)
-  expect outcomes(request) == [:too_late, :too_late]
+  expect outcomes(reconcile(request)) == [:too_late, :too_late]
   expect reconcile(request).schedule.timelines[0].contacts == request.revision.contacts_in_order()
 }
 
 test "a pass that's still to come is reported if only a booking that's over is near it" {
   var request = revising([0], [1200])
   request.revision.received_at = at(700)
-  expect outcomes(request) == [:too_late]
+  expect outcomes(reconcile(request)) == [:too_late]
   expect reconcile(request).unpaired_passes == request.revision.passes
 }
 
 test "a booking that's over doesn't take the next one's pass" {
   var request = revising([0, 1500], [1600, 4000])
   request.revision.received_at = at(650)
-  expect outcomes(request) == [:too_late, :paid_move(slot("north", 1600))]
+  expect outcomes(reconcile(request)) == [:too_late, :paid_move(slot("north", 1600))]
 }
 
 test "a booking that's over doesn't cost the next one its free shift" {
   var request = revising([0, 1500], [700])
   request.revision.received_at = at(650)
   request.contracts[0].tolerance_seconds = 900
-  expect outcomes(request) == [:too_late, :free_shift(slot("north", 700))]
+  expect outcomes(reconcile(request)) == [:too_late, :free_shift(slot("north", 700))]
 }
 
 test "nothing is moved into the past" {
-  expect outcomes(revising([-7190], [-7199])) == [:free_shift(slot("north", -7199))]
-  expect outcomes(revising([-7190], [-7200])) == [:too_late]
-  expect outcomes(revising([-7190], [-7300])) == [canceled(:pass_has_begun)]
+  expect outcomes(reconcile(revising([-7190], [-7199]))) == [:free_shift(slot("north", -7199))]
+  expect outcomes(reconcile(revising([-7190], [-7200]))) == [:too_late]
+  expect outcomes(reconcile(revising([-7190], [-7300]))) == [canceled(:pass_has_begun)]
 }
-
-fn displaced(by: Id) -> Outcome { :displaced(Displacement { by }) }
-
-fn reassigned(by: Id, antenna: Id) -> Outcome { :reassigned(Reassignment { by, antenna }) }
 
 test "a lower priority gives way, even if only the turnaround is in the way" {
   request = revising([0], [1], [reservation("r", "low", "north", 660, 1200)])
-  expect outcomes(request) == [:free_shift(slot("north", 1)), displaced("b0")]
+  expect outcomes(reconcile(request)) == [:free_shift(slot("north", 1)), displaced("b0")]
 }
 
 test "a free antenna is used before anyone is displaced" {
   var request = revising([0], [1], [reservation("r", "low", "north", 660, 1200)])
   request.contracts[0].antennas = ["south"]
-  expect outcomes(request) == [:free_shift(slot("south", 1))]
+  expect outcomes(reconcile(request)) == [:free_shift(slot("south", 1))]
 }
 
 test "nobody is displaced unless everyone in the way can be" {
@@ -115,26 +107,26 @@ test "nobody is displaced unless everyone in the way can be" {
     [1000],
     [reservation("r1", "low", "north", 900, 1200), reservation("r2", "peer", "north", 1500, 1800)],
   )
-  expect outcomes(request) == [canceled(:no_room)]
+  expect outcomes(reconcile(request)) == [canceled(:no_room)]
   expect reconcile(request).schedule.timelines[0].contacts == request.reservations
 }
 
 test "a reservation is protected just before it starts" {
   var request = revising([0], [1], [reservation("r", "low", "north", 660, 1200)])
   request.contracts[1].protection_seconds = 7860
-  expect outcomes(request) == [:refused]
+  expect outcomes(reconcile(request)) == [:refused]
   request.contracts[1].protection_seconds = 7859
-  expect outcomes(request) == [:free_shift(slot("north", 1)), displaced("b0")]
+  expect outcomes(reconcile(request)) == [:free_shift(slot("north", 1)), displaced("b0")]
 }
 
 test "a reservation that's under way is never displaced" {
   request = revising([-6000], [-7000], [reservation("r", "low", "north", -7200, -6600)])
-  expect outcomes(request) == [canceled(:no_room)]
+  expect outcomes(reconcile(request)) == [canceled(:no_room)]
 }
 
 test "with no protection in its contract, a reservation gives way until it begins" {
   request = revising([-6000], [-7000], [reservation("r", "low", "north", -7199, -6600)])
-  expect outcomes(request) == [:paid_move(slot("north", -7000)), displaced("b-6000")]
+  expect outcomes(reconcile(request)) == [:paid_move(slot("north", -7000)), displaced("b-6000")]
 }
 
 test "the antenna that's cleared has the lowest priority in the way, then the fewest seconds" {
@@ -149,7 +141,7 @@ test "the antenna that's cleared has the lowest priority in the way, then the fe
   )
   request.contracts[0].priority = 9
   request.contracts[0].antennas = ["south", "west"]
-  expect outcomes(request) == [:paid_move(slot("west", 1000)), displaced("b0")]
+  expect outcomes(reconcile(request)) == [:paid_move(slot("west", 1000)), displaced("b0")]
 }
 
 test "the higher of two displaced customers gets the one free antenna" {
@@ -185,7 +177,8 @@ test "of two displaced equals, the one that starts first gets the free antenna" 
 test "if two bookings are near one pass, keeping both comes before an exact match" {
   var request = revising([0, 660], [660, 2500])
   request.contracts[0].tolerance_seconds = 700
-  expect outcomes(request) == [:free_shift(slot("north", 660)), :paid_move(slot("north", 2500))]
+  expect outcomes(reconcile(request))
+    == [:free_shift(slot("north", 660)), :paid_move(slot("north", 2500))]
 }
 
 test "a pass doesn't choose again when a later one clears another antenna" {
@@ -199,7 +192,7 @@ test "a pass doesn't choose again when a later one clears another antenna" {
     ],
   )
   request.contracts[0].antennas = ["south"]
-  expect outcomes(request) == [
+  expect outcomes(reconcile(request)) == [
     :free_shift(slot("north", 1)),
     :free_shift(slot("south", 6001)),
     displaced("b6000"),
@@ -217,7 +210,7 @@ test "a whole move drops a whole time, and a contact that keeps its time keeps i
   for edit booking in request.revision.bookings { booking.whole_time = whole }
   request.reservations[0].whole_time = whole
   request.contracts[1].antennas = ["south"]
-  contacts = reconcile(request).schedule.timelines.flat_map(line => line.contacts)
+  contacts = contacts_of(reconcile(request))
   expect contacts.map(contact => (contact.id, contact.whole_time)) == [
     ("b-9000", some(whole)),
     ("b0", some(whole)),

@@ -1,68 +1,19 @@
-// Passes that get longer or shorter than their bookings, on one morning at a small station.
+// Passes that get longer or shorter than their bookings.
 import ./billing { Charges }
-import ./change { Cancellation, Displacement, Outcome, Slot }
-import ./contract { CancellationTier, Contract }
+import ./change { Outcome, Slot }
 import ./fixtures/model { check_against_model }
+import ./fixtures/morning { c1, clock, morning, span }
 import ./fixtures/plain { booked, covers, in_the_way }
 import ./fixtures/random_stations { kind, random_request, widened_request }
-import ./fixtures/samples { at, between, terms }
-import ./reconciliation { Reconciliation, reconcile }
-import ./request { Booking, Pass, Request, Revision }
-import ./span as spans { Instant, Span }
-import ./timeline { Antenna, Contact }
-
-pub fn clock(time: Str) -> Instant { Instant.read("2027-01-08T{time}Z") else panic("not a time") }
-
-pub fn span(start: Str, end: Str) -> Span { Span { start: clock(start), end: clock(end) } }
-
-fn booked_time() -> Span { span("10:00:00", "10:10:00") }
-
-// polar has B1 on north, and weather, which outranks it, starts there one turnaround later.
-pub fn morning(passes: [Span]) -> Request {
-  polar = Contract {
-    ..terms("polar", 2),
-    cancellation: [
-      CancellationTier { notice_under_seconds: 86_400, percent: 100 },
-      CancellationTier { notice_under_seconds: 259_200, percent: 50 },
-    ],
-    monthly_minimum_seconds: 3600,
-  }
-
-  campus = Contract {
-    ..terms("campus", 1),
-    rate_per_minute: 3,
-    displacement_credit_percent: 50,
-    antennas: ["north"],
-  }
-
-  Request {
-    antennas: ["north", "south"].map(id => Antenna { id, turnaround_seconds: 120 }),
-    contracts: [polar, terms("weather", 3), campus],
-    revision: Revision {
-      customer: "polar",
-      received_at: clock("06:00:00"),
-      bookings: [Booking { id: "B1", antenna: "north", time: booked_time() }],
-      passes: passes.map(time => Pass { id: "{time.start}", time }),
-    },
-    reservations: [
-      Contact {
-        id: "W1",
-        customer: "weather",
-        antenna: "north",
-        time: span("10:12:00", "10:20:00"),
-      },
-    ],
-  }
-}
-
-pub fn outcomes(result: Reconciliation) -> List<Outcome> {
-  result.lines.map(line => line.change.outcome)
-}
-
-pub fn charges(result: Reconciliation) -> List<Charges> { result.lines.map(line => line.charges) }
+import ./fixtures/results { canceled, charges, contacts_of, displaced, outcomes }
+import ./fixtures/samples { at, between }
+import ./reconciliation { reconcile }
+import ./request { Booking }
+import ./span as spans { Instant }
+import ./timeline { Contact }
 
 fn booked_b1() -> Contact {
-  Contact { id: "B1", customer: "polar", antenna: "north", time: booked_time() }
+  Contact { id: "B1", customer: "polar", antenna: "north", time: span("10:00:00", "10:10:00") }
 }
 
 test "a booking stands if there's no room for its longer pass" {
@@ -95,7 +46,7 @@ test "a pass that leaves out a booked second doesn't keep its booking" {
 
   var begun = morning([span("09:58:00", "10:09:59")])
   begun.revision.received_at = clock("09:59:00")
-  expect outcomes(reconcile(begun)) == [:canceled(Cancellation { reason: :pass_has_begun })]
+  expect outcomes(reconcile(begun)) == [canceled(:pass_has_begun)]
 }
 
 test "the whole pass is tried first, on another antenna or by priority" {
@@ -107,7 +58,7 @@ test "the whole pass is tried first, on another antenna or by priority" {
   request = morning([longer])
   request.contracts[0].priority = 4
   expect outcomes(reconcile(request))
-    == [:free_shift(Slot { antenna: "north", time: longer }), :displaced(Displacement { by: "B1" })]
+    == [:free_shift(Slot { antenna: "north", time: longer }), displaced("B1")]
 }
 
 test "a booking is kept before a reservation can be reassigned into its time" {
@@ -119,19 +70,11 @@ test "a booking is kept before a reservation can be reassigned into its time" {
     time: span("09:40:00", "09:50:00"),
   })
 
-  request.reservations.push(Contact {
-    id: "C1",
-    customer: "campus",
-    antenna: "south",
-    time: span("09:52:00", "10:02:00"),
-  })
+  request.reservations.push(c1("09:52:00", "10:02:00", "south"))
 
   result = reconcile(request)
-  expect outcomes(result) == [
-    :free_shift(Slot { antenna: "south", time: shifted }),
-    :kept,
-    :displaced(Displacement { by: "B0" }),
-  ]
+  expect outcomes(result)
+    == [:free_shift(Slot { antenna: "south", time: shifted }), :kept, displaced("B0")]
   expect charges(result) == [
     Charges { airtime: 60 },
     Charges { airtime: 60 },
@@ -143,11 +86,7 @@ test "a booking isn't kept if another pass has moved into its turnaround" {
   shifted = span("09:48:30", "09:58:30")
   (end, outcome, charged) = each(
     ("10:10:01", Outcome.refused, Charges { waived_seconds: 600 }),
-    (
-      "10:11:01",
-      Outcome.canceled(Cancellation { reason: :no_room }),
-      Charges { cancellation_fee: 60, paid_seconds: 600 },
-    ),
+    ("10:11:01", canceled(:no_room), Charges { cancellation_fee: 60, paid_seconds: 600 }),
   )
   var request = morning([shifted, span("10:00:00", end)])
   request.revision.bookings.push(Booking {
@@ -165,7 +104,7 @@ test "a pass that has widened past the pairing window isn't the booking's pass" 
   var request = morning([span("09:58:59", "10:11:01")])
   request.revision.pairing_window_seconds = 60
   result = reconcile(request)
-  expect outcomes(result) == [:canceled(Cancellation { reason: :no_pass })]
+  expect outcomes(result) == [canceled(:no_pass)]
   expect result.unpaired_passes == request.revision.passes
 }
 
@@ -225,7 +164,7 @@ test "paid cut time counts in the booking's month, and the new time in its own" 
 test "a covered booking only loses time to another of the revised passes" (seed: u64) {
   request = widened_request(seed, each(false, true))
   result = check_against_model(request)
-  after = result.schedule.timelines.flat_map(timeline => timeline.contacts)
+  after = contacts_of(result)
   before = booked(request)
   moved = after.filter(now => before.any(was => was.id == now.id and was.time != now.time))
   for line in result.lines {
@@ -250,7 +189,7 @@ test "the widened passes reach every outcome of a covered booking" {
     }
   }
 
-  no_room = kind(:canceled(Cancellation { reason: :no_room }))
+  no_room = kind(canceled(:no_room))
   expect seen == Set.of([
     "unchanged",
     "too_late",

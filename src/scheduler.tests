@@ -1,52 +1,17 @@
-// Plays a scheduler that carries each result into the next revision, as README.md says to.
+// What a scheduler sees over a series of revisions, as it carries each result into the next.
 import random
 import time { YearMonth }
 import ./contract { Money }
 import ./fixtures/model { check_against_model }
 import ./fixtures/plain { booked, in_the_way, is_near, length }
-import ./fixtures/random_stations {
-  is_in, month_of, months, origin, random_request, widened_request,
-}
+import ./fixtures/random_stations { is_in, months, random_request, widened_request }
+import ./fixtures/results { contacts_of }
 import ./fixtures/samples { at, reservation, revising }
+import ./fixtures/series { as_booking, following, may_drop, next_request, running_totals }
 import ./reconciliation { Reconciliation, reconcile }
-import ./request { Booking, EarlierTime, Pass, Request, Revision }
+import ./request { EarlierTime, Request }
 import ./span { Instant, Span }
 import ./timeline { Contact, Id }
-
-fn running_totals(result: Reconciliation) -> List<EarlierTime> {
-  result.statements.map(row => EarlierTime {
-    customer: row.customer,
-    month: row.month,
-    paid_seconds: row.paid_seconds,
-    waived_seconds: row.waived_seconds,
-  })
-}
-
-fn contacts_of(result: Reconciliation) -> List<Contact> {
-  result.schedule.timelines.flat_map(timeline => timeline.contacts)
-}
-
-fn as_booking(contact: Contact) -> Booking {
-  Contact { id, antenna, time, whole_time, settled_seconds, .. } = contact
-  Booking { id, antenna, time, whole_time, settled_seconds }
-}
-
-// The request after `last`, in which a customer sends these passes for all of its contacts.
-pub fn following(last: Request, customer: Id, passes: [Span]) -> Request {
-  result = reconcile(last)
-  contacts = contacts_of(result)
-  Request {
-    ..last,
-    revision: Revision {
-      ..last.revision,
-      customer,
-      bookings: contacts.filter(contact => contact.customer == customer).map(as_booking),
-      passes: passes.map(time => Pass { id: "{time.start}", time }),
-    },
-    reservations: contacts.filter(contact => contact.customer != customer),
-    earlier: running_totals(result),
-  }
-}
 
 test "time that was taken stays waived through a revision of another month" {
   february = 30 * 86_400
@@ -78,54 +43,11 @@ test "time that was waived stays waived when the whole pass is won back" {
   ) == [(570, 30), (600, 30)]
 }
 
-fn may_drop(request: Request, contact: Contact) -> Bool {
-  antenna = request.antennas.filter(found => found.id == contact.antenna)[0]
-  Int(contact.time.end) + antenna.turnaround_seconds <= Int(request.revision.received_at)
-}
-
 test "no pass is moved into the turnaround of a contact that has just ended" {
   var request = revising([300], [59], [reservation("r", "peer", "north", -600, 0)])
   request.revision.received_at = at(each(0, 58))
   request.reservations = request.reservations.filter(contact => not may_drop(request, contact))
   expect reconcile(request).lines[0].change.slot() is none
-}
-
-// Adds a contact that's over to its month's paid time, so that it can leave the reservations.
-fn archive(edit earlier: List<EarlierTime>, contact: Contact) {
-  month = month_of(contact.time.start)
-  if not earlier.any(row => row.customer == contact.customer and row.month == month) {
-    earlier.push(EarlierTime { customer: contact.customer, month })
-  }
-
-  for edit row in earlier {
-    if is_in(contact, row.customer, row.month) { row.paid_seconds += length(contact.time) }
-  }
-}
-
-// Some customer shifts or drops a few of its contacts, a little after the last revision. It
-// mostly sends the whole pass of one that was shortened.
-fn next_request(edit rng: random.Rng, last: Request, result: Reconciliation) -> Request {
-  now = Instant(Int(last.revision.received_at) + rng.below(40))
-  revision = Revision { customer: "c{rng.below(4)}", received_at: now, bookings: [], passes: [] }
-  var request = Request { ..last, revision, reservations: [], earlier: running_totals(result) }
-  var free_from = at(origin - 100)
-  for contact in contacts_of(result).sorted_by(contact => contact.time.start) {
-    Contact { id, customer, time, whole_time, .. } = contact
-    shift = rng.below(21) - 10
-    known = if whole_time is some(whole) and rng.below(3) != 0 { whole } else { time }
-    moved = Span { start: Instant(Int(known.start) + shift), end: Instant(Int(known.end) + shift) }
-    if may_drop(request, contact) and rng.below(2) == 0 {
-      archive(edit request.earlier, contact)
-    } else if customer == revision.customer and min(time.start, moved.start) >= free_from {
-      request.revision.bookings.push(as_booking(contact))
-      if rng.below(5) != 0 { request.revision.passes.push(Pass { id, time: moved }) }
-      free_from = max(time.end, moved.end)
-    } else {
-      request.reservations.push(contact)
-    }
-  }
-
-  request
 }
 
 // The time that counts toward a minimum, by the scheduler's own records.

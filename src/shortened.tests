@@ -1,17 +1,14 @@
-// Contacts that almost fit, and the revisions after them, on the morning of resizing.tests.
+// Contacts that almost fit, and the revisions after them.
 import ./billing { Charges }
-import ./change { Cancellation, Displacement, Outcome, Reassignment, Shortening, Slot }
+import ./change { Outcome, Shortening, Slot }
+import ./fixtures/morning { c1, clock, morning, shortened, span }
+import ./fixtures/results { canceled, charges, displaced, outcomes, reassigned, scheduled }
 import ./fixtures/samples { between }
 import ./problem { Problem }
-import ./reconciliation { Reconciliation, reconcile }
+import ./reconciliation { reconcile }
 import ./request { Booking, Pass, Request }
-import ./resizing { charges, clock, morning, outcomes, span }
 import ./span as spans { Instant, Span }
-import ./timeline { Contact, Id }
-
-pub fn scheduled(result: Reconciliation, id: Id) -> Contact {
-  result.schedule.timelines.flat_map(line => line.contacts).filter(found => found.id == id)[0]
-}
+import ./timeline { Contact }
 
 // polar's contacts may be cut to five minutes, and campus's to four.
 fn slipping(pass: Span = span("10:00:30", "10:10:30")) -> Request {
@@ -19,10 +16,6 @@ fn slipping(pass: Span = span("10:00:30", "10:10:30")) -> Request {
   request.contracts[0].shortest_contact_seconds = 300
   request.contracts[2].shortest_contact_seconds = 240
   request
-}
-
-fn shortened(antenna: Id, start: Str, end: Str, by: Id? = none) -> Outcome {
-  :shortened(Shortening { antenna, time: span(start, end), by })
 }
 
 test "a pass that slips toward a neighbor is shortened, if its contract allows that length" {
@@ -70,7 +63,7 @@ test "beyond tolerance, a shortened booking is billed as a paid move" {
     ),
     (
       span("10:05:01", "10:15:01"),
-      Outcome.canceled(Cancellation { reason: :no_room }),
+      canceled(:no_room),
       Charges { cancellation_fee: 60, paid_seconds: 600 },
       3000,
     ),
@@ -120,29 +113,25 @@ test "the shortest doesn't limit a whole pass" {
   expect outcomes(reconcile(slipping(pass))) == [:paid_move(Slot { antenna: "north", time: pass })]
 }
 
-fn c1(antenna: Id, time: Span) -> Contact {
-  Contact { id: "C1", customer: "campus", antenna, time }
-}
-
 test "a reservation that gives way is shortened, unless it can be reassigned whole" {
-  reserved = span("10:12:00", "10:22:00")
-  var request = Request { ..slipping(), reservations: [c1("north", reserved)] }
+  reserved = c1("10:12:00", "10:22:00")
+  var request = Request { ..slipping(), reservations: [reserved] }
   shift = Outcome.free_shift(Slot { antenna: "north", time: span("10:00:30", "10:10:30") })
   cut = reconcile(request)
   expect outcomes(cut) == [shift, shortened("north", "10:12:30", "10:22:00", "B1")]
   expect charges(cut)
     == [Charges { airtime: 60 }, Charges { airtime: 28.50, credit: 0.75, waived_seconds: 30 }]
-  expect scheduled(cut, "C1").whole_time == reserved
+  expect scheduled(cut, "C1").whole_time == reserved.time
 
   request.contracts[2].antennas = ["north", "south"]
   whole = reconcile(request)
-  expect outcomes(whole) == [shift, :reassigned(Reassignment { by: "B1", antenna: "south" })]
+  expect outcomes(whole) == [shift, reassigned("B1", "south")]
   expect charges(whole) == [Charges { airtime: 60 }, Charges { airtime: 30 }]
 }
 
 test "a reservation that's shortened again keeps its whole time, but gets none of it back" {
   whole_time = span("10:11:00", "10:30:00")
-  reservation = Contact { ..c1("north", span("10:12:00", "10:22:00")), whole_time }
+  reservation = Contact { ..c1("10:12:00", "10:22:00"), whole_time }
   result = reconcile(Request { ..slipping(), reservations: [reservation] })
   expect scheduled(result, "C1") == Contact { ..reservation, time: span("10:12:30", "10:22:00") }
   expect charges(result)[1] == Charges { airtime: 28.50, credit: 0.75, waived_seconds: 30 }
@@ -158,7 +147,7 @@ test "a booking is shortened before a reservation can be reassigned into its tim
   })
 
   request.revision.passes.push(Pass { id: "P0", time: shifted })
-  request.reservations.push(c1("south", span("09:52:00", "10:02:00")))
+  request.reservations.push(c1("09:52:00", "10:02:00", "south"))
   result = reconcile(request)
   expect outcomes(result) == [
     :free_shift(Slot { antenna: "south", time: shifted }),
@@ -182,14 +171,11 @@ test "a reservation isn't shortened into the next month" {
       Outcome.shortened(Shortening { antenna: "north", time: month_end(-1, 600), by: "B1" }),
       Charges { airtime: 30.05, credit: 7.48, waived_seconds: 299 },
     ),
-    (
-      -720,
-      Outcome.displaced(Displacement { by: "B1" }),
-      Charges { credit: 22.50, waived_seconds: 900 },
-    ),
+    (-720, displaced("B1"), Charges { credit: 22.50, waived_seconds: 900 }),
   )
   pass = month_end(start, start + 600)
-  var request = Request { ..slipping(pass), reservations: [c1("north", month_end(-300, 600))] }
+  reserved = Contact { id: "C1", customer: "campus", antenna: "north", time: month_end(-300, 600) }
+  var request = Request { ..slipping(pass), reservations: [reserved] }
   request.revision.received_at = month_end(-18 * 3600, 0).start
   request.revision.bookings[0].time = month_end(-1020, -420)
   result = reconcile(request)
@@ -262,7 +248,7 @@ test "notice goes by the shortened time" {
   request.revision.bookings[0].whole_time = span("10:00:00", "10:10:00")
   request.revision.received_at = Instant(Int(clock("10:04:00")) - 86_400)
   result = reconcile(request)
-  expect outcomes(result) == [:canceled(Cancellation { reason: :no_pass })]
+  expect outcomes(result) == [canceled(:no_pass)]
   expect charges(result) == [Charges { cancellation_fee: 18, paid_seconds: 180 }]
 }
 
