@@ -2,31 +2,21 @@
 import ./billing { Charges }
 import ./change { Outcome, Slot }
 import ./contract { CancellationTier, Money }
-import ./fixtures/morning { b1_settled, clock, morning, on_north, shortened, span, w1 }
+import ./fixtures/morning { b1_settled, clock, morning, on_north, polar, shortened, span, w1 }
 import ./fixtures/results { charges, outcomes, reassigned, scheduled }
 import ./fixtures/series { following }
 import ./problem { Problem }
 import ./reconciliation { reconcile }
 import ./request { Booking, Request }
-import ./span as spans { Span }
-import ./timeline { Contact }
-
-// B1 starts at 10:00. polar's contacts may be cut to a minute, and are billed for at least five.
-fn booked_until(end: Str, pass: Span, reservations: [Contact] = []) -> Request {
-  var request = Request { ..morning([pass]), reservations: copy reservations }
-  request.revision.bookings[0].time = span("10:00:00", end)
-  request.contracts[0].shortest_contact_seconds = 60
-  request.contracts[0].least_billed_seconds = 300
-  request.contracts[1].rate_per_minute = 8
-  request
-}
 
 test "seconds that a fee paid for aren't billed when the same pass is sent again" {
   (percent, airtime, cancellation_fee, paid_seconds, shortfall) =
     each<(Int, Money, Money, Int, Int)>((100, 12, 48, 480, 3000), (35, 13.20, 16.80, 168, 3312))
   slot = on_north("10:00:00", "10:02:00")
-  var request = booked_until("10:10:00", slot.time)
-  request.contracts[0].cancellation = [CancellationTier { notice_under_seconds: 86_400, percent }]
+  var request = morning([slot.time], "10:10:00", [], shortest: 60, least_billed: 300)
+  request.contracts[polar].cancellation = [
+    CancellationTier { notice_under_seconds: 86_400, percent },
+  ]
   first = reconcile(request)
   expect outcomes(first) == [:paid_move(slot)]
   expect charges(first) == [Charges { airtime, cancellation_fee, paid_seconds }]
@@ -40,15 +30,16 @@ test "seconds that a fee paid for aren't billed when the same pass is sent again
 }
 
 test "seconds that a fee paid for aren't billed when the contact gives way" {
-  var request = booked_until("10:10:00", span("10:00:00", "10:02:00"), [w1("09:48:00", "09:58:00")])
-  request.contracts[0].displacement_credit_percent = 0
+  pass = span("10:00:00", "10:02:00")
+  var request =
+    morning([pass], "10:10:00", [w1("09:48:00", "09:58:00")], shortest: 60, least_billed: 300)
   request = following(request, "weather", [span("09:48:30", "09:58:30")])
   cut = reconcile(request)
   expect outcomes(cut)[1] == shortened("north", "10:00:30", "10:02:00", "W1")
   expect charges(cut)[1] == Charges { airtime: 9, waived_seconds: 30 }
   expect b1_settled(cut) == 510
 
-  request.contracts[0].antennas = ["south"]
+  request.contracts[polar].antennas = ["south"]
   moved = reconcile(request)
   expect outcomes(moved)[1] == reassigned("W1", "south")
   expect charges(moved)[1] == Charges { airtime: 12 }
@@ -56,7 +47,8 @@ test "seconds that a fee paid for aren't billed when the contact gives way" {
 }
 
 test "time that the station took stays off the bill until the contact grows" {
-  request = booked_until("10:03:00", span("10:00:30", "10:03:30"), [w1("10:05:00")])
+  first_pass = span("10:00:30", "10:03:30")
+  request = morning([first_pass], "10:03:00", [w1("10:05:00")], shortest: 60, least_billed: 300)
   first = reconcile(request)
   expect outcomes(first) == [shortened("north", "10:00:30", "10:03:00")]
   expect charges(first) == [Charges { airtime: 27, waived_seconds: 30 }]
@@ -116,7 +108,7 @@ test "a contact that had nothing waived or paid for stays at its least billed le
       Charges { airtime: 30 },
     ),
   )
-  request = booked_until("10:03:00", pass, [neighbor])
+  request = morning([pass], "10:03:00", [neighbor], shortest: 60, least_billed: 300)
   first = reconcile(request)
   expect outcomes(first) == [outcome]
   expect charges(first) == [charged]
@@ -130,7 +122,7 @@ test "a contact that had nothing waived or paid for stays at its least billed le
 test "settled seconds that are left out are what the contact lacks of its whole time" {
   (given, airtime) = each<(Int?, Money)>((none, 27), (0, 30), (500, 15), (Int.max_value(), 15))
   pass = span("10:00:30", "10:03:30")
-  var request = booked_until("10:03:00", pass, [w1("10:05:00")])
+  var request = morning([pass], "10:03:00", [w1("10:05:00")], shortest: 60, least_billed: 300)
   request.revision.bookings[0].time = span("10:00:30", "10:03:00")
   request.revision.bookings[0].whole_time = pass
   if given is some(seconds) { request.revision.bookings[0].settled_seconds = seconds }
@@ -141,7 +133,8 @@ test "settled seconds that are left out are what the contact lacks of its whole 
 }
 
 test "settled seconds that would overflow are refused" {
-  var request = booked_until("10:10:00", span("10:00:00", "10:02:00"))
+  pass = span("10:00:00", "10:02:00")
+  var request = morning([pass], "10:10:00", [], shortest: 60, least_billed: 300)
   request.revision.bookings[0].settled_seconds = Int.max_value() - 480
   expect b1_settled(reconcile(request)) == Int.max_value()
 
@@ -150,7 +143,9 @@ test "settled seconds that would overflow are refused" {
 }
 
 test "a shift that would have been free is still free after the station's cut" {
-  var request = booked_until("10:10:00", span("10:00:00", "10:10:00"), [w1("09:48:00", "09:58:00")])
+  pass = span("10:00:00", "10:10:00")
+  var request =
+    morning([pass], "10:10:00", [w1("09:48:00", "09:58:00")], shortest: 60, least_billed: 300)
   request = following(request, "weather", [span("09:49:00", "09:59:00")])
   cut = reconcile(request)
   expect outcomes(cut)[1] == shortened("north", "10:01:00", "10:10:00", "W1")
@@ -174,8 +169,8 @@ test "a shift that would have been free is still free after the station's cut" {
 test "a kept booking takes its pass as its whole time, if that's within tolerance" {
   (pass, is_free) =
     each((span("10:00:00", "10:04:00"), true), (span("10:00:00", "10:04:01"), false))
-  var request = booked_until("10:03:00", pass, [w1("10:05:00")])
-  if each(false, true) { request.contracts[0].shortest_contact_seconds = none }
+  var request = morning([pass], "10:03:00", [w1("10:05:00")], shortest: 60, least_billed: 300)
+  if each(false, true) { request.contracts[polar].shortest_contact_seconds = none }
   kept = reconcile(request)
   expect outcomes(kept) == [:kept]
   expect charges(kept) == [Charges { airtime: 30 }]
@@ -190,7 +185,8 @@ test "a kept booking takes its pass as its whole time, if that's within toleranc
 
 test "a booking that's kept for a pass beyond tolerance keeps the whole time that it had" {
   whole_time = span("10:00:00", "10:03:30")
-  var request = booked_until("10:03:00", span("10:00:00", "10:04:31"), [w1("10:05:00")])
+  pass = span("10:00:00", "10:04:31")
+  var request = morning([pass], "10:03:00", [w1("10:05:00")], shortest: 60, least_billed: 300)
   request.revision.bookings[0].whole_time = whole_time
   result = reconcile(request)
   expect outcomes(result) == [:kept]
@@ -200,7 +196,7 @@ test "a booking that's kept for a pass beyond tolerance keeps the whole time tha
 test "a booking that's too late, and overlaps the next one, is sent back as a reservation" {
   slot = Slot { antenna: "south", time: span("10:09:30", "10:19:30") }
   passes = [span("09:59:30", "10:09:30"), slot.time]
-  var request = Request { ..morning(passes), reservations: [] }
+  var request = morning(passes, reservations: [])
   request.revision.received_at = clock("10:01:00")
   request.revision.bookings.push(Booking {
     id: "B2",

@@ -2,7 +2,7 @@
 import ./billing { Charges }
 import ./change { Outcome, Slot }
 import ./contract { CancellationTier, Money }
-import ./fixtures/morning { c1, clock, morning, span, w1 }
+import ./fixtures/morning { c1, campus, clock, morning, polar, span, w1 }
 import ./fixtures/random_stations { random_request }
 import ./fixtures/results { canceled, charges, displaced, outcomes, reassigned }
 import ./reconciliation { Reconciliation, reconcile }
@@ -10,20 +10,9 @@ import ./request { Request }
 import ./span as spans { Span }
 import ./timeline { Contact }
 
-// B1 is three minutes long. polar is billed for at least five, and campus for four.
-fn brief(passes: [Span], reservations: [Contact] = []) -> Request {
-  var request = Request { ..morning(passes), reservations: copy reservations }
-  request.revision.bookings[0].time = span("10:00:00", "10:03:00")
-  request.contracts[0].least_billed_seconds = 300
-  request.contracts[2].least_billed_seconds = 240
-  request
-}
-
 test "a contact is billed for its real length or the least length, whichever is longer" {
   (least, airtime) = each<(Int, Money)>((300, 30), (181, 18.10), (180, 18), (0, 18))
-  var request = brief([span("10:00:00", "10:03:00")])
-  request.contracts[0].least_billed_seconds = least
-  result = reconcile(request)
+  result = reconcile(morning([span("10:00:00", "10:03:00")], "10:03:00", [], least_billed: least))
   expect outcomes(result) == [:unchanged]
   expect charges(result) == [Charges { airtime }]
   expect result.statements[0].shortfall_seconds == 3420
@@ -32,8 +21,8 @@ test "a contact is billed for its real length or the least length, whichever is 
 test "a free shift is billed for the least length, which is rounded once" {
   (rate, airtime) = each<(Money, Money)>((6, 30), (6.01, 30.05))
   time = span("10:00:30", "10:03:00")
-  var request = brief([time])
-  request.contracts[0].rate_per_minute = rate
+  var request = morning([time], "10:03:00", [], least_billed: 300)
+  request.contracts[polar].rate_per_minute = rate
   result = reconcile(request)
   expect outcomes(result) == [:free_shift(Slot { antenna: "north", time })]
   expect charges(result) == [Charges { airtime }]
@@ -43,13 +32,13 @@ test "a free shift is billed for the least length, which is rounded once" {
 test "a change fee comes on top of the least length" {
   (end, airtime) = each<(Str, Money)>(("10:05:00", 30), ("10:08:00", 36))
   time = span("10:02:00", end)
-  result = reconcile(brief([time]))
+  result = reconcile(morning([time], "10:03:00", [], least_billed: 300))
   expect outcomes(result) == [:paid_move(Slot { antenna: "north", time })]
   expect charges(result) == [Charges { airtime, change_fee: 15 }]
 }
 
 test "a cancellation goes by real seconds, unless it's too late" {
-  var request = brief([])
+  var request = morning([], "10:03:00", [], least_billed: 300)
   expect outcomes(reconcile(request)) == [canceled(:no_pass)]
   expect charges(reconcile(request)) == [Charges { cancellation_fee: 18, paid_seconds: 180 }]
 
@@ -65,65 +54,65 @@ test "a line's paid seconds come off the least length" {
     (25, Charges { airtime: 30, change_fee: 15 }),
   )
   time = span("10:00:00", "10:02:00")
-  var request = brief([time])
-  request.revision.bookings[0].time = span("10:00:00", "10:10:00")
-  request.contracts[0].cancellation = [CancellationTier { notice_under_seconds: 86_400, percent }]
+  var request = morning([time], reservations: [], least_billed: 300)
+  request.contracts[polar].cancellation = [
+    CancellationTier { notice_under_seconds: 86_400, percent },
+  ]
   result = reconcile(request)
   expect outcomes(result) == [:paid_move(Slot { antenna: "north", time })]
   expect charges(result) == [charged]
 }
 
 test "the extra seconds hold no antenna" {
-  result = reconcile(brief([span("10:00:00", "10:03:30")], [w1("10:05:00")]))
+  pass = span("10:00:00", "10:03:30")
+  result = reconcile(morning([pass], "10:03:00", [w1("10:05:00")], least_billed: 300))
   expect outcomes(result) == [:kept]
   expect charges(result) == [Charges { airtime: 30 }]
 }
 
 test "a reservation is billed for its own least length, unless it's displaced" {
   slot = Slot { antenna: "north", time: span("10:00:30", "10:03:30") }
-  var request = brief([slot.time], [c1("10:05:00", "10:07:00")])
+  var request = morning([slot.time], "10:03:00", [c1("10:05:00", "10:07:00")], least_billed: 300)
+  request.contracts[campus].least_billed_seconds = 240
   lost = reconcile(request)
   expect outcomes(lost) == [:free_shift(slot), displaced("B1")]
   expect charges(lost) == [Charges { airtime: 30 }, Charges { credit: 3, waived_seconds: 120 }]
 
-  request.contracts[2].antennas = ["south"]
+  request.contracts[campus].antennas = ["south"]
   moved = reconcile(request)
   expect outcomes(moved) == [:free_shift(slot), reassigned("B1", "south")]
   expect charges(moved) == [Charges { airtime: 30 }, Charges { airtime: 12 }]
 }
 
-// Any contact may be cut to a minute.
-fn crowded(pass: Span, neighbor: Contact) -> Request {
-  var request = brief([pass], [neighbor])
-  for edit terms in request.contracts { terms.shortest_contact_seconds = 60 }
-  request
-}
-
 test "time that the station takes from a booking comes off the least length" {
   (least, airtime) = each<(Int, Money)>((300, 27), (181, 15.10), (180, 15), (160, 15))
-  var request = crowded(span("10:00:30", "10:03:30"), w1("10:05:00"))
-  request.contracts[0].least_billed_seconds = least
+  pass = span("10:00:30", "10:03:30")
+  var request = morning([pass], "10:03:00", [w1("10:05:00")], shortest: 60, least_billed: least)
   expect charges(reconcile(request)) == [Charges { airtime, waived_seconds: 30 }]
 
-  request.contracts[0].shortest_contact_seconds = none
+  request.contracts[polar].shortest_contact_seconds = none
   expect charges(reconcile(request)) == [Charges { waived_seconds: 180 }]
 }
 
 test "time that the station takes from a reservation comes off the least length" {
   (end, airtime) = each<(Str, Money)>(("10:07:00", 10.50), ("10:09:00", 10.50), ("10:09:10", 11))
-  result = reconcile(crowded(span("10:00:30", "10:03:30"), c1("10:05:00", end)))
-  expect charges(result)[1] == Charges { airtime, credit: 0.75, waived_seconds: 30 }
+  pass = span("10:00:30", "10:03:30")
+  var request = morning([pass], "10:03:00", [c1("10:05:00", end)], shortest: 60, least_billed: 300)
+  request.contracts[campus].shortest_contact_seconds = 60
+  request.contracts[campus].least_billed_seconds = 240
+  expect charges(reconcile(request))[1] == Charges { airtime, credit: 0.75, waived_seconds: 30 }
 }
 
 test "beyond tolerance, a shortened booking is billed for all of the least length" {
-  result = reconcile(crowded(span("10:01:30", "10:04:30"), w1("10:05:00")))
+  pass = span("10:01:30", "10:04:30")
+  result = reconcile(morning([pass], "10:03:00", [w1("10:05:00")], shortest: 60, least_billed: 300))
   expect outcomes(result) is [:shortened(_)]
   expect charges(result) == [Charges { airtime: 30, change_fee: 15 }]
 }
 
 // An earlier revision has cut B1 to 150 s from a pass of 180 s, and billed it 27.00.
-fn after_a_cut(pass: Span) -> Request {
-  var request = crowded(pass, w1("10:05:00"))
+fn cut_by_30_seconds(pass: Span) -> Request {
+  var request = morning([pass], "10:03:00", [w1("10:05:00")], shortest: 60, least_billed: 300)
   request.revision.bookings[0].time = span("10:00:30", "10:03:00")
   request.revision.bookings[0].whole_time = span("10:00:30", "10:03:30")
   request
@@ -135,7 +124,7 @@ test "a later revision doesn't bill for what the station took from a booking" {
     ("10:03:30", "10:01:00", Outcome.too_late),
     ("10:03:00", "06:00:00", Outcome.unchanged),
   )
-  var request = after_a_cut(span("10:00:30", end))
+  var request = cut_by_30_seconds(span("10:00:30", end))
   request.revision.received_at = clock(now)
   result = reconcile(request)
   expect outcomes(result) == [outcome]
@@ -143,7 +132,7 @@ test "a later revision doesn't bill for what the station took from a booking" {
 }
 
 test "a second cut comes off with the first, however long the pass is now" {
-  result = reconcile(after_a_cut(span("10:00:50", each("10:03:50", "10:04:00", "10:03:40"))))
+  result = reconcile(cut_by_30_seconds(span("10:00:50", each("10:03:50", "10:04:00", "10:03:40"))))
   expect charges(result) == [Charges { airtime: 25, waived_seconds: 20 }]
 }
 
@@ -154,16 +143,19 @@ test "an earlier cut still comes off after a whole move or a paid one, unless it
     (span("09:58:00", "10:00:30"), Charges { airtime: 27, change_fee: 15 }),
     (span("10:02:00", "10:05:00"), Charges { airtime: 27, change_fee: 15 }),
   )
-  expect charges(reconcile(after_a_cut(pass))) == [charged]
+  expect charges(reconcile(cut_by_30_seconds(pass))) == [charged]
 }
 
 test "a later revision doesn't bill for what the station took from a reservation" {
   cut = Contact { ..c1("10:05:00", "10:07:00"), whole_time: span("10:05:00", "10:07:20") }
-  var request = crowded(span("10:00:30", "10:03:30"), cut)
+  pass = span("10:00:30", "10:03:30")
+  var request = morning([pass], "10:03:00", [cut], shortest: 60, least_billed: 300)
+  request.contracts[campus].shortest_contact_seconds = 60
+  request.contracts[campus].least_billed_seconds = 240
   expect charges(reconcile(request))[1]
     == Charges { airtime: 9.50, credit: 0.75, waived_seconds: 30 }
 
-  request.contracts[2].antennas = ["south"]
+  request.contracts[campus].antennas = ["south"]
   expect charges(reconcile(request))[1] == Charges { airtime: 11 }
 }
 

@@ -2,7 +2,7 @@
 import ./billing { Charges }
 import ./change { Outcome, Slot }
 import ./fixtures/model { check_against_model }
-import ./fixtures/morning { c1, clock, morning, span }
+import ./fixtures/morning { c1, campus, clock, morning, polar, span }
 import ./fixtures/plain { booked, covers, in_the_way }
 import ./fixtures/random_stations { kind, random_request, widened_request }
 import ./fixtures/results { canceled, charges, contacts_of, displaced, outcomes }
@@ -52,11 +52,11 @@ test "a pass that leaves out a booked second doesn't keep its booking" {
 test "the whole pass is tried first, on another antenna or by priority" {
   longer = span("10:00:00", "10:10:01")
   var request = morning([longer])
-  request.contracts[0].antennas = ["south"]
+  request.contracts[polar].antennas = ["south"]
   expect outcomes(reconcile(request)) == [:free_shift(Slot { antenna: "south", time: longer })]
 
   request = morning([longer])
-  request.contracts[0].priority = 4
+  request.contracts[polar].priority = 4
   expect outcomes(reconcile(request))
     == [:free_shift(Slot { antenna: "north", time: longer }), displaced("B1")]
 }
@@ -71,6 +71,7 @@ test "a booking is kept before a reservation can be reassigned into its time" {
   })
 
   request.reservations.push(c1("09:52:00", "10:02:00", "south"))
+  request.contracts[campus].antennas = ["north"]
 
   result = reconcile(request)
   expect outcomes(result)
@@ -132,7 +133,7 @@ test "a cut is free within tolerance, and beyond it pays the greater fee" {
 
 test "a shift within tolerance has no fee, however much it cuts" {
   var request = morning([span("10:00:00", "10:00:01")])
-  request.contracts[0].tolerance_seconds = 599
+  request.contracts[polar].tolerance_seconds = 599
   expect charges(reconcile(request)) == [Charges { airtime: 0.10 }]
 }
 

@@ -1,7 +1,8 @@
 // Contacts that almost fit, and the revisions after them.
 import ./billing { Charges }
 import ./change { Outcome, Shortening, Slot }
-import ./fixtures/morning { c1, clock, morning, shortened, span }
+import ./contract { ShortestSeconds }
+import ./fixtures/morning { c1, campus, clock, morning, polar, shortened, span }
 import ./fixtures/results { canceled, charges, displaced, outcomes, reassigned, scheduled }
 import ./fixtures/samples { between }
 import ./problem { Problem }
@@ -10,30 +11,21 @@ import ./request { Booking, Pass, Request }
 import ./span as spans { Instant, Span }
 import ./timeline { Contact }
 
-// polar's contacts may be cut to five minutes, and campus's to four.
-fn slipping(pass: Span = span("10:00:30", "10:10:30")) -> Request {
-  var request = morning([pass])
-  request.contracts[0].shortest_contact_seconds = 300
-  request.contracts[2].shortest_contact_seconds = 240
-  request
-}
-
 test "a pass that slips toward a neighbor is shortened, if its contract allows that length" {
-  var request = slipping()
-  request.contracts[0].shortest_contact_seconds = each(300, 570)
+  var request = morning([span("10:00:30", "10:10:30")], shortest: each<ShortestSeconds>(300, 570))
   result = reconcile(request)
   expect outcomes(result) == [shortened("north", "10:00:30", "10:10:00")]
   expect charges(result) == [Charges { airtime: 57, waived_seconds: 30 }]
   expect scheduled(result, "B1").whole_time == span("10:00:30", "10:10:30")
   expect result.statements[0].shortfall_seconds == 3000
 
-  request.contracts[0].shortest_contact_seconds = if each(true, false) { 571 } else { none }
+  request.contracts[polar].shortest_contact_seconds = if each(true, false) { 571 } else { none }
   expect outcomes(reconcile(request)) == [:refused]
   expect charges(reconcile(request)) == [Charges { waived_seconds: 600 }]
 }
 
 test "time that the pass itself lost isn't waived" {
-  result = reconcile(slipping(span("10:00:50", "10:10:10")))
+  result = reconcile(morning([span("10:00:50", "10:10:10")], shortest: 300))
   expect outcomes(result) == [shortened("north", "10:00:50", "10:10:00")]
   expect charges(result) == [Charges { airtime: 55, waived_seconds: 10 }]
   expect result.statements[0].shortfall_seconds == 3040
@@ -41,7 +33,7 @@ test "time that the pass itself lost isn't waived" {
 
 test "a covered booking is kept, though a longer stretch is free" {
   pass = span("09:59:10", "10:10:10")
-  result = reconcile(slipping(pass))
+  result = reconcile(morning([pass], shortest: 300))
   expect outcomes(result) == [:kept]
   expect charges(result) == [Charges { airtime: 60 }]
   expect scheduled(result, "B1").whole_time == pass
@@ -68,7 +60,7 @@ test "beyond tolerance, a shortened booking is billed as a paid move" {
       3000,
     ),
   )
-  result = reconcile(slipping(pass))
+  result = reconcile(morning([pass], shortest: 300))
   expect outcomes(result) == [outcome]
   expect charges(result) == [charged]
   expect result.statements[0].shortfall_seconds == shortfall
@@ -87,8 +79,8 @@ test "the longest stretch may be on another antenna, but a tie stays on the book
       Charges { airtime: 57, waived_seconds: 30 },
     ),
   )
-  var request = slipping()
-  request.contracts[0].antennas = ["south"]
+  var request = morning([span("10:00:30", "10:10:30")], shortest: 300)
+  request.contracts[polar].antennas = ["south"]
   request.reservations.push(Contact {
     id: "W2",
     customer: "weather",
@@ -102,7 +94,7 @@ test "the longest stretch may be on another antenna, but a tie stays on the book
 }
 
 test "of two equal stretches, the earlier is taken" {
-  var request = slipping(span("10:05:00", "10:27:00"))
+  var request = morning([span("10:05:00", "10:27:00")], shortest: 300)
   expect outcomes(reconcile(request)) == [shortened("north", "10:05:00", "10:10:00")]
   request.revision.passes[0].time = span("10:05:00", "10:27:01")
   expect outcomes(reconcile(request)) == [shortened("north", "10:22:00", "10:27:01")]
@@ -110,12 +102,14 @@ test "of two equal stretches, the earlier is taken" {
 
 test "the shortest doesn't limit a whole pass" {
   pass = span("10:00:00", "10:00:01")
-  expect outcomes(reconcile(slipping(pass))) == [:paid_move(Slot { antenna: "north", time: pass })]
+  expect outcomes(reconcile(morning([pass], shortest: 300)))
+    == [:paid_move(Slot { antenna: "north", time: pass })]
 }
 
 test "a reservation that gives way is shortened, unless it can be reassigned whole" {
   reserved = c1("10:12:00", "10:22:00")
-  var request = Request { ..slipping(), reservations: [reserved] }
+  var request = morning([span("10:00:30", "10:10:30")], reservations: [reserved], shortest: 300)
+  request.contracts[campus].shortest_contact_seconds = 240
   shift = Outcome.free_shift(Slot { antenna: "north", time: span("10:00:30", "10:10:30") })
   cut = reconcile(request)
   expect outcomes(cut) == [shift, shortened("north", "10:12:30", "10:22:00", "B1")]
@@ -123,7 +117,7 @@ test "a reservation that gives way is shortened, unless it can be reassigned who
     == [Charges { airtime: 60 }, Charges { airtime: 28.50, credit: 0.75, waived_seconds: 30 }]
   expect scheduled(cut, "C1").whole_time == reserved.time
 
-  request.contracts[2].antennas = ["north", "south"]
+  request.contracts[campus].antennas = ["north", "south"]
   whole = reconcile(request)
   expect outcomes(whole) == [shift, reassigned("B1", "south")]
   expect charges(whole) == [Charges { airtime: 60 }, Charges { airtime: 30 }]
@@ -132,14 +126,16 @@ test "a reservation that gives way is shortened, unless it can be reassigned who
 test "a reservation that's shortened again keeps its whole time, but gets none of it back" {
   whole_time = span("10:11:00", "10:30:00")
   reservation = Contact { ..c1("10:12:00", "10:22:00"), whole_time }
-  result = reconcile(Request { ..slipping(), reservations: [reservation] })
+  var request = morning([span("10:00:30", "10:10:30")], reservations: [reservation], shortest: 300)
+  request.contracts[campus].shortest_contact_seconds = 240
+  result = reconcile(request)
   expect scheduled(result, "C1") == Contact { ..reservation, time: span("10:12:30", "10:22:00") }
   expect charges(result)[1] == Charges { airtime: 28.50, credit: 0.75, waived_seconds: 30 }
 }
 
 test "a booking is shortened before a reservation can be reassigned into its time" {
   shifted = span("09:40:30", "09:50:30")
-  var request = slipping()
+  var request = morning([span("10:00:30", "10:10:30")], shortest: 300)
   request.revision.bookings.push(Booking {
     id: "B0",
     antenna: "south",
@@ -148,6 +144,8 @@ test "a booking is shortened before a reservation can be reassigned into its tim
 
   request.revision.passes.push(Pass { id: "P0", time: shifted })
   request.reservations.push(c1("09:52:00", "10:02:00", "south"))
+  request.contracts[campus].antennas = ["north"]
+  request.contracts[campus].shortest_contact_seconds = 240
   result = reconcile(request)
   expect outcomes(result) == [
     :free_shift(Slot { antenna: "south", time: shifted }),
@@ -175,7 +173,8 @@ test "a reservation isn't shortened into the next month" {
   )
   pass = month_end(start, start + 600)
   reserved = Contact { id: "C1", customer: "campus", antenna: "north", time: month_end(-300, 600) }
-  var request = Request { ..slipping(pass), reservations: [reserved] }
+  var request = morning([pass], reservations: [reserved], shortest: 300)
+  request.contracts[campus].shortest_contact_seconds = 240
   request.revision.received_at = month_end(-18 * 3600, 0).start
   request.revision.bookings[0].time = month_end(-1020, -420)
   result = reconcile(request)
@@ -190,7 +189,7 @@ test "a booking is only shortened into the next month if it or its pass starts t
     (month_end(-1500, -900), month_end(0, 600), month_end(30, 600)),
     (month_end(30, 630), month_end(-1, 600), month_end(30, 600)),
   )
-  var request = slipping(pass)
+  var request = morning([pass], shortest: 300)
   request.revision.bookings[0].time = booked
   request.reservations[0].time = month_end(-600, -90)
   expect reconcile(request).lines[0].change.slot()?.time == time
@@ -199,15 +198,15 @@ test "a booking is only shortened into the next month if it or its pass starts t
 fn whole_pass() -> Span { span("10:04:00", "10:14:00") }
 
 // An earlier revision has shortened B1 to the first six minutes of its pass.
-fn after_a_cut(pass: Span) -> Request {
-  var request = slipping(pass)
+fn cut_to_six_minutes(pass: Span) -> Request {
+  var request = morning([pass], shortest: 300)
   request.revision.bookings[0].time = span("10:04:00", "10:10:00")
   request.revision.bookings[0].whole_time = whole_pass()
   request
 }
 
 test "sending the whole pass again keeps the booking, or wins the pass back for free" {
-  var request = after_a_cut(whole_pass())
+  var request = cut_to_six_minutes(whole_pass())
   blocked = reconcile(request)
   expect outcomes(blocked) == [:kept]
   expect charges(blocked) == [Charges { airtime: 36 }]
@@ -222,7 +221,7 @@ test "sending the whole pass again keeps the booking, or wins the pass back for 
 
 test "a pass that's near the whole time is shortened again with no fee" {
   pass = span("10:04:20", "10:14:20")
-  result = reconcile(after_a_cut(pass))
+  result = reconcile(cut_to_six_minutes(pass))
   expect outcomes(result) == [shortened("north", "10:04:20", "10:10:00")]
   expect charges(result) == [Charges { airtime: 34, waived_seconds: 20 }]
   expect scheduled(result, "B1").whole_time == pass
@@ -230,7 +229,7 @@ test "a pass that's near the whole time is shortened again with no fee" {
 
 test "a pass that's near the shortened time is a free shift too" {
   pass = span("10:04:20", "10:09:50")
-  result = reconcile(after_a_cut(pass))
+  result = reconcile(cut_to_six_minutes(pass))
   expect outcomes(result) == [:free_shift(Slot { antenna: "north", time: pass })]
   expect charges(result) == [Charges { airtime: 33 }]
   expect scheduled(result, "B1").whole_time is none
@@ -238,13 +237,13 @@ test "a pass that's near the shortened time is a free shift too" {
 
 test "a pass that's near neither time pays, and its cut time goes by the shortened time" {
   pass = span("10:04:00", "10:06:00")
-  result = reconcile(after_a_cut(pass))
+  result = reconcile(cut_to_six_minutes(pass))
   expect outcomes(result) == [:paid_move(Slot { antenna: "north", time: pass })]
   expect charges(result) == [Charges { airtime: 12, cancellation_fee: 24, paid_seconds: 240 }]
 }
 
 test "notice goes by the shortened time" {
-  var request = after_a_cut(span("12:00:00", "12:10:00"))
+  var request = cut_to_six_minutes(span("12:00:00", "12:10:00"))
   request.revision.bookings[0].whole_time = span("10:00:00", "10:10:00")
   request.revision.received_at = Instant(Int(clock("10:04:00")) - 86_400)
   result = reconcile(request)
@@ -253,7 +252,7 @@ test "notice goes by the shortened time" {
 }
 
 test "a whole time that leaves out a booked second is refused" {
-  var request = after_a_cut(whole_pass())
+  var request = cut_to_six_minutes(whole_pass())
   request.revision.bookings[0].whole_time = span("10:04:01", "10:14:00")
   expect reconcile(request) fails Problem.outside_whole_time("B1")
 }
