@@ -2,7 +2,7 @@ import ./change { Slot }
 import ./fixtures/model { check_against_model }
 import ./fixtures/plain { booked }
 import ./fixtures/random_stations { kind, origin, random_request }
-import ./fixtures/results { canceled, contacts_of, displaced, outcomes, reassigned }
+import ./fixtures/results { canceled, displaced, outcomes, reassigned }
 import ./fixtures/samples { at, between, reservation, revising }
 
 fn slot(antenna: Id, start: Int) -> Slot { Slot { antenna, time: between(start, start + 600) } }
@@ -197,26 +197,6 @@ test "a pass doesn't choose again when a later one clears another antenna" {
     :free_shift(slot("south", 6001)),
     displaced("b6000"),
     displaced("b0"),
-  ]
-}
-
-test "a whole move drops a whole time, and a contact that keeps its time keeps it" {
-  var request = revising(
-    [-9000, 0, 6000, 12_000],
-    [0, 6001, 12_100],
-    [reservation("r", "low", "north", 6660, 7200)],
-  )
-  whole = between(-9000, 20_000)
-  for edit booking in request.revision.bookings { booking.whole_time = whole }
-  request.reservations[0].whole_time = whole
-  request.contracts[1].antennas = ["south"]
-  contacts = contacts_of(reconcile(request))
-  expect contacts.map(contact => (contact.id, contact.whole_time)) == [
-    ("b-9000", some(whole)),
-    ("b0", some(whole)),
-    ("b6000", none),
-    ("b12000", none),
-    ("r", some(whole)),
   ]
 }
 

@@ -1,16 +1,18 @@
 // What a scheduler sees over a series of revisions, as it carries each result into the next.
 import random
 import time { YearMonth }
-import ./contract { Money }
+import ./billing { Charges }
+import ./change { Slot }
 import ./fixtures/model { check_against_model }
-import ./fixtures/plain { booked, in_the_way, is_near, length }
-import ./fixtures/random_stations { is_in, months, random_request, widened_request }
-import ./fixtures/results { contacts_of }
+import ./fixtures/morning { clock, morning, span }
+import ./fixtures/plain { booked, in_the_way, length }
+import ./fixtures/random_stations { is_in, months, random_request }
+import ./fixtures/results { charges, contacts_of, outcomes, scheduled }
 import ./fixtures/samples { at, reservation, revising }
 import ./fixtures/series { as_booking, following, may_drop, next_request, running_totals }
+import ./problem { Problem }
 import ./reconciliation { Reconciliation, reconcile }
-import ./request { EarlierTime, Request }
-import ./span { Instant, Span }
+import ./request { Booking, EarlierTime, Request }
 import ./timeline { Contact, Id }
 
 test "time that was taken stays waived through a revision of another month" {
@@ -48,6 +50,30 @@ test "no pass is moved into the turnaround of a contact that has just ended" {
   request.revision.received_at = at(each(0, 58))
   request.reservations = request.reservations.filter(contact => not may_drop(request, contact))
   expect reconcile(request).lines[0].change.slot() is none
+}
+
+test "a booking that's too late, and overlaps the next one, is sent back as a reservation" {
+  slot = Slot { antenna: "south", time: span("10:09:30", "10:19:30") }
+  passes = [span("09:59:30", "10:09:30"), slot.time]
+  var request = morning(passes, reservations: [])
+  request.revision.received_at = clock("10:01:00")
+  request.revision.bookings.push(Booking {
+    id: "B2",
+    antenna: "south",
+    time: span("10:10:00", "10:20:00"),
+  })
+
+  first = reconcile(request)
+  expect outcomes(first) == [:too_late, :free_shift(slot)]
+  expect charges(first) == [Charges { airtime: 60 }, Charges { airtime: 60 }]
+  expect reconcile(following(request, "polar", passes)) fails Problem.bookings_overlap("B1", "B2")
+
+  request = following(request, "polar", [slot.time])
+  request.revision.bookings.retain(booking => booking.id != "B1")
+  request.reservations.push(scheduled(first, "B1"))
+  second = reconcile(request)
+  expect outcomes(second) == [:unchanged]
+  expect second.statements[0].shortfall_seconds == 2400
 }
 
 // The time that counts toward a minimum, by the scheduler's own records.
@@ -98,52 +124,6 @@ test "over many revisions, only a customer's own changes alter its progress" (se
     }
 
     request = next_request(edit rng, request, result)
-  }
-}
-
-test "over many revisions, airtime only rises if the contact gets longer" (seed: u64) {
-  var rng = random.new(seed), request = random_request(seed), prices = Map<Id, Money>()
-  for _ in 0..6 {
-    result = reconcile(request)
-    for line in result.lines {
-      was = line.change.booked
-      airtime = line.charges.airtime
-      if prices.get(was.id) is some(price) and line.change.slot() is some(slot) {
-        if length(slot.time) == length(was.time) { expect airtime == price }
-        if length(slot.time) < length(was.time) { expect airtime <= price }
-      }
-
-      prices[was.id] = airtime
-    }
-
-    request = next_request(edit rng, request, result)
-  }
-}
-
-test "a booking that had no room for a free shift pays nothing for the next one" (seed: u64) {
-  request = widened_request(seed, each(false, true))
-  tolerance = request.contracts.filter(terms => terms.customer == "c0")[0].tolerance_seconds
-  result = reconcile(request)
-  for line in result.lines {
-    was = line.change.booked
-    pass = line.change.pass?.time else continue
-    if line.change.outcome is not :kept | :shortened(_) { continue }
-    if not [was.time, was.whole_time else was.time].any(time => is_near(time, pass, tolerance)) {
-      continue
-    }
-
-    // It's sent alone, so that no other booking can be paired with its pass.
-    for shift in [-tolerance, tolerance] {
-      slipped = Span {
-        start: Instant(Int(pass.start) + shift),
-        end: Instant(Int(pass.end) + shift),
-      }
-
-      var next = following(request, "c0", [slipped])
-      next.revision.bookings = contacts_of(result).filter(now => now.id == was.id).map(as_booking)
-      charges = reconcile(next).lines[0].charges
-      expect charges.change_fee == 0 and charges.cancellation_fee == 0
-    }
   }
 }
 

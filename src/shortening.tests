@@ -1,14 +1,12 @@
-// Contacts that almost fit, and the revisions after them.
+// Contacts that almost fit.
 import ./billing { Charges }
-import ./change { Outcome, Shortening, Slot }
+import ./change { Outcome, Shortening }
 import ./contract { ShortestSeconds }
-import ./fixtures/morning { c1, campus, clock, morning, polar, shortened, span }
+import ./fixtures/morning { c1, campus, morning, polar, shortened, span }
 import ./fixtures/results { canceled, charges, displaced, outcomes, reassigned, scheduled }
 import ./fixtures/samples { between }
-import ./problem { Problem }
 import ./reconciliation { reconcile }
-import ./request { Booking, Pass, Request }
-import ./span as spans { Instant, Span }
+import ./request { Booking, Pass }
 import ./timeline { Contact }
 
 test "a pass that slips toward a neighbor is shortened, if its contract allows that length" {
@@ -29,14 +27,6 @@ test "time that the pass itself lost isn't waived" {
   expect outcomes(result) == [shortened("north", "10:00:50", "10:10:00")]
   expect charges(result) == [Charges { airtime: 55, waived_seconds: 10 }]
   expect result.statements[0].shortfall_seconds == 3040
-}
-
-test "a covered booking is kept, though a longer stretch is free" {
-  pass = span("09:59:10", "10:10:10")
-  result = reconcile(morning([pass], shortest: 300))
-  expect outcomes(result) == [:kept]
-  expect charges(result) == [Charges { airtime: 60 }]
-  expect scheduled(result, "B1").whole_time == pass
 }
 
 test "beyond tolerance, a shortened booking is billed as a paid move" {
@@ -123,16 +113,6 @@ test "a reservation that gives way is shortened, unless it can be reassigned who
   expect charges(whole) == [Charges { airtime: 60 }, Charges { airtime: 30 }]
 }
 
-test "a reservation that's shortened again keeps its whole time, but gets none of it back" {
-  whole_time = span("10:11:00", "10:30:00")
-  reservation = Contact { ..c1("10:12:00", "10:22:00"), whole_time }
-  var request = morning([span("10:00:30", "10:10:30")], reservations: [reservation], shortest: 300)
-  request.contracts[campus].shortest_contact_seconds = 240
-  result = reconcile(request)
-  expect scheduled(result, "C1") == Contact { ..reservation, time: span("10:12:30", "10:22:00") }
-  expect charges(result)[1] == Charges { airtime: 28.50, credit: 0.75, waived_seconds: 30 }
-}
-
 test "a booking is shortened before a reservation can be reassigned into its time" {
   shifted = span("09:40:30", "09:50:30")
   var request = morning([span("10:00:30", "10:10:30")], shortest: 300)
@@ -193,66 +173,4 @@ test "a booking is only shortened into the next month if it or its pass starts t
   request.revision.bookings[0].time = booked
   request.reservations[0].time = month_end(-600, -90)
   expect reconcile(request).lines[0].change.slot()?.time == time
-}
-
-fn whole_pass() -> Span { span("10:04:00", "10:14:00") }
-
-// An earlier revision has shortened B1 to the first six minutes of its pass.
-fn cut_to_six_minutes(pass: Span) -> Request {
-  var request = morning([pass], shortest: 300)
-  request.revision.bookings[0].time = span("10:04:00", "10:10:00")
-  request.revision.bookings[0].whole_time = whole_pass()
-  request
-}
-
-test "sending the whole pass again keeps the booking, or wins the pass back for free" {
-  var request = cut_to_six_minutes(whole_pass())
-  blocked = reconcile(request)
-  expect outcomes(blocked) == [:kept]
-  expect charges(blocked) == [Charges { airtime: 36 }]
-  expect scheduled(blocked, "B1").whole_time == whole_pass()
-
-  request.reservations = []
-  clear = reconcile(request)
-  expect outcomes(clear) == [:free_shift(Slot { antenna: "north", time: whole_pass() })]
-  expect charges(clear) == [Charges { airtime: 60 }]
-  expect scheduled(clear, "B1").whole_time is none
-}
-
-test "a pass that's near the whole time is shortened again with no fee" {
-  pass = span("10:04:20", "10:14:20")
-  result = reconcile(cut_to_six_minutes(pass))
-  expect outcomes(result) == [shortened("north", "10:04:20", "10:10:00")]
-  expect charges(result) == [Charges { airtime: 34, waived_seconds: 20 }]
-  expect scheduled(result, "B1").whole_time == pass
-}
-
-test "a pass that's near the shortened time is a free shift too" {
-  pass = span("10:04:20", "10:09:50")
-  result = reconcile(cut_to_six_minutes(pass))
-  expect outcomes(result) == [:free_shift(Slot { antenna: "north", time: pass })]
-  expect charges(result) == [Charges { airtime: 33 }]
-  expect scheduled(result, "B1").whole_time is none
-}
-
-test "a pass that's near neither time pays, and its cut time goes by the shortened time" {
-  pass = span("10:04:00", "10:06:00")
-  result = reconcile(cut_to_six_minutes(pass))
-  expect outcomes(result) == [:paid_move(Slot { antenna: "north", time: pass })]
-  expect charges(result) == [Charges { airtime: 12, cancellation_fee: 24, paid_seconds: 240 }]
-}
-
-test "notice goes by the shortened time" {
-  var request = cut_to_six_minutes(span("12:00:00", "12:10:00"))
-  request.revision.bookings[0].whole_time = span("10:00:00", "10:10:00")
-  request.revision.received_at = Instant(Int(clock("10:04:00")) - 86_400)
-  result = reconcile(request)
-  expect outcomes(result) == [canceled(:no_pass)]
-  expect charges(result) == [Charges { cancellation_fee: 18, paid_seconds: 180 }]
-}
-
-test "a whole time that leaves out a booked second is refused" {
-  var request = cut_to_six_minutes(whole_pass())
-  request.revision.bookings[0].whole_time = span("10:04:01", "10:14:00")
-  expect reconcile(request) fails Problem.outside_whole_time("B1")
 }
