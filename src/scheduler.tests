@@ -2,12 +2,13 @@
 import random
 import time { YearMonth }
 import ./billing { Charges }
-import ./change { Slot }
+import ./change { Outcome, Slot }
+import ./contract { Money }
 import ./fixtures/model { check_against_model }
-import ./fixtures/morning { clock, morning, span }
+import ./fixtures/morning { c1, clock, morning, on_north, polar, shortened, span, w1 }
 import ./fixtures/plain { booked, in_the_way, length }
 import ./fixtures/random_stations { is_in, months, random_request }
-import ./fixtures/results { charges, contacts_of, outcomes, scheduled }
+import ./fixtures/results { charges, contacts_of, displaced, outcomes, reassigned, scheduled }
 import ./fixtures/samples { at, reservation, revising }
 import ./fixtures/series { as_booking, following, may_drop, next_request, running_totals }
 import ./problem { Problem }
@@ -43,6 +44,96 @@ test "time that was waived stays waived when the whole pass is won back" {
   expect [first.statements[0], second.statements[0]].map(
     row => (row.scheduled_seconds, row.waived_seconds)
   ) == [(570, 30), (600, 30)]
+}
+
+test "paid time that's won back counts twice toward the minimum" {
+  slot = on_north("10:04:00", "10:14:00")
+  request = morning([slot.time], shortest: 60, least_billed: 300)
+  first = reconcile(request)
+  expect outcomes(first) == [shortened("north", "10:04:00", "10:10:00")]
+  expect charges(first) == [Charges { airtime: 36, cancellation_fee: 24, paid_seconds: 240 }]
+
+  second = reconcile(Request { ..following(request, "polar", [slot.time]), reservations: [] })
+  expect outcomes(second) == [:free_shift(slot)]
+  expect charges(second) == [Charges { airtime: 60 }]
+  expect second.statements[0].paid_seconds == 240
+  expect second.statements[0].shortfall_seconds == 2760
+}
+
+test "a customer can pile up waived time by shifting to and fro" {
+  later = span("10:01:00", "10:11:00")
+  back = on_north("10:00:00", "10:10:00")
+  var request = morning([later], shortest: 60, least_billed: 300)
+  for (cut_shortfall, whole_shortfall, waived) in [(3000, 2940, 60), (2940, 2880, 120)] {
+    cut = reconcile(request)
+    expect outcomes(cut) == [shortened("north", "10:01:00", "10:10:00")]
+    expect charges(cut) == [Charges { airtime: 54, waived_seconds: 60 }]
+    expect cut.statements[0].shortfall_seconds == cut_shortfall
+
+    request = following(request, "polar", [back.time])
+    whole = reconcile(request)
+    expect outcomes(whole) == [:free_shift(back)]
+    expect charges(whole) == [Charges { airtime: 60 }]
+    expect whole.statements[0].shortfall_seconds == whole_shortfall
+    expect whole.statements[0].waived_seconds == waived
+
+    request = following(request, "polar", [later])
+  }
+}
+
+test "winning back a cut of one second uses priority" {
+  booked = span("10:00:00", "10:10:00")
+  neighbors = [w1("09:48:00", "09:58:00"), c1("10:00:00", "10:10:00", "south")]
+  var request = morning([booked], "10:10:00", neighbors, shortest: 60, least_billed: 300)
+  request.contracts[polar].antennas = ["south"]
+  request = following(request, "weather", [span("09:48:01", "09:58:01")])
+  cut = reconcile(request)
+  expect outcomes(cut)[1..] == [shortened("north", "10:00:01", "10:10:00", "W1")]
+  expect charges(cut)[1] == Charges { airtime: 59.90, waived_seconds: 1 }
+
+  whole = reconcile(following(request, "polar", [booked]))
+  expect outcomes(whole) == [:free_shift(Slot { antenna: "south", time: booked }), displaced("B1")]
+  expect charges(whole) == [Charges { airtime: 60 }, Charges { credit: 15, waived_seconds: 600 }]
+}
+
+test "a reassigned contact only goes back to its first antenna if its contract lists that" {
+  pass = span("10:02:00", "10:12:00")
+  (antennas, outcome, airtime) = each<(List<Id>, Outcome, Money)>(
+    (["south"], shortened("south", "10:02:00", "10:10:00"), 48),
+    (["south", "north"], :paid_move(Slot { antenna: "north", time: pass }), 60),
+  )
+  booked = span("10:00:00", "10:10:00")
+  var request =
+    morning([booked], "10:10:00", [w1("09:48:00", "09:58:00")], shortest: 60, least_billed: 300)
+  request.contracts[polar].antennas = antennas
+  request = following(request, "weather", [span("09:48:30", "09:58:30")])
+  request.reservations.push(Contact { ..w1("10:12:00"), id: "W2", antenna: "south" })
+  expect outcomes(reconcile(request))[1..] == [reassigned("W1", "south")]
+
+  moved = reconcile(following(request, "polar", [pass]))
+  expect outcomes(moved) == [outcome]
+  expect charges(moved) == [Charges { airtime, change_fee: 15 }]
+}
+
+test "new terms apply to an old booking and an old month that are still in the request" {
+  booked = span("10:00:00", "10:10:00")
+  var request = morning([booked], "10:10:00", [], shortest: 60, least_billed: 300)
+  january = reconcile(request)
+  expect outcomes(january) == [:unchanged]
+  expect charges(january) == [Charges { airtime: 60 }]
+  expect january.statements[0].shortfall_seconds == 3000
+
+  request = following(request, "polar", [booked])
+  request.revision.received_at = at(24 * 86_400 + 6 * 3600)
+  request.contracts[polar].rate_per_minute = 9
+  request.contracts[polar].monthly_minimum_seconds = 7200
+  february = reconcile(request)
+  expect outcomes(february) == [:unchanged]
+  expect charges(february) == [Charges { airtime: 90 }]
+  expect february.statements
+      .filter(row => row.customer == "polar")
+      .map(row => (row.month.month, row.shortfall_seconds))
+    == [(1, 6600), (2, 7200)]
 }
 
 test "no pass is moved into the turnaround of a contact that has just ended" {

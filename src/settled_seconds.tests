@@ -9,7 +9,7 @@ import ./fixtures/morning {
 }
 import ./fixtures/plain { length }
 import ./fixtures/random_stations { random_request }
-import ./fixtures/results { charges, outcomes, reassigned }
+import ./fixtures/results { canceled, charges, outcomes, reassigned }
 import ./fixtures/series { following, next_request }
 import ./problem { Problem }
 import ./reconciliation { reconcile }
@@ -202,6 +202,24 @@ test "time that the station took stays off the bill until the contact grows" {
   expect second.statements[0].waived_seconds == 30 + charged.waived_seconds
 }
 
+test "growth uses up settled seconds, even if it only undoes the customer's own shrinking" {
+  pass = span("10:00:30", "10:03:30")
+  var request = morning([pass], "10:03:00", [w1("10:05:00")], shortest: 60, least_billed: 300)
+  expect outcomes(reconcile(request)) == [shortened("north", "10:00:30", "10:03:00")]
+  expect charges(reconcile(request)) == [Charges { airtime: 27, waived_seconds: 30 }]
+
+  request = following(request, "polar", [span("10:00:30", "10:02:30")])
+  shrunk = reconcile(request)
+  expect outcomes(shrunk) == [:free_shift(on_north("10:00:30", "10:02:30"))]
+  expect charges(shrunk) == [Charges { airtime: 27 }]
+  expect b1_settled(shrunk) == 30
+
+  regrown = reconcile(following(request, "polar", [span("10:00:30", "10:03:00")]))
+  expect outcomes(regrown) == [:free_shift(on_north("10:00:30", "10:03:00"))]
+  expect charges(regrown) == [Charges { airtime: 30 }]
+  expect b1_settled(regrown) == 0
+}
+
 test "a contact that had nothing waived or paid for stays at its least billed length" {
   (neighbor, pass, outcome, charged) = each(
     (
@@ -233,6 +251,15 @@ test "settled seconds that would overflow are refused" {
   var request = morning([pass], "10:10:00", [], shortest: 60, least_billed: 300)
   request.revision.bookings[0].settled_seconds = Int.max_value() - 480
   expect b1_settled(reconcile(request)) == Int.max_value()
+
+  request.revision.bookings[0].settled_seconds = Int.max_value() - 479
+  expect reconcile(request) fails Problem.settled_too_large("B1")
+}
+
+test "settled seconds that would overflow are refused, even if the move finds no room" {
+  var request = morning([span("10:12:00", "10:14:00")])
+  request.revision.bookings[0].settled_seconds = Int.max_value() - 480
+  expect outcomes(reconcile(request)) == [canceled(:no_room)]
 
   request.revision.bookings[0].settled_seconds = Int.max_value() - 479
   expect reconcile(request) fails Problem.settled_too_large("B1")

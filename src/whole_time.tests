@@ -158,6 +158,41 @@ test "a shift that would have been free is still free after the station's cut" {
   expect scheduled(kept, "B1").whole_time == slipped
 }
 
+test "a pass that's only near a whole time that was replaced is a paid move" {
+  booked = span("10:00:00", "10:10:00")
+  var request =
+    morning([booked], "10:10:00", [w1("09:48:00", "09:58:00")], shortest: 60, least_billed: 300)
+  request = following(request, "weather", [span("09:49:00", "09:59:00")])
+  expect outcomes(reconcile(request))[1] == shortened("north", "10:01:00", "10:10:00", "W1")
+
+  was_kept = each(true, false)
+  if was_kept {
+    request = following(request, "polar", [span("10:00:40", "10:10:40")])
+    expect outcomes(reconcile(request)) == [:kept]
+  }
+
+  slot = on_north("09:59:30", "10:09:30")
+  moved = reconcile(Request { ..following(request, "polar", [slot.time]), reservations: [] })
+  expect outcomes(moved) == [if was_kept { :paid_move(slot) } else { :free_shift(slot) }]
+  expect charges(moved) == [Charges { airtime: 60, change_fee: if was_kept { 15 } else { 0 } }]
+}
+
+test "a booking that's too late forgets its pass, so two small slips can cancel it" {
+  var request =
+    morning([span("09:59:20", "10:09:20")], "10:10:00", [], shortest: 60, least_billed: 300)
+  request.revision.received_at = clock("09:59:30")
+  first = reconcile(request)
+  expect outcomes(first) == [:too_late]
+  expect charges(first) == [Charges { airtime: 60 }]
+  expect scheduled(first, "B1").whole_time is none
+
+  request = following(request, "polar", [span("09:58:40", "10:08:40")])
+  request.revision.received_at = clock("09:59:40")
+  second = reconcile(request)
+  expect outcomes(second) == [canceled(:pass_has_begun)]
+  expect charges(second) == [Charges { cancellation_fee: 60, paid_seconds: 600 }]
+}
+
 test "a booking that had no room for a free shift pays nothing for the next one" (seed: u64) {
   request = widened_request(seed, each(false, true))
   tolerance = request.contracts.filter(terms => terms.customer == "c0")[0].tolerance_seconds
