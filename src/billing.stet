@@ -1,15 +1,14 @@
 // What each change costs or earns the customer whose contact it was.
 import json { Json }
-import ./change { Change }
+import ./change { Change, Shortening, Slot }
 import ./contract { Contract, Money }
 import ./problem { Problem }
 import ./promises {
-  cents, figure_fits, is_billed_by, is_charged_by, cents_for, pays_for_cut, tier_percent,
-  new_figure, new_length, settled_with,
+  cents, cents_for, figure_fits, is_billed_by, is_charged_by, new_slot, pays_for_cut, settled_after,
+  tier_percent,
 }
-import ./request { Request }
-import ./span { Instant, Seconds, Span, seconds_between }
-import ./timeline { Contact, SettledSeconds }
+import ./span { Instant, Seconds, seconds_between }
+import ./timeline { SettledSeconds }
 
 pub data Charges {
   airtime: Money = 0,  // the contact's whole price now, which replaces its old one
@@ -21,6 +20,9 @@ pub data Charges {
 }
 
 pub data Line is Json { change: Change, charges: Charges }
+
+// What a change comes to, with no airtime yet. A contact that's gone has no settled seconds.
+pub data Settlement { charges: Charges, settled_seconds: SettledSeconds }
 
 pub fn bill(take change: Change, terms: Contract, now: Instant) -> Line {
   claim if succeeds {
@@ -35,72 +37,61 @@ pub fn bill(take change: Change, terms: Contract, now: Instant) -> Line {
     result.charges.change_fee == 0 or result.charges.cancellation_fee == 0
   }
 
+  Settlement { charges, settled_seconds } = settle(change, terms, now)
+  airtime: Money = if change.slot() is some(slot) {
+    // The least length mustn't bill for seconds that a fee has paid for, or that the station took.
+    terms.price(max(slot.time.seconds(), terms.least_billed_seconds - settled_seconds))
+  } else {
+    0
+  }
+
+  Line { change, charges: Charges { ..charges, airtime } }
+}
+
+// Works out every amount but the airtime, and the contact's new settled seconds.
+//
+// A contact with a new time comes here twice, with the same outcome. It's put on the schedule, with
+// its settled seconds, while others are still being moved. Its line is only billed after all the
+// moves, since until then a contact that has no room may still find some.
+pub fn settle(change: Change, terms: Contract, now: Instant) -> Settlement {
+  claim if succeeds { is_charged_by(terms, now, change, result.charges) }
+  claim if succeeds and new_slot(change) is not none {
+    result.settled_seconds == settled_after(Line { change, charges: result.charges })
+  }
+
+  charges = outcome_charges(change, terms, now)
+  slot = change.slot() else return Settlement { charges, settled_seconds: 0 }
+  booked = change.booked
+  growth = max(slot.time.seconds() - booked.time.seconds(), 0)
+  total = booked.settled().checked_add(charges.paid_seconds + charges.waived_seconds - growth)
+    else fail Problem.settled_too_large(booked.id)
+  Settlement { charges, settled_seconds: max(total, 0) }
+}
+
+fn outcome_charges(change: Change, terms: Contract, now: Instant) -> Charges {
+  claim if succeeds { is_charged_by(terms, now, change, result) }
+
   seconds = change.booked.time.seconds()
   notice = seconds_between(now, change.booked.time.start)
-  var charges = match change.outcome {
+  match change.outcome {
     :unchanged | :too_late | :kept | :reassigned(_) | :free_shift(_) => Charges {}
-    :paid_move(slot) => move_charges(terms, seconds - slot.time.seconds(), notice)
     :canceled(_) => cancellation_charges(terms, seconds, notice)
     :refused => Charges { waived_seconds: seconds }
     :displaced(_) => displacement_charges(terms, seconds)
-    :shortened(part) => new_time_charges(terms, change, part.time.seconds(), notice)
-  }
 
-  // Every amount is right by now, but for the airtime.
-  prove is_charged_by(terms, now, change, charges)
-  if change.slot() is some(slot) {
-    // The least length mustn't bill for seconds that a fee has paid for, or that the station took.
-    least = terms.least_billed_seconds - settle(change.booked, slot.time, charges)
-    prove slot.time.seconds() == new_length(change)
-    charges.airtime = terms.price(max(slot.time.seconds(), least))
-  }
+    // Only a reservation has no pass. It's credited for the time that it lost.
+    :shortened(part) if change.pass is none =>
+      displacement_charges(terms, seconds - part.time.seconds())
 
-  Line { change, charges }
-}
-
-// Returns the contact for the new schedule, if the change gives it this time: all or a part of its
-// pass or its reserved time.
-pub fn retimed(request: Request, change: Change, time: Span, whole_time: Span?) -> Contact {
-  claim if succeeds {
-    result == Contact {
-      ..change.booked,
-      time,
-      whole_time,
-      settled_seconds: new_figure(request, change.booked, change.pass, time, whole_time),
+    // The station can't have taken more than was booked, or than the pass still had.
+    :shortened(part) if change.is_within(terms.tolerance_seconds) => Charges {
+      waived_seconds: max(min(seconds, change.wanted_time().seconds()) - part.time.seconds(), 0),
     }
+
+    // Beyond tolerance, any time that a booking loses is its customer's doing.
+    :paid_move(Slot { time, .. }) | :shortened(Shortening { time, .. }) =>
+      move_charges(terms, seconds - time.seconds(), notice)
   }
-
-  terms = request.contract_of(change.booked.customer)
-  notice = seconds_between(request.revision.received_at, change.booked.time.start)
-  settled = settle(change.booked, time, new_time_charges(terms, change, time.seconds(), notice))
-  var contact = Contact { ..change.booked, time, whole_time, settled_seconds: none }
-  if contact.settled() != settled { contact.settled_seconds = settled }
-  contact
-}
-
-// Returns a contact's settled seconds, once a line with these charges has given it this time.
-fn settle(booked: Contact, time: Span, charges: Charges) -> SettledSeconds {
-  claim if succeeds {
-    result == settled_with(booked, time.seconds(), charges.paid_seconds + charges.waived_seconds)
-  }
-
-  growth = max(time.seconds() - booked.time.seconds(), 0)
-  total = booked.settled().checked_add(charges.paid_seconds + charges.waived_seconds - growth)
-    else fail Problem.settled_too_large(booked.id)
-  max(total, 0)
-}
-
-// A reservation, which has no pass, is credited for the time that it lost. Beyond tolerance, a
-// booking's loss is its customer's doing. Within it, the station can't have taken more than was
-// booked, or than the pass still had.
-fn new_time_charges(terms: Contract, change: Change, new_seconds: Seconds, notice: Int) -> Charges {
-  seconds = change.booked.time.seconds()
-  pass = change.pass?.time else return displacement_charges(terms, seconds - new_seconds)
-  if change.booked.shift_to(pass) > terms.tolerance_seconds {
-    return move_charges(terms, seconds - new_seconds, notice)
-  }
-
-  Charges { waived_seconds: max(min(seconds, pass.seconds()) - new_seconds, 0) }
 }
 
 // A move that cuts time pays to cancel that time, unless the change fee is greater.

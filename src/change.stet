@@ -56,6 +56,16 @@ fn outcome_without_room(
   }
 }
 
+internal fn Change.is_within(self, tolerance: Seconds) -> Bool {
+  @pass is some(pass) and @booked.shift_to(pass.time) <= tolerance
+}
+
+// The outcome of moving a booking to all of its pass, on this antenna.
+internal fn Change.move_to(self, antenna: Id, tolerance: Seconds) -> Outcome {
+  slot = Slot { antenna, time: @wanted_time() }
+  if @is_within(tolerance) { :free_shift(slot) } else { :paid_move(slot) }
+}
+
 // Whether the satellite is still overhead for all of the booked time.
 internal fn Change.is_covered(self) -> Bool {
   @pass is some(pass) and pass.time.covers(@booked.time)

@@ -1,13 +1,14 @@
 // Moves contacts on the schedule.
 part proofs/moves
 
-import ./billing
-import ./change { Cancellation, Change, Displacement, Reassignment, Shortening, Slot }
+import ./change { Cancellation, Change, Displacement, Outcome, Reassignment, Shortening, Slot }
+import ./contract { Contract }
+import ./placement { contact_after }
 import ./priority
 import ./promises {
   cannot_be_whole, found_no_room, gave_way_to, had_to_go, has_no_stretch, has_nowhere_to_go,
   is_lost_for_room, is_same_or_shortened, is_busy, is_covered, is_fair, is_shut_out, keeps_holders,
-  may_use, moved_to, new_contact, new_slot, times_changed, times_placed,
+  new_contact, new_slot, times_changed, times_placed,
 }
 import ./request { Request }
 import ./shortening
@@ -81,8 +82,7 @@ pub fn move_bookings(
     }
 
     if change.outcome is not :refused { continue }
-    slot = make_room(request, edit schedule, change, edit displaced) else continue
-    change.outcome = :free_shift(slot)
+    change.outcome = make_room(request, edit schedule, change, edit displaced) else continue
   }
 
   for at, edit change in changes {
@@ -94,21 +94,22 @@ pub fn move_bookings(
     }
 
     if change.outcome is not :canceled(Cancellation { reason: :no_room }) { continue }
-    slot = make_room(request, edit schedule, change, edit displaced) else continue
-    change.outcome = :paid_move(slot)
+    change.outcome = make_room(request, edit schedule, change, edit displaced) else continue
   }
 
   displaced
 }
 
-// Books the contact at its revised time, if it can. It uses priority only if no antenna is free.
+// Books the contact at its revised time, if it can, and returns its new outcome. It uses priority
+// only if no antenna is free.
 fn make_room(
   request: Request,
   edit schedule: Station,
   change: Change,
   edit displaced: List<Change>,
-) -> Slot? {
-  proved require change.booked.customer == request.revision.customer
+) -> Outcome? {
+  proved require is_fair(request, change)
+  proved require change.outcome is :refused | :canceled(Cancellation { reason: :no_room })
   proved require schedule.has_antennas(request.antennas)
   proved require every bumped in displaced { had_to_go(request, schedule, bumped) }
   proved require every bumped in displaced {
@@ -116,8 +117,8 @@ fn make_room(
   }
 
   claim every bumped in displaced { is_fair(request, bumped) and bumped.outcome is :displaced(_) }
-  claim if succeeds and result is some(slot) {
-    change.pass?.time == slot.time and may_use(request, change.booked, slot.antenna)
+  claim if succeeds and result is some(outcome) {
+    outcome is :free_shift(_) | :paid_move(_) and is_fair(request, Change { ..change, outcome })
   }
 
   claim if succeeds {
@@ -125,7 +126,10 @@ fn make_room(
       schedule.count_of(contact) + times_changed(displaced, contact)
         == (old schedule).count_of(contact)
           + times_changed(old displaced, contact)
-          + Int(result is some(slot) and contact == moved_to(request, change, slot))
+          + Int(
+            result is some(outcome)
+              and new_contact(request, Change { ..change, outcome }) == contact
+          )
     }
   }
 
@@ -136,12 +140,22 @@ fn make_room(
   claim if succeeds { keeps_holders(request, old schedule, schedule) }
   claim if succeeds and result is none { is_shut_out(request, schedule, change) }
 
-  time = change.pass?.time else panic("only a paired booking is moved")
-  wanted = billing.retimed(request, change, time, whole_time: none)
-  antennas = antennas_for(request, wanted)
-  if schedule.place(wanted, antennas) is some(antenna) { return Slot { antenna, time } }
+  terms = request.contract_of(change.booked.customer)
+  tolerance = terms.tolerance_seconds
 
-  clearance = try priority.choose_clearance(request, schedule, time, antennas)
+  outcome = change.move_to(change.booked.antenna, tolerance)
+  wanted = contact_after(request, terms, Change { ..change, outcome })
+
+  // `place` may choose another antenna, and the rest of the contact doesn't depend on that.
+  prove every antenna: Id {
+    new_contact(request, Change { ..change, outcome: change.move_to(antenna, tolerance) })
+      == Contact { ..wanted, antenna }
+  }
+
+  antennas = antennas_for(terms, wanted)
+  if schedule.place(wanted, antennas) is some(antenna) { return change.move_to(antenna, tolerance) }
+
+  clearance = try priority.choose_clearance(request, schedule, wanted.time, antennas)
   spec placed = Contact { ..wanted, antenna: clearance.antenna }
   for at, contact in clearance.contacts {
     invariant every other: Contact {
@@ -166,7 +180,7 @@ fn make_room(
   }
 
   antenna = schedule.place(wanted, [clearance.antenna]) else panic("the antenna was just cleared")
-  Slot { antenna, time }
+  change.move_to(antenna, tolerance)
 }
 
 // Puts back each booking that its pass still covers, if that pass found no room and no move has
@@ -220,17 +234,11 @@ pub fn keep_covered(request: Request, edit schedule: Station, edit changes: List
     }
 
     if change.slot() is not none or not change.is_covered() { continue }
-    kept = kept_contact(request, change)
+    terms = request.contract_of(change.booked.customer)
+    kept = contact_after(request, terms, Change { ..change, outcome: :kept })
     if schedule.place(kept, [kept.antenna]) is not none { change.outcome = :kept }
     prove schedule.antennas() == request.antennas
   }
-}
-
-// A pass within tolerance becomes the booking's whole time, so that its next shift is measured from
-// where it would have been if there were room.
-fn kept_contact(request: Request, change: Change) -> Contact {
-  if change.outcome is not :refused { return change.booked }
-  billing.retimed(request, change, change.booked.time, whole_time: change.wanted_time())
 }
 
 // Gives each displaced reservation its time back on a free antenna, if there is one. The highest
@@ -285,7 +293,8 @@ pub fn reassign(request: Request, edit schedule: Station, displaced: [Change]) -
 
     :displaced(Displacement { by }) = change.outcome else panic("these were all displaced")
     spec before = schedule
-    found = schedule.place(change.booked, antennas_for(request, change.booked))
+    terms = request.contract_of(change.booked.customer)
+    found = schedule.place(change.booked, antennas_for(terms, change.booked))
     proof no_room_appears(request, before, schedule)
     prove schedule.antennas() == request.antennas
 
@@ -403,22 +412,21 @@ fn take_stretch(request: Request, edit schedule: Station, edit change: Change) {
     }
   }
 
-  antennas = antennas_for(request, change.booked)
+  terms = request.contract_of(change.booked.customer)
+  antennas = antennas_for(terms, change.booked)
   Slot { antenna, time } =
     shortening.choose_stretch(request, schedule, change, antennas) else return
-  whole_time = change.pass?.time else change.booked.whole_time else change.booked.time
-  shortened = billing.retimed(request, change, time, whole_time)
-  _ = schedule.place(shortened, [antenna]) else panic("the stretch is free")
   by: Id? = if change.outcome is :displaced(why) { why.by } else { none }
   change.outcome = :shortened(Shortening { antenna, time, by })
+  shortened = contact_after(request, terms, change)
+  _ = schedule.place(shortened, [antenna]) else panic("the stretch is free")
 }
 
 // The antenna that was booked comes first, whether or not the contract lists it.
-fn antennas_for(request: Request, contact: Contact) -> List<Id> {
-  claim if succeeds {
-    every antenna: Id { result.has(antenna) == may_use(request, contact, antenna) }
+fn antennas_for(terms: Contract, contact: Contact) -> List<Id> {
+  claim every antenna: Id {
+    result.has(antenna) == (antenna == contact.antenna or terms.antennas.has(antenna))
   }
 
-  others = request.contract_of(contact.customer).antennas.filter(id => id != contact.antenna)
-  [contact.antenna] + others
+  [contact.antenna] + terms.antennas.filter(id => id != contact.antenna)
 }
