@@ -4,8 +4,8 @@ import ./change { Change, Shortening, Slot }
 import ./contract { Contract, Money }
 import ./problem { Problem }
 import ./promises {
-  cents, cents_for, figure_fits, is_billed_by, is_charged_by, new_slot, pays_for_cut, settled_after,
-  tier_percent,
+  cents, cents_for, settled_seconds_fit, is_billed_by, is_charged_by, new_slot, pays_for_cut,
+  settled_after, tier_percent,
 }
 import ./span { Instant, Seconds, seconds_between }
 import ./timeline { SettledSeconds }
@@ -26,7 +26,7 @@ pub data Settlement { charges: Charges, settled_seconds: SettledSeconds }
 
 pub fn bill(take change: Change, terms: Contract, now: Instant) -> Line {
   claim if succeeds {
-    result.change == old change and is_billed_by(terms, now, result) and figure_fits(result)
+    result.change == old change and is_billed_by(terms, now, result) and settled_seconds_fit(result)
   }
 
   claim if succeeds {

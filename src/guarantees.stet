@@ -124,14 +124,14 @@ pub proof fn a_lost_shift_is_written_off(request: Request) {
 pub proof fn a_lost_reservation_is_made_good(request: Request, contact: Contact) {
   require request.reservations.has(contact)
 
-  claim if reconcile(request) returns result and not is_kept(result.schedule, contact) {
+  claim if reconcile(request) returns result and not is_intact(result.schedule, contact) {
     must_give_way(request, contact)
       and contract_for(request, contact.customer) is some(terms)
       and any line in result.lines { line.change.booked == contact and is_made_good(terms, line) }
   }
 
   if reconcile(request) returns result {
-    kept_or_taken(request, changes_of(result.lines), result.schedule, contact)
+    intact_or_taken(request, changes_of(result.lines), result.schedule, contact)
 
     // So what the station has taken in all includes what this line waives.
     prove is_within_whole_time(contact) and every line in result.lines {
@@ -196,7 +196,7 @@ pub proof fn a_shortened_contact_stays_in_bounds(request: Request, line: Line, c
   claim if reconcile(request) returns result
       and result.lines.has(line)
       and result.schedule.count_of(contact) > 0 {
-    contains(full_time(line.change), contact.time)
+    contains(wanted_time(line.change), contact.time)
       and contract_for(request, contact.customer) is some(terms)
       and terms.shortest_contact_seconds is some(shortest)
       and length(contact.time) >= shortest
@@ -228,15 +228,15 @@ pub proof fn a_cut_adds_to_no_shortfall(request: Request, line: Line, month: Yea
 
   claim if reconcile(request) returns result and result.lines.has(line) {
     booked = line.change.booked
-    whole = Contact { ..booked, time: full_time(line.change) }
+    whole = Contact { ..booked, time: wanted_time(line.change) }
     seconds_given_up(line, booked.customer, month) <= max(
       seconds_for(booked, booked.customer, month) - seconds_for(whole, booked.customer, month),
       0,
     )
   }
 
-  if line.change.outcome is :shortened(part) and full_time(line.change).start <= part.time.start {
-    months_are_in_order(full_time(line.change).start, part.time.start)
+  if line.change.outcome is :shortened(part) and wanted_time(line.change).start <= part.time.start {
+    months_are_in_order(wanted_time(line.change).start, part.time.start)
   }
 }
 
@@ -270,7 +270,7 @@ pub proof fn airtime_stays_in_bounds(request: Request, line: Line, contact: Cont
 }
 
 // A line adds its paid and waived seconds to its contact's settled ones, and takes off any growth.
-// The contact has that figure on the new schedule, and just that comes off its least billed length.
+// The contact has those on the new schedule, and just those come off its least billed length.
 pub proof fn settled_seconds_are_carried(request: Request, line: Line, contact: Contact) {
   require contact.id == line.change.booked.id
 
@@ -292,7 +292,7 @@ pub proof fn settled_seconds_are_carried(request: Request, line: Line, contact: 
     prove old_contacts(request).has(line.change.booked)
     prove is_within_whole_time(line.change.booked)
     if contract_for(request, line.change.booked.customer) is some(terms) {
-      figure_is_the_lines(request, terms, line)
+      settled_seconds_agree(request, terms, line)
     }
   }
 }

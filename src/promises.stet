@@ -47,7 +47,8 @@ pub spec fn settled_after(line: Line) -> Int {
   settled_with(line.change.booked, new_length(line.change), more)
 }
 
-pub spec fn figure_fits(line: Line) -> Bool {
+// The new settled seconds fit in 64 bits, unless the contact is gone and so has none.
+pub spec fn settled_seconds_fit(line: Line) -> Bool {
   new_slot(line.change) is none or settled_after(line) <= Int.max_value()
 }
 
@@ -70,7 +71,7 @@ pub spec fn seconds_to_settle(
 }
 
 // The settled_seconds of a contact with a new time. It's left out where that means the same.
-pub spec fn new_figure(
+pub spec fn settled_seconds_field(
   request: Request,
   booked: Contact,
   pass: Pass?,
@@ -81,12 +82,12 @@ pub spec fn new_figure(
 
   terms = try contract_for(request, booked.customer)
   more = seconds_to_settle(terms, request.revision.received_at, booked, pass, length(time))
-  figure = settled_with(booked, length(time), more)
-  if figure == length(whole_time else time) - length(time) or figure > Int.max_value() {
+  seconds = settled_with(booked, length(time), more)
+  if seconds == length(whole_time else time) - length(time) or seconds > Int.max_value() {
     return none
   }
 
-  figure
+  seconds
 }
 
 pub spec fn placed_at(request: Request, change: Change, slot: Slot, whole_time: Span?) -> Contact {
@@ -95,7 +96,9 @@ pub spec fn placed_at(request: Request, change: Change, slot: Slot, whole_time: 
     antenna: slot.antenna,
     time: slot.time,
     whole_time,
-    settled_seconds: new_figure(request, change.booked, change.pass, slot.time, whole_time),
+    settled_seconds: settled_seconds_field(
+      request, change.booked, change.pass, slot.time, whole_time,
+    ),
   }
 }
 
@@ -124,7 +127,7 @@ pub spec fn new_contact(request: Request, change: Change) -> Contact? {
   match change.outcome {
     :free_shift(_) | :paid_move(_) => moved_to(request, change, slot)
     :kept if is_within_tolerance(request, change) =>
-      placed_at(request, change, slot, full_time(change))
+      placed_at(request, change, slot, wanted_time(change))
     :shortened(_) => placed_at(
       request,
       change,
@@ -296,8 +299,8 @@ pub spec fn has_id(schedule: Station, id: Id) -> Bool {
   any contact: Contact { contact.id == id and schedule.count_of(contact) > 0 }
 }
 
-// The customer still has this time, on one antenna or another.
-pub spec fn is_kept(schedule: Station, contact: Contact) -> Bool {
+// The contact is on the schedule just as it was, but perhaps on another antenna.
+pub spec fn is_intact(schedule: Station, contact: Contact) -> Bool {
   any antenna: Id { schedule.count_of(Contact { ..contact, antenna }) > 0 }
 }
 
@@ -352,19 +355,19 @@ pub spec fn is_fair(request: Request, change: Change) -> Bool {
 }
 
 // A booking's pass, or a reservation's reserved time.
-pub spec fn full_time(change: Change) -> Span {
+pub spec fn wanted_time(change: Change) -> Span {
   if change.pass is some(pass) { pass.time } else { change.booked.time }
 }
 
-// The contract allows a contact of this length, and the time is a part of the full time that
+// The contract allows a contact of this length, and the time is a part of the wanted time that
 // doesn't start in a later month than both that and the booked time.
 pub spec fn may_shorten_to(request: Request, change: Change, time: Span) -> Bool {
   contract_for(request, change.booked.customer) is some(terms)
     and terms.shortest_contact_seconds is some(shortest)
     and length(time) >= shortest
-    and contains(full_time(change), time)
+    and contains(wanted_time(change), time)
     and (time.start.month() <= change.booked.time.start.month()
-      or time.start.month() <= full_time(change).start.month())
+      or time.start.month() <= wanted_time(change).start.month())
 }
 
 // The contact was booked on this antenna, or its customer's contract lists it.
@@ -482,14 +485,14 @@ pub spec fn has_nowhere_to_go(request: Request, schedule: Station, contact: Cont
   }
 }
 
-// Another contact is in the way of the full time, on every antenna that this one may use. For a
+// Another contact is in the way of the wanted time, on every antenna that this one may use. For a
 // booking, it's one that can't be displaced.
 pub spec fn cannot_be_whole(request: Request, schedule: Station, change: Change) -> Bool {
   every antenna: Id {
     if may_use(request, change.booked, antenna) {
       any contact: Contact {
         schedule.count_of(contact) > Int(new_contact(request, change) == contact)
-          and obstructs(request.antennas, contact, antenna, full_time(change))
+          and obstructs(request.antennas, contact, antenna, wanted_time(change))
           and (change.pass is none or not must_give_way(request, contact))
       }
     }
@@ -552,11 +555,12 @@ pub spec fn new_length(change: Change) -> Int {
   if new_slot(change) is some(slot) { length(slot.time) } else { 0 }
 }
 
+// The seconds that the station takes. Beyond tolerance, what a booking loses is its own doing.
 pub spec fn taken_from(terms: Contract, change: Change) -> Int {
   booked = length(change.booked.time)
   if is_taken_away(change) { return booked }
   if change.outcome is not :shortened(_) or is_paid_move(terms, change) { return 0 }
-  max(min(booked, length(full_time(change))) - new_length(change), 0)
+  max(min(booked, length(wanted_time(change))) - new_length(change), 0)
 }
 
 pub spec fn belongs_to(contact: Contact, customer: Id, month: YearMonth) -> Bool {
@@ -683,7 +687,7 @@ pub spec fn earlier_of(earlier: [EarlierTime], customer: Id, month: YearMonth) -
 }
 
 // Every figure on a statement, from the contract, the contacts, the lines and the earlier time.
-pub spec fn totals(
+pub spec fn has_right_totals(
   terms: Contract,
   contacts: [Contact],
   lines: [Line],
@@ -707,7 +711,7 @@ pub spec fn totals(
 
 pub spec fn adds_up(request: Request, schedule: Station, lines: [Line], row: Statement) -> Bool {
   contract_for(request, row.customer) is some(terms)
-    and totals(terms, contacts_on(schedule.timelines), lines, request.earlier, row)
+    and has_right_totals(terms, contacts_on(schedule.timelines), lines, request.earlier, row)
 }
 
 // The revision arrived in this month, it has earlier time, or a line's contact was or is in it.

@@ -13,14 +13,14 @@ import ./promises {
   booked_contacts, cents, cents_for, changes_each_once, changes_of, contacts_on, contract_for,
   cost_to_cancel, explains_schedule, found_no_room, gives_way_for_cause, has_all_its_time,
   has_begun, has_free_booking, has_id, has_no_fee, has_no_stretch, is_lost_for_room,
-  is_lost_or_shortened, blamed_by, contains, full_time, is_near, new_length, is_billed_by, is_busy,
-  is_covered, is_crowded_out, is_fair, is_free_pair, is_kept, is_near_booking, is_shut_out,
-  is_taken_away, is_true_of, is_within_tolerance, is_written_off, keeps_covered_bookings,
-  leaves_none_out, length, lines_of, misses_no_free_shift, must_give_way, names_passes_in_order,
-  new_contact, obstructs, old_contacts, old_shortfall, seconds_for, seconds_given_up, seconds_in,
-  seconds_lost, seconds_taken, tier_percent, times_changed, times_placed, total_cost,
-  would_overtake, extra_seconds, is_within_whole_time, figure_fits, new_figure, new_slot, settled,
-  settled_after,
+  is_lost_or_shortened, blamed_by, contains, wanted_time, is_near, new_length, is_billed_by,
+  is_busy, is_covered, is_crowded_out, is_fair, is_free_pair, is_intact, is_near_booking,
+  is_shut_out, is_taken_away, is_true_of, is_within_tolerance, is_written_off,
+  keeps_covered_bookings, leaves_none_out, length, lines_of, misses_no_free_shift, must_give_way,
+  names_passes_in_order, new_contact, obstructs, old_contacts, old_shortfall, seconds_for,
+  seconds_given_up, seconds_in, seconds_lost, seconds_taken, tier_percent, times_changed,
+  times_placed, total_cost, would_overtake, extra_seconds, is_within_whole_time,
+  settled_seconds_fit, settled_seconds_field, new_slot, settled, settled_after,
 }
 import ./request { Pass, Request, Revision }
 import ./span { Span, months_are_in_order }
@@ -81,7 +81,7 @@ pub fn reconcile(request: Request) -> Reconciliation uses nothing {
 
   // A request is refused if a contact's new settled seconds wouldn't fit.
   claim if succeeds {
-    every line in result.lines { figure_fits(line) }
+    every line in result.lines { settled_seconds_fit(line) }
   }
 
   // A pass that fits is moved. One that's turned down is held on every antenna that it may use.

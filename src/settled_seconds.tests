@@ -163,7 +163,7 @@ test "time that the station took stays off the bill until the contact grows" {
   expect charges(first) == [Charges { airtime: 27, waived_seconds: 30 }]
   expect b1_settled(first) == 30
 
-  (pass, outcome, charged, figure) = each(
+  (pass, outcome, charged, settled) = each(
     (
       span("10:00:31", "10:03:01"),
       shortened("north", "10:00:31", "10:03:00"),
@@ -198,7 +198,7 @@ test "time that the station took stays off the bill until the contact grows" {
   second = reconcile(following(request, "polar", [pass]))
   expect outcomes(second) == [outcome]
   expect charges(second) == [charged]
-  expect b1_settled(second) == figure
+  expect b1_settled(second) == settled
   expect second.statements[0].waived_seconds == 30 + charged.waived_seconds
 }
 

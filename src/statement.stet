@@ -8,7 +8,7 @@ import ./billing { Line }
 import ./contract { AmountTooLarge, Contract, Money }
 import ./promises {
   adds_up, contacts_on, contract_for, has_statement, is_due, leaves_none_out, lines_of, seconds_in,
-  taken_from, totals, waives_all_that_was_taken,
+  taken_from, has_right_totals, waives_all_that_was_taken,
 }
 import ./request { EarlierTime, Request }
 import ./station { Station }
@@ -90,7 +90,7 @@ fn Statement.new(
   claim if succeeds {
     result.customer == terms.customer
       and result.month == month
-      and totals(terms, own_contacts, lines, earlier, result)
+      and has_right_totals(terms, own_contacts, lines, earlier, result)
   }
 
   customer = terms.customer

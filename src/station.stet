@@ -24,7 +24,7 @@ pub spec fn Station.has_antennas(self, antennas: [Antenna]) -> Bool {
     and every index in 0..antennas.size { @timelines[index].antenna == antennas[index] }
 }
 
-// How many times the contact is on the schedule, with just that id, customer, antenna and time.
+// How many times the contact is on the schedule, with every one of its fields the same.
 pub spec fn Station.count_of(self, contact: Contact) -> Int {
   @timelines.sum(line => line.contacts.count_of(contact))
 }

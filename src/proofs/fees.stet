@@ -10,18 +10,18 @@ proof fn parts_cost_no_less(terms: Contract, used: Int, cut: Int, booked: Int, p
     >= cents_for(terms, booked, percent)
 }
 
-// A contact is placed before its line is billed, with the figure that the line then comes to.
-proof fn figure_is_the_lines(request: Request, terms: Contract, line: Line) {
+// A contact is placed before its line is billed, with the same settled seconds as the line.
+proof fn settled_seconds_agree(request: Request, terms: Contract, line: Line) {
   require contract_for(request, line.change.booked.customer) == terms
   require is_fair(request, line.change), is_within_whole_time(line.change.booked)
-  require is_billed_by(terms, request.revision.received_at, line), figure_fits(line)
+  require is_billed_by(terms, request.revision.received_at, line), settled_seconds_fit(line)
 
   claim if new_contact(request, line.change) is some(contact) {
     settled(contact) == settled_after(line)
   }
 
   if new_contact(request, line.change) is some(contact) {
-    unfold new_figure(
+    unfold settled_seconds_field(
       request, line.change.booked, line.change.pass, contact.time, contact.whole_time,
     )
   }

@@ -38,13 +38,13 @@ proof fn each_change_is_true(request: Request, changes: [Change], schedule: Stat
   }
 }
 
-proof fn kept_or_taken(request: Request, changes: [Change], schedule: Station, contact: Contact) {
+proof fn intact_or_taken(request: Request, changes: [Change], schedule: Station, contact: Contact) {
   require old_contacts(request).all_distinct(each => each.id)
   require explains_schedule(request, changes, schedule), changes_each_once(request, changes)
   require every change in changes { is_fair(request, change) }
   require request.reservations.has(contact)
 
-  claim is_kept(schedule, contact) or any change in changes {
+  claim is_intact(schedule, contact) or any change in changes {
     change.booked == contact
       and change.outcome is :displaced(_) | :shortened(_)
       and blamed_by(change) is not none
@@ -126,7 +126,7 @@ proof fn line_is_explained(request: Request, line: Line, terms: Contract, month:
 
   // A shortened reservation stays in its month.
   if line.change.outcome is :shortened(part) {
-    months_are_in_order(full_time(line.change).start, part.time.start)
+    months_are_in_order(wanted_time(line.change).start, part.time.start)
   }
 }
 
