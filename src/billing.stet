@@ -3,10 +3,11 @@ import json { Json }
 import ./change { Change, Shortening, Slot }
 import ./contract { Contract, Money }
 import ./problem { Problem }
-import ./promises {
-  cents, cents_for, settled_seconds_fit, is_billed_by, is_charged_by, new_slot, pays_for_cut,
-  settled_after, tier_percent,
+import ./promises { new_slot }
+import ./promises/money {
+  cents, cents_for, is_billed_by, is_charged_by, pays_for_cut, tier_percent,
 }
+import ./promises/settling { settled_after, settled_seconds_fit }
 import ./span { Instant, Seconds, seconds_between }
 import ./timeline { SettledSeconds }
 

@@ -1,6 +1,6 @@
 // A customer's terms, and what they make a stretch of time cost.
 import json { Json }
-import ./promises { tier_percent }
+import ./promises/money { tier_percent }
 import ./span { Seconds }
 import ./timeline { Id }
 

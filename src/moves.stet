@@ -5,10 +5,13 @@ import ./change { Cancellation, Change, Displacement, Outcome, Reassignment, Sho
 import ./contract { Contract }
 import ./placement { contact_after }
 import ./priority
-import ./promises {
-  cannot_be_whole, found_no_room, gave_way_to, had_to_go, has_no_stretch, has_nowhere_to_go,
-  is_lost_for_room, is_same_or_shortened, is_busy, is_covered, is_fair, is_shut_out, keeps_holders,
-  new_contact, new_slot, times_changed, times_placed,
+import ./promises { new_slot }
+import ./promises/fairness { found_no_room, is_fair, is_lost_for_room, is_same_or_shortened }
+import ./promises/ledger { new_contact, times_changed, times_placed }
+import ./promises/pairs { is_covered }
+import ./promises/room {
+  cannot_be_whole, gave_way_to, had_to_go, has_no_stretch, has_nowhere_to_go, is_busy, is_shut_out,
+  keeps_holders,
 }
 import ./request { Request }
 import ./shortening

@@ -4,7 +4,7 @@
 // Pairing the nearest first would be simpler, but could charge a fee that another reading avoids.
 part proofs/pairing
 
-import ./promises { are_tangled, is_free_pair, is_out_of_reach }
+import ./promises/pairs { are_tangled, is_free_pair, is_out_of_reach }
 import ./span { Instant, Seconds, Span, seconds_between }
 import ./timeline { Contact }
 

@@ -2,7 +2,9 @@
 import ./billing
 import ./change { Change, Slot }
 import ./contract { Contract }
-import ./promises { contract_for, is_fair, new_contact }
+import ./promises { contract_for }
+import ./promises/fairness { is_fair }
+import ./promises/ledger { new_contact }
 import ./request { Request }
 import ./span { Span }
 import ./timeline { Contact }

@@ -1,5 +1,6 @@
 // Who may be displaced to make room for a revised pass.
-import ./promises { is_held, must_give_way, obstructs }
+import ./promises/fairness { must_give_way }
+import ./promises/room { is_held, obstructs }
 import ./request { Request }
 import ./span { Span, seconds_between }
 import ./station { Station }

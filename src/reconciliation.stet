@@ -9,21 +9,36 @@ import ./contract { Contract }
 import ./moves
 import ./pairing
 import ./promises {
-  adds_up, answers_for, cannot_be_whole, is_same_or_shortened, is_made_good, belongs_to, taken_from,
-  booked_contacts, cents, cents_for, changes_each_once, changes_of, contacts_on, contract_for,
-  cost_to_cancel, explains_schedule, found_no_room, gives_way_for_cause, has_all_its_time,
-  has_begun, has_free_booking, has_id, has_no_fee, has_no_stretch, is_lost_for_room,
-  is_lost_or_shortened, blamed_by, contains, wanted_time, is_near, new_length, is_billed_by,
-  is_busy, is_covered, is_crowded_out, is_fair, is_free_pair, is_intact, is_near_booking,
-  is_shut_out, is_taken_away, is_true_of, is_within_tolerance, is_written_off,
-  keeps_covered_bookings, leaves_none_out, length, lines_of, misses_no_free_shift, must_give_way,
-  names_passes_in_order, new_contact, obstructs, old_contacts, old_shortfall, seconds_for,
-  seconds_given_up, seconds_in, seconds_lost, seconds_taken, tier_percent, times_changed,
-  times_placed, total_cost, would_overtake, extra_seconds, is_within_whole_time,
-  settled_seconds_fit, settled_seconds_field, new_slot, settled, settled_after,
+  booked_contacts, changes_of, contains, contract_for, is_within_whole_time, length, new_length,
+  new_slot, old_contacts, wanted_time,
 }
+import ./promises/fairness {
+  answers_for, blamed_by, found_no_room, has_begun, is_fair, is_lost_for_room, is_same_or_shortened,
+  is_taken_away, must_give_way,
+}
+import ./promises/ledger {
+  changes_each_once, explains_schedule, has_all_its_time, has_id, is_intact, is_true_of,
+  new_contact, times_changed, times_placed,
+}
+import ./promises/minimums {
+  adds_up, belongs_to, contacts_on, leaves_none_out, lines_of, old_shortfall, seconds_for,
+  seconds_given_up, seconds_in, seconds_lost, seconds_taken,
+}
+import ./promises/money {
+  cents, cents_for, cost_to_cancel, extra_seconds, has_no_fee, is_billed_by, is_made_good,
+  is_written_off, taken_from, tier_percent, total_cost,
+}
+import ./promises/pairs {
+  has_free_booking, is_covered, is_free_pair, is_near, is_near_booking, is_within_tolerance,
+  misses_no_free_shift, names_passes_in_order, would_overtake,
+}
+import ./promises/room {
+  cannot_be_whole, gives_way_for_cause, has_no_stretch, is_busy, is_crowded_out, is_shut_out,
+  keeps_covered_bookings, obstructs,
+}
+import ./promises/settling { settled, settled_after, settled_seconds_field, settled_seconds_fit }
 import ./request { Pass, Request, Revision }
-import ./span { Span, months_are_in_order }
+import ./span { months_are_in_order }
 import ./statement { Statement }
 import ./station { Station }
 import ./timeline { Antenna, Contact, Id, Timeline }

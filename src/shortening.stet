@@ -1,6 +1,8 @@
 // Which part of its time a contact gets, if there's no room for all of it.
 import ./change { Change, Slot }
-import ./promises { contains, is_busy, may_shorten_to }
+import ./promises { contains }
+import ./promises/fairness { may_shorten_to }
+import ./promises/room { is_busy }
 import ./request { Request }
 import ./span { Span, months_are_in_order }
 import ./station { Station }

@@ -6,10 +6,12 @@ import json { Json }
 import time { YearMonth }
 import ./billing { Line }
 import ./contract { AmountTooLarge, Contract, Money }
-import ./promises {
-  adds_up, contacts_on, contract_for, has_statement, is_due, leaves_none_out, lines_of, seconds_in,
-  taken_from, has_right_totals, waives_all_that_was_taken,
+import ./promises { contract_for }
+import ./promises/minimums {
+  adds_up, contacts_on, has_right_totals, has_statement, is_due, leaves_none_out, lines_of,
+  seconds_in, waives_all_that_was_taken,
 }
+import ./promises/money { taken_from }
 import ./request { EarlierTime, Request }
 import ./station { Station }
 import ./timeline { Contact, Id, Timeline }

@@ -1,7 +1,8 @@
 // The schedule of all the antennas.
 import json { Json }
 import ./problem { Problem }
-import ./promises { contains, is_busy, obstructs }
+import ./promises { contains }
+import ./promises/room { is_busy, obstructs }
 import ./span { Span }
 import ./timeline { Antenna, Contact, Id, Timeline }
 

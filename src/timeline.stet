@@ -1,6 +1,7 @@
 // One antenna's contacts. Only this module can change them, and it's proved to keep them apart.
 import json { Json }
-import ./promises { are_too_close, contains }
+import ./promises { contains }
+import ./promises/room { are_too_close }
 import ./span { Instant, Seconds, Span }
 
 pub type Id = Text where not it.is_empty(), "can't be empty"
