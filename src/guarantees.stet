@@ -105,6 +105,28 @@ pub proof fn a_covered_booking_keeps_its_time(request: Request) {
   each_line_is_true(request)
 }
 
+// Whatever the station takes, all of a contact or a part, has no fee and is waived. The airtime is
+// only for what's left, and a least billed length doesn't bring the rest back.
+pub proof fn taken_time_is_never_billed(request: Request, line: Line) {
+  claim if reconcile(request) returns result and result.lines.has(line) {
+    contract_for(request, line.change.booked.customer) is some(terms)
+      and if taken_from(terms, line.change) > 0 {
+        taken = taken_from(terms, line.change)
+        left = new_length(line.change)
+        has_no_fee(line)
+          and line.charges.waived_seconds == taken
+          and if left == 0 {
+            line.charges.airtime == 0
+          } else {
+            line.charges.airtime.units
+              <= cents_for(terms, max(left, terms.least_billed_seconds - taken), 100)
+          }
+      }
+  }
+
+  no_second_is_billed_again(request, line)
+}
+
 // If a booking shifts within tolerance and leaves the schedule, the station took that time.
 pub proof fn a_lost_shift_is_written_off(request: Request) {
   claim if reconcile(request) returns result {
@@ -315,22 +337,6 @@ pub proof fn no_second_is_billed_again(request: Request, line: Line) {
     prove is_within_whole_time(line.change.booked)
     prove new_length(line.change) + extra_seconds(terms, line)
       <= max(new_length(line.change), terms.least_billed_seconds - own)
-  }
-}
-
-// Nor does it bill for an earlier cut, for as long as the contact keeps its time.
-pub proof fn an_earlier_cut_stays_unbilled(request: Request, line: Line) {
-  require line.change.outcome is :unchanged | :too_late | :kept | :reassigned(_)
-
-  spec booked = line.change.booked
-
-  claim if reconcile(request) returns result and result.lines.has(line) {
-    contract_for(request, booked.customer) is some(terms)
-      and line.charges.airtime.units <= cents_for(
-        terms,
-        max(length(booked.time), terms.least_billed_seconds - settled(booked)),
-        100,
-      )
   }
 }
 

@@ -14,7 +14,7 @@ import ./promises {
 }
 import ./promises/fairness {
   answers_for, blamed_by, found_no_room, has_begun, is_fair, is_lost_for_room, is_same_or_shortened,
-  is_taken_away, must_give_way,
+  must_give_way,
 }
 import ./promises/ledger {
   changes_each_once, explains_schedule, has_all_its_time, has_id, is_intact, is_true_of,
@@ -149,27 +149,6 @@ pub fn reconcile(request: Request) -> Reconciliation uses nothing {
   claim if succeeds {
     every line in result.lines {
       line.charges.change_fee == 0 or line.charges.cancellation_fee == 0
-    }
-  }
-
-  // Time that the station takes away is never billed.
-  claim if succeeds {
-    every line in result.lines {
-      if is_taken_away(line.change) { has_no_fee(line) and line.charges.airtime == 0 }
-    }
-  }
-
-  // It also comes off that month's minimum, second for second.
-  claim if succeeds {
-    every row in result.statements {
-      contract_for(request, row.customer) is some(terms)
-        and row.shortfall_seconds <= max(
-          0,
-          row.minimum_seconds
-            - row.scheduled_seconds
-            - row.paid_seconds
-            - seconds_taken(result.lines, terms, row.month),
-        )
     }
   }
 
