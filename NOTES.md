@@ -4,30 +4,39 @@
 None.
 
 ## Rules that must always hold
+**The schedule**
+
 1. No antenna has overlapping contacts, counting turnaround seconds.
-2. A pass that shifts within my contract's tolerance costs me no fee.
-3. I'm never billed for time that the station takes away.
-4. Time that the station takes away never counts against my monthly minimum.
-5. Only a customer of higher priority can take my time, and then I get my contract's credit.
-6. No booking vanishes: it's on the new schedule, or I'm told what became of it.
-7. Canceling never costs me more than the booking would have.
-8. If my pass still covers my booking, I don't lose that booking, unless another of my revised passes
+2. No booking vanishes: it's on the new schedule, or I'm told what became of it.
+3. If my pass still covers my booking, I don't lose that booking, unless another of my revised passes
    has moved into its turnaround.
+4. Only a customer of higher priority can take my time, and then I get my contract's credit.
+5. My shortened contact lies within my pass or my reserved time, is never under my contract's
+   shortest, and displaces nobody.
+6. If my contract allows shortening, I never lose a contact for lack of room while a stretch that I
+   could use stays free.
+
+**Fees**
+
+7. I pay no fee if my paired pass is within my contract's tolerance of my booked time or its
+   `whole_time`. So if my booking is kept or shortened for such a pass, a next one within tolerance of
+   that pass is free too.
+8. Canceling never costs me more than the booking would have.
 9. A paid move, airtime and fee together, never costs less than canceling would have, but for one
    cent of rounding.
 10. No line has both a change fee and a cancellation fee.
-11. My shortened contact lies within my pass or my reserved time, is never under my contract's
-    shortest, and displaces nobody.
-12. If my contract allows shortening, I never lose a contact for lack of room while a stretch that I
-    could use stays free.
-13. If my paired pass is within tolerance of my booking's `whole_time`, I pay no fee.
-14. A least billed length changes nothing in the result but airtime.
-15. My contact's airtime is never under the price of its real length, and never over the price of
-    that or my least billed length, whichever is longer.
-16. From one revision to the next, under the same contract, my contact's airtime stays the same if it
+
+**Airtime**
+
+11. I'm never billed for time that the station takes away.
+12. A least billed length changes nothing in the result but airtime. That is never under the price of
+    my contact's real length, and never over the price of that or the least length, whichever is longer.
+13. From one revision to the next, under the same contract, my contact's airtime stays the same if it
     keeps its time, and only rises if it gets longer.
-17. If my booking is kept or shortened for a pass within tolerance, and its next paired pass is within
-    tolerance of that one, I pay no fee.
+
+**Minimums**
+
+14. Time that the station takes away never counts against my monthly minimum.
 
 ## Other rules
 - Pairing keeps passes in order. It finds the most free shifts, then the most pairs, then the least
