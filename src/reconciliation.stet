@@ -1,47 +1,34 @@
-// `reconcile` turns a Request into a Reconciliation, and claims the library's rules.
-part guarantees, proofs/covered, proofs/fees, proofs/ledger, proofs/pairs
+// `reconcile` turns a Request into a Reconciliation. Its claims describe the result, and
+// guarantees.stet proves the rules of NOTES.md from them.
+part proofs/covered, proofs/pairs
 
 import json { Json }
-import time { YearMonth }
-import ./billing { Charges, Line }
+import ./billing { Line }
 import ./change { Change }
-import ./contract { Contract }
 import ./moves
 import ./pairing
 import ./promises {
-  booked_contacts, changes_of, contains, contract_for, is_within_whole_time, length, new_length,
-  new_slot, old_contacts, wanted_time,
+  booked_contacts, changes_of, contract_for, is_within_whole_time, new_slot, old_contacts,
 }
-import ./promises/fairness {
-  answers_for, blamed_by, found_no_room, has_begun, is_fair, is_lost_for_room, is_same_or_shortened,
-  must_give_way,
-}
+import ./promises/fairness { found_no_room, is_fair, is_lost_for_room, is_same_or_shortened }
 import ./promises/ledger {
-  changes_each_once, explains_schedule, has_all_its_time, has_id, is_intact, is_true_of,
-  new_contact, times_changed, times_placed,
+  changes_each_once, explains_schedule, new_contact, times_changed, times_placed,
 }
-import ./promises/minimums {
-  adds_up, belongs_to, contacts_on, leaves_none_out, lines_of, old_shortfall, seconds_for,
-  seconds_given_up, seconds_in, seconds_lost, seconds_taken,
-}
-import ./promises/money {
-  cents, cents_for, cost_to_cancel, extra_seconds, has_no_fee, is_billed_by, is_made_good,
-  is_written_off, taken_from, tier_percent, total_cost,
-}
+import ./promises/minimums { adds_up, leaves_none_out }
+import ./promises/money { is_billed_by }
 import ./promises/pairs {
-  has_free_booking, is_covered, is_free_pair, is_near, is_near_booking, is_within_tolerance,
-  misses_no_free_shift, names_passes_in_order, would_overtake,
+  has_free_booking, is_covered, is_free_pair, is_within_tolerance, misses_no_free_shift,
+  names_passes_in_order, would_overtake,
 }
 import ./promises/room {
   cannot_be_whole, gives_way_for_cause, has_no_stretch, is_busy, is_crowded_out, is_shut_out,
   keeps_covered_bookings, obstructs,
 }
-import ./promises/settling { settled, settled_after, settled_seconds_field, settled_seconds_fit }
+import ./promises/settling { settled_seconds_fit }
 import ./request { Pass, Request, Revision }
-import ./span { months_are_in_order }
 import ./statement { Statement }
 import ./station { Station }
-import ./timeline { Antenna, Contact, Id, Timeline }
+import ./timeline { Antenna, Contact }
 
 pub data Reconciliation is Json {
   lines: List<Line>,  // each booking in order of time, then each reservation that gave way
@@ -52,13 +39,13 @@ pub data Reconciliation is Json {
 
 // Fails with a Problem if the request contradicts itself, or with AmountTooLarge.
 pub fn reconcile(request: Request) -> Reconciliation uses nothing {
-  // A Station's own claims keep its contacts apart, and these are the turnarounds that they count.
-  claim if succeeds { result.schedule.has_antennas(request.antennas) }
-
   // A request is refused if a whole time leaves out some of its contact.
   claim if succeeds {
     old_contacts(request).all(contact => is_within_whole_time(contact))
   }
+
+  // A Station's own claims keep its contacts apart, and these are the turnarounds that they count.
+  claim if succeeds { result.schedule.has_antennas(request.antennas) }
 
   // The new schedule differs from the old one by just what the lines say.
   claim if succeeds { old_contacts(request).all_distinct(contact => contact.id) }
@@ -85,20 +72,6 @@ pub fn reconcile(request: Request) -> Reconciliation uses nothing {
     result.unpaired_passes.map(pass => pass.time.start).is_sorted()
   }
 
-  // Each outcome fits the facts, and each amount is what the customer's own contract says.
-  claim if succeeds {
-    every line in result.lines {
-      is_fair(request, line.change)
-        and contract_for(request, line.change.booked.customer) is some(terms)
-        and is_billed_by(terms, request.revision.received_at, line)
-    }
-  }
-
-  // A request is refused if a contact's new settled seconds wouldn't fit.
-  claim if succeeds {
-    every line in result.lines { settled_seconds_fit(line) }
-  }
-
   // A pass that fits is moved. One that's turned down is held on every antenna that it may use.
   claim if succeeds {
     every line in result.lines {
@@ -122,62 +95,36 @@ pub fn reconcile(request: Request) -> Reconciliation uses nothing {
     }
   }
 
+  // A reservation that gave way was in the way of the booking that its line names. It only loses
+  // all its time if no antenna that it may use is free.
+  claim if succeeds {
+    every line in result.lines { gives_way_for_cause(request, result.schedule, line.change) }
+  }
+
   // If its pass still covers it, a booking is only lost or shortened for another pass that has
   // moved.
   claim if succeeds {
     keeps_covered_bookings(request.antennas, changes_of(result.lines))
   }
 
+  // Each outcome fits the facts, and each amount is what the customer's own contract says.
+  claim if succeeds {
+    every line in result.lines {
+      is_fair(request, line.change)
+        and contract_for(request, line.change.booked.customer) is some(terms)
+        and is_billed_by(terms, request.revision.received_at, line)
+    }
+  }
+
+  // A request is refused if a contact's new settled seconds wouldn't fit.
+  claim if succeeds {
+    every line in result.lines { settled_seconds_fit(line) }
+  }
+
   // Every customer has a statement for each month that's due, and all of its figures are right.
   claim if succeeds { leaves_none_out(request, result.lines, result.statements) }
   claim if succeeds {
     every row in result.statements { adds_up(request, result.schedule, result.lines, row) }
-  }
-
-  // A shift within tolerance has no fee, whether or not it finds room. Nor does a bystander pay
-  // one.
-  claim if succeeds {
-    every line in result.lines {
-      if is_within_tolerance(request, line.change)
-          or line.change.booked.customer != request.revision.customer {
-        has_no_fee(line)
-      }
-    }
-  }
-
-  // No line has both fees.
-  claim if succeeds {
-    every line in result.lines {
-      line.charges.change_fee == 0 or line.charges.cancellation_fee == 0
-    }
-  }
-
-  // Another customer only gives way to a higher priority.
-  claim if succeeds {
-    every line in result.lines {
-      if line.change.booked.customer != request.revision.customer {
-        must_give_way(request, line.change.booked)
-      }
-    }
-  }
-
-  // It was in the way of the booking that its line names, and only loses its time if no antenna
-  // that it may use is free.
-  claim if succeeds {
-    every line in result.lines { gives_way_for_cause(request, result.schedule, line.change) }
-  }
-
-  // By a customer's own contract, a displacement earns its credit, and a cancellation never costs
-  // more than the booking.
-  claim if succeeds {
-    every line in result.lines {
-      contract_for(request, line.change.booked.customer) is some(terms)
-        and line.charges.cancellation_fee.units <= cents(terms, line.change.booked.time, 100)
-        and if line.change.outcome is :displaced(_) {
-          line.charges.credit.units
-            == cents(terms, line.change.booked.time, terms.displacement_credit_percent)
-        }
-    }
   }
 
   request.validate()

@@ -4,6 +4,7 @@ import ./fixtures/plain { booked }
 import ./fixtures/random_stations { kind, origin, random_request }
 import ./fixtures/results { canceled, displaced, outcomes, reassigned }
 import ./fixtures/samples { at, between, reservation, revising }
+import ./timeline { Id }
 
 fn slot(antenna: Id, start: Int) -> Slot { Slot { antenna, time: between(start, start + 600) } }
 

@@ -1,6 +1,12 @@
 // Why only a move can keep a covered booking from its booked time.
 part of reconciliation
 
+internal proof fn listed_once(contacts: [Contact], contact: Contact) {
+  require contacts.all_distinct(each => each.id)
+
+  claim contacts.count_of(contact) <= 1
+}
+
 // A booking was clear of every other contact on the old schedule, so what's in its way is new.
 proof fn only_a_move_is_in_the_way(
   request: Request,

@@ -1,6 +1,6 @@
 // Why giving up a booking in two parts saves no more than a cent, and why the schedule's settled
 // seconds agree with the lines.
-part of reconciliation
+part of guarantees
 
 // Time that's used costs its whole price, which is at least what canceling it would.
 proof fn parts_cost_no_less(terms: Contract, used: Int, cut: Int, booked: Int, percent: Int) {

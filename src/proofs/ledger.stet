@@ -1,11 +1,5 @@
 // What follows from counting each contact on the old schedule, in the changes and on the new one.
-part of reconciliation
-
-proof fn listed_once(contacts: [Contact], contact: Contact) {
-  require contacts.all_distinct(each => each.id)
-
-  claim contacts.count_of(contact) <= 1
-}
+part of guarantees
 
 proof fn changed_twice(changes: [Change], a: Int, b: Int) {
   require 0 <= a < b < changes.size, changes[a].booked == changes[b].booked
@@ -26,7 +20,7 @@ proof fn each_change_is_true(request: Request, changes: [Change], schedule: Stat
   prove every change in changes { was.has(change.booked) }
 
   // Ids are unique, so no other change has this one's.
-  listed_once(was, booked)
+  reconciliation.listed_once(was, booked)
   prove every at, other in changes {
     if other.booked.id == booked.id { at == index }
   } by {
@@ -50,7 +44,7 @@ proof fn intact_or_taken(request: Request, changes: [Change], schedule: Station,
       and blamed_by(change) is not none
   }
 
-  listed_once(old_contacts(request), contact)
+  reconciliation.listed_once(old_contacts(request), contact)
   if changes.find_where(change => change.booked == contact) is some(index) {
     each_change_is_true(request, changes, schedule, index)
   }
