@@ -41,6 +41,10 @@ pub fn move_bookings(
     change.booked == (old changes)[index].booked and change.pass == (old changes)[index].pass
   }
 
+  claim every contact: Contact {
+    times_changed(changes, contact) == times_changed(old changes, contact)
+  }
+
   claim if succeeds {
     every change in result { is_fair(request, change) and change.outcome is :displaced(_) }
   }
@@ -201,6 +205,10 @@ pub fn keep_covered(request: Request, edit schedule: Station, edit changes: List
     change == (old changes)[index]
       or (found_no_room((old changes)[index])
         and change == Change { ..(old changes)[index], outcome: :kept })
+  }
+
+  claim every contact: Contact {
+    times_changed(changes, contact) == times_changed(old changes, contact)
   }
 
   claim if succeeds {

@@ -1,6 +1,6 @@
 // `reconcile` turns a Request into a Reconciliation. Its claims describe the result, and
 // guarantees.stet proves the rules of NOTES.md from them.
-part proofs/covered, proofs/pairs
+part proofs/counts, proofs/covered, proofs/pairs
 
 import json { Json }
 import ./billing { Line }
@@ -143,7 +143,8 @@ pub fn reconcile(request: Request) -> Reconciliation uses nothing {
   Reconciliation { lines, unpaired_passes, statements, schedule }
 }
 
-// Returns what becomes of each contact that the revision affects, and the new schedule.
+// Returns what becomes of each contact that the revision affects, and the new schedule. Each step
+// gets the room that the ones before it leave, so their order decides who gets what.
 fn rebook(request: Request) -> (List<Change>, Station) {
   proved require old_contacts(request).all_distinct(contact => contact.id)
 
@@ -184,77 +185,32 @@ fn rebook(request: Request) -> (List<Change>, Station) {
   var schedule =
     Station(request.antennas, request.reservations + request.revision.contacts_in_order())
   var changes = pair_bookings(request)
-  spec paired = changes
   spec before = schedule
+  spec paired = changes
+
+  // 1. Bookings move to their whole passes. This is the only step that displaces anyone.
   displaced = moves.move_bookings(request, edit schedule, edit changes)
+
+  // 2. A booking whose pass found no room keeps its booked time, if that pass still covers it.
   moves.keep_covered(request, edit schedule, edit changes)
-  prove changes.map(change => change.booked) == paired.map(change => change.booked)
-  prove every contact: Contact {
-    times_changed(changes, contact) == times_changed(paired, contact)
-  }
-
-  prove every contact: Contact { before.count_of(contact) <= 1 } by {
-    listed_once(old_contacts(request), contact)
-  }
-
-  prove every index, change in changes {
-    if is_covered(change) and new_slot(change) is none {
-      is_crowded_out(request.antennas, changes, change.booked)
-    }
-  } by {
-    only_a_move_is_in_the_way(request, before, schedule, changes, index)
-  }
-
+  proof only_moves_crowd_out(request, before, schedule, changes)
   spec moved = changes
-  prove every change in changes {
-    if is_lost_for_room(change) { cannot_be_whole(request, schedule, change) }
-  }
 
+  // 3. Bookings that still have no room take a part of their passes.
   moves.shorten(request, edit schedule, edit changes)
+  proof only_reservations_are_displaced(request, schedule, changes, displaced)
 
-  prove every change in changes {
-    if change.outcome is :shortened(_) { cannot_be_whole(request, schedule, change) }
-  }
-
-  // Only the reviser's contacts were placed, and only others' were displaced. So each of those was
-  // a reservation, and not a booking that had just moved.
-  prove every change in changes {
-    change.booked.customer == request.revision.customer
-      and if new_contact(request, change) is some(contact) {
-        contact.customer == request.revision.customer
-      }
-  }
-
-  prove every contact: Contact {
-    if contact.customer == request.revision.customer {
-      times_changed(displaced, contact) == 0
-    } else {
-      times_placed(request, changes, contact) == 0 and times_changed(changes, contact) == 0
-    }
-  }
-
-  prove every contact: Contact {
-    if contact.customer != request.revision.customer {
-      times_changed(displaced, contact) <= request.reservations.count_of(contact)
-    }
-  }
-
+  // 4. Displaced reservations take all of their time on another antenna.
   var gave_way = moves.reassign(request, edit schedule, displaced)
-  prove every change in gave_way {
-    if is_lost_for_room(change) { cannot_be_whole(request, schedule, change) }
-  }
 
+  // 5. Those that found none take a part of their time. `shorten` runs twice because step 4 has to
+  // come between: a booking gets its part before a lower priority can be reassigned into that time,
+  // and a reservation is only shortened if it can't be reassigned whole.
   moves.shorten(request, edit schedule, edit gave_way)
-  spec all = changes + gave_way
-  proof pairs_still_hold(request, paired, all)
-  proof shortening_crowds_nobody_out(request.antennas, moved, all)
-  prove every contact: Contact {
-    times_changed(all, contact)
-        == times_changed(paired, contact) + times_changed(displaced, contact)
-      and times_placed(request, all, contact)
-        == times_placed(request, changes, contact) + times_placed(request, gave_way, contact)
-  }
 
+  proof pairs_still_hold(request, paired, changes + gave_way)
+  proof shortening_crowds_nobody_out(request.antennas, moved, changes + gave_way)
+  proof counts_add_up(request, changes, gave_way)
   (changes + gave_way, schedule)
 }
 

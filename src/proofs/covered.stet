@@ -1,10 +1,47 @@
 // Why only a move can keep a covered booking from its booked time.
 part of reconciliation
 
-internal proof fn listed_once(contacts: [Contact], contact: Contact) {
-  require contacts.all_distinct(each => each.id)
+// Once the covered bookings have been put back, any that wasn't has a move in its way.
+proof fn only_moves_crowd_out(
+  request: Request,
+  before: Station,
+  after: Station,
+  changes: [Change],
+) {
+  require before.has_antennas(request.antennas)
+  require old_contacts(request).all_distinct(contact => contact.id)
+  require every contact: Contact {
+    times_changed(changes, contact) <= before.count_of(contact)
+      and before.count_of(contact) == old_contacts(request).count_of(contact)
+  }
 
-  claim contacts.count_of(contact) <= 1
+  require every contact: Contact {
+    after.count_of(contact)
+      <= before.count_of(contact)
+        - times_changed(changes, contact)
+        + times_placed(request, changes, contact)
+  }
+
+  require every change in changes { change.outcome is not :reassigned(_) | :shortened(_) }
+  require every change in changes {
+    if is_covered(change) and new_slot(change) is none {
+      is_busy(request.antennas, after, change.booked.antenna, change.booked.time)
+    }
+  }
+
+  claim keeps_covered_bookings(request.antennas, changes)
+
+  prove every contact: Contact { before.count_of(contact) <= 1 } by {
+    listed_once(old_contacts(request), contact)
+  }
+
+  prove every index, change in changes {
+    if is_covered(change) and new_slot(change) is none {
+      is_crowded_out(request.antennas, changes, change.booked)
+    }
+  } by {
+    only_a_move_is_in_the_way(request, before, after, changes, index)
+  }
 }
 
 // A booking was clear of every other contact on the old schedule, so what's in its way is new.
