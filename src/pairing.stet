@@ -84,6 +84,8 @@ pub fn pair(
     earliest = (contact.whole_time else time).start
     first = revised.partition_point(pass => seconds_between(pass.start, earliest) > reach)
     end = revised.partition_point(pass => seconds_between(time.start, pass.start) <= reach)
+
+    // The search runs forward, and the table only has to grow for it.
     prove first <= end and best.size <= end + 1
 
     // The search skips no free shift.

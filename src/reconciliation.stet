@@ -210,7 +210,6 @@ fn rebook(request: Request) -> (List<Change>, Station) {
 
   proof pairs_still_hold(request, paired, changes + gave_way)
   proof shortening_crowds_nobody_out(request.antennas, moved, changes + gave_way)
-  proof counts_add_up(request, changes, gave_way)
   (changes + gave_way, schedule)
 }
 

@@ -124,9 +124,7 @@ pub proof fn settled_seconds_are_carried(request: Request, line: Line, contact: 
 
   each_line_is_true(request)
   if reconcile(request) returns result and result.lines.has(line) {
-    prove times_changed(changes_of(result.lines), line.change.booked) > 0
     prove old_contacts(request).has(line.change.booked)
-    prove is_within_whole_time(line.change.booked)
     if contract_for(request, line.change.booked.customer) is some(terms) {
       settled_seconds_agree(request, terms, line)
     }

@@ -1,11 +1,5 @@
-// Why the changes to the bookings and to the reservations count each contact once.
+// Why no contact is changed both as a booking and as a reservation.
 part of reconciliation
-
-internal proof fn listed_once(contacts: [Contact], contact: Contact) {
-  require contacts.all_distinct(each => each.id)
-
-  claim contacts.count_of(contact) <= 1
-}
 
 // Only the reviser's contacts were placed, and only others' were displaced. So each of those was a
 // reservation, and not a booking that had just moved.
@@ -37,14 +31,5 @@ proof fn only_reservations_are_displaced(
     if contact.customer != request.revision.customer {
       times_placed(request, changes, contact) == 0
     }
-  }
-}
-
-proof fn counts_add_up(request: Request, first: [Change], second: [Change]) {
-  claim every contact: Contact {
-    times_changed(first + second, contact)
-        == times_changed(first, contact) + times_changed(second, contact)
-      and times_placed(request, first + second, contact)
-        == times_placed(request, first, contact) + times_placed(request, second, contact)
   }
 }

@@ -31,10 +31,6 @@ proof fn only_moves_crowd_out(
 
   claim keeps_covered_bookings(request.antennas, changes)
 
-  prove every contact: Contact { before.count_of(contact) <= 1 } by {
-    listed_once(old_contacts(request), contact)
-  }
-
   prove every index, change in changes {
     if is_covered(change) and new_slot(change) is none {
       is_crowded_out(request.antennas, changes, change.booked)

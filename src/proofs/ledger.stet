@@ -1,10 +1,10 @@
 // What follows from counting each contact on the old schedule, in the changes and on the new one.
 part of guarantees
 
-proof fn changed_twice(changes: [Change], a: Int, b: Int) {
-  require 0 <= a < b < changes.size, changes[a].booked == changes[b].booked
+proof fn listed_once(contacts: [Contact], contact: Contact) {
+  require contacts.all_distinct(each => each.id)
 
-  claim times_changed(changes, changes[a].booked) >= 2
+  claim contacts.count_of(contact) <= 1
 }
 
 proof fn each_change_is_true(request: Request, changes: [Change], schedule: Station, index: Int) {
@@ -16,15 +16,12 @@ proof fn each_change_is_true(request: Request, changes: [Change], schedule: Stat
 
   was = old_contacts(request)
   booked = changes[index].booked
-  prove every contact: Contact { times_changed(changes, contact) <= was.count_of(contact) }
   prove every change in changes { was.has(change.booked) }
 
   // Ids are unique, so no other change has this one's.
-  reconciliation.listed_once(was, booked)
+  listed_once(was, booked)
   prove every at, other in changes {
     if other.booked.id == booked.id { at == index }
-  } by {
-    if at != index { changed_twice(changes, min(at, index), max(at, index)) }
   }
 
   prove every contact: Contact {
@@ -44,7 +41,7 @@ proof fn intact_or_taken(request: Request, changes: [Change], schedule: Station,
       and blamed_by(change) is not none
   }
 
-  reconciliation.listed_once(old_contacts(request), contact)
+  listed_once(old_contacts(request), contact)
   if changes.find_where(change => change.booked == contact) is some(index) {
     each_change_is_true(request, changes, schedule, index)
   }
